@@ -1,0 +1,49 @@
+// What's printed on a slate before the player starts, and what the player adds to it.
+import ./grid { Direction, Grid }
+
+// A marker on the guideline. A double arrow has a second way, which ties with the first.
+pub data Marker { way: Direction, tied_way: Direction? = none, distance: Size? = none }
+
+pub fn Marker.points(self, direction: Direction) -> Bool {
+  direction == @way or direction == @tied_way
+}
+
+pub fn Marker.ways(self) -> List<Direction> {
+  Direction.all.filter(direction => @points(direction))
+}
+
+// Exits and markers are always in water.
+pub type Clue = blank | exit | marker(Marker)
+
+pub type Shade = unshaded | water | rock
+
+// A shade for each cell.
+pub type Slate = List<Shade>
+
+pub data Puzzle { grid: Grid, clues: List<Clue> } where clues.size == grid.size
+
+pub fn Puzzle.is_exit(self, cell: Int) -> Bool { @clues[cell] is :exit }
+
+pub fn Puzzle.has_clue(self, cell: Int) -> Bool { @clues[cell] is not :blank }
+
+pub fn Puzzle.marker(self, cell: Int) -> Marker? {
+  if @clues[cell] is :marker(marker) { marker } else { none }
+}
+
+pub fn Puzzle.exit_cells(self) -> List<Int> { @cells_where(cell => @is_exit(cell)) }
+
+pub fn Puzzle.marker_cells(self) -> List<Int> { @cells_where(cell => @marker(cell) is not none) }
+
+pub fn Puzzle.cells_where(self, is_wanted: fn(Int) -> Bool) -> List<Int> {
+  var cells = List<Int>()
+  for cell in 0..@grid.size {
+    if is_wanted(cell) { cells.push(cell) }
+  }
+
+  cells
+}
+
+// The slate as the player gets it, with water only at the exits and markers.
+pub fn Puzzle.fresh_slate(self) -> Slate {
+  @clues.map(clue => if clue is :blank { Shade.unshaded } else { Shade.water })
+}
