@@ -1,0 +1,181 @@
+// Measuring a map. Only cells that are shaded as water can be swum.
+import ./grid { Direction, Grid, opposite, steps_reverse }
+import ./puzzle { Puzzle, Shade }
+
+part proofs/survey
+
+// For each cell, the steps to the nearest exit. It's none for a cell that has no swim to one.
+pub type Distances = List<Int?>
+
+// The distance of the cell that's one step away.
+pub fn beyond(grid: Grid, distances: [Int?], cell: Int, direction: Direction) -> Int? {
+  try distances.get(try grid.step(cell, direction))
+}
+
+// Whether a step in this direction begins a shortest swim.
+pub fn is_best_way(grid: Grid, distances: [Int?], cell: Int, direction: Direction) -> Bool {
+  here = distances[cell] else return false
+  here > 0 and beyond(grid, distances, cell, direction) == here - 1
+}
+
+// What makes a list of distances right, in terms of each cell and its neighbors.
+pub spec fn is_survey(puzzle: Puzzle, slate: [Shade], distances: [Int?]) -> Bool {
+  slate.size == puzzle.grid.size
+    and distances.size == puzzle.grid.size
+    and (every cell in 0..puzzle.grid.size { is_earned(puzzle, slate, distances, cell) })
+    and (every cell in 0..puzzle.grid.size { is_passed_on(puzzle.grid, slate, distances, cell) })
+}
+
+// An exit is 0 steps away, and any other distance is one more than some neighbor's.
+pub spec fn is_earned(puzzle: Puzzle, slate: [Shade], distances: [Int?], cell: Int) -> Bool {
+  if slate[cell] != :water { return distances[cell] is none }
+  if puzzle.is_exit(cell) { return distances[cell] == 0 }
+  distances[cell] is none or any way: Direction { is_best_way(puzzle.grid, distances, cell, way) }
+}
+
+// Water beside a measured cell is at most one step farther away.
+pub spec fn is_passed_on(grid: Grid, slate: [Shade], distances: [Int?], cell: Int) -> Bool {
+  here = distances[cell] else return true
+  every direction: Direction {
+    if grid.step(cell, direction) is some(next) and slate[next] == :water {
+      distances[next] is some(there) and there <= here + 1
+    }
+  }
+}
+
+// Floods the water from every exit at once, a step at a time.
+pub fn measure(puzzle: Puzzle, slate: [Shade]) -> Distances {
+  require slate.size == puzzle.grid.size
+  claim is_survey(puzzle, slate, result)
+
+  var distances = List<Int?>.filled(slate.size, none), front = List<Int>()
+  for cell in 0..slate.size {
+    invariant distances.size == slate.size and are_at(distances, front, 0)
+    invariant every other in 0..slate.size {
+      if other < cell and puzzle.is_exit(other) and slate[other] == :water {
+        distances[other] == 0 and front.has(other)
+      } else {
+        distances[other] is none
+      }
+    }
+
+    if puzzle.is_exit(cell) and slate[cell] == :water {
+      distances[cell] = 0
+      front.push(cell)
+    }
+  }
+
+  var steps = 0
+  while not front.is_empty() {
+    invariant steps >= 0 and is_flooded(puzzle, slate, distances, steps, front, [])
+
+    var next_front = List<Int>()
+    for at, cell in front {
+      invariant is_flooded(puzzle, slate, distances, steps, front[at..], next_front)
+
+      spec before = distances
+      spec reached = next_front
+      spread(puzzle.grid, slate, cell, steps + 1, edit distances, edit next_front)
+      proof stays_flooded(puzzle, slate, steps, front[at..], before, reached, distances, next_front)
+    }
+
+    front = next_front
+    steps += 1
+  }
+
+  distances
+}
+
+// Gives `distance` to each unmeasured cell of water beside `cell`, and adds those to `reached`.
+fn spread(
+  grid: Grid,
+  slate: [Shade],
+  cell: Int,
+  distance: Int,
+  edit distances: Distances,
+  edit reached: List<Int>,
+) {
+  proved require slate.size == grid.size and distances.size == grid.size
+  claim has_spread(grid, slate, cell, distance, old distances, old reached, distances, reached)
+  claim is_measured_toward(grid, slate, distances, cell, Direction.all)
+
+  for at, direction in Direction.all {
+    invariant has_spread(
+      grid,
+      slate,
+      cell,
+      distance,
+      old distances,
+      old reached,
+      distances,
+      reached,
+    )
+    invariant is_measured_toward(grid, slate, distances, cell, Direction.all[..at])
+
+    next = grid.step(cell, direction) else continue
+    if slate[next] == :water and distances[next] is none {
+      distances[next] = distance
+      reached.push(next)
+    }
+  }
+}
+
+// A swim goes through water, one whole step at a time.
+pub spec fn is_swim(grid: Grid, slate: [Shade], cells: [Int]) -> Bool {
+  cells.size > 0
+    and (every cell in cells { 0 <= cell < slate.size and slate[cell] == :water })
+    and (every i in 1..cells.size { are_adjacent(grid, cells[i - 1], cells[i]) })
+}
+
+pub spec fn are_adjacent(grid: Grid, from: Int, to: Int) -> Bool {
+  any direction: Direction { grid.step(from, direction) == to }
+}
+
+// One of the shortest swims from a cell to an exit, with both of its ends. It shows that a
+// surveyed distance can really be swum.
+pub fn shortest_swim(puzzle: Puzzle, slate: [Shade], start: Int) -> List<Int>? {
+  require slate.size == puzzle.grid.size and puzzle.grid.has(start)
+  claim (result is none) == (measure(puzzle, slate)[start] is none)
+  claim if result is some(swim) {
+    is_swim(puzzle.grid, slate, swim)
+      and swim[0] == start
+      and puzzle.is_exit(swim[swim.size - 1])
+      and measure(puzzle, slate)[start] == swim.size - 1
+  }
+
+  grid = puzzle.grid
+  distances = measure(puzzle, slate)
+  distance = try distances[start]
+  var swim: List<Int> = [start], cell = start
+  while not puzzle.is_exit(cell) {
+    invariant is_swim(grid, slate, swim) and swim[0] == start and swim[swim.size - 1] == cell
+    invariant distances[cell] == distance - (swim.size - 1)
+
+    way = Direction.all.first_where(way => is_best_way(grid, distances, cell, way))
+      else panic("the survey has a gap")
+    cell = grid.step(cell, way) else panic("a best way leaves the slate")
+    swim.push(cell)
+  }
+
+  swim
+}
+
+// No swim is a shortcut past the survey: it can't end more steps nearer an exit than it took. In
+// particular, a swim to an exit is at least as long as its first cell's distance.
+pub proof fn no_swim_is_shorter(puzzle: Puzzle, slate: [Shade], distances: [Int?], swim: [Int]) {
+  require is_survey(puzzle, slate, distances) and is_swim(puzzle.grid, slate, swim)
+  claim if distances[swim[swim.size - 1]] is some(left) {
+    distances[swim[0]] is some(distance) and distance <= swim.size - 1 + left
+  }
+
+  if swim.size > 1 {
+    no_swim_is_shorter(puzzle, slate, distances, swim[1..])
+    prove every direction: Direction {
+      if puzzle.grid.step(swim[0], direction) == swim[1] {
+        puzzle.grid.step(swim[1], opposite(direction)) == swim[0]
+      }
+    } by {
+      steps_reverse(puzzle.grid, swim[0], direction)
+    }
+  }
+}
