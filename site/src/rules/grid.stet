@@ -48,6 +48,11 @@ pub proof fn steps_reverse(grid: Grid, cell: Int, direction: Direction) {
 }
 
 pub fn Grid.neighbors(self, cell: Int) -> List<Int> {
+  claim every next in result { @has(next) }
+  claim every direction: Direction {
+    if @step(cell, direction) is some(next) { result.has(next) }
+  }
+
   Direction.all.filter_map(direction => @step(cell, direction))
 }
 

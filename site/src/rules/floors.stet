@@ -1,0 +1,119 @@
+// The least that each cell's distance could turn out to be, however a half-shaded slate is
+// finished. It hopes that every unshaded cell is water, but it still obeys the markers.
+import ./grid { Direction, Grid, opposite, steps_reverse }
+import ./judge { is_in_order, is_solution }
+import ./puzzle { Marker, Puzzle, Shade }
+import ./survey { beyond, is_best_way, is_survey, measure }
+
+part proofs/floors
+
+// A floor is none where water couldn't reach an exit at all.
+pub type Floors = List<Int?>
+
+// Whether `finished` is a solution that keeps all that's shaded on `slate`.
+pub spec fn completes(puzzle: Puzzle, slate: [Shade], finished: [Shade]) -> Bool {
+  is_solution(puzzle, finished)
+    and slate.size == finished.size
+    and (every cell, shade in slate { shade == :unshaded or shade == finished[cell] })
+}
+
+pub fn find_floors(puzzle: Puzzle, slate: [Shade]) -> Floors {
+  require slate.size == puzzle.grid.size
+  claim is_settled_but_for(puzzle, slate, result, [])
+
+  var floors = List<Int?>.filled(slate.size, none), waiting = puzzle.exit_cells(), next = 0
+  while next < waiting.size {
+    invariant 0 <= next <= waiting.size
+      and is_settled_but_for(puzzle, slate, floors, waiting[next..])
+
+    cell = waiting[next]
+    next += 1
+    if slate[cell] == :rock { continue }
+    floor = floor_from_neighbors(puzzle, floors, cell) else continue
+    if is_at_most(floors[cell], floor) { continue }
+
+    spec before = floors
+    spec waited = waiting[next - 1..]
+    floors[cell] = floor
+    waiting.extend(puzzle.grid.neighbors(cell))
+    proof stays_settled(puzzle, slate, before, waited, floors, waiting[next..])
+  }
+
+  floors
+}
+
+pub fn is_at_most(floor: Int?, limit: Int) -> Bool { floor is some(known) and known <= limit }
+
+pub fn floor_from_neighbors(puzzle: Puzzle, floors: [Int?], cell: Int) -> Int? {
+  grid = puzzle.grid
+  match puzzle.clues[cell] {
+    :exit => 0
+    :blank => {
+      across = lower(beyond(grid, floors, cell, :east), beyond(grid, floors, cell, :west))
+      along = lower(beyond(grid, floors, cell, :north), beyond(grid, floors, cell, :south))
+      1 + try lower(across, along)
+    }
+    // A double arrow's ways tie, so the marker is as far away as the worse of them.
+    :marker(marker) => {
+      first = try beyond(grid, floors, cell, marker.way)
+      second = try beyond(grid, floors, cell, marker.tied_way else marker.way)
+      max(1 + max(first, second), marker.distance else 0)
+    }
+  }
+}
+
+fn lower(first: Int?, second: Int?) -> Int? {
+  known = first else return second
+  min(known, second else known)
+}
+
+// Apart from the cells that are `waiting`, no floor is higher than its neighbors make it.
+pub spec fn is_settled_but_for(
+  puzzle: Puzzle,
+  slate: [Shade],
+  floors: [Int?],
+  waiting: [Int],
+) -> Bool {
+  slate.size == puzzle.grid.size
+    and floors.size == slate.size
+    and (every cell in waiting { puzzle.grid.has(cell) })
+    and (every cell in 0..slate.size {
+      is_settled(puzzle, slate, floors, cell) or waiting.has(cell)
+    })
+}
+
+pub spec fn is_settled(puzzle: Puzzle, slate: [Shade], floors: [Int?], cell: Int) -> Bool {
+  if slate[cell] != :rock and floor_from_neighbors(puzzle, floors, cell) is some(floor) {
+    is_at_most(floors[cell], floor)
+  } else {
+    true
+  }
+}
+
+// However the slate is finished, no water is nearer an exit than its floor.
+pub proof fn floor_holds(
+  puzzle: Puzzle,
+  slate: [Shade],
+  floors: [Int?],
+  finished: [Shade],
+  distances: [Int?],
+  cell: Int,
+  distance: Int,
+) {
+  require is_settled_but_for(puzzle, slate, floors, []) and completes(puzzle, slate, finished)
+  require distances == measure(puzzle, finished)
+  require puzzle.grid.has(cell) and distances[cell] == distance
+  claim is_at_most(floors[cell], distance)
+  decreases distance
+
+  prove every way: Direction {
+    if is_best_way(puzzle.grid, distances, cell, way)
+        and puzzle.grid.step(cell, way) is some(next) {
+      is_at_most(floors[next], distance - 1)
+    }
+  } by {
+    if puzzle.grid.step(cell, way) is some(next) {
+      floor_holds(puzzle, slate, floors, finished, distances, next, distance - 1)
+    }
+  }
+}
