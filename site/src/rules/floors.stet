@@ -1,7 +1,7 @@
 // The least that each cell's distance could turn out to be, however a half-shaded slate is
 // finished. It hopes that every unshaded cell is water, but it still obeys the markers.
 import ./grid { Direction, Grid, opposite, steps_reverse }
-import ./judge { is_in_order, is_solution }
+import ./judge { is_solution }
 import ./puzzle { Marker, Puzzle, Shade }
 import ./survey { beyond, is_best_way, is_survey, measure }
 

@@ -30,6 +30,20 @@ pub fn Puzzle.marker(self, cell: Int) -> Marker? {
   if @clues[cell] is :marker(marker) { marker } else { none }
 }
 
+// The distance that's printed on a cell, which for an exit is 0.
+pub fn Puzzle.given_distance(self, cell: Int) -> Int? {
+  match @clues[cell] {
+    :blank => none
+    :exit => 0
+    :marker(marker) => try marker.distance
+  }
+}
+
+// Whether a shortest swim might leave the cell this way, for all that its own clue says.
+pub fn Puzzle.allows(self, cell: Int, way: Direction) -> Bool {
+  @marker(cell)?.points(way) else true
+}
+
 pub fn Puzzle.exit_cells(self) -> List<Int> { @cells_where(cell => @is_exit(cell)) }
 
 pub fn Puzzle.marker_cells(self) -> List<Int> { @cells_where(cell => @marker(cell) is not none) }

@@ -47,10 +47,12 @@ pub spec fn is_passed_on(grid: Grid, slate: [Shade], distances: [Int?], cell: In
 pub fn measure(puzzle: Puzzle, slate: [Shade]) -> Distances {
   require slate.size == puzzle.grid.size
   claim is_survey(puzzle, slate, result)
+  claim never panics
+  claim terminates
 
   var distances = List<Int?>.filled(slate.size, none), front = List<Int>()
   for cell in 0..slate.size {
-    invariant distances.size == slate.size and are_at(distances, front, 0)
+    invariant distances.size == slate.size and are_at(distances, front, 0) and front.size <= cell
     invariant every other in 0..slate.size {
       if other < cell and puzzle.is_exit(other) and slate[other] == :water {
         distances[other] == 0 and front.has(other)
@@ -68,10 +70,14 @@ pub fn measure(puzzle: Puzzle, slate: [Shade]) -> Distances {
   var steps = 0
   while not front.is_empty() {
     invariant steps >= 0 and is_flooded(puzzle, slate, distances, steps, front, [])
+    invariant steps + unmeasured(distances) + front.size <= 2 * slate.size
+    decreases unmeasured(distances) + front.size
 
+    spec left = unmeasured(distances)
     var next_front = List<Int>()
     for at, cell in front {
       invariant is_flooded(puzzle, slate, distances, steps, front[at..], next_front)
+      invariant unmeasured(distances) + next_front.size == left
 
       spec before = distances
       spec reached = next_front

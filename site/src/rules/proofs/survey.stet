@@ -15,6 +15,7 @@ spec fn has_spread(
   slate.size == grid.size
     and before.size == grid.size
     and after.size == grid.size
+    and unmeasured(after) + reached.size == unmeasured(before) + reached_before.size
     and (every other in 0..grid.size {
       after[other] == before[other]
         or (before[other] is none
@@ -28,6 +29,8 @@ spec fn has_spread(
       reached_before.has(other) or (grid.has(other) and after[other] == distance)
     })
 }
+
+spec fn unmeasured(distances: [Int?]) -> Int { distances.count(distance => distance is none) }
 
 spec fn are_at(distances: [Int?], cells: [Int], distance: Int) -> Bool {
   every cell in cells { 0 <= cell < distances.size and distances[cell] == distance }
