@@ -2,7 +2,7 @@
 import ./flaws { Flaw, simplest_flaw }
 import ./floors { completes }
 import ./judge { is_solution }
-import ./loops { count_loops }
+import ./passages { count_loops }
 import ./puzzle { Puzzle, Shade, Slate }
 
 pub type Cave { pub readonly puzzle: Puzzle, pub readonly solution: Slate }

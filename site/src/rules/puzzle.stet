@@ -22,6 +22,15 @@ pub type Slate = List<Shade>
 
 pub data Puzzle { grid: Grid, clues: List<Clue> } where clues.size == grid.size
 
+// A puzzle that has only exits. Measuring it gives the distance to the nearest of those cells.
+pub fn Puzzle.with_exits(grid: Grid, exits: [Int]) -> Puzzle {
+  claim result.grid == grid
+  claim every cell in 0..grid.size { result.is_exit(cell) == exits.has(cell) }
+
+  clues = List.filled_by(grid.size, cell => if exits.has(cell) { Clue.exit } else { Clue.blank })
+  Puzzle { grid, clues }
+}
+
 pub fn Puzzle.is_exit(self, cell: Int) -> Bool { @clues[cell] is :exit }
 
 pub fn Puzzle.has_clue(self, cell: Int) -> Bool { @clues[cell] is not :blank }

@@ -1,6 +1,7 @@
-// Counting a cave's loops.
+// How a cave's passages join up.
 import ./grid { Grid }
-import ./puzzle { Shade }
+import ./puzzle { Puzzle, Shade }
+import ./survey { measure }
 
 // A loop is a passage that goes right round some rock, so there's one for each island: a body of
 // rock that doesn't reach the slate's edge. A diver can't squeeze between two rocks that touch at a
@@ -32,4 +33,11 @@ fn gather_rock(grid: Grid, slate: [Shade], start: Int, edit is_seen: [Bool]) -> 
   }
 
   body
+}
+
+// Whether a diver can swim between any two cells of water without surfacing.
+pub fn is_one_system(grid: Grid, slate: [Shade]) -> Bool {
+  start = slate.find(:water) else return true
+  distances = measure(Puzzle.with_exits(grid, [start]), slate)
+  distances.count(distance => distance is not none) == slate.count(shade => shade == :water)
 }
