@@ -47,6 +47,11 @@ test "one way of a double arrow mustn't beat the other" {
   expect flaw?.fault is some(:shortcut(:west, swim, hope)) and swim.steps == 1 and hope.steps == 3
 }
 
+test "a shortcut never doubles back through its own marker" {
+  flaw = flaw_in(". . v8 <\nE . . .\n. . . .", "~~~~ ~... ....")
+  expect flaw?.fault is some(:shortcut(:west, swim, _)) and swim.cells == [2, 1, 0, 4]
+}
+
 // A small puzzle with true markers, and a map for it in which one cell may be wrong.
 fn nearly_right(edit rng: random.Rng) -> (Puzzle, Slate) {
   (bare, map) = random_map(edit rng, Grid(4, 4))

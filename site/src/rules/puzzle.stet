@@ -17,6 +17,12 @@ pub type Clue = blank | exit | marker(Marker)
 
 pub type Shade = unshaded | water | rock
 
+pub table other_shade(shade: Shade) -> Shade {
+  :water    => :rock
+  :rock     => :water
+  :unshaded => :unshaded
+}
+
 // A shade for each cell.
 pub type Slate = List<Shade>
 

@@ -26,7 +26,8 @@ pub fn find_ceilings(puzzle: Puzzle, slate: [Shade]) -> List<Int?> {
   ceilings
 }
 
-// The shortest route from `start` that sets off in one direction and stays in shaded water.
+// The shortest route from `start` that sets off in one direction and stays in shaded water. It's
+// none if that would only turn round and come back through `start`.
 pub fn sure_swim(
   puzzle: Puzzle,
   slate: [Shade],
@@ -48,7 +49,7 @@ pub fn sure_swim(
     }
 
     cell = try grid.step(cells[cells.size - 1], way)
-    if slate[cell] != :water { return none }
+    if slate[cell] != :water or cell == start { return none }
     cells.push(cell)
     if puzzle.given_distance(cell) is some(left) and ceilings[cell] == left {
       return Route { cells, steps: cells.size - 1 + left }

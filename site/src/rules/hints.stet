@@ -1,0 +1,113 @@
+// Choosing a hint. Every hint comes with the flaw that the other shade would cause.
+import ./cave { Cave, refute }
+import ./flaws { Flaw }
+import ./floors { completes }
+import ./judge { is_solution }
+import ./puzzle { Shade, Slate, other_shade }
+
+// The argument starts from `basis`, supposes that `cell` isn't `shade`, and arrives at `flaw`.
+pub data Hint { cell: Int, shade: Shade, flaw: Flaw, basis: Slate }
+
+// The slate that shows the hint's flaw.
+pub fn Hint.supposed(self) -> Slate {
+  var slate = @basis
+  slate[@cell] = other_shade(@shade)
+  slate
+}
+
+// The easiest cell to deduce next. If the slate has mistakes, it's one of those instead.
+pub fn find_hint(cave: Cave, slate: [Shade]) -> Hint? {
+  require slate.size == cave.solution.size
+  claim if result is some(hint) { is_sound(cave, hint) and slate[hint.cell] != hint.shade }
+
+  mistakes = find_mistakes(cave, slate)
+  basis = List.filled_by(slate.size, cell => if slate[cell] == cave.solution[cell] {
+    slate[cell]
+  } else {
+    Shade.unshaded
+  })
+
+  if mistakes.is_empty() { return easiest(deductions(cave, basis)) }
+
+  hint = try reach_mistake(cave, basis, mistakes)
+  trim_basis(cave, hint, slate)
+}
+
+pub fn find_mistakes(cave: Cave, slate: [Shade]) -> List<Int> {
+  claim every cell in result {
+    0 <= cell < slate.size and slate[cell] != cave.solution[cell]
+  }
+
+  cave.puzzle.cells_where(cell => slate[cell] != :unshaded and slate[cell] != cave.solution[cell])
+}
+
+// The hint gives its cell's true shade, from a basis that's true too, and it has the very flaw that
+// the other shade would cause there.
+pub spec fn is_sound(cave: Cave, hint: Hint) -> Bool {
+  completes(cave.puzzle, hint.basis, cave.solution)
+    and cave.puzzle.grid.has(hint.cell)
+    and hint.basis[hint.cell] == :unshaded
+    and hint.shade == cave.solution[hint.cell]
+    and refute(cave.puzzle, hint.basis, hint.cell, other_shade(hint.shade)) == hint.flaw
+}
+
+fn hint_at(cave: Cave, basis: [Shade], cell: Int) -> Hint? {
+  proved require completes(cave.puzzle, basis, cave.solution) and cave.puzzle.grid.has(cell)
+  claim if result is some(hint) {
+    is_sound(cave, hint) and hint.basis == basis and hint.cell == cell
+  }
+
+  if basis[cell] != :unshaded { return none }
+  shade = cave.solution[cell]
+  Hint { cell, shade, flaw: try refute(cave.puzzle, basis, cell, other_shade(shade)), basis }
+}
+
+fn deductions(cave: Cave, basis: [Shade]) -> List<Hint> {
+  proved require completes(cave.puzzle, basis, cave.solution)
+  claim every hint in result { is_sound(cave, hint) and hint.basis == basis }
+
+  var hints = List<Hint>()
+  for cell in 0..basis.size {
+    if hint_at(cave, basis, cell) is some(hint) { hints.push(hint) }
+  }
+
+  hints
+}
+
+fn easiest(hints: [Hint]) -> Hint? {
+  claim if result is some(hint) { hints.has(hint) }
+
+  hints.min_by(hint => hint.flaw.effort())
+}
+
+// A wrong guess may not be refutable yet, so this reasons ahead until one of the mistakes is.
+fn reach_mistake(cave: Cave, start: [Shade], mistakes: [Int]) -> Hint? {
+  proved require completes(cave.puzzle, start, cave.solution)
+  claim if result is some(hint) { is_sound(cave, hint) and mistakes.has(hint.cell) }
+
+  var basis: Slate = start
+  loop {
+    invariant completes(cave.puzzle, basis, cave.solution)
+
+    hints = deductions(cave, basis)
+    if hints.is_empty() { return none }
+    if easiest(hints.filter(hint => mistakes.has(hint.cell))) is some(hint) { return hint }
+    for hint in hints { basis[hint.cell] = hint.shade }
+  }
+}
+
+// Takes out the cells that were reasoned ahead but aren't needed, so as to give away less.
+fn trim_basis(cave: Cave, take first: Hint, slate: [Shade]) -> Hint {
+  proved require is_sound(cave, first) and slate.size == cave.solution.size
+  claim is_sound(cave, result) and result.cell == first.cell
+
+  var hint = first
+  for cell, shade in slate {
+    if hint.basis[cell] == :unshaded or hint.basis[cell] == shade { continue }
+    var basis = copy hint.basis
+    basis[cell] = :unshaded
+    hint = hint_at(cave, basis, hint.cell) else continue
+  }
+
+  hint
+}

@@ -1,0 +1,73 @@
+import random
+import ./chart { chart, plan_for }
+import ./flaws { simplest_flaw }
+import ./samples { puzzle_of, slate_of }
+
+fn ring() -> Cave {
+  Cave.of(puzzle_of("E . .\n. . ^\n. < ^<")) else panic("the ring was refused")
+}
+
+test "the first hint is the easiest one" {
+  hint = find_hint(ring(), slate_of("~.. ..~ .~~")) else panic("there's no hint")
+  expect hint.cell == 2 and hint.shade == :water
+  expect hint.flaw == Flaw { cell: 5, fault: :blocked(:north) }
+}
+
+test "a hint that declares rock has the shortcut that water would make" {
+  hint = find_hint(ring(), slate_of("~~~ ~.~ ~~~")) else panic("there's no hint")
+  expect hint.cell == 4 and hint.shade == :rock
+  expect hint.supposed() == slate_of("~~~ ~~~ ~~~")
+  expect hint.flaw.fault is :shortcut(_, swim, hope)
+    and swim.cells == [5, 4, 1, 0]
+    and hope.cells == [5, 2, 1, 0]
+}
+
+test "a mistake comes before any other hint" {
+  hint = find_hint(ring(), slate_of("~.. .~~ .~~")) else panic("there's no hint")
+  expect hint.cell == 4 and hint.shade == :rock
+
+  // The shortcut needs one cell that the player hasn't shaded, and no other is given away.
+  expect hint.basis.count(shade => shade != :unshaded) == 5
+}
+
+test "a finished map has no hint" { expect find_hint(ring(), ring().solution) is none }
+
+// Whether the picture of a flaw is of cells that are open on the slate, one step after another.
+fn is_drawable(cave: Cave, hint: Hint) -> Bool {
+  slate = hint.supposed()
+  routes: List<List<Int>> = match hint.flaw.fault {
+    :shortcut(_, swim, hope) => [swim.cells, hope.cells]
+    :too_far(hope) => [hope.cells]
+    else => []
+  }
+
+  for cells in routes {
+    if cells[0] != hint.flaw.cell or Set.of(cells).size != cells.size { return false }
+    if cells.any(cell => slate[cell] == :rock) { return false }
+    for i in 1..cells.size {
+      if cave.puzzle.grid.gap(cells[i - 1], cells[i]) != 1 { return false }
+    }
+  }
+
+  true
+}
+
+test "hints alone finish a cave from any scribbles, and each one has a picture" {
+  set_time_limit(120s)
+  seed = each(0..12)
+  cave = chart(plan_for(if seed < 10 { :cavern } else { :sump }), seed)
+  var rng = random.new(seed), slate = cave.puzzle.fresh_slate()
+  for edit shade in slate {
+    if shade == :unshaded and rng.below(12) < seed { shade = Shade.all[rng.below(3)] }
+  }
+
+  while find_hint(cave, slate) is some(hint) {
+    expect is_drawable(cave, hint)
+    expect simplest_flaw(cave.puzzle, hint.basis) is none
+    mistakes = find_mistakes(cave, slate)
+    expect if mistakes.is_empty() { hint.basis == slate } else { mistakes.has(hint.cell) }
+    slate[hint.cell] = hint.shade
+  }
+
+  expect slate == cave.solution
+}
