@@ -2,4 +2,106 @@
 
 @palette { color: #ffc247; gray: cool }
 
-#board { display: block; width: 100%; aspect-ratio: 1; }
+:root {
+  --radius: 12px;
+  --font-heading: "Iowan Old Style", "Palatino Linotype", Palatino, Georgia, serif;
+  --deep: #06141e;
+  --background: #0a1d29;
+  --card: #102836;
+  --border: #26465a;
+  --muted-foreground: #9db9c7;
+  --amber: #ffc247;
+  --coral: #ff8a7c;
+  --mint: #8fe8bd;
+  --board-size: clamp(20rem, min(100dvh - 8.5rem, 100vw - 27rem), 56rem);
+}
+
+body {
+  min-height: 100dvh;
+  background:
+    radial-gradient(70rem 34rem at 22% -14rem, #15607f 0%, transparent 72%),
+    linear-gradient(#0a2434, var(--deep) 80%);
+}
+
+/* The frame */
+
+.page {
+  width: fit-content;
+  margin-inline: auto;
+  padding: 0 1.25rem 1rem;
+  background: none;
+}
+
+.masthead {
+  display: flex;
+  align-items: center;
+  gap: 0.25rem;
+  height: 4.25rem;
+}
+
+.masthead h1 {
+  margin-inline-end: auto;
+  font-size: 1.45rem;
+  font-weight: 500;
+  letter-spacing: 0;
+}
+
+.dive {
+  display: grid;
+  grid-template: "stage heading" auto "stage panel" 1fr / var(--board-size) 22rem;
+  gap: 1rem 2.25rem;
+}
+
+.heading { grid-area: heading }
+.heading h2 { font-size: 2rem; font-weight: 500; line-height: 1.15; letter-spacing: 0 }
+
+/* The slate */
+
+.stage { grid-area: stage }
+
+#board {
+  display: block;
+  width: 100%;
+  aspect-ratio: 1;
+  border-radius: 3%;
+  box-shadow: 0 0 0 1px rgb(255 255 255 / 0.1), 0 1.25rem 3rem rgb(0 0 0 / 0.5);
+  cursor: crosshair;
+  touch-action: none;
+  user-select: none;
+  -webkit-tap-highlight-color: transparent;
+}
+
+/* The tools */
+
+.panel {
+  grid-area: panel;
+  display: flex;
+  flex-direction: column;
+  gap: 0.85rem;
+}
+
+.pencils, .edits { display: flex; gap: 0.5rem }
+.pencils button, .edits button { flex: 1 }
+.pencils button { height: 3.1rem; gap: 0.6rem; font-size: 1rem; background: var(--card) }
+
+.pencils button[aria-pressed="true"] {
+  border-color: var(--amber);
+  box-shadow: inset 0 0 0 1px var(--amber);
+  background: #183a4d;
+}
+
+.swatch { width: 1.5rem; aspect-ratio: 1; border-radius: 0.45rem }
+.swatch.water { background: #1f86b4; box-shadow: 0 0 0 1px #7cc7e6 }
+
+.swatch.rock {
+  background: repeating-linear-gradient(-45deg, #48443f 0 4px, #6a655e 4px 5px);
+  box-shadow: 0 0 0 1px #a39c91;
+}
+
+@media (max-width: 48rem) {
+  .page { width: auto; max-width: 36rem; padding-inline: 0.75rem }
+  .masthead { height: 3.25rem }
+  .masthead h1 { font-size: 1.1rem }
+  .dive { grid-template: "heading" "stage" "panel" / minmax(0, 1fr); gap: 0.6rem }
+  .heading h2 { font-size: 1.4rem }
+}

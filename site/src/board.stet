@@ -1,20 +1,59 @@
-// The canvas.
+// The canvas, and what the pointer does on it.
 import browser
+import ./draw/layout { Point, cell_under, from_canvas }
 import ./draw/pen { prepare }
 import ./draw/slate { draw_clues, draw_ground }
-import ./rules/sketch { Sketch }
+import ./rules/puzzle { other_shade }
+import ./session
 
-pub view Board(sketch: Sketch) {
+// The pointer that's shading, and where it last was. Any other finger is ignored.
+data Grip { id: Int, at: Point }
+
+var grip: Grip? = none
+
+fn point_of(event: PointerEvent) -> Point {
+  from_canvas(session.puzzle.grid, event.x / event.width, event.y / event.height)
+}
+
+fn press(event: PointerEvent) {
+  if session.is_dragging or event.button is not (0 | 2) { return }
+  at = point_of(event)
+  cell = cell_under(session.puzzle.grid, at) else return
+  is_other = event.button == 2 or event.shift or event.ctrl
+  session.begin_stroke(cell, if is_other { other_shade(session.pencil) } else { session.pencil })
+  @grip = Grip { id: event.id, at }
+}
+
+// A quick sweep skips over cells between two events, so this follows the line that joins them.
+fn move(event: PointerEvent) {
+  held = @grip else return
+  if held.id != event.id { return }
+  (from, to) = (held.at, point_of(event))
+  samples = 40
+  for i in 1..=samples {
+    cell = cell_under(session.puzzle.grid, from.toward(to, F64(i) / F64(samples))) else continue
+    session.extend_stroke(cell)
+  }
+
+  @grip = Grip { id: event.id, at: to }
+}
+
+fn release(event: PointerEvent, is_kept: Bool) {
+  if @grip?.id != event.id { return }
+  @grip = none
+  if is_kept { session.end_stroke() } else { session.cancel_stroke() }
+}
+
+pub view Board() {
   var width = 0
 
   task paint {
-    restart on sketch, @width
+    restart on session.sketch, @width
 
     await next_draw()
-    canvas = document.element("canvas#board")
-    pen = prepare(canvas, sketch.cave.puzzle.grid) else return
-    draw_ground(pen, sketch.cave.puzzle, sketch.slate)
-    draw_clues(pen, sketch.cave.puzzle, sketch.slate)
+    pen = prepare(document.element("canvas#board"), session.puzzle.grid) else return
+    draw_ground(pen, session.puzzle, session.sketch.slate)
+    draw_clues(pen, session.puzzle, session.sketch.slate)
   }
 
   <canvas
@@ -22,5 +61,10 @@ pub view Board(sketch: Sketch) {
     role="img"
     aria-label="The slate"
     on.mount={ResizeObserver(_ => @width = element.client_width).observe(element)}
+    on.pointerdown={press(event)}
+    on.pointermove={move(event)}
+    on.pointerup={release(event, true)}
+    on.pointercancel={release(event, false)}
+    on.contextmenu={event.prevent_default()}
   ></canvas>
 }

@@ -1,0 +1,114 @@
+import test_tabs { css }
+import ./player { Player, board, first_dive, first_fresh }
+
+with test_tabs
+
+test "a new slate has water only at its exits and markers" {
+  player = first_dive()
+  expect player.slate() == first_fresh
+  expect player.tab.is_disabled("Undo") and player.tab.is_disabled("Wipe")
+}
+
+test "a click shades a cell, and a second click rubs it out" {
+  player = first_dive()
+  player.sweep("A2")
+  expect player.slate() == ".~.~. ~.... .~.~. ....~ ~.~.."
+  player.sweep("A2")
+  expect player.slate() == first_fresh
+}
+
+test "the right button shades with the other pencil" {
+  player = first_dive()
+  player.right_click("A2")
+  player.tab.click("Rock")
+  player.right_click("B2")
+  player.sweep("C2")
+  expect player.slate() == ".~.~. #~#.. .~.~. ....~ ~.~.."
+}
+
+test "a quick sweep misses no cell, spares the markers, and is undone as one step" {
+  player = first_dive()
+  player.tab.click("Rock")
+  player.sweep("A3 E3")
+  expect player.slate() == ".~.~. ..... #~#~# ....~ ~.~.."
+  player.tab.click("Undo")
+  expect player.slate() == first_fresh and player.tab.is_disabled("Undo")
+  player.tab.click("Redo")
+  expect player.slate() == ".~.~. ..... #~#~# ....~ ~.~.."
+}
+
+test "a click on a marker or the margin changes nothing, and leaves nothing to undo" {
+  player = first_dive()
+  player.right_click("B1")
+  player.tab.point_at(board(), 10.0, 200.0)
+  player.tab.pointer_down()
+  player.tab.pointer_up()
+  expect player.slate() == first_fresh and player.tab.is_disabled("Undo")
+}
+
+test "a stroke that's let go outside the slate ends there" {
+  player = first_dive()
+  player.point_at("E2")
+  player.tab.pointer_down()
+  (_, y) = player.pixel("E2")
+  player.tab.point_at(board(), 900.0, y)
+  player.tab.pointer_up()
+  player.point_at("A2")
+  expect player.slate() == ".~.~. ....~ .~.~. ....~ ~.~.."
+}
+
+fn touch(player: Player, cell: Str, finger: Int) {
+  (x, y) = player.pixel(cell)
+  player.tab.finger_down(board(), x, y, finger: finger)
+}
+
+test "a touch that's interrupted is taken back" {
+  player = first_dive()
+  touch(player, "A2", 1)
+  expect player.slate() != first_fresh
+  player.tab.cancel_touch()
+  expect player.slate() == first_fresh and player.tab.is_disabled("Undo")
+}
+
+test "a second finger neither shades nor ends the first one's stroke" {
+  player = first_dive()
+  touch(player, "A2", 1)
+  touch(player, "A4", 2)
+  player.tab.finger_up(finger: 2)
+  (x, y) = player.pixel("B2")
+  player.tab.finger_move(board(), x, y)
+  player.tab.finger_up()
+  expect player.slate() == ".~.~. ~~... .~.~. ....~ ~.~.."
+}
+
+test "a wipe can be undone" {
+  player = first_dive()
+  player.sweep("A2 B2")
+  player.tab.click("Wipe")
+  expect player.slate() == first_fresh
+  player.tab.click("Undo")
+  expect player.slate() == ".~.~. ~~... .~.~. ....~ ~.~.."
+}
+
+test "a marker turns from amber to white while it's true" {
+  player = first_dive()
+  expect player.color("B1", across: 0.8).b < 100
+  player.sweep("C1")
+  expect player.color("B1", across: 0.8).b > 200
+  expect player.color("A5", across: 0.8).b < 100
+}
+
+test "each arrow is drawn the way that it points" {
+  player = first_dive()
+  sides = [(0.5, 0.2), (0.8, 0.5), (0.5, 0.8), (0.2, 0.5)]
+  for (cell, expected) in [("B1", ".>.."), ("B3", ".>.<"), ("E4", "..v.")] {
+    var seen = ""
+    for i, (across, down) in sides {
+      seen.add(
+        if player.color(cell, across: across, down: down).r > 200 { "^>v<"[i..i + 1] } else { "." }
+      )
+    }
+
+    expect seen == expected
+  }
+}

@@ -1,0 +1,81 @@
+// Playing the page in a test, and reading its canvas back. Cells are named as on the slate.
+import test_tabs { BrowserTab, TestColor, css, open_tab, role }
+
+with test_tabs
+
+// The first dive's solution. Its markers are at B1, B3, D3, E4 and A5, and its exits at D1 and C5.
+pub const first_solution = "~~~~~ ~###~ ~~~~~ ####~ ~~~~~"
+pub const first_fresh = ".~.~. ..... .~.~. ....~ ~.~.."
+
+// A tab, and how many cells wide its slate is.
+pub data Player { tab: BrowserTab, side: Int = 5 }
+
+pub fn first_dive() -> Player { Player { tab: open_tab("/") } }
+
+pub fn board() -> Text { css("#board") }
+
+fn name_of(column: Int, row: Int) -> Text { "{Char(u8(65 + column))}{row + 1}" }
+
+// The pixel that's these shares of the way across and down a cell. The cells fill the canvas but
+// for a margin that's 7% of their own width.
+pub fn Player.pixel(self, cell: Str, across: F64 = 0.5, down: F64 = 0.5) -> (F64, F64) {
+  width = @tab.bounding_box(board()).width
+  column = F64(cell[0] - 'A') + across
+  row = F64((cell[1..].to_int() else panic("that isn't a cell")) - 1) + down
+  (width * (0.07 + column / F64(@side)) / 1.14, width * (0.07 + row / F64(@side)) / 1.14)
+}
+
+pub fn Player.point_at(self, cell: Str) {
+  (x, y) = @pixel(cell)
+  @tab.point_at(board(), x, y)
+}
+
+// Presses on the first of some cells, moves to each of the others, and lets go.
+pub fn Player.sweep(self, cells: Str) {
+  for i, cell in cells.words().list() {
+    @point_at(cell)
+    if i == 0 { @tab.pointer_down() }
+  }
+
+  @tab.pointer_up()
+}
+
+pub fn Player.right_click(self, cell: Str) {
+  @point_at(cell)
+  @tab.right_click(board())
+}
+
+pub fn Player.color(self, cell: Str, across: F64 = 0.5, down: F64 = 0.5) -> TestColor {
+  (x, y) = @pixel(cell, across: across, down: down)
+  @tab.color_at(board(), x, y)
+}
+
+// The shades that the canvas shows, going by a spot in each cell that nothing is drawn over.
+pub fn Player.slate(self) -> Text {
+  var rows = List<Text>()
+  for row in 0..@side {
+    var shades = ""
+    for column in 0..@side {
+      color = @color(name_of(column, row), across: 0.17, down: 0.83)
+      shades.add(if color.b > color.r + 40 { "~" } else if color.r > 160 { "." } else { "#" })
+    }
+
+    rows.push(shades)
+  }
+
+  rows.join(" ")
+}
+
+pub fn Player.status(self) -> Text { @tab.texts(role(:status)).join(" ") }
+
+// Shades all of the first dive's water, and none of its rock.
+pub fn Player.flood_first_dive(self) {
+  @sweep("A1 E1 E5 A5")
+  @sweep("A2 A3 E3")
+}
+
+pub fn Player.solve_first_dive(self) {
+  @flood_first_dive()
+  @tab.click("Rock")
+  @sweep("B2 D2 D4 A4")
+}

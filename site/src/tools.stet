@@ -1,0 +1,35 @@
+// The pencils and buttons beside the slate.
+import icons { Icon }
+import ./rules/puzzle { Shade }
+import ./session
+
+pub view Pencils() {
+  <div class="pencils" role="group" aria-label="Pencil">
+    <Pencil shade={:water} label="Water"/>
+    <Pencil shade={:rock} label="Rock"/>
+  </div>
+}
+
+view Pencil(shade: Shade, label: Str) {
+  <button aria-pressed={session.pencil == shade} on.click={session.pick_pencil(shade)}>
+    <span class="swatch {shade.name}"></span>
+    {label}
+  </button>
+}
+
+pub view Edits() {
+  <div class="edits">
+    <button class="ghost" disabled={not session.history.can_undo()} on.click={session.undo_step()}>
+      <Icon name={icons.undo_2}/>
+      "Undo"
+    </button>
+    <button class="ghost" disabled={not session.history.can_redo()} on.click={session.redo_step()}>
+      <Icon name={icons.redo_2}/>
+      "Redo"
+    </button>
+    <button class="ghost" disabled={session.sketch.is_fresh()} on.click={session.wipe()}>
+      <Icon name={icons.eraser}/>
+      "Wipe"
+    </button>
+  </div>
+}
