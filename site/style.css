@@ -71,6 +71,14 @@ body {
   -webkit-tap-highlight-color: transparent;
 }
 
+.readout {
+  min-height: 1.5em;
+  margin-top: 0.6rem;
+  color: var(--muted-foreground);
+  font-size: 0.875rem;
+  text-align: center;
+}
+
 /* The tools */
 
 .panel {
@@ -97,6 +105,8 @@ body {
   background: repeating-linear-gradient(-45deg, #48443f 0 4px, #6a655e 4px 5px);
   box-shadow: 0 0 0 1px #a39c91;
 }
+
+.aids { display: grid; gap: 0.6rem; color: var(--muted-foreground) }
 
 @media (max-width: 48rem) {
   .page { width: auto; max-width: 36rem; padding-inline: 0.75rem }

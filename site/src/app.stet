@@ -1,12 +1,19 @@
 import site
+import widgets/shortcuts
 import ./board { Board }
+import ./commands { commands, obey }
 import ./session
-import ./tools { Edits, Pencils }
+import ./tools { AidSwitches, Edits, Pencils }
 
 const config = site.Config { base: "./" }
 
 view Page() {
-  <div class="page dark">
+  var listener = shortcuts.Listener()
+
+  <div
+    class="page dark"
+    on.keydown={if @listener.press(event, commands) is some(order) { obey(order) }}
+  >
     <header class="masthead"><h1>"Arrows Toward Open Air"</h1></header>
     <main class="dive">
       <hgroup class="heading"><h2>{session.dive.name}</h2></hgroup>
@@ -17,6 +24,7 @@ view Page() {
           if session.is_solved { "Every marker is true." } else { {session.dive.advice} }
         </p>
         <Edits/>
+        <AidSwitches/>
       </div>
     </main>
   </div>

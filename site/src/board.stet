@@ -1,10 +1,12 @@
-// The canvas, and what the pointer does on it.
+// The canvas, and what the pointer and the arrow keys do on it.
 import browser
 import ./draw/layout { Point, cell_under, from_canvas }
 import ./draw/pen { prepare }
-import ./draw/slate { draw_clues, draw_ground }
+import ./draw/scene { Scene, draw_scene }
+import ./logbook
 import ./rules/puzzle { other_shade }
 import ./session
+import ./wording { describe_cell }
 
 // The pointer that's shading, and where it last was. Any other finger is ignored.
 data Grip { id: Int, at: Point }
@@ -26,6 +28,10 @@ fn press(event: PointerEvent) {
 
 // A quick sweep skips over cells between two events, so this follows the line that joins them.
 fn move(event: PointerEvent) {
+  if not event.touch {
+    session.point_at(cell_under(session.puzzle.grid, point_of(event)))
+  }
+
   held = @grip else return
   if held.id != event.id { return }
   (from, to) = (held.at, point_of(event))
@@ -44,27 +50,59 @@ fn release(event: PointerEvent, is_kept: Bool) {
   if is_kept { session.end_stroke() } else { session.cancel_stroke() }
 }
 
+fn press_key(event: KeyEvent) {
+  if event.ctrl or event.meta or event.alt { return }
+  match event.key {
+    "ArrowUp" => session.move_cursor(:north)
+    "ArrowRight" => session.move_cursor(:east)
+    "ArrowDown" => session.move_cursor(:south)
+    "ArrowLeft" => session.move_cursor(:west)
+    " " | "Enter" => if session.cursor is some(cell)
+        and not event.repeat
+        and not session.is_dragging {
+      session.begin_stroke(cell, session.pencil)
+      session.end_stroke()
+    }
+    else => return
+  }
+
+  event.prevent_default()
+}
+
+live scene = Scene {
+  sketch: session.sketch,
+  cursor: session.cursor,
+  shows_distances: logbook.aids.distances,
+}
+
 pub view Board() {
   var width = 0
 
   task paint {
-    restart on session.sketch, @width
+    restart on @scene, @width
 
     await next_draw()
     pen = prepare(document.element("canvas#board"), session.puzzle.grid) else return
-    draw_ground(pen, session.puzzle, session.sketch.slate)
-    draw_clues(pen, session.puzzle, session.sketch.slate)
+    draw_scene(pen, @scene)
   }
 
   <canvas
     id="board"
-    role="img"
-    aria-label="The slate"
+    role="application"
+    tabindex="0"
+    aria-label="The slate. Move with the arrow keys, and press W for water or R for rock."
     on.mount={ResizeObserver(_ => @width = element.client_width).observe(element)}
     on.pointerdown={press(event)}
     on.pointermove={move(event)}
     on.pointerup={release(event, true)}
     on.pointercancel={release(event, false)}
+    on.pointerleave={session.point_at(none)}
     on.contextmenu={event.prevent_default()}
+    on.keydown={press_key(event)}
   ></canvas>
+  <p class="readout" aria-live="polite">
+    if session.cursor is some(cell) {
+      {describe_cell(session.puzzle, session.sketch.slate, cell)}
+    }
+  </p>
 }

@@ -112,3 +112,45 @@ test "each arrow is drawn the way that it points" {
     expect seen == expected
   }
 }
+
+fn readout(player: Player) -> Text { player.tab.texts(css(".readout")).join("") }
+
+test "the slate can be shaded from the keyboard, and each cell is read out" {
+  player = first_dive()
+  player.tab.focus(board())
+  for key in ["down", "left", "w", "down", "space", "right", "r", "right", "x", "enter"] {
+    player.tab.press(key)
+  }
+
+  expect player.slate() == "~~.~. ~##.. .~.~. ....~ ~.~.."
+  expect readout(player) == "C2: rock."
+  for key in ["e", "up", "w", "left", "r", "left", "down"] { player.tab.press(key) }
+  expect player.slate() == "~~~~. ~#... .~.~. ....~ ~.~.."
+  expect readout(player) == "A2: water. So far it's 4 steps from open air."
+  player.tab.press("ctrl+z")
+  expect readout(player) == "A2: water. It isn't joined to an exit yet."
+  player.tab.press("ctrl+shift+z")
+  expect player.slate() == "~~~~. ~#... .~.~. ....~ ~.~.."
+}
+
+test "an undo in the middle of a stroke takes the stroke back, and ends it" {
+  player = first_dive()
+  player.point_at("A2")
+  player.tab.pointer_down()
+  player.tab.press("ctrl+z")
+  player.point_at("C2")
+  player.tab.pointer_up()
+  expect player.slate() == first_fresh
+}
+
+test "steps are counted, and the way out is traced, until that's switched off" {
+  player = first_dive()
+  player.sweep("E1 E3")
+  expect player.has_writing("E3") and not player.has_writing("C2")
+  player.point_at("E2")
+  expect player.color("E1", down: 0.9).b < 160 and player.color("E3", down: 0.9).b > 170
+  player.tab.click("Count steps for me")
+  expect not player.has_writing("E3")
+  player.tab.reload()
+  expect not player.tab.is_checked("Count steps for me")
+}

@@ -66,6 +66,16 @@ pub fn Player.slate(self) -> Text {
   rows.join(" ")
 }
 
+// Whether there's pale writing across the middle of a cell of water.
+pub fn Player.has_writing(self, cell: Str) -> Bool {
+  for i in 40..60 {
+    color = @color(cell, across: F64(i) / 100.0)
+    if color.r > 150 and color.b > color.r { return true }
+  }
+
+  false
+}
+
 pub fn Player.status(self) -> Text { @tab.texts(role(:status)).join(" ") }
 
 // Shades all of the first dive's water, and none of its rock.

@@ -1,6 +1,7 @@
 // The dive that's open, and all the ways in which its slate is changed.
 import extra/undo
 import ./rules/dives { dives }
+import ./rules/grid { Direction }
 import ./rules/puzzle { Shade }
 import ./rules/sketch { Sketch, Stroke }
 
@@ -11,6 +12,9 @@ pub var dive = dives[0]
 pub var sketch = Sketch(dives[0].cave)
 pub var history = undo.History<Sketch>.new()
 pub var pencil = Shade.water
+
+// The cell that the mouse is over, or that the arrow keys have moved to.
+pub var cursor: Int? = none
 var drag: Drag? = none
 
 pub live puzzle = @sketch.cave.puzzle
@@ -20,6 +24,20 @@ pub live is_dragging = @drag is not none
 pub live is_solved = not @is_dragging and @sketch.is_solved()
 
 pub fn pick_pencil(shade: Shade) { @pencil = shade }
+
+pub fn point_at(cell: Int?) { @cursor = cell }
+
+pub fn move_cursor(direction: Direction) {
+  @cursor = if @cursor is some(cell) { @puzzle.grid.step(cell, direction) else cell } else { 0 }
+}
+
+pub fn shade_cursor(shade: Shade) {
+  cell = @cursor else return
+  if @is_solved { return }
+  var next = @sketch
+  next.shade(cell, shade)
+  change_to(next)
+}
 
 pub fn begin_stroke(cell: Int, shade: Shade) {
   end_stroke()

@@ -1,5 +1,6 @@
 // The pencils and buttons beside the slate.
 import icons { Icon }
+import ./logbook
 import ./rules/puzzle { Shade }
 import ./session
 
@@ -31,5 +32,19 @@ pub view Edits() {
       <Icon name={icons.eraser}/>
       "Wipe"
     </button>
+  </div>
+}
+
+pub view AidSwitches() {
+  <div class="aids">
+    <label>
+      <input
+        type="checkbox"
+        role="switch"
+        checked={logbook.aids.distances}
+        on.change={logbook.show_distances(checked)}
+      />
+      "Count steps for me"
+    </label>
   </div>
 }

@@ -1,0 +1,26 @@
+// The keyboard's shortcuts.
+import widgets/shortcuts { Command }
+import ./rules/puzzle { other_shade }
+import ./session
+
+pub type Order = water | rock | rub_out | swap | undo | redo
+
+pub const commands: List<Command<Order>> = [
+  Command { id: Order.water, label: "Shade the framed cell as water", keys: "w" },
+  Command { id: Order.rock, label: "Shade it as rock", keys: "r" },
+  Command { id: Order.rub_out, label: "Rub it out", keys: "e" },
+  Command { id: Order.swap, label: "Swap pencils", keys: "x" },
+  Command { id: Order.undo, label: "Undo", keys: "mod+z" },
+  Command { id: Order.redo, label: "Redo", keys: "mod+shift+z" },
+]
+
+pub fn obey(order: Order) {
+  match order {
+    :water => session.shade_cursor(:water)
+    :rock => session.shade_cursor(:rock)
+    :rub_out => session.shade_cursor(:unshaded)
+    :swap => session.pick_pencil(other_shade(session.pencil))
+    :undo => session.undo_step()
+    :redo => session.redo_step()
+  }
+}

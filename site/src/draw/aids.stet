@@ -1,0 +1,28 @@
+// What's drawn on the slate to help the player count.
+import browser
+import ../rules/grid { Grid }
+import ../rules/puzzle { Puzzle, Shade }
+import ../rules/survey { measure, shortest_swim }
+import ./layout { cell_size, center }
+import ./pen { Pen, line, stroke, write }
+
+// Writes in each cell of plain water how far it is from an exit so far.
+pub fn draw_distances(pen: Pen, puzzle: Puzzle, slate: [Shade]) {
+  for cell, distance in measure(puzzle, slate) {
+    if puzzle.has_clue(cell) { continue }
+    write(pen, "{distance else continue}", center(puzzle.grid, cell), 27.0, "#d9f2fc", weight: 500)
+  }
+}
+
+pub fn draw_way_out(pen: Pen, puzzle: Puzzle, slate: [Shade], start: Int) {
+  swim = shortest_swim(puzzle, slate, start) else return
+  line(pen, swim.map(cell => center(puzzle.grid, cell)), "rgb(4 44 70 / 0.36)", 44.0)
+}
+
+pub fn frame_cell(pen: Pen, grid: Grid, cell: Int, color: Str) {
+  (at, half) = (center(grid, cell), cell_size / 2.0 - 4.0)
+  pen.begin_path()
+  pen.round_rect(at.x - half, at.y - half, 2.0 * half, 2.0 * half, 18.0)
+  stroke(pen, "rgb(10 25 35 / 0.75)", 7.5)
+  stroke(pen, color, 4.0)
+}

@@ -1,0 +1,11 @@
+// What's kept in the browser from one visit to the next.
+import json { Json }
+import storage
+
+pub data Aids { distances: Bool = true }
+Aids is Json
+
+live saved_aids = storage.slot("open-air.aids", Aids {})
+pub live aids = @saved_aids.value
+
+pub fn show_distances(is_on: Bool) { @saved_aids.change(it => it.distances = is_on) }

@@ -1,0 +1,30 @@
+// What the page says about cells.
+import ./rules/puzzle { Marker, Puzzle, Shade }
+import ./rules/survey { measure }
+
+fn steps(count: Int) -> Text { count.with_noun("step", "steps") }
+
+// Such as "C4: water, 5 steps from open air so far."
+pub fn describe_cell(puzzle: Puzzle, slate: [Shade], cell: Int) -> Text {
+  name = puzzle.grid.name(cell)
+  if puzzle.is_exit(cell) { return "{name}: an exit." }
+  if slate[cell] != :water { return "{name}: {slate[cell].name}." }
+
+  progress = match measure(puzzle, slate)[cell] {
+    some(distance) => "So far it's {steps(distance)} from open air."
+    none => "It isn't joined to an exit yet."
+  }
+
+  what = puzzle.marker(cell).map(describe_marker) else "water"
+  "{name}: {what}. {progress}"
+}
+
+fn describe_marker(marker: Marker) -> Text {
+  kind = if marker.tied_way is none { "an arrow" } else { "a double arrow" }
+  ways = marker.ways().map(way => way.name).join(" and ")
+  if marker.distance is some(distance) {
+    "{kind} {ways} that says {distance}"
+  } else {
+    "{kind} {ways}"
+  }
+}
