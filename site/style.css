@@ -6,10 +6,6 @@
   --radius: 12px;
   --font-heading: "Iowan Old Style", "Palatino Linotype", Palatino, Georgia, serif;
   --deep: #06141e;
-  --background: #0a1d29;
-  --card: #102836;
-  --border: #26465a;
-  --muted-foreground: #9db9c7;
   --amber: #ffc247;
   --coral: #ff8a7c;
   --mint: #8fe8bd;
@@ -25,7 +21,13 @@ body {
 
 /* The frame */
 
+/* The page is always dark, so these have no light versions. */
 .page {
+  --background: #0a1d29;
+  --card: #102836;
+  --popover: #0c2230;
+  --border: #26465a;
+  --muted-foreground: #9db9c7;
   width: fit-content;
   margin-inline: auto;
   padding: 0 1.25rem 1rem;
@@ -53,7 +55,7 @@ body {
 }
 
 .heading { grid-area: heading }
-.heading h2 { font-size: 2rem; font-weight: 500; line-height: 1.15; letter-spacing: 0 }
+.heading h2 { font: 500 2.1rem / 1.15 var(--font-heading); letter-spacing: 0 }
 
 /* The slate */
 
@@ -90,7 +92,14 @@ body {
 
 .pencils, .edits { display: flex; gap: 0.5rem }
 .pencils button, .edits button { flex: 1 }
-.pencils button { height: 3.1rem; gap: 0.6rem; font-size: 1rem; background: var(--card) }
+
+.pencils button {
+  height: 3.1rem;
+  gap: 0.6rem;
+  border-color: var(--border);
+  background: var(--card);
+  font-size: 1rem;
+}
 
 .pencils button[aria-pressed="true"] {
   border-color: var(--amber);
@@ -106,6 +115,26 @@ body {
   box-shadow: 0 0 0 1px #a39c91;
 }
 
+.note {
+  --tone: var(--border);
+  display: flex;
+  flex-direction: column;
+  justify-content: space-between;
+  gap: 0.85rem;
+  min-height: 14rem;
+  padding: 1rem 1.1rem;
+  border: 1px solid var(--tone);
+  border-radius: var(--radius);
+  background: var(--card);
+  font-size: 1rem;
+  line-height: 1.5;
+}
+
+.note[data-tone="hint"] { --tone: var(--amber) }
+.note[data-tone="flaw"] { --tone: var(--coral) }
+.note[data-tone="good"] { --tone: var(--mint) }
+.note h3 { margin-bottom: 0.35rem; color: var(--tone); font-size: 1.3rem; letter-spacing: 0 }
+
 .aids { display: grid; gap: 0.6rem; color: var(--muted-foreground) }
 
 @media (max-width: 48rem) {
@@ -114,4 +143,5 @@ body {
   .masthead h1 { font-size: 1.1rem }
   .dive { grid-template: "heading" "stage" "panel" / minmax(0, 1fr); gap: 0.6rem }
   .heading h2 { font-size: 1.4rem }
+  .note { min-height: 0; font-size: 0.95rem }
 }

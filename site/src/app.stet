@@ -2,6 +2,7 @@ import site
 import widgets/shortcuts
 import ./board { Board }
 import ./commands { commands, obey }
+import ./notes { Note }
 import ./session
 import ./tools { AidSwitches, Edits, Pencils }
 
@@ -20,9 +21,7 @@ view Page() {
       <div class="stage"><Board/></div>
       <div class="panel">
         <Pencils/>
-        <p role="status">
-          if session.is_solved { "Every marker is true." } else { {session.dive.advice} }
-        </p>
+        <Note/>
         <Edits/>
         <AidSwitches/>
       </div>

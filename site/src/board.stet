@@ -73,6 +73,8 @@ live scene = Scene {
   sketch: session.sketch,
   cursor: session.cursor,
   shows_distances: logbook.aids.distances,
+  flaw: session.flaw,
+  hint: session.hint,
 }
 
 pub view Board() {

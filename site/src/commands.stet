@@ -3,7 +3,7 @@ import widgets/shortcuts { Command }
 import ./rules/puzzle { other_shade }
 import ./session
 
-pub type Order = water | rock | rub_out | swap | undo | redo
+pub type Order = water | rock | rub_out | swap | undo | redo | hint | close_hint
 
 pub const commands: List<Command<Order>> = [
   Command { id: Order.water, label: "Shade the framed cell as water", keys: "w" },
@@ -12,6 +12,8 @@ pub const commands: List<Command<Order>> = [
   Command { id: Order.swap, label: "Swap pencils", keys: "x" },
   Command { id: Order.undo, label: "Undo", keys: "mod+z" },
   Command { id: Order.redo, label: "Redo", keys: "mod+shift+z" },
+  Command { id: Order.hint, label: "Ask for a hint, or take it", keys: "h" },
+  Command { id: Order.close_hint, label: "Close the hint", keys: "escape" },
 ]
 
 pub fn obey(order: Order) {
@@ -22,5 +24,7 @@ pub fn obey(order: Order) {
     :swap => session.pick_pencil(other_shade(session.pencil))
     :undo => session.undo_step()
     :redo => session.redo_step()
+    :hint => session.take_next_step()
+    :close_hint => session.dismiss_hint()
   }
 }

@@ -1,7 +1,10 @@
 // The dive that's open, and all the ways in which its slate is changed.
 import extra/undo
+import ./logbook
 import ./rules/dives { dives }
+import ./rules/flaws { simplest_flaw }
 import ./rules/grid { Direction }
+import ./rules/hints { Hint, find_hint }
 import ./rules/puzzle { Shade }
 import ./rules/sketch { Sketch, Stroke }
 
@@ -9,12 +12,13 @@ import ./rules/sketch { Sketch, Stroke }
 data Drag { stroke: Stroke, before: Sketch }
 
 pub var dive = dives[0]
-pub var sketch = Sketch(dives[0].cave)
+pub var sketch = Sketch(dives[0].cave())
 pub var history = undo.History<Sketch>.new()
 pub var pencil = Shade.water
 
 // The cell that the mouse is over, or that the arrow keys have moved to.
 pub var cursor: Int? = none
+pub var hint: Hint? = none
 var drag: Drag? = none
 
 pub live puzzle = @sketch.cave.puzzle
@@ -22,6 +26,16 @@ pub live is_dragging = @drag is not none
 
 // Passing through the solution in the middle of a stroke doesn't count.
 pub live is_solved = not @is_dragging and @sketch.is_solved()
+
+pub live lacks_only_rock =
+  not @is_dragging and @sketch.unshaded_count() > 0 and @sketch.with_rest_as_rock().is_solved()
+
+// A full slate that's wrong always says why, since it would otherwise look stuck.
+pub live flaw = if not @is_dragging and (logbook.aids.warnings or @sketch.unshaded_count() == 0) {
+  simplest_flaw(@puzzle, @sketch.slate)
+} else {
+  none
+}
 
 pub fn pick_pencil(shade: Shade) { @pencil = shade }
 
@@ -32,8 +46,10 @@ pub fn move_cursor(direction: Direction) {
 }
 
 pub fn shade_cursor(shade: Shade) {
-  cell = @cursor else return
-  if @is_solved { return }
+  if @cursor is some(cell) and not @is_solved { shade_cell(cell, shade) }
+}
+
+fn shade_cell(cell: Int, shade: Shade) {
   var next = @sketch
   next.shade(cell, shade)
   change_to(next)
@@ -42,6 +58,7 @@ pub fn shade_cursor(shade: Shade) {
 pub fn begin_stroke(cell: Int, shade: Shade) {
   end_stroke()
   if @is_solved { return }
+  @hint = none
   @drag = Drag { stroke: @sketch.start_stroke(cell, shade), before: @sketch }
   extend_stroke(cell)
 }
@@ -63,17 +80,34 @@ pub fn cancel_stroke() {
 
 pub fn undo_step() {
   end_stroke()
+  @hint = none
   @history.undo(edit @sketch)
 }
 
 pub fn redo_step() {
   end_stroke()
+  @hint = none
   @history.redo(edit @sketch)
 }
 
 pub fn wipe() { change_to(Sketch(@sketch.cave)) }
 
+// Takes the hint that's showing, or fills in the last of the rock, or else asks for a hint.
+pub fn take_next_step() {
+  end_stroke()
+  if @hint is some(shown) {
+    shade_cell(shown.cell, shown.shade)
+  } else if @lacks_only_rock {
+    change_to(@sketch.with_rest_as_rock())
+  } else {
+    @hint = find_hint(@sketch.cave, @sketch.slate)
+  }
+}
+
+pub fn dismiss_hint() { @hint = none }
+
 fn change_to(take next: Sketch) {
   end_stroke()
+  @hint = none
   if next != @sketch { @history.record(replace(edit @sketch, next)) }
 }

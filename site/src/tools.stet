@@ -37,14 +37,22 @@ pub view Edits() {
 
 pub view AidSwitches() {
   <div class="aids">
-    <label>
-      <input
-        type="checkbox"
-        role="switch"
-        checked={logbook.aids.distances}
-        on.change={logbook.show_distances(checked)}
-      />
-      "Count steps for me"
-    </label>
+    <Switch
+      label="Count steps for me"
+      is_on={logbook.aids.distances}
+      on.flip={logbook.show_distances(value)}
+    />
+    <Switch
+      label="Warn me of contradictions"
+      is_on={logbook.aids.warnings}
+      on.flip={logbook.show_warnings(value)}
+    />
   </div>
+}
+
+view Switch(label: Str, is_on: Bool, on.flip: Bool) {
+  <label>
+    <input type="checkbox" role="switch" checked={is_on} on.change={on.flip(checked)}/>
+    {label}
+  </label>
 }

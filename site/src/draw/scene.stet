@@ -1,19 +1,56 @@
 // The whole picture of a slate that's being played, from its lowest layer to its highest.
+import browser
+import ../rules/flaws { Flaw }
+import ../rules/hints { Hint }
 import ../rules/sketch { Sketch }
 import ./aids { draw_distances, draw_way_out, frame_cell }
-import ./pen { Pen }
+import ./flaw { cells_of, dim_all_but, draw_flaw }
+import ./layout { Point, center }
+import ./pen { Pen, disc, stroke, write }
 import ./slate { draw_clues, draw_ground }
 
-pub data Scene { sketch: Sketch, cursor: Int?, shows_distances: Bool }
+const amber = "#ffc247"
+
+pub data Scene { sketch: Sketch, cursor: Int?, shows_distances: Bool, flaw: Flaw?, hint: Hint? }
 
 pub fn draw_scene(pen: Pen, scene: Scene) {
+  if scene.hint is some(hint) { draw_hint(pen, scene.sketch, hint) } else { draw_work(pen, scene) }
+  if scene.cursor is some(cell) {
+    frame_cell(pen, scene.sketch.cave.puzzle.grid, cell, "#ffffff")
+  }
+}
+
+fn draw_work(pen: Pen, scene: Scene) {
   (puzzle, slate) = (scene.sketch.cave.puzzle, scene.sketch.slate)
   draw_ground(pen, puzzle, slate)
-  if scene.shows_distances {
+
+  // A flaw's routes have numbers of their own, which distances would be confused with.
+  if scene.flaw is some(flaw) {
+    draw_flaw(pen, puzzle, flaw)
+  } else if scene.shows_distances {
     if scene.cursor is some(cell) { draw_way_out(pen, puzzle, slate, cell) }
     draw_distances(pen, puzzle, slate)
   }
 
-  draw_clues(pen, puzzle, slate)
-  if scene.cursor is some(cell) { frame_cell(pen, puzzle.grid, cell, "#ffffff") }
+  draw_clues(pen, puzzle, slate, scene.flaw?.cell)
+}
+
+// A hint shows the slate as it would be with the wrong shade in its cell, and what would go wrong.
+fn draw_hint(pen: Pen, sketch: Sketch, hint: Hint) {
+  (puzzle, supposed) = (sketch.cave.puzzle, hint.supposed())
+  grid = puzzle.grid
+  borrowed = hint.borrowed_cells(grid, sketch.slate)
+  draw_ground(pen, puzzle, supposed)
+  dim_all_but(pen, grid, cells_of(grid, hint.flaw) + borrowed + [hint.cell])
+  pen.set_line_dash([10.0, 12.0])
+  for cell in borrowed { frame_cell(pen, grid, cell, amber) }
+  pen.set_line_dash(List<F64>())
+  frame_cell(pen, grid, hint.cell, amber)
+  draw_flaw(pen, puzzle, hint.flaw)
+  draw_clues(pen, puzzle, supposed, hint.flaw.cell)
+
+  corner = center(grid, hint.cell).plus(Point { x: 37.0, y: -37.0 })
+  disc(pen, corner, 15.0, amber)
+  stroke(pen, "#10222e", 2.5)
+  write(pen, "?", corner, 22.0, "#10222e")
 }

@@ -4,7 +4,7 @@ import ../rules/grid { Grid, column_name }
 import ../rules/judge { is_true }
 import ../rules/puzzle { Puzzle, Shade }
 import ../rules/survey { measure }
-import ./clues { Standing, draw_marker, draw_opening, draw_sun }
+import ./clues { draw_marker, draw_opening, draw_sun }
 import ./layout { Point, cell_size, center, margin, span }
 import ./pen { Pen, cover, line, stroke, trace_shade, write }
 
@@ -76,22 +76,18 @@ fn draw_lettering(pen: Pen, grid: Grid) {
   }
 }
 
-pub fn draw_clues(pen: Pen, puzzle: Puzzle, slate: [Shade]) {
+// `broken` is the cell of a flaw that's being shown.
+pub fn draw_clues(pen: Pen, puzzle: Puzzle, slate: [Shade], broken: Int?) {
   distances = measure(puzzle, slate)
   for cell, clue in puzzle.clues {
     at = center(puzzle.grid, cell)
     match clue {
       :blank => continue
       :exit => draw_sun(pen, at)
-      :marker(marker) => {
-        standing: Standing = if is_true(marker, puzzle.grid, distances, cell) {
-          :met
-        } else {
-          :open
-        }
-
-        draw_marker(pen, at, marker, standing)
-      }
+      :marker(marker) if cell == broken => draw_marker(pen, at, marker, :broken)
+      :marker(marker) if is_true(marker, puzzle.grid, distances, cell) =>
+        draw_marker(pen, at, marker, :met)
+      :marker(marker) => draw_marker(pen, at, marker, :open)
     }
   }
 }

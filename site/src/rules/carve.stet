@@ -12,8 +12,7 @@ const first_temperature = 0.7
 
 // A puzzle that has only exits. They're spread round the edge, and keep off its corners.
 pub fn place_exits(edit rng: Rng, grid: Grid, count: Int) -> Puzzle {
-  var edge = List.filled_by(grid.size, cell => cell), exits = List<Int>()
-  edge.retain(cell => grid.neighbors(cell).size == 3)
+  var edge = grid.cells_where(cell => grid.neighbors(cell).size == 3), exits = List<Int>()
   for _ in 0..count {
     exit = rng.choice(edge) else break
     exits.push(exit)

@@ -1,14 +1,16 @@
 // The dives that come with the page, from the easiest to the hardest. They were picked from many
-// that `chart` made. Each is reasoned out as the page is built, so a faulty one stops the build.
+// that `chart` made.
 import ./cave { Cave }
 import ./notation { read_puzzle }
+import ./puzzle { Puzzle }
 
-pub data Dive { name: Text, advice: Text, cave: Cave }
+pub data Dive { name: Text, advice: Text, puzzle: Puzzle }
 
 fn dive(name: Str, advice: Str, markers: Str) -> Dive {
-  puzzle = read_puzzle(markers) else panic("a dive's markers can't be read")
-  Dive { name, advice, cave: Cave.of(puzzle) else panic("a dive can't be reasoned out") }
+  Dive { name, advice, puzzle: read_puzzle(markers) else panic("a dive's markers can't be read") }
 }
+
+pub fn Dive.cave(self) -> Cave { Cave.of(@puzzle) else panic("a dive can't be reasoned out") }
 
 pub const dives: List<Dive> = [
   dive(

@@ -3,7 +3,7 @@ import ./floors { completes, find_floors, floor_holds, is_at_most, is_settled_bu
 import ./grid { Direction }
 import ./judge { tells_truth }
 import ./puzzle { Puzzle, Shade, Slate }
-import ./routes { Route, best_hope, find_ceilings, is_sure_swim, pocket_round, sure_swim }
+import ./routes { Route, best_hope, find_ceilings, is_mouth, is_sure_swim, pocket_round, sure_swim }
 import ./survey { beyond, is_best_way, measure, no_swim_is_shorter }
 
 part proofs/flaws
@@ -70,7 +70,12 @@ fn stranded_water(puzzle: Puzzle, slate: [Shade], floors: [Int?]) -> List<Flaw> 
     if shade != :water or floors[cell] is not none or seen.has(cell) { continue }
     pocket = pocket_round(puzzle.grid, slate, floors, cell)
     seen.extend(pocket)
-    flaws.push(Flaw { cell, fault: :stranded(pocket) })
+
+    // If it's the arrows that trap the water, the flaw is put at a marker that leads in.
+    blamed = pocket.first_where(
+      it => slate[it] == :water and floors[it] is none and is_mouth(puzzle.grid, slate, pocket, it)
+    )
+    flaws.push(Flaw { cell: blamed else cell, fault: :stranded(pocket) })
   }
 
   flaws

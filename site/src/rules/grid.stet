@@ -27,6 +27,15 @@ pub fn Grid.cell_at(self, column: Int, row: Int) -> Int? {
   if 0 <= column < @width and 0 <= row < @height { row * @width + column } else { none }
 }
 
+pub fn Grid.cells_where(self, is_wanted: fn(Int) -> Bool) -> List<Int> {
+  var cells = List<Int>()
+  for cell in 0..@size {
+    if is_wanted(cell) { cells.push(cell) }
+  }
+
+  cells
+}
+
 // The cell that's one step away, or none at the slate's edge.
 pub fn Grid.step(self, cell: Int, direction: Direction) -> Int? {
   claim if result is some(next) { @has(cell) and @has(next) and next != cell }

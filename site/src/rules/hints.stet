@@ -2,7 +2,7 @@
 import ./cave { Cave, refute }
 import ./flaws { Flaw }
 import ./floors { completes }
-import ./judge { is_solution }
+import ./grid { Grid }
 import ./puzzle { Shade, Slate, other_shade }
 
 // The argument starts from `basis`, supposes that `cell` isn't `shade`, and arrives at `flaw`.
@@ -13,6 +13,18 @@ pub fn Hint.supposed(self) -> Slate {
   var slate = @basis
   slate[@cell] = other_shade(@shade)
   slate
+}
+
+// The cells of the basis that the player hasn't got right yet.
+pub fn Hint.borrowed_cells(self, grid: Grid, slate: [Shade]) -> List<Int> {
+  grid.cells_where(cell => @basis[cell] != :unshaded and @basis[cell] != slate[cell])
+}
+
+// The player's mistakes, apart from the hint's own cell. The basis is without them.
+pub fn Hint.other_mistakes(self, grid: Grid, slate: [Shade]) -> List<Int> {
+  grid.cells_where(
+    cell => cell != @cell and slate[cell] != :unshaded and slate[cell] != @basis[cell]
+  )
 }
 
 // The easiest cell to deduce next. If the slate has mistakes, it's one of those instead.
@@ -38,7 +50,9 @@ pub fn find_mistakes(cave: Cave, slate: [Shade]) -> List<Int> {
     0 <= cell < slate.size and slate[cell] != cave.solution[cell]
   }
 
-  cave.puzzle.cells_where(cell => slate[cell] != :unshaded and slate[cell] != cave.solution[cell])
+  cave.puzzle.grid.cells_where(
+    cell => slate[cell] != :unshaded and slate[cell] != cave.solution[cell]
+  )
 }
 
 // The hint gives its cell's true shade, from a basis that's true too, and it has the very flaw that

@@ -59,17 +59,10 @@ pub fn Puzzle.allows(self, cell: Int, way: Direction) -> Bool {
   @marker(cell)?.points(way) else true
 }
 
-pub fn Puzzle.exit_cells(self) -> List<Int> { @cells_where(cell => @is_exit(cell)) }
+pub fn Puzzle.exit_cells(self) -> List<Int> { @grid.cells_where(cell => @is_exit(cell)) }
 
-pub fn Puzzle.marker_cells(self) -> List<Int> { @cells_where(cell => @marker(cell) is not none) }
-
-pub fn Puzzle.cells_where(self, is_wanted: fn(Int) -> Bool) -> List<Int> {
-  var cells = List<Int>()
-  for cell in 0..@grid.size {
-    if is_wanted(cell) { cells.push(cell) }
-  }
-
-  cells
+pub fn Puzzle.marker_cells(self) -> List<Int> {
+  @grid.cells_where(cell => @marker(cell) is not none)
 }
 
 // The slate as the player gets it, with water only at the exits and markers.

@@ -11,7 +11,7 @@ pub data Route { cells: List<Int>, steps: Int }
 // The most that each cell's distance could turn out to be, going by the water that's shaded.
 pub fn find_ceilings(puzzle: Puzzle, slate: [Shade]) -> List<Int?> {
   var ceilings = List<Int?>.filled_by(slate.size, cell => puzzle.given_distance(cell))
-  var waiting = puzzle.cells_where(cell => ceilings[cell] is not none), at = 0
+  var waiting = puzzle.grid.cells_where(cell => ceilings[cell] is not none), at = 0
   while waiting.get(at) is some(cell) {
     at += 1
     ceiling = 1 + (ceilings[cell] else panic("a cell was queued without a ceiling"))
@@ -91,6 +91,9 @@ pub fn best_hope(puzzle: Puzzle, floors: [Int?], start: Int) -> Route {
 
 // The open cells that are joined to `start` and that have no floor either.
 pub fn pocket_round(grid: Grid, slate: [Shade], floors: [Int?], start: Int) -> List<Int> {
+  require grid.has(start)
+  claim every cell in result { grid.has(cell) }
+
   var pocket: List<Int> = [start], at = 0
   while pocket.get(at) is some(cell) {
     at += 1
@@ -102,4 +105,9 @@ pub fn pocket_round(grid: Grid, slate: [Shade], floors: [Int?], start: Int) -> L
   }
 
   pocket
+}
+
+// Whether a cell of a pocket is beside an open cell that's outside it.
+pub fn is_mouth(grid: Grid, slate: [Shade], pocket: [Int], cell: Int) -> Bool {
+  grid.neighbors(cell).any(next => slate[next] != :rock and not pocket.has(next))
 }

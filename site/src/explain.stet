@@ -1,0 +1,83 @@
+// Contradictions and hints, in words that go with their pictures.
+import ./rules/flaws { Flaw }
+import ./rules/grid { Direction }
+import ./rules/hints { Hint }
+import ./rules/puzzle { Puzzle, Shade, other_shade }
+import ./rules/routes { Route, is_mouth }
+
+pub fn headline(puzzle: Puzzle, slate: [Shade], hint: Hint) -> Text {
+  name = puzzle.grid.name(hint.cell)
+  if slate[hint.cell] == :unshaded { return "{name} must be {hint.shade.name}" }
+  "{name} must be {hint.shade.name}, not {slate[hint.cell].name}"
+}
+
+pub fn explain_hint(puzzle: Puzzle, slate: [Shade], hint: Hint) -> Text {
+  reason = explain_flaw(puzzle, hint.supposed(), hint.flaw)
+  var text = "Suppose that it's {other_shade(hint.shade).name}. Then {reason}"
+  borrowed = hint.borrowed_cells(puzzle.grid, slate).size
+  if borrowed > 0 {
+    text.add(" This looks ahead to {borrowed.with_noun("cell", "cells")} in a dashed frame.")
+  }
+
+  hidden = hint.other_mistakes(puzzle.grid, slate).size
+  if hidden > 0 {
+    text.add(" The picture leaves out {hidden.with_noun("more mistake", "more mistakes")}.")
+  }
+
+  text
+}
+
+// It begins in lower case, to follow some words of the caller's.
+pub fn explain_flaw(puzzle: Puzzle, slate: [Shade], flaw: Flaw) -> Text {
+  name = puzzle.grid.name(flaw.cell)
+  match flaw.fault {
+    :blocked(_) => "the arrow at {name} points into rock."
+    :stranded(pocket) if is_mouth(puzzle.grid, slate, pocket, flaw.cell) =>
+      "the arrow at {name} leads into a dead end, where the only way out is against an arrow."
+    :stranded(_) => "the water at {name} is cut off from every exit."
+    :too_far(hope) => {
+      route = if is_double(puzzle, flaw.cell) {
+        "the best route by one of its ways"
+      } else {
+        "its best route"
+      }
+
+      given = puzzle.given_distance(flaw.cell) else panic("only a distance can be too far")
+      "{name} says {given}, but {route} (dotted) takes {length(puzzle, hope)}."
+    }
+    :shortcut(way, swim, hope) => {
+      found = "a swim {way.name} from {name} (red) reaches open air in {length(puzzle, swim)}"
+      "{found}. {objection(puzzle, flaw.cell, way, swim, hope)}"
+    }
+  }
+}
+
+fn objection(puzzle: Puzzle, cell: Int, way: Direction, swim: Route, hope: Route) -> Text {
+  is_tie = swim.steps == hope.steps
+  if puzzle.given_distance(cell) is some(given) {
+    if is_tie {
+      return "That ties with the marker's {given}, but it has no arrow that way."
+    }
+
+    return "That's a shortcut, since the marker says {given}."
+  }
+
+  if puzzle.allows(cell, way) {
+    return "The arrow's other way (dotted) takes at least {hope.steps}, so they can't tie."
+  }
+
+  if is_tie {
+    "The arrow's way (dotted) takes at least {hope.steps} too, so it isn't strictly better."
+  } else {
+    "That's a shortcut, since the arrow's way (dotted) takes at least {hope.steps}."
+  }
+}
+
+fn length(puzzle: Puzzle, route: Route) -> Text {
+  total = route.steps.with_noun("step", "steps")
+  drawn = route.cells.size - 1
+  if drawn == route.steps { return total }
+  "{total}: {drawn} to the marker at {puzzle.grid.name(route.cells[drawn])}, and then its {route.steps - drawn}"
+}
+
+fn is_double(puzzle: Puzzle, cell: Int) -> Bool { puzzle.marker(cell)?.tied_way is not none }

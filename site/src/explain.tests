@@ -1,0 +1,52 @@
+import ./rules/cave { Cave }
+import ./rules/flaws { simplest_flaw }
+import ./rules/hints { find_hint }
+import ./rules/samples { puzzle_of, slate_of }
+
+fn told(markers: Str, shades: Str) -> Text {
+  (puzzle, slate) = (puzzle_of(markers), slate_of(shades))
+  explain_flaw(puzzle, slate, simplest_flaw(puzzle, slate) else panic("there's no flaw"))
+}
+
+test "water with no way out" {
+  expect told("E . <", "~#~") == "the arrow at C1 points into rock."
+  expect told("E . . .", "~#~.") == "the water at C1 is cut off from every exit."
+  expect told(". < E", "~~~")
+    == "the arrow at B1 leads into a dead end, where the only way out is against an arrow."
+}
+
+test "a route that's too long" {
+  expect told("E . <2 . <3", "~.~.~")
+    == "E1 says 3, but its best route (dotted) takes 4 steps: 2 to the marker at C1, and then its 2."
+  expect told("E ><1 . E", "~~.~")
+    == "B1 says 1, but the best route by one of its ways (dotted) takes 2 steps."
+}
+
+test "a swim that beats or ties a distance" {
+  expect told("E . v6\n. . .", "~~~ ...")
+    == "a swim west from C1 (red) reaches open air in 2 steps. That's a shortcut, since the marker says 6."
+  expect told("E .\n. <2", "~~ .~")
+    == "a swim north from B2 (red) reaches open air in 2 steps. That ties with the marker's 2, but it has no arrow that way."
+}
+
+test "a swim that beats or ties a bare arrow" {
+  expect told("E > . E", "~~.~")
+    == "a swim west from B1 (red) reaches open air in 1 step. That's a shortcut, since the arrow's way (dotted) takes at least 2."
+  expect told("E .\n. <", "~~ .~")
+    == "a swim north from B2 (red) reaches open air in 2 steps. The arrow's way (dotted) takes at least 2 too, so it isn't strictly better."
+  expect told("E >< . E", "~~.~")
+    == "a swim west from B1 (red) reaches open air in 1 step. The arrow's other way (dotted) takes at least 2, so they can't tie."
+}
+
+test "a hint about a mistake owns up to what its picture adds and leaves out" {
+  cave = Cave.of(puzzle_of("E . .\n. . ^\n. < ^<")) else panic("the ring was refused")
+  (puzzle, slate) = (cave.puzzle, slate_of("~.. .~~ .~~"))
+  hint = find_hint(cave, slate) else panic("there's no hint")
+  expect headline(puzzle, slate, hint) == "B2 must be rock, not water"
+  expect explain_hint(puzzle, slate, hint)
+    .ends_with(" This looks ahead to 1 cell in a dashed frame.")
+
+  worse = slate_of("~.# .~~ .~~")
+  expect explain_hint(puzzle, worse, find_hint(cave, worse) else panic("there's no hint"))
+    == "Suppose that it's rock. Then the arrow at C2 points into rock. The picture leaves out 1 more mistake."
+}

@@ -1,0 +1,58 @@
+// The note beside the slate, which says how the dive stands.
+import icons { Icon }
+import ./explain { explain_flaw, explain_hint, headline }
+import ./session
+
+type Tone = plain | hint | flaw | good
+
+live tone = find_tone()
+
+fn find_tone() -> Tone {
+  if session.hint is not none { return :hint }
+  if session.flaw is not none { return :flaw }
+  if session.is_solved or session.lacks_only_rock { :good } else { :plain }
+}
+
+pub view Note() {
+  (puzzle, slate) = (session.puzzle, session.sketch.slate)
+
+  <section class="note" data-tone={@tone.name}>
+    <div role="status">
+      if session.hint is some(hint) {
+        <h3>{headline(puzzle, slate, hint)}</h3>
+        <p>{explain_hint(puzzle, slate, hint)}</p>
+      } else if session.flaw is some(flaw) {
+        <h3>"That can't be right"</h3>
+        <p>"As the slate stands, {explain_flaw(puzzle, slate, flaw)}"</p>
+      } else if session.is_solved {
+        <h3>"Mapped"</h3>
+        <p>"Every marker is true."</p>
+      } else if session.lacks_only_rock {
+        <h3>"Every marker is true"</h3>
+        <p>"You've found all the water, so what's left is rock."</p>
+      } else {
+        <p>{session.dive.advice}</p>
+      }
+    </div>
+    if not session.is_solved { <NoteButtons/> }
+  </section>
+}
+
+// One button takes all three parts, so that it keeps the focus as it changes.
+view NoteButtons() {
+  <div class="row">
+    <button class.primary={@tone is :hint | :good} on.click={session.take_next_step()}>
+      if session.hint is some(hint) {
+        "Shade it as {hint.shade.name}"
+      } else if session.lacks_only_rock {
+        "Fill in the rock"
+      } else {
+        <Icon name={icons.lightbulb}/>
+        "Hint"
+      }
+    </button>
+    if session.hint is not none {
+      <button class="ghost" on.click={session.dismiss_hint()}>"Close"</button>
+    }
+  </div>
+}

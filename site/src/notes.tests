@@ -1,0 +1,90 @@
+import test_tabs { TestColor }
+import ./player { Player, first_dive, first_fresh }
+
+with test_tabs
+
+fn is_red(color: TestColor) -> Bool { color.r > 220 and color.g < 140 and color.b < 120 }
+
+// The cells whose east or south side the red line crosses, such as "B1>" or "B1v".
+fn red_line(player: Player) -> List<Text> {
+  var crossings = List<Text>()
+  for row in 1..=5 {
+    for column in "ABCDE".chars {
+      cell = "{column}{row}"
+      if is_red(player.color(cell, across: 1.0)) { crossings.push("{cell}>") }
+      if is_red(player.color(cell, down: 1.0)) { crossings.push("{cell}v") }
+    }
+  }
+
+  crossings
+}
+
+test "a hint that declares rock draws the shortcut that water would make" {
+  player = first_dive()
+  player.sweep("A1 E1 E5 A5")
+  player.sweep("A2 A3 E3")
+  player.sweep("A2")
+  player.right_click("B2")
+  player.tab.click("Hint")
+  expect player.status()
+    == "D2 must be rock Suppose that it's water. Then a swim north from D3 (red) reaches open air in 2 steps. That's a shortcut, since the marker says 4."
+  expect red_line(player) == ["D1v", "D2v"]
+  expect player.slate() == "~~~~~ .#.~~ ~~~~~ ....~ ~~~~~"
+
+  player.tab.click("Shade it as rock")
+  expect player.slate() == "~~~~~ .#.#~ ~~~~~ ....~ ~~~~~" and red_line(player).is_empty()
+}
+
+test "a hint changes nothing until it's taken, and goes when the slate changes" {
+  player = first_dive()
+  player.tab.click("Hint")
+  expect player.status()
+    == "C1 must be water Suppose that it's rock. Then the arrow at B1 points into rock."
+  player.tab.click("Close")
+  expect player.slate() == first_fresh and player.tab.is_disabled("Undo")
+  player.tab.press("h")
+  player.sweep("A2")
+  expect player.status().starts_with("Each arrow points")
+  player.tab.press("h")
+  player.tab.click("Undo")
+  expect player.status().starts_with("Each arrow points") and player.slate() == first_fresh
+}
+
+test "hints alone finish the dive, and mend a mistake first" {
+  player = first_dive()
+  player.right_click("E2")
+  player.tab.press("h")
+  expect player.status().starts_with("E2 must be water, not rock")
+  for _ in 0..40 { player.tab.press("h") }
+  expect player.status().starts_with("Mapped")
+}
+
+test "a contradiction is drawn as soon as it's made, unless warnings are off" {
+  player = first_dive()
+  player.sweep("B2")
+  expect player.status()
+    == "That can't be right As the slate stands, a swim north from B3 (red) reaches open air in 4 steps: 2 to the marker at B1, and then its 2. That's a shortcut, since the marker says 6."
+  player.tab.hover("Hint")  // This takes the cursor's frame off the line.
+  expect red_line(player) == ["B1v", "B2v"]
+  expect is_red(player.color("B3", across: 0.8)) and not is_red(player.color("B1", across: 0.8))
+  player.tab.click("Warn me of contradictions")
+  expect player.status().starts_with("Each arrow points") and red_line(player).is_empty()
+}
+
+test "a full slate that's wrong says why, even with warnings off" {
+  player = first_dive()
+  player.tab.click("Warn me of contradictions")
+  player.sweep("A4")
+  player.solve_first_dive()
+  expect player.status().starts_with("That can't be right")
+  player.sweep("A4")
+  expect player.status().starts_with("Mapped")
+}
+
+test "once all the water is found, the rock can be filled in" {
+  player = first_dive()
+  player.flood_first_dive()
+  expect player.status().starts_with("Every marker is true")
+  player.tab.click("Fill in the rock")
+  expect player.status().starts_with("Mapped")
+}
