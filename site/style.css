@@ -55,11 +55,29 @@ body {
 }
 
 .heading { grid-area: heading }
+
+.heading p {
+  color: var(--amber);
+  font-size: 0.78rem;
+  font-weight: 600;
+  letter-spacing: 0.12em;
+  text-transform: uppercase;
+}
+
 .heading h2 { font: 500 2.1rem / 1.15 var(--font-heading); letter-spacing: 0 }
 
 /* The slate */
 
 .stage { grid-area: stage }
+
+.charting {
+  display: grid;
+  place-content: center;
+  justify-items: center;
+  gap: 0.75rem;
+  aspect-ratio: 1;
+  color: var(--muted-foreground);
+}
 
 #board {
   display: block;
@@ -136,6 +154,50 @@ body {
 .note h3 { margin-bottom: 0.35rem; color: var(--tone); font-size: 1.3rem; letter-spacing: 0 }
 
 .aids { display: grid; gap: 0.6rem; color: var(--muted-foreground) }
+
+/* The dialogs */
+
+dialog > header { display: flex; align-items: center; justify-content: space-between }
+dialog h2 { font: 500 1.6rem var(--font-heading); letter-spacing: 0 }
+dialog.picker { width: min(60rem, 100vw - 1.5rem); max-width: none }
+
+.listed {
+  display: grid;
+  grid-template-columns: repeat(auto-fill, minmax(min(8rem, 28%), 1fr));
+  gap: 0.5rem;
+  padding: 0;
+  list-style: none;
+}
+
+.listed li { margin: 0 }
+
+.dive-card {
+  display: grid;
+  align-content: start;
+  width: 100%;
+  height: 100%;
+  padding: 0.45rem;
+  border-radius: var(--radius);
+  text-align: start;
+  white-space: normal;
+}
+
+.dive-card:hover { background: #183a4d }
+.dive-card[aria-current] { box-shadow: inset 0 0 0 2px var(--amber) }
+.dive-card canvas { width: 100%; aspect-ratio: 1; margin-bottom: 0.4rem; border-radius: 6px }
+.dive-card small { color: var(--muted-foreground) }
+.dive-card.mapped small { color: var(--mint) }
+
+.uncharted {
+  display: flex;
+  flex-wrap: wrap;
+  align-items: center;
+  gap: 0.5rem;
+  padding-top: 1rem;
+  border-top: 1px solid var(--border);
+}
+
+.uncharted p { flex: 1 0 16rem }
 
 @media (max-width: 48rem) {
   .page { width: auto; max-width: 36rem; padding-inline: 0.75rem }

@@ -1,30 +1,56 @@
+import icons { Icon }
 import site
 import widgets/shortcuts
+import widgets/toasts
 import ./board { Board }
 import ./commands { commands, obey }
 import ./notes { Note }
+import ./picker { Picker }
 import ./session
 import ./tools { AidSwitches, Edits, Pencils }
+import ./voyage
 
 const config = site.Config { base: "./" }
 
 view Page() {
   var listener = shortcuts.Listener()
+  var is_picking = false
 
   <div
     class="page dark"
-    on.keydown={if @listener.press(event, commands) is some(order) { obey(order) }}
+    on.keydown={
+      if voyage.is_ready and @listener.press(event, commands) is some(order) { obey(order) }
+    }
   >
-    <header class="masthead"><h1>"Arrows Toward Open Air"</h1></header>
+    <header class="masthead">
+      <h1>"Arrows Toward Open Air"</h1>
+      <button class="ghost" on.click={@is_picking = true}>
+        <Icon name={icons.map}/><span>"Dives"</span>
+      </button>
+    </header>
     <main class="dive">
-      <hgroup class="heading"><h2>{session.dive.name}</h2></hgroup>
-      <div class="stage"><Board/></div>
-      <div class="panel">
-        <Pencils/>
-        <Note/>
-        <Edits/>
-        <AidSwitches/>
-      </div>
+      if voyage.is_ready { <Dive/> } else { <Charting/> }
     </main>
+    if @is_picking { <Picker on.close={@is_picking = false}/> }
+    <toasts.ToastList/>
   </div>
+}
+
+view Dive() {
+  <title>"{session.id.title()} · Arrows Toward Open Air"</title>
+  <hgroup class="heading">
+    <p>{session.id.series()}</p>
+    <h2>{session.id.title()}</h2>
+  </hgroup>
+  <div class="stage"><Board/></div>
+  <div class="panel">
+    <Pencils/>
+    <Note/>
+    <Edits/>
+    <AidSwitches/>
+  </div>
+}
+
+view Charting() {
+  <div class="stage charting"><span class="spinner"></span><p>"Laying the guideline…"</p></div>
 }

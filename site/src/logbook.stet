@@ -1,13 +1,52 @@
 // What's kept in the browser from one visit to the next.
 import json { Json }
 import storage
+import ./rules/dive_id { DiveId }
+import ./rules/notation { read_slate, write_slate }
+import ./rules/puzzle { Slate }
+import ./rules/sketch { Sketch }
+import ./session
 
 pub data Aids { distances: Bool = true, warnings: Bool = true }
 Aids is Json
 
+// Dives are named by their codes. One stays `mapped` even if its slate is wiped for another go.
+data Book { slates: Map<Text, Text> = Map(), mapped: List<Text> = [], last_opened: Text = "1" }
+Book is Json
+
 live saved_aids = storage.slot("open-air.aids", Aids {})
+
+live book =
+  storage.slot("open-air.logbook", Book {}, on.outside_change: session.adopt_saved_slate())
+
 pub live aids = @saved_aids.value
 
 pub fn show_distances(is_on: Bool) { @saved_aids.change(it => it.distances = is_on) }
 
 pub fn show_warnings(is_on: Bool) { @saved_aids.change(it => it.warnings = is_on) }
+
+pub fn last_opened() -> DiveId { DiveId.read(@book.value.last_opened) else :listed(1) }
+
+pub fn is_mapped(id: DiveId) -> Bool { @book.value.mapped.has(id.code()) }
+
+// It's empty if nothing is saved, or nothing that can be read.
+pub fn saved_slate(id: DiveId) -> Slate {
+  read_slate(@book.value.slates.get(id.code()) else "") else []
+}
+
+pub fn note_opening(id: DiveId) {
+  if id != last_opened() { @book.change(it => it.last_opened = id.code()) }
+}
+
+pub fn save(id: DiveId, sketch: Sketch) {
+  code = id.code()
+  @book.change(it => {
+    if sketch.is_fresh() {
+      _ = it.slates.swap_remove(code)
+    } else {
+      it.slates[code] = write_slate(sketch.slate)
+    }
+
+    if sketch.is_solved() and not it.mapped.has(code) { it.mapped.push(code) }
+  })
+}

@@ -2,6 +2,7 @@
 import icons { Icon }
 import ./explain { explain_flaw, explain_hint, headline }
 import ./session
+import ./voyage
 
 type Tone = plain | hint | flaw | good
 
@@ -31,10 +32,10 @@ pub view Note() {
         <h3>"Every marker is true"</h3>
         <p>"You've found all the water, so what's left is rock."</p>
       } else {
-        <p>{session.dive.advice}</p>
+        <p>{session.id.advice()}</p>
       }
     </div>
-    if not session.is_solved { <NoteButtons/> }
+    if session.is_solved { <Onward/> } else { <NoteButtons/> }
   </section>
 }
 
@@ -54,5 +55,14 @@ view NoteButtons() {
     if session.hint is not none {
       <button class="ghost" on.click={session.dismiss_hint()}>"Close"</button>
     }
+  </div>
+}
+
+view Onward() {
+  <div class="row">
+    <button class="primary" on.click={voyage.go_to(session.id.next(voyage.new_seed()))}>
+      "Next dive"
+      <Icon name={icons.arrow_right}/>
+    </button>
   </div>
 }

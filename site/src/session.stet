@@ -1,6 +1,8 @@
 // The dive that's open, and all the ways in which its slate is changed.
 import extra/undo
 import ./logbook
+import ./rules/cave { Cave }
+import ./rules/dive_id { DiveId }
 import ./rules/dives { dives }
 import ./rules/flaws { simplest_flaw }
 import ./rules/grid { Direction }
@@ -11,7 +13,8 @@ import ./rules/sketch { Sketch, Stroke }
 // A stroke that's still under way. It becomes one step of the history when it ends.
 data Drag { stroke: Stroke, before: Sketch }
 
-pub var dive = dives[0]
+pub var has_opened = false
+pub var id = DiveId.listed(1)
 pub var sketch = Sketch(dives[0].cave())
 pub var history = undo.History<Sketch>.new()
 pub var pencil = Shade.water
@@ -35,6 +38,27 @@ pub live flaw = if not @is_dragging and (logbook.aids.warnings or @sketch.unshad
   simplest_flaw(@puzzle, @sketch.slate)
 } else {
   none
+}
+
+pub fn open(next: DiveId, take cave: Cave) {
+  @has_opened = true
+  @id = next
+  @cursor = none
+  start_from(Sketch(cave, saved: logbook.saved_slate(next)))
+  logbook.note_opening(next)
+}
+
+// Takes up what another tab has done to this dive. The history goes, or Undo would erase that work.
+pub fn adopt_saved_slate() {
+  saved = Sketch(@sketch.cave, saved: logbook.saved_slate(@id))
+  if saved != (@drag?.before else @sketch) { start_from(saved) }
+}
+
+fn start_from(take next: Sketch) {
+  @sketch = next
+  @drag = none
+  @hint = none
+  @history.clear()
 }
 
 pub fn pick_pencil(shade: Shade) { @pencil = shade }
@@ -70,7 +94,9 @@ pub fn extend_stroke(cell: Int) {
 
 pub fn end_stroke() {
   finished = @drag.take() else return
-  if finished.before != @sketch { @history.record(finished.before) }
+  if finished.before == @sketch { return }
+  @history.record(finished.before)
+  note_change()
 }
 
 pub fn cancel_stroke() {
@@ -80,14 +106,12 @@ pub fn cancel_stroke() {
 
 pub fn undo_step() {
   end_stroke()
-  @hint = none
-  @history.undo(edit @sketch)
+  if @history.undo(edit @sketch) { note_change() }
 }
 
 pub fn redo_step() {
   end_stroke()
-  @hint = none
-  @history.redo(edit @sketch)
+  if @history.redo(edit @sketch) { note_change() }
 }
 
 pub fn wipe() { change_to(Sketch(@sketch.cave)) }
@@ -108,6 +132,12 @@ pub fn dismiss_hint() { @hint = none }
 
 fn change_to(take next: Sketch) {
   end_stroke()
+  if next == @sketch { return }
+  @history.record(replace(edit @sketch, next))
+  note_change()
+}
+
+fn note_change() {
   @hint = none
-  if next != @sketch { @history.record(replace(edit @sketch, next)) }
+  logbook.save(@id, @sketch)
 }

@@ -1,0 +1,82 @@
+// Choosing a dive.
+import browser
+import icons { Icon }
+import widgets/dialog
+import ./draw/pen { prepare }
+import ./draw/slate { draw_clues, draw_ground }
+import ./logbook
+import ./rules/chart { Grade, plan_for }
+import ./rules/dive_id { DiveId, grade_title }
+import ./rules/dives { dives }
+import ./rules/puzzle { Puzzle, Slate }
+import ./rules/sketch { fits }
+import ./session
+import ./voyage
+
+pub view Picker(on.close) {
+  fn choose(id: DiveId) {
+    voyage.go_to(id)
+    on.close()
+  }
+
+  <dialog.Dialog class="picker" aria-label="Dives" on.close={on.close()}>
+    <header>
+      <h2>"Dives"</h2>
+      <button class="ghost icon" aria-label="Close" on.click={on.close()}>
+        <Icon name={icons.x}/>
+      </button>
+    </header>
+    <ol class="listed">
+      for number in 1..=dives.size {
+        <li><DiveCard number={number} on.pick={choose(:listed(number))}/></li>
+      }
+    </ol>
+    <div class="uncharted">
+      <p><strong>"Uncharted."</strong> " A new cave every time."</p>
+      for grade in Grade.all {
+        grid = plan_for(grade).grid
+        <button on.click={choose(:uncharted(grade, voyage.new_seed()))}>
+          "{grade_title(grade)} {grid.width} × {grid.height}"
+        </button>
+      }
+    </div>
+  </dialog.Dialog>
+}
+
+view DiveCard(number: Int, on.pick) {
+  id = DiveId.listed(number)
+  puzzle = dives[number - 1].puzzle
+  saved = logbook.saved_slate(id)
+  is_started = fits(puzzle, saved)
+  progress = if logbook.is_mapped(id) {
+    "Mapped"
+  } else if is_started {
+    "Started"
+  } else {
+    "{puzzle.grid.width} × {puzzle.grid.height}"
+  }
+
+  <button
+    class="plain dive-card"
+    class.mapped={logbook.is_mapped(id)}
+    aria-current={if id == session.id { "true" }}
+    aria-label="{id.title()}, {progress}"
+    autofocus={id == session.id}
+    on.click={on.pick()}
+  >
+    <canvas
+      on.mount={
+        await paint_preview(element, puzzle, if is_started { saved } else { puzzle.fresh_slate() })
+      }
+    ></canvas>
+    <span>{id.title()}</span>
+    <small>"{number} · {progress}"</small>
+  </button>
+}
+
+fn paint_preview(canvas: HTMLCanvasElement, take puzzle: Puzzle, take slate: Slate) {
+  await next_draw()
+  pen = prepare(canvas, puzzle.grid) else return
+  draw_ground(pen, puzzle, slate)
+  draw_clues(pen, puzzle, slate, none)
+}

@@ -1,0 +1,95 @@
+import test_tabs { css, open_blank_tab, open_tab, wait }
+import ./player { Player, first_dive, first_fresh }
+
+with test_tabs
+
+fn heading(player: Player) -> Text { player.tab.texts(css(".heading")).join("") }
+
+test "a slate is kept through a reload, and while another dive is open" {
+  player = first_dive()
+  player.sweep("A1 A2")
+  player.tab.reload()
+  expect player.slate() == "~~.~. ~.... .~.~. ....~ ~.~.."
+
+  player.tab.click("Dives")
+  player.tab.click("Even Split, 5 × 5")
+  expect heading(player) == "Dive 3 of 12 Even Split" and player.tab.address() == "/?dive=3"
+  expect player.slate() == ".~.~. ~...~ ..~.. ~.... .~.~."
+  player.sweep("C2")
+  player.tab.back()
+  expect player.slate() == "~~.~. ~.... .~.~. ....~ ~.~.."
+  expect player.tab.is_disabled("Undo")
+}
+
+test "a visit with no dive in its address picks up the last one" {
+  player = Player { tab: open_tab("/?dive=2") }
+  player.tab.visit("/")
+  expect heading(player) == "Dive 2 of 12 The Long Way Round"
+}
+
+test "a link to no dive says so" {
+  player = Player { tab: open_tab("/?dive=99") }
+  expect player.tab.is_visible("That link doesn't lead to a dive.")
+  expect heading(player) == "Dive 1 of 12 Daylight Zone"
+}
+
+test "the list shows which dives are started, and a wipe doesn't unmap one" {
+  player = first_dive()
+  player.solve_first_dive()
+  player.tab.click("Next dive")
+  expect heading(player) == "Dive 2 of 12 The Long Way Round"
+  player.sweep("C1")
+  player.tab.back()
+  player.tab.click("Wipe")
+  player.tab.click("Dives")
+  expect player.tab.texts(css(".dive-card small"))[..4]
+    == ["1 · Mapped", "2 · Started", "3 · 5 × 5", "4 · 6 × 6"]
+}
+
+test "an uncharted cave is new each time, and its address brings the same one back" {
+  player = Player { tab: open_tab("/?dive=cavern-1"), side: 6 }
+  wait(1s)
+  expect heading(player) == "Uncharted cave Cavern 1"
+  expect player.slate() == ".....~ ~.~~~. .....~ .~.~.. .....~ ~~...~"
+
+  player.tab.click("Dives")
+  player.tab.click("Cavern 6 × 6")
+  wait(1s)
+  (address, slate) = (player.tab.address(), player.slate())
+  expect address.starts_with("/?dive=cavern-") and address != "/?dive=cavern-1"
+  friend = Player { tab: open_tab(address, browser: "friend"), side: 6 }
+  wait(1s)
+  expect friend.slate() == slate
+}
+
+test "two tabs share a dive, and neither can undo the other's work" {
+  (first, second) = (first_dive(), first_dive())
+  first.sweep("A1")
+  second.sweep("A2")
+  expect first.slate() == "~~.~. ~.... .~.~. ....~ ~.~.."
+  expect first.tab.is_disabled("Undo") and second.tab.is_enabled("Undo")
+}
+
+test "another tab's work on another dive leaves this one's history alone" {
+  (first, second) = (first_dive(), Player { tab: open_tab("/?dive=2") })
+  first.sweep("A1")
+  second.sweep("C1")
+  first.tab.click("Undo")
+  second.tab.reload()
+  expect first.slate() == first_fresh and second.slate().starts_with(".~~.~")
+}
+
+test "a logbook that's been spoiled doesn't stop the game" {
+  tab = open_blank_tab()
+  spoiled = each("[", `{"slates":{"1":"#########################"},"last_opened":"x"}`)
+  tab.store(:local, "open-air.logbook", spoiled)
+  tab.visit("/")
+  expect Player { tab }.slate() == first_fresh
+}
+
+test "the game goes on if nothing can be saved" {
+  player = first_dive()
+  player.tab.set_storage_full(true)
+  player.solve_first_dive()
+  expect player.tab.is_visible("Mapped")
+}
