@@ -91,6 +91,8 @@ body {
   -webkit-tap-highlight-color: transparent;
 }
 
+#board.lit { cursor: default; touch-action: auto }
+
 .readout {
   min-height: 1.5em;
   margin-top: 0.6rem;

@@ -1,9 +1,7 @@
 // The canvas, and what the pointer and the arrow keys do on it.
 import browser
 import ./draw/layout { Point, cell_under, from_canvas }
-import ./draw/pen { prepare }
-import ./draw/scene { Scene, draw_scene }
-import ./logbook
+import ./painter
 import ./rules/puzzle { other_shade }
 import ./session
 import ./wording { describe_cell }
@@ -69,31 +67,14 @@ fn press_key(event: KeyEvent) {
   event.prevent_default()
 }
 
-live scene = Scene {
-  sketch: session.sketch,
-  cursor: session.cursor,
-  shows_distances: logbook.aids.distances,
-  flaw: session.flaw,
-  hint: session.hint,
-}
-
 pub view Board() {
-  var width = 0
-
-  task paint {
-    restart on @scene, @width
-
-    await next_draw()
-    pen = prepare(document.element("canvas#board"), session.puzzle.grid) else return
-    draw_scene(pen, @scene)
-  }
-
   <canvas
     id="board"
     role="application"
     tabindex="0"
     aria-label="The slate. Move with the arrow keys, and press W for water or R for rock."
-    on.mount={ResizeObserver(_ => @width = element.client_width).observe(element)}
+    class.lit={session.is_solved}
+    on.mount={painter.watch_size(element)}
     on.pointerdown={press(event)}
     on.pointermove={move(event)}
     on.pointerup={release(event, true)}
@@ -102,6 +83,7 @@ pub view Board() {
     on.contextmenu={event.prevent_default()}
     on.keydown={press_key(event)}
   ></canvas>
+  <painter.Painter/>
   <p class="readout" aria-live="polite">
     if session.cursor is some(cell) {
       {describe_cell(session.puzzle, session.sketch.slate, cell)}

@@ -1,8 +1,10 @@
 // The note beside the slate, which says how the dive stands.
 import icons { Icon }
 import ./explain { explain_flaw, explain_hint, headline }
+import ./lamplight
 import ./session
 import ./voyage
+import ./wording { describe_cave }
 
 type Tone = plain | hint | flaw | good
 
@@ -27,7 +29,7 @@ pub view Note() {
         <p>"As the slate stands, {explain_flaw(puzzle, slate, flaw)}"</p>
       } else if session.is_solved {
         <h3>"Mapped"</h3>
-        <p>"Every marker is true."</p>
+        <p>{describe_cave(session.sketch.cave)}</p>
       } else if session.lacks_only_rock {
         <h3>"Every marker is true"</h3>
         <p>"You've found all the water, so what's left is rock."</p>
@@ -58,11 +60,20 @@ view NoteButtons() {
   </div>
 }
 
+// This button appears where the one that finished the map was, so it ignores a double click.
+fn go_on(event: PointerEvent) {
+  if event.click_count < 2 { voyage.go_to(session.id.next(voyage.new_seed())) }
+}
+
 view Onward() {
   <div class="row">
-    <button class="primary" on.click={voyage.go_to(session.id.next(voyage.new_seed()))}>
+    <button class="primary" on.click={go_on(event)}>
       "Next dive"
       <Icon name={icons.arrow_right}/>
+    </button>
+    <button on.click={if lamplight.is_touring { lamplight.stop() } else { lamplight.start() }}>
+      <Icon name={icons.flashlight}/>
+      if lamplight.is_touring { "Skip the tour" } else { "Tour again" }
     </button>
   </div>
 }

@@ -2,12 +2,14 @@
 import browser
 import icons { Icon }
 import widgets/dialog
+import ./draw/cavern { draw_cavern }
 import ./draw/pen { prepare }
 import ./draw/slate { draw_clues, draw_ground }
 import ./logbook
 import ./rules/chart { Grade, plan_for }
 import ./rules/dive_id { DiveId, grade_title }
 import ./rules/dives { dives }
+import ./rules/judge { is_solution }
 import ./rules/puzzle { Puzzle, Slate }
 import ./rules/sketch { fits }
 import ./session
@@ -76,7 +78,8 @@ view DiveCard(number: Int, on.pick) {
 
 fn paint_preview(canvas: HTMLCanvasElement, take puzzle: Puzzle, take slate: Slate) {
   await next_draw()
-  pen = prepare(canvas, puzzle.grid) else return
+  pen = prepare(canvas, canvas.client_width, puzzle.grid) else return
+  if is_solution(puzzle, slate) { return draw_cavern(pen, puzzle, slate) }
   draw_ground(pen, puzzle, slate)
   draw_clues(pen, puzzle, slate, none)
 }

@@ -1,5 +1,6 @@
 // The dive that's open, and all the ways in which its slate is changed.
 import extra/undo
+import ./lamplight
 import ./logbook
 import ./rules/cave { Cave }
 import ./rules/dive_id { DiveId }
@@ -59,6 +60,7 @@ fn start_from(take next: Sketch) {
   @drag = none
   @hint = none
   @history.clear()
+  lamplight.stop()
 }
 
 pub fn pick_pencil(shade: Shade) { @pencil = shade }
@@ -140,4 +142,5 @@ fn change_to(take next: Sketch) {
 fn note_change() {
   @hint = none
   logbook.save(@id, @sketch)
+  if @sketch.is_solved() { lamplight.celebrate() } else { lamplight.stop() }
 }

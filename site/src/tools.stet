@@ -12,7 +12,11 @@ pub view Pencils() {
 }
 
 view Pencil(shade: Shade, label: Str) {
-  <button aria-pressed={session.pencil == shade} on.click={session.pick_pencil(shade)}>
+  <button
+    aria-pressed={session.pencil == shade}
+    disabled={session.is_solved}
+    on.click={session.pick_pencil(shade)}
+  >
     <span class="swatch {shade.name}"></span>
     {label}
   </button>

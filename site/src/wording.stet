@@ -1,4 +1,6 @@
-// What the page says about cells.
+// What the page says about cells and finished caves.
+import ./rules/cave { Cave }
+import ./rules/passages { count_loops }
 import ./rules/puzzle { Marker, Puzzle, Shade }
 import ./rules/survey { measure }
 
@@ -11,6 +13,7 @@ pub fn describe_cell(puzzle: Puzzle, slate: [Shade], cell: Int) -> Text {
   if slate[cell] != :water { return "{name}: {slate[cell].name}." }
 
   progress = match measure(puzzle, slate)[cell] {
+    some(distance) if not slate.has(:unshaded) => "It's {steps(distance)} from open air."
     some(distance) => "So far it's {steps(distance)} from open air."
     none => "It isn't joined to an exit yet."
   }
@@ -27,4 +30,11 @@ fn describe_marker(marker: Marker) -> Text {
   } else {
     "{kind} {ways}"
   }
+}
+
+pub fn describe_cave(cave: Cave) -> Text {
+  puzzle = cave.puzzle
+  farthest = measure(puzzle, cave.solution).filter_map(distance => distance).max() else 0
+  loops = count_loops(puzzle.grid, cave.solution).with_noun("loop", "loops")
+  "All {puzzle.marker_cells().size} markers are true. The cave has {loops}, and its farthest water is {steps(farthest)} from open air."
 }

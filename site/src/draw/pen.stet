@@ -8,9 +8,10 @@ import ./outline { outlines }
 
 pub type Pen = CanvasRenderingContext2D
 
-// Wipes a square canvas, fits its pixels to the screen's, and scales it to the layout's units.
-pub fn prepare(canvas: HTMLCanvasElement, grid: Grid) -> Pen? {
-  pixels = (F64(canvas.client_width) * window.device_pixel_ratio).round().to_int_clamped(1, 2400)
+// Wipes a square canvas, gives it the screen's pixels for a `width` in CSS pixels, and scales it to
+// the layout's units.
+pub fn prepare(canvas: HTMLCanvasElement, width: Int, grid: Grid) -> Pen? {
+  pixels = (F64(width) * window.device_pixel_ratio).round().to_int_clamped(1, 2400)
   if canvas.width != pixels or canvas.height != pixels {
     canvas.width = pixels
     canvas.height = pixels
