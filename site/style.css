@@ -26,6 +26,8 @@ body {
   --background: #0a1d29;
   --card: #102836;
   --popover: #0c2230;
+  --secondary: #1d4154;
+  --accent: #183a4d;
   --border: #26465a;
   --muted-foreground: #9db9c7;
   width: fit-content;
@@ -42,7 +44,7 @@ body {
 }
 
 .masthead h1 {
-  margin-inline-end: auto;
+  margin: 0 auto 0 0;
   font-size: 1.45rem;
   font-weight: 500;
   letter-spacing: 0;
@@ -107,7 +109,7 @@ body {
   grid-area: panel;
   display: flex;
   flex-direction: column;
-  gap: 0.85rem;
+  gap: 0.75rem;
 }
 
 .pencils, .edits { display: flex; gap: 0.5rem }
@@ -116,7 +118,7 @@ body {
 .pencils button {
   height: 3.1rem;
   gap: 0.6rem;
-  border-color: var(--border);
+  border: 1px solid var(--border);
   background: var(--card);
   font-size: 1rem;
 }
@@ -124,7 +126,7 @@ body {
 .pencils button[aria-pressed="true"] {
   border-color: var(--amber);
   box-shadow: inset 0 0 0 1px var(--amber);
-  background: #183a4d;
+  background: var(--accent);
 }
 
 .swatch { width: 1.5rem; aspect-ratio: 1; border-radius: 0.45rem }
@@ -141,7 +143,7 @@ body {
   flex-direction: column;
   justify-content: space-between;
   gap: 0.85rem;
-  min-height: 14rem;
+  min-height: 13.5rem;
   padding: 1rem 1.1rem;
   border: 1px solid var(--tone);
   border-radius: var(--radius);
@@ -155,13 +157,17 @@ body {
 .note[data-tone="good"] { --tone: var(--mint) }
 .note h3 { margin-bottom: 0.35rem; color: var(--tone); font-size: 1.3rem; letter-spacing: 0 }
 
-.aids { display: grid; gap: 0.6rem; color: var(--muted-foreground) }
+.key { display: grid; gap: 0.35rem; margin: 0; padding: 0; list-style: none }
+.key li { display: flex; align-items: center; gap: 0.7rem; margin: 0 }
+.key canvas { flex: none; width: 2rem; aspect-ratio: 1; border-radius: 0.45rem }
+
+.aids { display: grid; gap: 0.6rem; margin-top: 0.4rem; color: var(--muted-foreground) }
 
 /* The dialogs */
 
 dialog > header { display: flex; align-items: center; justify-content: space-between }
 dialog h2 { font: 500 1.6rem var(--font-heading); letter-spacing: 0 }
-dialog.picker { width: min(60rem, 100vw - 1.5rem); max-width: none }
+dialog.overlay { width: min(60rem, 100vw - 1.5rem); max-width: none }
 
 .listed {
   display: grid;
@@ -184,7 +190,7 @@ dialog.picker { width: min(60rem, 100vw - 1.5rem); max-width: none }
   white-space: normal;
 }
 
-.dive-card:hover { background: #183a4d }
+.dive-card:hover { background: var(--accent) }
 .dive-card[aria-current] { box-shadow: inset 0 0 0 2px var(--amber) }
 .dive-card canvas { width: 100%; aspect-ratio: 1; margin-bottom: 0.4rem; border-radius: 6px }
 .dive-card small { color: var(--muted-foreground) }
@@ -199,7 +205,16 @@ dialog.picker { width: min(60rem, 100vw - 1.5rem); max-width: none }
   border-top: 1px solid var(--border);
 }
 
-.uncharted p { flex: 1 0 16rem }
+.uncharted p { flex: 1 0 16rem; margin: 0 }
+
+.help {
+  display: grid;
+  grid-template-columns: repeat(auto-fit, minmax(min(20rem, 100%), 1fr));
+  gap: 1rem 2.5rem;
+  font-size: 0.95rem;
+}
+
+.help .key { margin-bottom: 1rem }
 
 @media (max-width: 48rem) {
   .page { width: auto; max-width: 36rem; padding-inline: 0.75rem }

@@ -4,6 +4,7 @@ import widgets/shortcuts
 import widgets/toasts
 import ./board { Board }
 import ./commands { commands, obey }
+import ./help { Help, Key }
 import ./notes { Note }
 import ./picker { Picker }
 import ./session
@@ -15,6 +16,7 @@ const config = site.Config { base: "./" }
 view Page() {
   var listener = shortcuts.Listener()
   var is_picking = false
+  var is_helping = false
 
   <div
     class="page dark"
@@ -27,11 +29,15 @@ view Page() {
       <button class="ghost" on.click={@is_picking = true}>
         <Icon name={icons.map}/><span>"Dives"</span>
       </button>
+      <button class="ghost" aria-label="How to play" on.click={@is_helping = true}>
+        <Icon name={icons.book_open}/><span class="wide-only">"How to play"</span>
+      </button>
     </header>
     <main class="dive">
       if voyage.is_ready { <Dive/> } else { <Charting/> }
     </main>
     if @is_picking { <Picker on.close={@is_picking = false}/> }
+    if @is_helping { <Help on.close={@is_helping = false}/> }
     <toasts.ToastList/>
   </div>
 }
@@ -47,6 +53,7 @@ view Dive() {
     <Pencils/>
     <Note/>
     <Edits/>
+    <Key/>
     <AidSwitches/>
   </div>
 }

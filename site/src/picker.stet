@@ -1,11 +1,10 @@
 // Choosing a dive.
 import browser
-import icons { Icon }
-import widgets/dialog
 import ./draw/cavern { draw_cavern }
 import ./draw/pen { prepare }
 import ./draw/slate { draw_clues, draw_ground }
 import ./logbook
+import ./overlay { Overlay }
 import ./rules/chart { Grade, plan_for }
 import ./rules/dive_id { DiveId, grade_title }
 import ./rules/dives { dives }
@@ -21,13 +20,7 @@ pub view Picker(on.close) {
     on.close()
   }
 
-  <dialog.Dialog class="picker" aria-label="Dives" on.close={on.close()}>
-    <header>
-      <h2>"Dives"</h2>
-      <button class="ghost icon" aria-label="Close" on.click={on.close()}>
-        <Icon name={icons.x}/>
-      </button>
-    </header>
+  <Overlay title="Dives" on.close={on.close()}>
     <ol class="listed">
       for number in 1..=dives.size {
         <li><DiveCard number={number} on.pick={choose(:listed(number))}/></li>
@@ -42,7 +35,7 @@ pub view Picker(on.close) {
         </button>
       }
     </div>
-  </dialog.Dialog>
+  </Overlay>
 }
 
 view DiveCard(number: Int, on.pick) {
@@ -72,7 +65,7 @@ view DiveCard(number: Int, on.pick) {
       }
     ></canvas>
     <span>{id.title()}</span>
-    <small>"{number} · {progress}"</small>
+    <small>"Dive {number} · {progress}"</small>
   </button>
 }
 

@@ -24,7 +24,7 @@ test "a slate is kept through a reload, and while another dive is open" {
 test "a visit with no dive in its address picks up the last one" {
   player = Player { tab: open_tab("/?dive=2") }
   player.tab.visit("/")
-  expect heading(player) == "Dive 2 of 12 The Long Way Round"
+  expect heading(player) == "Dive 2 of 12 The Long Way"
 }
 
 test "a link to no dive says so" {
@@ -37,13 +37,13 @@ test "the list shows which dives are started, and a wipe doesn't unmap one" {
   player = first_dive()
   player.solve_first_dive()
   player.tab.click("Next dive")
-  expect heading(player) == "Dive 2 of 12 The Long Way Round"
+  expect heading(player) == "Dive 2 of 12 The Long Way"
   player.sweep("C1")
   player.tab.back()
   player.tab.click("Wipe")
   player.tab.click("Dives")
   expect player.tab.texts(css(".dive-card small"))[..4]
-    == ["1 · Mapped", "2 · Started", "3 · 5 × 5", "4 · 6 × 6"]
+    == ["Dive 1 · Mapped", "Dive 2 · Started", "Dive 3 · 5 × 5", "Dive 4 · 6 × 6"]
 }
 
 test "an uncharted cave is new each time, and its address brings the same one back" {

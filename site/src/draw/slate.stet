@@ -9,7 +9,7 @@ import ./layout { Point, cell_size, center, margin, span }
 import ./pen { Pen, cover, line, stroke, trace_shade, write }
 
 const slate_color = "#efeadb"
-const water_color = "#1f86b4"
+pub const water_color = "#1f86b4"
 const rock_color = "#48443f"
 const pencil_color = "#5f5a50"
 

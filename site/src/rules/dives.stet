@@ -15,7 +15,7 @@ pub fn Dive.cave(self) -> Cave { Cave.of(@puzzle) else panic("a dive can't be re
 pub const dives: List<Dive> = [
   dive(
     "Daylight Zone",
-    "Each arrow points along the shortest swim to an exit, and its number counts the steps. Start by shading water in front of each arrow.",
+    "Each arrow points along the shortest swim to an exit. Shade every cell as water or rock to make them all true. Start with water in front of each arrow.",
     """
       .    >2   .    E    .
       .    .    .    .    .
@@ -25,7 +25,7 @@ pub const dives: List<Dive> = [
       """,
   ),
   dive(
-    "The Long Way Round",
+    "The Long Way",
     "If water in a cell would let a marker reach an exit in fewer steps than it says, that cell is rock.",
     """
       .    >5   .    .    v2

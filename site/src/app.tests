@@ -1,0 +1,38 @@
+import test_tabs { css, open_tab, role, wait }
+import ./player { Player, board, first_dive, first_fresh }
+
+with test_tabs
+
+test "the rules open in a dialog, which keeps its keys from the slate" {
+  player = first_dive()
+  player.tab.click("How to play")
+  expect player.tab.has_text(role(:dialog), "There's exactly one solution")
+  player.tab.press("h")
+  player.tab.press("escape")
+  expect player.tab.count(role(:dialog)) == 0
+  expect player.status().starts_with("Each arrow points")
+}
+
+test "on a phone, the slate, the pencils and a hint are all in view" {
+  tab = open_tab("/?dive=12")
+  tab.resize(390, 800, pixel_ratio: 2.0)
+  tab.click("Hint")
+  expect not tab.overflows_horizontally(css("html"))
+  (slate, note) = (tab.bounding_box(board()), tab.bounding_box(css(".note")))
+  expect slate.width > 350.0 and slate.y > 0.0 and note.y + note.height <= 800.0
+  tab.click("Dives")
+  expect not tab.overflows_horizontally(role(:dialog))
+}
+
+test "the slate is drawn again, and still shaded in the right place, after a resize" {
+  player = first_dive()
+  player.tab.resize(500, 900)
+  expect player.slate() == first_fresh
+  player.sweep("E5")
+  expect player.slate() == ".~.~. ..... .~.~. ....~ ~.~.~"
+}
+
+test "random steps don't make the page panic" {
+  set_time_limit(120s)
+  open_tab("/").run_random_steps(60)
+}

@@ -1,0 +1,70 @@
+// The key to the slate's symbols, and the rules in full.
+import browser
+import widgets/shortcuts
+import ./commands { commands }
+import ./draw/clues { draw_marker, draw_sun }
+import ./draw/layout { center }
+import ./draw/pen { cover, prepare }
+import ./draw/slate { water_color }
+import ./rules/grid { Grid }
+import ./rules/puzzle { Clue, Marker }
+import ./overlay { Overlay }
+
+pub view Key() {
+  <ul class="key" aria-label="Key">
+    <Symbol clue={:exit}>"An exit to open air"</Symbol>
+    <Symbol clue={:marker(Marker { way: :east })}>"The one shortest way to an exit"</Symbol>
+    <Symbol clue={:marker(Marker { way: :east, distance: 7 })}>
+      "The same, and it's 7 steps long"
+    </Symbol>
+    <Symbol clue={:marker(Marker { way: :north, tied_way: :east })}>
+      "Two ways that tie for shortest"
+    </Symbol>
+  </ul>
+}
+
+view Symbol(clue: Clue, children: view()) {
+  <li><canvas aria-hidden="true" on.mount={paint_symbol(element, clue)}></canvas>children()</li>
+}
+
+fn paint_symbol(canvas: HTMLCanvasElement, clue: Clue) {
+  grid = Grid(1, 1)
+  pen = prepare(canvas, 64, grid) else return
+  cover(pen, grid, water_color)
+  if clue is :marker(marker) {
+    draw_marker(pen, center(grid, 0), marker, :open)
+  } else {
+    draw_sun(pen, center(grid, 0))
+  }
+}
+
+pub view Help(on.close) {
+  <Overlay title="How to play" on.close={on.close()}>
+    <div class="help">
+      <div>
+        <p>
+          "A diver has come back from a flooded cave with only the exits and a few markers from the guideline on the slate. Shade every other cell as water or rock, so that every marker is true."
+        </p>
+        <Key/>
+        <ul>
+          <li>"All water connects to an exit."</li>
+          <li>"A step goes to a cell of water that shares a side. There are no diagonal steps."</li>
+          <li>
+            "The shortest swim may set off away from the exit, and it may end at any of them."
+          </li>
+          <li>
+            "The cave has loops. If water in a cell would give a marker a shortcut, or a tie that it doesn't show, that cell is rock."
+          </li>
+          <li>"There's exactly one solution, and it needs no guessing."</li>
+        </ul>
+      </div>
+      <div>
+        <p>
+          "Click or drag to shade, and go over it again to rub it out. The right button shades with the other pencil. A marker gets a tick while it's true of the water that you've shaded so far."
+        </p>
+        <p>"On the slate, the arrow keys move a frame, and Space uses the pencil."</p>
+        <shortcuts.Sheet commands={commands}/>
+      </div>
+    </div>
+  </Overlay>
+}
