@@ -143,7 +143,7 @@ body {
   flex-direction: column;
   justify-content: space-between;
   gap: 0.85rem;
-  min-height: 13.5rem;
+  min-height: 14.5rem;
   padding: 1rem 1.1rem;
   border: 1px solid var(--tone);
   border-radius: var(--radius);

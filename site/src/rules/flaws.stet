@@ -106,6 +106,10 @@ fn marker_fault(
     // If the floor comes from this very way, the real flaw is farther along it.
     if marker.points(way) and beyond(puzzle.grid, floors, cell, way) == floor - 1 { continue }
     swim = sure_swim(puzzle, slate, ceilings, cell, way) else continue
+
+    // A swim that ends at a marker whose own distance can't be met would blame the wrong one.
+    end = swim.cells[swim.cells.size - 1]
+    if floors[end] != puzzle.given_distance(end) { continue }
     if is_too_short(marker.points(way), swim.steps, floor) {
       return :shortcut(way, swim, best_hope(puzzle, floors, cell))
     }

@@ -52,6 +52,11 @@ test "a shortcut never doubles back through its own marker" {
   expect flaw?.fault is some(:shortcut(:west, swim, _)) and swim.cells == [2, 1, 0, 4]
 }
 
+test "a marker that's too far away is blamed, and not the one that it points at" {
+  flaw = flaw_in("E . . . . < <2", "~....~~")
+  expect flaw?.cell == 6 and flaw?.fault is some(:too_far(_))
+}
+
 // A small puzzle with true markers, and a map for it in which one cell may be wrong.
 fn nearly_right(edit rng: random.Rng) -> (Puzzle, Slate) {
   (bare, map) = random_map(edit rng, Grid(4, 4))
