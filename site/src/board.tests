@@ -1,4 +1,4 @@
-import test_tabs { css }
+import test_tabs { css, open_tab }
 import ./player { Player, board, first_dive, first_fresh }
 
 with test_tabs
@@ -146,11 +146,24 @@ test "an undo in the middle of a stroke takes the stroke back, and ends it" {
 test "steps are counted, and the way out is traced, until that's switched off" {
   player = first_dive()
   player.sweep("E1 E3")
-  expect player.has_writing("E3") and not player.has_writing("C2")
+  expect player.writing_span("E3") > 0
   player.point_at("E2")
   expect player.color("E1", down: 0.9).b < 160 and player.color("E3", down: 0.9).b > 170
   player.tab.click("Count steps for me")
-  expect not player.has_writing("E3")
+  expect player.writing_span("E3") == 0
   player.tab.reload()
   expect not player.tab.is_checked("Count steps for me")
+}
+
+test "the count in the water reaches two digits on the tenth step from an exit" {
+  player = Player { tab: open_tab("/?dive=8"), side: 8 }
+  player.tab.click("Warn me of contradictions")
+  player.sweep("H3 A3 A5")
+  expect 0 < player.writing_span("A4") < 18 and player.writing_span("A5") > 18
+}
+
+test "a marker shows the distance that it gives" {
+  player = Player { tab: open_tab("/?dive=7"), side: 7 }
+  expect 0 < player.writing_span("E5", is_dark: true) < 21
+  expect player.writing_span("A6", is_dark: true) > 21
 }

@@ -1,4 +1,4 @@
-import test_tabs { TestColor }
+import test_tabs { TestColor, open_tab }
 import ./player { Player, first_dive, first_fresh }
 
 with test_tabs
@@ -87,4 +87,20 @@ test "once all the water is found, the rock can be filled in" {
   expect player.status().starts_with("Every marker is true")
   player.tab.click("Fill in the rock")
   expect player.status().starts_with("Mapped")
+}
+
+test "an arrow into rock is crossed out" {
+  player = first_dive()
+  player.right_click("C1")
+  expect player.status().ends_with("the arrow at B1 points into rock.")
+  expect is_red(player.color("C1", across: 0.22))
+}
+
+test "a route that's too long is drawn in white" {
+  player = Player { tab: open_tab("/?dive=2") }
+  player.right_click("A3")
+  expect player.status().ends_with("B5 says 4, but its best route (dotted) takes 6 steps.")
+  cells = ["A1", "B2", "C2", "B3", "A4", "B4", "D4", "A5", "C5"]
+  expect cells.filter(cell => player.color(cell, across: 0.38).b == 255)
+    == ["B2", "B3", "A4", "B4", "A5"]
 }

@@ -3,8 +3,7 @@ import test_tabs { BrowserTab, TestColor, css, open_tab, role }
 
 with test_tabs
 
-// The first dive's solution. Its markers are at B1, B3, D3, E4 and A5, and its exits at D1 and C5.
-pub const first_solution = "~~~~~ ~###~ ~~~~~ ####~ ~~~~~"
+// The first dive has markers at B1, B3, D3, E4 and A5, and exits at D1 and C5.
 pub const first_fresh = ".~.~. ..... .~.~. ....~ ~.~.."
 
 // A tab, and how many cells wide its slate is.
@@ -66,14 +65,17 @@ pub fn Player.slate(self) -> Text {
   rows.join(" ")
 }
 
-// Whether there's pale writing across the middle of a cell of water.
-pub fn Player.has_writing(self, cell: Str) -> Bool {
-  for i in 40..60 {
+// How many hundredths of a cell its writing spans, going by a line across its middle. That tells
+// one digit from two in any font. A marker's and a route's numbers are dark, on a disc of this
+// `reach`.
+pub fn Player.writing_span(self, cell: Str, is_dark: Bool = false, reach: Int = 20) -> Int {
+  var inked = List<Int>()
+  for i in 50 - reach..=50 + reach {
     color = @color(cell, across: F64(i) / 100.0)
-    if color.r > 150 and color.b > color.r { return true }
+    if (color.r < 130) == is_dark { inked.push(i) }
   }
 
-  false
+  (inked.last() else 0) - (inked.first() else 0)
 }
 
 pub fn Player.status(self) -> Text { @tab.texts(role(:status)).join(" ") }
