@@ -167,3 +167,20 @@ test "a marker shows the distance that it gives" {
   expect 0 < player.writing_span("E5", is_dark: true) < 21
   expect player.writing_span("A6", is_dark: true) > 21
 }
+
+// The pencil marks on a line across the margin, above a column or beside a row.
+fn lettering(player: Player, cell: Str, across: F64, down: F64) -> List<Bool> {
+  List.filled_by(
+    30,
+    i => player.color(cell, across: across + F64(i - 15) / 100.0, down: down).r < 170,
+  )
+}
+
+test "each column and row has a label of its own" {
+  player = first_dive()
+  columns =
+    ["A1", "B1", "C1", "E1"].map(cell => lettering(player, cell, 0.5, -0.14).count(it => it))
+  rows = ["A1", "A3", "A4"].map(cell => lettering(player, cell, -0.175, 0.53))
+  expect columns.all(inked => inked > 0) and (columns.max() else 0) > (columns.min() else 0) + 1
+  expect Set.of(rows).size == 3
+}

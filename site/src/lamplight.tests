@@ -68,3 +68,21 @@ test "a double click that finishes the map doesn't go on to the next dive" {
   player.tab.double_click("Fill in the rock")
   expect player.status().starts_with("Mapped")
 }
+
+test "the guideline runs along shortest swims, and not where two sides meet at equal distances" {
+  player = finish()
+  player.tab.click("Skip the tour")
+  expect player.color("E2", down: 1.0).r > 200 and player.color("E3", down: 1.0).r < 100
+}
+
+test "a stroke that only passes through the solution doesn't finish the map" {
+  player = first_dive()
+  player.sweep("A4")
+  player.solve_first_dive()
+  player.point_at("A4")
+  player.tab.pointer_down()
+  expect not player.status().starts_with("Mapped")
+  player.point_at("A3")
+  player.tab.pointer_up()
+  expect player.slate() == "~~~~~ ~###~ #~~~~ ####~ ~~~~~"
+}

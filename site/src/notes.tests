@@ -1,4 +1,4 @@
-import test_tabs { TestColor, open_tab }
+import test_tabs { TestColor, open_blank_tab, open_tab }
 import ./player { Player, first_dive, first_fresh }
 
 with test_tabs
@@ -103,4 +103,17 @@ test "a route that's too long is drawn in white" {
   cells = ["A1", "B2", "C2", "B3", "A4", "B4", "D4", "A5", "C5"]
   expect cells.filter(cell => player.color(cell, across: 0.38).b == 255)
     == ["B2", "B3", "A4", "B4", "A5"]
+}
+
+test "a shortcut's steps are numbered from its marker" {
+  // This is the solution of dive 11, but with water at D1.
+  slate = "~~~~~~~~~~~#~#~####~~~~#~#~~~##~#~~~~#~~#~~####~#~~#~~~~~~~~~#~#~##~##~#~~~~~~#~~~##~#~##~#~~~~~~~~~"
+  player = Player { tab: open_blank_tab(), side: 10 }
+  player.tab.store(:local, "open-air.logbook", `{"slates":{"11":"` + slate + `"}}`)
+  player.tab.visit("/?dive=11")
+  expect player.status()
+    .contains("from J2 (red) reaches open air in 28 steps: 13 to the marker at B5")
+
+  // C2 is the ninth step, and C3 is the tenth.
+  expect player.writing_span("C3", reach: 14) > player.writing_span("C2", reach: 14) + 3
 }

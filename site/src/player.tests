@@ -65,14 +65,13 @@ pub fn Player.slate(self) -> Text {
   rows.join(" ")
 }
 
-// How many hundredths of a cell its writing spans, going by a line across its middle. That tells
-// one digit from two in any font. A marker's and a route's numbers are dark, on a disc of this
-// `reach`.
+// How many hundredths of a cell its writing spans, within `reach` of its middle. That's enough to
+// tell one digit from two.
 pub fn Player.writing_span(self, cell: Str, is_dark: Bool = false, reach: Int = 20) -> Int {
   var inked = List<Int>()
   for i in 50 - reach..=50 + reach {
     color = @color(cell, across: F64(i) / 100.0)
-    if (color.r < 130) == is_dark { inked.push(i) }
+    if (color.g < 160) == is_dark { inked.push(i) }
   }
 
   (inked.last() else 0) - (inked.first() else 0)

@@ -75,6 +75,7 @@ test "another tab's work on another dive leaves this one's history alone" {
   first.sweep("A1")
   second.sweep("C1")
   first.tab.click("Undo")
+  first.tab.reload()
   second.tab.reload()
   expect first.slate() == first_fresh and second.slate().starts_with(".~~.~")
 }
