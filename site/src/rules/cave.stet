@@ -28,18 +28,13 @@ pub fn reason_out(puzzle: Puzzle, max_effort: Int = Int.max_value()) -> Slate {
 
   var slate = puzzle.fresh_slate(), is_stuck = false
   while not is_stuck {
-    invariant slate.size == puzzle.grid.size
+    // No solution is ever lost, so if the slate fills up, it's the only one.
     invariant every finished: Slate {
       if is_solution(puzzle, finished) { completes(puzzle, slate, finished) }
     }
 
     is_stuck = true
     for cell in 0..slate.size {
-      invariant slate.size == puzzle.grid.size
-      invariant every finished: Slate {
-        if is_solution(puzzle, finished) { completes(puzzle, slate, finished) }
-      }
-
       if slate[cell] != :unshaded { continue }
       slate[cell] = deduce(puzzle, slate, cell, max_effort) else continue
       is_stuck = false

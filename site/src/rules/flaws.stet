@@ -4,7 +4,7 @@ import ./grid { Direction }
 import ./judge { tells_truth }
 import ./puzzle { Puzzle, Shade, Slate }
 import ./routes { Route, best_hope, find_ceilings, is_mouth, is_sure_swim, pocket_round, sure_swim }
-import ./survey { beyond, is_best_way, measure, no_swim_is_shorter }
+import ./survey { beyond, measure, no_swim_is_shorter }
 
 part proofs/flaws
 

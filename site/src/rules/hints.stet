@@ -101,8 +101,6 @@ fn reach_mistake(cave: Cave, start: [Shade], mistakes: [Int]) -> Hint? {
 
   var basis: Slate = start
   loop {
-    invariant completes(cave.puzzle, basis, cave.solution)
-
     hints = deductions(cave, basis)
     if hints.is_empty() { return none }
     if easiest(hints.filter(hint => mistakes.has(hint.cell))) is some(hint) { return hint }

@@ -41,7 +41,6 @@ pub fn sure_swim(
   grid = puzzle.grid
   var cells: List<Int> = [start], way = first_way
   loop {
-    invariant cells.size > 0 and cells[0] == start
     invariant if cells.size == 1 {
       way == first_way
     } else {

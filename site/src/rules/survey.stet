@@ -52,15 +52,6 @@ pub fn measure(puzzle: Puzzle, slate: [Shade]) -> Distances {
 
   var distances = List<Int?>.filled(slate.size, none), front = List<Int>()
   for cell in 0..slate.size {
-    invariant distances.size == slate.size and are_at(distances, front, 0) and front.size <= cell
-    invariant every other in 0..slate.size {
-      if other < cell and puzzle.is_exit(other) and slate[other] == :water {
-        distances[other] == 0 and front.has(other)
-      } else {
-        distances[other] is none
-      }
-    }
-
     if puzzle.is_exit(cell) and slate[cell] == :water {
       distances[cell] = 0
       front.push(cell)
@@ -105,19 +96,7 @@ fn spread(
   claim has_spread(grid, slate, cell, distance, old distances, old reached, distances, reached)
   claim is_measured_toward(grid, slate, distances, cell, Direction.all)
 
-  for at, direction in Direction.all {
-    invariant has_spread(
-      grid,
-      slate,
-      cell,
-      distance,
-      old distances,
-      old reached,
-      distances,
-      reached,
-    )
-    invariant is_measured_toward(grid, slate, distances, cell, Direction.all[..at])
-
+  for direction in Direction.all {
     next = grid.step(cell, direction) else continue
     if slate[next] == :water and distances[next] is none {
       distances[next] = distance

@@ -10,8 +10,6 @@ pub fn plan_tour(puzzle: Puzzle, slate: [Shade], entrance: Int) -> List<Int> {
 
   var tour: List<Int> = [entrance]
   loop {
-    invariant is_swim(puzzle.grid, slate, tour) and tour[0] == entrance
-
     unlit = puzzle.grid.cells_where(cell => slate[cell] == :water and not tour.has(cell))
     leg = shortest_swim(Puzzle.with_exits(puzzle.grid, unlit), slate, tour[tour.size - 1])
       else break

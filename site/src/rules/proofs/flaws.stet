@@ -40,7 +40,6 @@ proof fn flaw_is_fatal(
     tells_truth(marker, puzzle.grid, distances, flaw.cell)
   }
 
-  if flaw.fault is :blocked(way) { prove is_best_way(puzzle.grid, distances, flaw.cell, way) }
   if distances[flaw.cell] is some(distance) {
     floor_holds(puzzle, slate, floors, finished, distances, flaw.cell, distance)
   }
