@@ -168,19 +168,20 @@ test "a marker shows the distance that it gives" {
   expect player.writing_span("A6", is_dark: true) > 21
 }
 
-// The pencil marks on a line across the margin, above a column or beside a row.
-fn lettering(player: Player, cell: Str, across: F64, down: F64) -> List<Bool> {
-  List.filled_by(
-    30,
-    i => player.color(cell, across: across + F64(i - 15) / 100.0, down: down).r < 170,
-  )
+// How many strokes of a label in the margin are crossed by a line down its middle.
+fn strokes(player: Player, cell: Str, across: F64, down: F64) -> Int {
+  var count = 0, was_inked = false
+  for i in -12..=12 {
+    is_inked = player.color(cell, across: across, down: down + F64(i) / 100.0).r < 190
+    if is_inked and not was_inked { count += 1 }
+    was_inked = is_inked
+  }
+
+  count
 }
 
-test "each column and row has a label of its own" {
+test "the margins are lettered and numbered as the hints name cells" {
   player = first_dive()
-  columns =
-    ["A1", "B1", "C1", "E1"].map(cell => lettering(player, cell, 0.5, -0.14).count(it => it))
-  rows = ["A1", "A3", "A4"].map(cell => lettering(player, cell, -0.175, 0.53))
-  expect columns.all(inked => inked > 0) and (columns.max() else 0) > (columns.min() else 0) + 1
-  expect Set.of(rows).size == 3
+  expect ["B1", "C1", "E1"].map(cell => strokes(player, cell, 0.5, -0.175)) == [3, 2, 3]
+  expect strokes(player, "A1", -0.175, 0.5) == 1 and strokes(player, "A2", -0.175, 0.5) > 1
 }
