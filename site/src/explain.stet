@@ -1,9 +1,11 @@
 // Contradictions and hints, in words that go with their pictures.
 import ./rules/flaws { Flaw }
+import ./rules/floors { find_floors }
 import ./rules/grid { Direction }
 import ./rules/hints { Hint }
 import ./rules/puzzle { Puzzle, Shade, other_shade }
 import ./rules/routes { Route, is_mouth }
+import ./rules/survey { is_best_way }
 
 pub fn headline(puzzle: Puzzle, slate: [Shade], hint: Hint) -> Text {
   name = puzzle.grid.name(hint.cell)
@@ -43,11 +45,11 @@ pub fn explain_flaw(puzzle: Puzzle, slate: [Shade], flaw: Flaw) -> Text {
       }
 
       given = puzzle.given_distance(flaw.cell) else panic("only a distance can be too far")
-      "{name} says {given}, but {route} (dotted) takes {length(puzzle, hope)}."
+      "{name} says {given}, but {route} (dotted) takes {length(puzzle, hope)}.{detour(puzzle, slate, hope)}"
     }
     :shortcut(way, swim, hope) => {
       found = "a swim {way.name} from {name} (red) reaches open air in {length(puzzle, swim)}"
-      "{found}. {objection(puzzle, flaw.cell, way, swim, hope)}"
+      "{found}. {objection(puzzle, flaw.cell, way, swim, hope)}{detour(puzzle, slate, hope)}"
     }
   }
 }
@@ -71,6 +73,20 @@ fn objection(puzzle: Puzzle, cell: Int, way: Direction, swim: Route, hope: Route
   } else {
     "That's a shortcut, since the arrow's way (dotted) takes at least {hope.steps}."
   }
+}
+
+// A route that takes the longer way out of a double arrow would look wrong without a word on why.
+fn detour(puzzle: Puzzle, slate: [Shade], hope: Route) -> Text {
+  floors = find_floors(puzzle, slate)
+  for i in 1..hope.cells.size - 1 {
+    cell = hope.cells[i]
+    ways = puzzle.marker(cell)?.ways() else continue
+    if ways.any(way => not is_best_way(puzzle.grid, floors, cell, way)) {
+      return " Both ways from {puzzle.grid.name(cell)} have to tie, so its longer one counts."
+    }
+  }
+
+  ""
 }
 
 fn length(puzzle: Puzzle, route: Route) -> Text {

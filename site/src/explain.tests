@@ -22,6 +22,11 @@ test "a route that's too long" {
     == "B1 says 1, but the best route by one of its ways (dotted) takes 2 steps."
 }
 
+test "a route that takes a double arrow's longer way says why" {
+  expect told("E . >< . . E\n. . ^3 . . .", "~.~..~ ..~...")
+    == "C2 says 3, but its best route (dotted) takes 4 steps. Both ways from C1 have to tie, so its longer one counts."
+}
+
 test "a swim that beats or ties a distance" {
   expect told("E . v6\n. . .", "~~~ ...")
     == "a swim west from C1 (red) reaches open air in 2 steps. That's a shortcut, since the marker says 6."

@@ -4,14 +4,13 @@ import math { tau }
 import ../rules/grid { Grid }
 import ../rules/puzzle { Marker }
 import ./layout { Point, at_angle, cell_size, center, margin, unit }
-import ./pen { Pen, disc, glow, line, stroke, trace_line, write }
+import ./pen { Pen, amber, disc, glow, ink, line, stroke, trace_line, write }
 
-const ink = "#10222e"
 const sunlight = "#fff6c9"
 
 // A marker is `met` while it's true of the water that's shaded.
 pub table Standing | color: Str {
-  open             | "#ffc247"
+  open             | amber
   met              | "#e9fff1"
   broken           | "#ff7a6b"
 }

@@ -5,9 +5,8 @@ import ../rules/grid { Grid }
 import ../rules/puzzle { Puzzle }
 import ../rules/routes { Route }
 import ./layout { Point, cell_size, center, full_span, margin, unit }
-import ./pen { Pen, disc, line, stroke, write }
+import ./pen { Pen, disc, ink, line, stroke, write }
 
-const ink = "#10222e"
 const red = "#f0402f"
 const pale = "#ffffff"
 
@@ -46,12 +45,8 @@ pub fn draw_flaw(pen: Pen, puzzle: Puzzle, flaw: Flaw) {
     }
     :too_far(hope) => draw_route(pen, puzzle, hope, :hoped, 0.0)
     :shortcut(_, swim, hope) => {
-      apart = if hope.cells[1..].any(cell => swim.cells.has(cell) and not puzzle.has_clue(cell)) {
-        1.0
-      } else {
-        0.0
-      }
-
+      do_overlap = hope.cells.any(cell => swim.cells.has(cell) and not puzzle.has_clue(cell))
+      apart = if do_overlap { 1.0 } else { 0.0 }
       draw_route(pen, puzzle, hope, :hoped, apart)
       draw_route(pen, puzzle, swim, :sure, -apart)
     }
@@ -67,8 +62,8 @@ fn draw_cross(pen: Pen, at: Point) {
 }
 
 table Certainty | color: Str | lettering: Str {
-  sure          | "#f0402f"  | "#ffffff"
-  hoped         | "#ffffff"  | "#10222e"
+  sure          | red        | pale
+  hoped         | pale       | ink
 }
 
 // Each step of the route is numbered, apart from those that have a clue in the way.

@@ -8,6 +8,9 @@ import ./outline { outlines }
 
 pub type Pen = CanvasRenderingContext2D
 
+pub const ink = "#10222e"
+pub const amber = "#ffc247"
+
 // Wipes a square canvas, gives it the screen's pixels for a `width` in CSS pixels, and scales it to
 // the layout's units.
 pub fn prepare(canvas: HTMLCanvasElement, width: Int, grid: Grid) -> Pen? {

@@ -6,10 +6,8 @@ import ../rules/sketch { Sketch }
 import ./aids { draw_distances, draw_way_out, frame_cell }
 import ./flaw { cells_of, dim_all_but, draw_flaw }
 import ./layout { Point, center }
-import ./pen { Pen, disc, stroke, write }
+import ./pen { Pen, amber, disc, ink, stroke, write }
 import ./slate { draw_clues, draw_ground }
-
-const amber = "#ffc247"
 
 pub data Scene { sketch: Sketch, cursor: Int?, shows_distances: Bool, flaw: Flaw?, hint: Hint? }
 
@@ -51,6 +49,6 @@ fn draw_hint(pen: Pen, sketch: Sketch, hint: Hint) {
 
   corner = center(grid, hint.cell).plus(Point { x: 37.0, y: -37.0 })
   disc(pen, corner, 15.0, amber)
-  stroke(pen, "#10222e", 2.5)
-  write(pen, "?", corner, 22.0, "#10222e")
+  stroke(pen, ink, 2.5)
+  write(pen, "?", corner, 22.0, ink)
 }
