@@ -161,7 +161,7 @@ body {
 .key li { display: flex; align-items: center; gap: 0.7rem; margin: 0 }
 .key canvas { flex: none; width: 2rem; aspect-ratio: 1; border-radius: 0.45rem }
 
-.aids { display: grid; gap: 0.6rem; margin-top: 0.4rem; color: var(--muted-foreground) }
+.aids { display: grid; gap: 0.6rem; margin-bottom: 0.4rem; color: var(--muted-foreground) }
 
 /* The dialogs */
 

@@ -53,8 +53,8 @@ view Dive() {
     <Pencils/>
     <Note/>
     <Edits/>
-    <Key/>
     <AidSwitches/>
+    <Key/>
   </div>
 }
 

@@ -60,14 +60,9 @@ view NoteButtons() {
   </div>
 }
 
-// This button appears where the one that finished the map was, so it ignores a double click.
-fn go_on(event: PointerEvent) {
-  if event.click_count < 2 { voyage.go_to(session.id.next(voyage.new_seed())) }
-}
-
 view Onward() {
   <div class="row">
-    <button class="primary" on.click={go_on(event)}>
+    <button class="primary" on.click={voyage.go_to(session.id.next(voyage.new_seed()))}>
       "Next dive"
       <Icon name={icons.arrow_right}/>
     </button>
