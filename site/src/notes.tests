@@ -1,5 +1,6 @@
 import test_tabs { TestColor, open_blank_tab, open_tab }
 import ./player { Player, first_dive, first_fresh }
+import ./rules/dives { dives }
 
 with test_tabs
 
@@ -116,4 +117,69 @@ test "a shortcut's steps are numbered from its marker" {
 
   // C2 is the ninth step, and C3 is the tenth.
   expect player.writing_span("C3", reach: 14) > player.writing_span("C2", reach: 14) + 3
+}
+
+// Opens a listed dive, and shades some of its cells as rock.
+fn dive_with_rock(number: Int, rocks: Str) -> Player {
+  player = Player { tab: open_tab("/?dive={number}"), side: dives[number - 1].puzzle.grid.width }
+  for cell in rocks.words() { player.right_click(cell) }
+  player
+}
+
+// Opens a listed dive, takes some hints, and asks for one more.
+fn dive_after_hints(number: Int, taken: Int) -> Player {
+  player = dive_with_rock(number, "")
+  for _ in 0..2 * taken + 1 { player.tab.press("h") }
+  player
+}
+
+// The markers that are red, and the cells that have crosses. A marker's red is the paler of the
+// two, and is looked for below its middle too, in case there's a number there.
+fn red_marks(player: Player) -> (Text, Text) {
+  var markers = List<Text>(), crosses = List<Text>()
+  for cell in player.cells() {
+    middle = player.color(cell)
+    if is_red(middle) and middle.g < 90 {
+      crosses.push(cell)
+    } else if is_red(middle) or is_red(player.color(cell, down: 0.68)) {
+      markers.push(cell)
+    }
+  }
+
+  (markers.join(" "), crosses.join(" "))
+}
+
+const warning = "That can't be right As the slate stands,"
+const dead_end = "leads into a dead end, where the only way out is against an arrow."
+
+test "a warning blames the arrow that leads into a dead end, and crosses out what it reaches" {
+  set_time_limit(120s)
+  (dive, rocks, arrow, marks) = each(
+    (5, "D3 E4 D5", "C4's east way", ("C4", "D4")),
+    (12, "G8 I8 H9", "H7's south way", ("H7", "H8")),
+    (1, "A2 A4", "B3's west way", ("B3", "A3")),
+    (1, "D5", "the arrow at E4", ("E4", "E5")),
+  )
+  player = dive_with_rock(dive, rocks)
+  expect player.status() == "{warning} {arrow} {dead_end}"
+  expect red_marks(player) == marks
+}
+
+test "a hint blames the arrow that leads into a dead end, and crosses out what it reaches" {
+  set_time_limit(120s)
+  (dive, taken, cell, arrow, marks) = each(
+    (5, 11, "D5", "C4's east way", ("C4", "D4")),
+    (12, 50, "I8", "H7's south way", ("H7", "H8")),
+    (11, 74, "H7", "the arrow at H5", ("H5", "G6 H6")),
+  )
+  player = dive_after_hints(dive, taken)
+  expect player.status() == "{cell} must be water Suppose that it's rock. Then {arrow} {dead_end}"
+  expect red_marks(player) == marks
+}
+
+test "double arrows that lead round in a circle are all red, and nothing is crossed out" {
+  player = dive_with_rock(5, "A6 B6 C5")
+  expect player.status()
+    == "{warning} the double arrows at A4 and B4 lead round in a circle: A4's south way has to pass B4, whose west way leads back to A4. Both ways of each have to count, so each would be farther from open air than the next."
+  expect red_marks(player) == ("A4 B4", "")
 }

@@ -15,6 +15,10 @@ pub fn board() -> Text { css("#board") }
 
 fn name_of(column: Int, row: Int) -> Text { "{Char(u8(65 + column))}{row + 1}" }
 
+pub fn Player.cells(self) -> List<Text> {
+  List.filled_by(@side * @side, cell => name_of(cell % @side, cell / @side))
+}
+
 // The pixel that's these shares of the way across and down a cell. The cells fill the canvas but
 // for a margin that's 7% of their own width.
 pub fn Player.pixel(self, cell: Str, across: F64 = 0.5, down: F64 = 0.5) -> (F64, F64) {
