@@ -1,13 +1,26 @@
 // Which arrows are to blame, when water is joined to an exit but the arrows don't let it out.
+import ./floors { find_floors }
 import ./grid { Direction, opposite }
 import ./puzzle { Puzzle, Shade }
-import ./survey { measure }
+import ./survey { beyond, measure }
 
 // One of the ways that the marker at `cell` points.
 pub data Arrow { cell: Int, way: Direction }
 
 // The cells that a swim along an arrow can reach. The first is the arrow's own.
 pub data Reach { arrow: Arrow, cells: List<Int> }
+
+pub type Trap =
+  // No swim along the arrow gets out.
+  | dead_end(Reach)
+  // One way of each of these double arrows gets out only by passing another of them. A leg's cells
+  // go as far as those others, and no farther.
+  | circle(legs: List<Reach>)
+
+pub fn find_trap(puzzle: Puzzle, slate: [Shade]) -> Trap? {
+  if smallest_dead_end(puzzle, slate) is some(reach) { return :dead_end(reach) }
+  :circle(try smallest_circle(puzzle, slate))
+}
 
 // The dead end that has the fewest cells. Water that's walled in is a flaw of another kind, so its
 // arrows are left out.
@@ -24,6 +37,33 @@ fn smallest_dead_end(puzzle: Puzzle, slate: [Shade]) -> Reach? {
   dead_ends.min_by(reach => reach.cells.size)
 }
 
+// With no dead end, trapped water gets out by double arrows that have a floor on one side only. The
+// other way of each has to pass another, so they lead round in a circle. Taking the smallest leaves
+// out those that only lead into it.
+fn smallest_circle(puzzle: Puzzle, slate: [Shade]) -> List<Reach>? {
+  floors = find_floors(puzzle, slate)
+  arrows = arrows_of(puzzle)
+  outward = arrows.filter(arrow => beyond(puzzle.grid, floors, arrow.cell, arrow.way) is not none)
+  doubles = outward.map(arrow => arrow.cell).filter(cell => floors[cell] is none)
+  inward = arrows.filter(arrow => doubles.has(arrow.cell) and not outward.has(arrow))
+  legs = inward.map(arrow => follow(puzzle, slate, arrow, stops: doubles))
+  legs.map(leg => legs_onward(leg, legs)).min_by(circle => circle.size)
+}
+
+// `first`, the legs whose markers it comes to, those that they come to, and so on.
+fn legs_onward(first: Reach, legs: [Reach]) -> List<Reach> {
+  var found: List<Reach> = [first], at = 0
+  while at < found.size {
+    for leg in legs {
+      if found[at].cells.has(leg.arrow.cell) and not found.has(leg) { found.push(leg) }
+    }
+
+    at += 1
+  }
+
+  found
+}
+
 fn arrows_of(puzzle: Puzzle) -> List<Arrow> {
   var arrows = List<Arrow>()
   for cell in 0..puzzle.grid.size {
@@ -36,12 +76,14 @@ fn arrows_of(puzzle: Puzzle) -> List<Arrow> {
   arrows
 }
 
-fn follow(puzzle: Puzzle, slate: [Shade], arrow: Arrow) -> Reach {
+// A swim that comes to one of the `stops` ends there.
+fn follow(puzzle: Puzzle, slate: [Shade], arrow: Arrow, stops: [Int] = []) -> Reach {
   var cells: List<Int> = [arrow.cell], at = 0
   while cells.get(at) is some(cell) {
     at += 1
     for way in Direction.all {
-      if cell == arrow.cell and way != arrow.way { continue }
+      may_go = if cell == arrow.cell { way == arrow.way } else { not stops.has(cell) }
+      if not may_go { continue }
       next = step_with_arrows(puzzle, slate, cell, way) else continue
       if not cells.has(next) { cells.push(next) }
     }

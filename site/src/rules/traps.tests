@@ -30,3 +30,19 @@ test "of the arrows that lead into a dead end, the one that reaches the fewest c
 test "an arrow that's walled in isn't blamed" {
   expect dead_end_in("E > . . . > .", "~~..#~.") == reach(1, :east, [1, 2, 3])
 }
+
+test "double arrows that have to pass each other are a circle" {
+  puzzle = puzzle_of("E . . E\n^v . . ^v\n. . . .")
+  expect find_trap(puzzle, slate_of("~##~ ~..~ .##.")) == :dead_end(reach(4, :south, [4, 8]))
+  expect find_trap(puzzle, slate_of("~##~ ~..~ ....")) == :circle([
+    reach(4, :south, [4, 8, 9, 5, 10, 6, 11, 7]),
+    reach(7, :south, [7, 11, 10, 6, 9, 5, 8, 4]),
+  ])
+  expect find_trap(puzzle, slate_of("~..~ ~..~ ....")) is none
+}
+
+test "a double arrow that only leads into a circle isn't part of it" {
+  puzzle = puzzle_of("E >< . v . .\nE . . . . E\n^v . . . . ^v\n. . . . . .")
+  trap = find_trap(puzzle, slate_of("~~.~## ~##.#~ ~....~ ......"))
+  expect trap is some(:circle(legs)) and legs.map(leg => leg.arrow.cell) == [12, 17]
+}
