@@ -1,11 +1,12 @@
 // Contradictions and hints, in words that go with their pictures.
 import ./rules/flaws { Flaw }
 import ./rules/floors { find_floors }
-import ./rules/grid { Direction }
+import ./rules/grid { Direction, Grid }
 import ./rules/hints { Hint }
 import ./rules/puzzle { Puzzle, Shade, other_shade }
-import ./rules/routes { Route, is_mouth }
+import ./rules/routes { Route }
 import ./rules/survey { is_best_way }
+import ./rules/traps { Reach, find_trap }
 
 pub fn headline(puzzle: Puzzle, slate: [Shade], hint: Hint) -> Text {
   name = puzzle.grid.name(hint.cell)
@@ -34,9 +35,11 @@ pub fn explain_flaw(puzzle: Puzzle, slate: [Shade], flaw: Flaw) -> Text {
   name = puzzle.grid.name(flaw.cell)
   match flaw.fault {
     :blocked(_) => "the arrow at {name} points into rock."
-    :stranded(pocket) if is_mouth(puzzle.grid, slate, pocket, flaw.cell) =>
-      "the arrow at {name} leads into a dead end, where the only way out is against an arrow."
     :stranded(_) => "the water at {name} is cut off from every exit."
+    :trapped(_) => match find_trap(puzzle, slate) {
+      :dead_end(reach) => explain_dead_end(puzzle, slate, reach)
+      :circle(legs) => explain_circle(puzzle.grid, legs)
+    }
     :too_far(hope) => {
       route = if is_double(puzzle, flaw.cell) {
         "the best route by one of its ways"
@@ -52,6 +55,45 @@ pub fn explain_flaw(puzzle: Puzzle, slate: [Shade], flaw: Flaw) -> Text {
       "{found}. {objection(puzzle, flaw.cell, way, swim, hope)}{detour(puzzle, slate, hope)}"
     }
   }
+}
+
+fn explain_dead_end(puzzle: Puzzle, slate: [Shade], reach: Reach) -> Text {
+  name = puzzle.grid.name(reach.arrow.cell)
+  fate = "leads into a dead end, where the only way out is against an arrow"
+  if not is_double(puzzle, reach.arrow.cell) { return "the arrow at {name} {fate}." }
+
+  // A swim that comes back in at a double arrow's side could leave by its other way.
+  back = if reach.comes_back(puzzle, slate) { ", or back through {name}" } else { "" }
+  "{name}'s {reach.arrow.way.name} way {fate}{back}."
+}
+
+fn explain_circle(grid: Grid, legs: [Reach]) -> Text {
+  doubles = legs.map(leg => leg.arrow.cell)
+  var argument = "", passed = List<Int>()
+  for i, leg in legs {
+    name = grid.name(leg.arrow.cell)
+    argument.add(
+      if i == 0 {
+        "{name}'s"
+      } else if passed == [leg.arrow.cell] {
+        ", whose"
+      } else {
+        ", and {name}'s"
+      }
+    )
+    passed = doubles.filter(cell => leg.cells[1..].has(cell))
+    verb = if passed.all(cell => doubles[..i].has(cell)) { "leads back to" } else { "has to pass" }
+    argument.add(" {leg.arrow.way.name} way {verb} {list_cells(grid, passed, "or")}")
+  }
+
+  "the double arrows at {list_cells(grid, doubles, "and")} lead round in a circle: {argument}. Both ways of each have to count, so each would be farther from open air than the next."
+}
+
+// Such as "A1, B2 or C3".
+fn list_cells(grid: Grid, cells: [Int], conjunction: Str) -> Text {
+  var names = cells.map(cell => grid.name(cell))
+  last = names.pop() else panic("there's no cell to name")
+  if names.is_empty() { last } else { "{names.join(", ")} {conjunction} {last}" }
 }
 
 fn objection(puzzle: Puzzle, cell: Int, way: Direction, swim: Route, hope: Route) -> Text {

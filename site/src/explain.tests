@@ -15,6 +15,19 @@ test "water with no way out" {
     == "the arrow at B1 leads into a dead end, where the only way out is against an arrow."
 }
 
+test "a double arrow's dead end says which way, and whether a swim could come back round" {
+  expect told("E >< .", "~~.")
+    == "B1's east way leads into a dead end, where the only way out is against an arrow."
+  expect told("E >< .\n. . .", "~~. #..")
+    == "B1's east way leads into a dead end, where the only way out is against an arrow, or back through B1."
+}
+
+test "a circle that forks names each double arrow that a way could pass" {
+  markers = "E . . . E\n^v . . . ^v\n. . . . .\n. . ^v . .\n. . E . ."
+  expect told(markers, "~###~ ~...~ ..... ..~.. ##~##")
+    == "the double arrows at A2, E2 and C4 lead round in a circle: A2's south way has to pass E2 or C4, and E2's south way has to pass A2 or C4, and C4's north way leads back to A2 or E2. Both ways of each have to count, so each would be farther from open air than the next."
+}
+
 test "a route that's too long" {
   expect told("E . <2 . <3", "~.~.~")
     == "E1 says 3, but its best route (dotted) takes 4 steps: 2 to the marker at C1, and then its 2."

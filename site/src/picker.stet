@@ -74,5 +74,5 @@ fn paint_preview(canvas: HTMLCanvasElement, take puzzle: Puzzle, take slate: Sla
   pen = prepare(canvas, canvas.client_width, puzzle.grid) else return
   if is_solution(puzzle, slate) { return draw_cavern(pen, puzzle, slate) }
   draw_ground(pen, puzzle, slate)
-  draw_clues(pen, puzzle, slate, none)
+  draw_clues(pen, puzzle, slate, [])
 }

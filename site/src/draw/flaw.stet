@@ -2,8 +2,9 @@
 import browser
 import ../rules/flaws { Flaw }
 import ../rules/grid { Grid }
-import ../rules/puzzle { Puzzle }
+import ../rules/puzzle { Puzzle, Shade }
 import ../rules/routes { Route }
+import ../rules/traps { find_trap }
 import ./layout { Point, cell_size, center, full_span, margin, unit }
 import ./pen { Pen, disc, ink, line, stroke, write }
 
@@ -13,13 +14,20 @@ const pale = "#ffffff"
 // Two routes may share cells, so each keeps to its own side of them.
 const lane = Point { x: 15.0, y: 15.0 }
 
-pub fn cells_of(grid: Grid, flaw: Flaw) -> List<Int> {
+pub fn cells_of(puzzle: Puzzle, slate: [Shade], flaw: Flaw) -> List<Int> {
   match flaw.fault {
-    :blocked(way) => [flaw.cell, grid.step(flaw.cell, way) else flaw.cell]
+    :blocked(way) => [flaw.cell, puzzle.grid.step(flaw.cell, way) else flaw.cell]
     :stranded(pocket) => pocket
+    :trapped(_) => find_trap(puzzle, slate).reaches().flat_map(reach => reach.cells)
     :too_far(hope) => hope.cells
     :shortcut(_, swim, hope) => swim.cells + hope.cells
   }
+}
+
+// The cells that the flaw's words blame.
+pub fn blamed_cells(puzzle: Puzzle, slate: [Shade], flaw: Flaw) -> List<Int> {
+  if flaw.fault is not :trapped(_) { return [flaw.cell] }
+  find_trap(puzzle, slate).reaches().map(reach => reach.arrow.cell)
 }
 
 pub fn dim_all_but(pen: Pen, grid: Grid, cells: [Int]) {
@@ -35,13 +43,14 @@ fn trace_cell(pen: Pen, grid: Grid, cell: Int) {
   pen.rect(at.x - cell_size / 2.0, at.y - cell_size / 2.0, cell_size, cell_size)
 }
 
-pub fn draw_flaw(pen: Pen, puzzle: Puzzle, flaw: Flaw) {
+pub fn draw_flaw(pen: Pen, puzzle: Puzzle, slate: [Shade], flaw: Flaw) {
   grid = puzzle.grid
   match flaw.fault {
     :blocked(way) =>
       draw_cross(pen, center(grid, flaw.cell).plus(unit(way), times: cell_size * 0.72))
-    :stranded(pocket) => for cell in pocket {
-      if not puzzle.has_clue(cell) { draw_cross(pen, center(grid, cell)) }
+    :stranded(pocket) => cross_out(pen, puzzle, pocket)
+    :trapped(_) => if find_trap(puzzle, slate) is :dead_end(reach) {
+      cross_out(pen, puzzle, reach.cells)
     }
     :too_far(hope) => draw_route(pen, puzzle, hope, :hoped, 0.0)
     :shortcut(_, swim, hope) => {
@@ -50,6 +59,12 @@ pub fn draw_flaw(pen: Pen, puzzle: Puzzle, flaw: Flaw) {
       draw_route(pen, puzzle, hope, :hoped, apart)
       draw_route(pen, puzzle, swim, :sure, -apart)
     }
+  }
+}
+
+fn cross_out(pen: Pen, puzzle: Puzzle, cells: [Int]) {
+  for cell in cells {
+    if not puzzle.has_clue(cell) { draw_cross(pen, center(puzzle.grid, cell)) }
   }
 }
 

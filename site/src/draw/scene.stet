@@ -4,7 +4,7 @@ import ../rules/flaws { Flaw }
 import ../rules/hints { Hint }
 import ../rules/sketch { Sketch }
 import ./aids { draw_distances, draw_way_out, frame_cell }
-import ./flaw { cells_of, dim_all_but, draw_flaw }
+import ./flaw { blamed_cells, cells_of, dim_all_but, draw_flaw }
 import ./layout { Point, center }
 import ./pen { Pen, amber, disc, ink, stroke, write }
 import ./slate { draw_clues, draw_ground }
@@ -24,13 +24,13 @@ fn draw_work(pen: Pen, scene: Scene) {
 
   // A flaw's routes have numbers of their own, which distances would be confused with.
   if scene.flaw is some(flaw) {
-    draw_flaw(pen, puzzle, flaw)
+    draw_flaw(pen, puzzle, slate, flaw)
   } else if scene.shows_distances {
     if scene.cursor is some(cell) { draw_way_out(pen, puzzle, slate, cell) }
     draw_distances(pen, puzzle, slate)
   }
 
-  draw_clues(pen, puzzle, slate, scene.flaw?.cell)
+  draw_clues(pen, puzzle, slate, scene.flaw.map(flaw => blamed_cells(puzzle, slate, flaw)) else [])
 }
 
 // A hint shows the slate as it would be with the wrong shade in its cell, and what would go wrong.
@@ -39,13 +39,13 @@ fn draw_hint(pen: Pen, sketch: Sketch, hint: Hint) {
   grid = puzzle.grid
   borrowed = hint.borrowed_cells(grid, sketch.slate)
   draw_ground(pen, puzzle, supposed)
-  dim_all_but(pen, grid, cells_of(grid, hint.flaw) + borrowed + [hint.cell])
+  dim_all_but(pen, grid, cells_of(puzzle, supposed, hint.flaw) + borrowed + [hint.cell])
   pen.set_line_dash([10.0, 12.0])
   for cell in borrowed { frame_cell(pen, grid, cell, amber) }
   pen.set_line_dash(List<F64>())
   frame_cell(pen, grid, hint.cell, amber)
-  draw_flaw(pen, puzzle, hint.flaw)
-  draw_clues(pen, puzzle, supposed, hint.flaw.cell)
+  draw_flaw(pen, puzzle, supposed, hint.flaw)
+  draw_clues(pen, puzzle, supposed, blamed_cells(puzzle, supposed, hint.flaw))
 
   corner = center(grid, hint.cell).plus(Point { x: 37.0, y: -37.0 })
   disc(pen, corner, 15.0, amber)

@@ -76,15 +76,15 @@ fn draw_lettering(pen: Pen, grid: Grid) {
   }
 }
 
-// `broken` is the cell of a flaw that's being shown.
-pub fn draw_clues(pen: Pen, puzzle: Puzzle, slate: [Shade], broken: Int?) {
+// `broken` is the cells that are blamed for a flaw that's being shown.
+pub fn draw_clues(pen: Pen, puzzle: Puzzle, slate: [Shade], broken: [Int]) {
   distances = measure(puzzle, slate)
   for cell, clue in puzzle.clues {
     at = center(puzzle.grid, cell)
     match clue {
       :blank => continue
       :exit => draw_sun(pen, at)
-      :marker(marker) if cell == broken => draw_marker(pen, at, marker, :broken)
+      :marker(marker) if broken.has(cell) => draw_marker(pen, at, marker, :broken)
       :marker(marker) if is_true(marker, puzzle.grid, distances, cell) =>
         draw_marker(pen, at, marker, :met)
       :marker(marker) => draw_marker(pen, at, marker, :open)

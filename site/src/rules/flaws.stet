@@ -11,8 +11,12 @@ part proofs/flaws
 pub type Fault =
   // The marker points at rock, or off the slate.
   | blocked(way: Direction)
-  // The water is in a pocket that has no way out, or none that the arrows allow.
+  // The water is in a pocket that has no way out.
   | stranded(pocket: List<Int>)
+  // The water's pocket has a way out, but none that the arrows allow. The flaw's cell is just some
+  // of that water: `find_trap` says which arrows to blame. Charting has no use for that, and would
+  // be slowed by it.
+  | trapped(pocket: List<Int>)
   // Even the best route that's left is longer than the marker's distance.
   | too_far(hope: Route)
   // A swim through shaded water beats or ties what the marker calls the best.
@@ -24,7 +28,7 @@ pub data Flaw { cell: Int, fault: Fault }
 pub fn Flaw.effort(self) -> Int {
   match @fault {
     :blocked(_) => 0
-    :stranded(pocket) => 1 + min(pocket.size, 8)
+    :stranded(pocket) | :trapped(pocket) => 1 + min(pocket.size, 8)
     :too_far(hope) => hope.cells.size
     :shortcut(_, swim, hope) => swim.cells.size + hope.cells.size - 1
   }
@@ -71,11 +75,8 @@ fn stranded_water(puzzle: Puzzle, slate: [Shade], floors: [Int?]) -> List<Flaw> 
     pocket = pocket_round(puzzle.grid, slate, floors, cell)
     seen.extend(pocket)
 
-    // If it's the arrows that trap the water, the flaw is put at a marker that leads in.
-    blamed = pocket.first_where(
-      it => slate[it] == :water and floors[it] is none and is_mouth(puzzle.grid, slate, pocket, it)
-    )
-    flaws.push(Flaw { cell: blamed else cell, fault: :stranded(pocket) })
+    has_mouth = pocket.any(it => slate[it] == :water and is_mouth(puzzle.grid, slate, pocket, it))
+    flaws.push(Flaw { cell, fault: if has_mouth { :trapped(pocket) } else { :stranded(pocket) } })
   }
 
   flaws

@@ -10,6 +10,13 @@ pub data Arrow { cell: Int, way: Direction }
 // The cells that a swim along an arrow can reach. The first is the arrow's own.
 pub data Reach { arrow: Arrow, cells: List<Int> }
 
+// Whether a swim could get back to its marker without going against an arrow.
+pub fn Reach.comes_back(self, puzzle: Puzzle, slate: [Shade]) -> Bool {
+  @cells.any(
+    cell => Direction.all.any(way => step_with_arrows(puzzle, slate, cell, way) == @arrow.cell)
+  )
+}
+
 pub type Trap =
   // No swim along the arrow gets out.
   | dead_end(Reach)
@@ -17,9 +24,17 @@ pub type Trap =
   // go as far as those others, and no farther.
   | circle(legs: List<Reach>)
 
-pub fn find_trap(puzzle: Puzzle, slate: [Shade]) -> Trap? {
+pub fn Trap.reaches(self) -> List<Reach> {
+  match self {
+    :dead_end(reach) => [reach]
+    :circle(legs) => legs
+  }
+}
+
+// The slate has to have a flaw that's `trapped`.
+pub fn find_trap(puzzle: Puzzle, slate: [Shade]) -> Trap {
   if smallest_dead_end(puzzle, slate) is some(reach) { return :dead_end(reach) }
-  :circle(try smallest_circle(puzzle, slate))
+  :circle(smallest_circle(puzzle, slate) else panic("no water is trapped"))
 }
 
 // The dead end that has the fewest cells. Water that's walled in is a flaw of another kind, so its

@@ -38,11 +38,11 @@ test "double arrows that have to pass each other are a circle" {
     reach(4, :south, [4, 8, 9, 5, 10, 6, 11, 7]),
     reach(7, :south, [7, 11, 10, 6, 9, 5, 8, 4]),
   ])
-  expect find_trap(puzzle, slate_of("~..~ ~..~ ....")) is none
+  expect smallest_circle(puzzle, slate_of("~..~ ~..~ ....")) is none
 }
 
 test "a double arrow that only leads into a circle isn't part of it" {
   puzzle = puzzle_of("E >< . v . .\nE . . . . E\n^v . . . . ^v\n. . . . . .")
   trap = find_trap(puzzle, slate_of("~~.~## ~##.#~ ~....~ ......"))
-  expect trap is some(:circle(legs)) and legs.map(leg => leg.arrow.cell) == [12, 17]
+  expect trap is :circle(legs) and legs.map(leg => leg.arrow.cell) == [12, 17]
 }

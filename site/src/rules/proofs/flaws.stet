@@ -13,7 +13,7 @@ spec fn is_real(puzzle: Puzzle, slate: [Shade], floors: [Int?], flaw: Flaw) -> B
     :blocked(way) => puzzle.marker(cell) is some(marker)
       and marker.points(way)
       and is_walled(puzzle, slate, cell, way)
-    :stranded(_) => slate[cell] == :water and floor is none
+    :stranded(_) | :trapped(_) => slate[cell] == :water and floor is none
     :too_far(_) => puzzle.given_distance(cell) is some(distance) and not is_at_most(floor, distance)
     :shortcut(way, swim, _) => puzzle.marker(cell) is some(marker)
       and floor is some(least)
