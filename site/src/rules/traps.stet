@@ -1,8 +1,10 @@
 // Which arrows are to blame, when water is joined to an exit but the arrows don't let it out.
 import ./floors { find_floors }
-import ./grid { Direction, opposite }
+import ./grid { Direction, opposite, steps_reverse }
 import ./puzzle { Puzzle, Shade }
-import ./survey { beyond, measure }
+import ./survey { are_adjacent, beyond, measure }
+
+part proofs/traps
 
 // One of the ways that the marker at `cell` points.
 pub data Arrow { cell: Int, way: Direction }
@@ -33,17 +35,85 @@ pub fn Trap.reaches(self) -> List<Reach> {
 
 // The slate has to have a flaw that's `trapped`.
 pub fn find_trap(puzzle: Puzzle, slate: [Shade]) -> Trap {
+  claim if result is :dead_end(reach) {
+    is_dead_end(puzzle, slate, reach.arrow) and is_reach(puzzle, slate, reach)
+  }
+
   if smallest_dead_end(puzzle, slate) is some(reach) { return :dead_end(reach) }
   :circle(smallest_circle(puzzle, slate) else panic("no water is trapped"))
+}
+
+// In a record, a swim can be of any length.
+pub spec data Swim { cells: List<Int> }
+
+pub spec fn Swim.end(self) -> Int { @cells[@cells.size - 1] }
+
+// A marker has this arrow, and no swim along it reaches an exit.
+pub spec fn is_dead_end(puzzle: Puzzle, slate: [Shade], arrow: Arrow) -> Bool {
+  puzzle.grid.has(arrow.cell)
+    and puzzle.marker(arrow.cell) is some(marker)
+    and marker.points(arrow.way)
+    and (every cell in 0..puzzle.grid.size {
+      if puzzle.is_exit(cell) { not can_swim_to(puzzle, slate, arrow, cell) }
+    })
+}
+
+// It has just the cells at which a swim along its arrow could end.
+pub spec fn is_reach(puzzle: Puzzle, slate: [Shade], reach: Reach) -> Bool {
+  every cell: Int {
+    reach.cells.has(cell) == can_swim_to(puzzle, slate, reach.arrow, cell)
+  }
+}
+
+pub spec fn can_swim_to(puzzle: Puzzle, slate: [Shade], arrow: Arrow, cell: Int) -> Bool {
+  any swim: Swim {
+    is_swim_along(puzzle, slate, arrow, swim) and swim.end() == cell
+  }
+}
+
+// It sets off along the arrow, and never returns to its marker.
+pub spec fn is_swim_along(puzzle: Puzzle, slate: [Shade], arrow: Arrow, swim: Swim) -> Bool {
+  swim.cells.size > 0
+    and swim.cells[0] == arrow.cell
+    and (every i in 1..swim.cells.size {
+      is_fair_step(puzzle, slate, swim.cells[i - 1], swim.cells[i])
+        and swim.cells[i] != arrow.cell
+        and (i > 1 or puzzle.grid.step(arrow.cell, arrow.way) == swim.cells[i])
+    })
+}
+
+// It doesn't enter rock, leave a marker by a way that it doesn't point, or enter one from a cell
+// that it points at.
+pub spec fn is_fair_step(puzzle: Puzzle, slate: [Shade], from: Int, to: Int) -> Bool {
+  0 <= from < puzzle.grid.size
+    and 0 <= to < puzzle.grid.size
+    and are_adjacent(puzzle.grid, from, to)
+    and slate.get(to) != Shade.rock
+    and (puzzle.marker(from) is none or points_at(puzzle, from, to))
+    and not points_at(puzzle, to, from)
+}
+
+pub spec fn points_at(puzzle: Puzzle, from: Int, to: Int) -> Bool {
+  any way: Direction {
+    puzzle.grid.step(from, way) == to and puzzle.marker(from) is some(marker) and marker.points(way)
+  }
 }
 
 // The dead end that has the fewest cells. Water that's walled in is a flaw of another kind, so its
 // arrows are left out.
 fn smallest_dead_end(puzzle: Puzzle, slate: [Shade]) -> Reach? {
+  claim if result is some(reach) {
+    is_dead_end(puzzle, slate, reach.arrow) and is_reach(puzzle, slate, reach)
+  }
+
   flooded = slate.map(shade => if shade == :rock { Shade.rock } else { Shade.water })
   distances = measure(puzzle, flooded)
   var dead_ends = List<Reach>()
   for arrow in arrows_of(puzzle) {
+    invariant every reach in dead_ends {
+      is_dead_end(puzzle, slate, reach.arrow) and is_reach(puzzle, slate, reach)
+    }
+
     if distances[arrow.cell] is none { continue }
     reach = follow(puzzle, slate, arrow)
     if not reach.cells.any(cell => puzzle.is_exit(cell)) { dead_ends.push(reach) }
@@ -80,6 +150,12 @@ fn legs_onward(first: Reach, legs: [Reach]) -> List<Reach> {
 }
 
 fn arrows_of(puzzle: Puzzle) -> List<Arrow> {
+  claim every arrow in result {
+    puzzle.grid.has(arrow.cell)
+      and puzzle.marker(arrow.cell) is some(marker)
+      and marker.points(arrow.way)
+  }
+
   var arrows = List<Arrow>()
   for cell in 0..puzzle.grid.size {
     marker = puzzle.marker(cell) else continue
@@ -93,15 +169,39 @@ fn arrows_of(puzzle: Puzzle) -> List<Arrow> {
 
 // A swim that comes to one of the `stops` ends there.
 fn follow(puzzle: Puzzle, slate: [Shade], arrow: Arrow, stops: [Int] = []) -> Reach {
+  claim result.arrow == arrow
+  claim if stops.is_empty() { is_reach(puzzle, slate, result) }
+
+  prove is_swim_along(puzzle, slate, arrow, Swim { cells: [arrow.cell] })
   var cells: List<Int> = [arrow.cell], at = 0
   while cells.get(at) is some(cell) {
+    invariant 0 <= at <= cells.size and cells.has(arrow.cell)
+    invariant every found in cells { can_swim_to(puzzle, slate, arrow, found) }
+    invariant every done in cells[..at] {
+      stops.has(done) or is_followed(puzzle, slate, arrow, cells, done, Direction.all)
+    }
+
     at += 1
-    for way in Direction.all {
+    spec before = cells
+    for tried, way in Direction.all {
+      invariant cells.starts_with(before)
+      invariant every found in cells { can_swim_to(puzzle, slate, arrow, found) }
+      invariant stops.has(cell)
+        or is_followed(puzzle, slate, arrow, cells, cell, Direction.all[..tried])
+
       may_go = if cell == arrow.cell { way == arrow.way } else { not stops.has(cell) }
       if not may_go { continue }
       next = step_with_arrows(puzzle, slate, cell, way) else continue
-      if not cells.has(next) { cells.push(next) }
+      if cells.has(next) { continue }
+      proof swims_on(puzzle, slate, arrow, cell, next)
+      cells.push(next)
     }
+  }
+
+  prove every swim: Swim {
+    if stops.is_empty() and is_swim_along(puzzle, slate, arrow, swim) { cells.has(swim.end()) }
+  } by {
+    stays_within(puzzle, slate, arrow, cells, swim, swim.cells.size - 1)
   }
 
   Reach { arrow, cells }
@@ -109,6 +209,15 @@ fn follow(puzzle: Puzzle, slate: [Shade], arrow: Arrow, stops: [Int] = []) -> Re
 
 // The cell that's one step away, unless it's rock or the step goes against an arrow.
 fn step_with_arrows(puzzle: Puzzle, slate: [Shade], cell: Int, way: Direction) -> Int? {
+  claim result
+      == if puzzle.grid.step(cell, way) is some(next) and is_fair_step(puzzle, slate, cell, next) {
+        some(next)
+      } else {
+        none
+      } by {
+    steps_reverse(puzzle.grid, cell, way)
+  }
+
   next = try puzzle.grid.step(cell, way)
   is_head_on = puzzle.marker(next)?.points(opposite(way)) else false
   if slate[next] == :rock or is_head_on or not puzzle.allows(cell, way) { none } else { next }
