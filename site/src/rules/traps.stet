@@ -1,6 +1,6 @@
 // Which arrows are to blame, when water is joined to an exit but the arrows don't let it out.
 import ./floors { find_floors }
-import ./grid { Direction, opposite, steps_reverse }
+import ./grid { Direction, opposite }
 import ./puzzle { Puzzle, Shade }
 import ./survey { are_adjacent, beyond, measure }
 
@@ -175,17 +175,13 @@ fn follow(puzzle: Puzzle, slate: [Shade], arrow: Arrow, stops: [Int] = []) -> Re
   prove is_swim_along(puzzle, slate, arrow, Swim { cells: [arrow.cell] })
   var cells: List<Int> = [arrow.cell], at = 0
   while cells.get(at) is some(cell) {
-    invariant 0 <= at <= cells.size and cells.has(arrow.cell)
     invariant every found in cells { can_swim_to(puzzle, slate, arrow, found) }
     invariant every done in cells[..at] {
       stops.has(done) or is_followed(puzzle, slate, arrow, cells, done, Direction.all)
     }
 
     at += 1
-    spec before = cells
     for tried, way in Direction.all {
-      invariant cells.starts_with(before)
-      invariant every found in cells { can_swim_to(puzzle, slate, arrow, found) }
       invariant stops.has(cell)
         or is_followed(puzzle, slate, arrow, cells, cell, Direction.all[..tried])
 
@@ -210,13 +206,11 @@ fn follow(puzzle: Puzzle, slate: [Shade], arrow: Arrow, stops: [Int] = []) -> Re
 // The cell that's one step away, unless it's rock or the step goes against an arrow.
 fn step_with_arrows(puzzle: Puzzle, slate: [Shade], cell: Int, way: Direction) -> Int? {
   claim result
-      == if puzzle.grid.step(cell, way) is some(next) and is_fair_step(puzzle, slate, cell, next) {
-        some(next)
-      } else {
-        none
-      } by {
-    steps_reverse(puzzle.grid, cell, way)
-  }
+    == if puzzle.grid.step(cell, way) is some(next) and is_fair_step(puzzle, slate, cell, next) {
+      some(next)
+    } else {
+      none
+    }
 
   next = try puzzle.grid.step(cell, way)
   is_head_on = puzzle.marker(next)?.points(opposite(way)) else false
