@@ -182,4 +182,8 @@ test "double arrows that lead round in a circle are all red, and nothing is cros
   expect player.status()
     == "{warning} the double arrows at A4 and B4 lead round in a circle: A4's south way has to pass B4, whose west way leads back to A4. Both ways of each have to count, so each would be farther from open air than the next."
   expect red_marks(player) == ("A4 B4", "")
+
+  player.tab.press("h")
+  expect player.status().contains("Then the double arrows at A4 and B4 lead round in a circle")
+  expect red_marks(player) == ("A4 B4", "")
 }
