@@ -25,6 +25,9 @@ It's written in Stet, whose pages are experimental. It has been tried only in Ch
 3. A single arrow is the one strictly best direction. A double arrow is a tie between exactly two. A number is the marker's exact distance.
 4. Every cave has one solution, which has a loop round some rock and needs no guessing.
 5. A hint that declares a cell rock shows the shortcut or other contradiction that water there would create. One that declares water does the same for rock.
+6. An arrow leads into a dead end only if no swim that starts along it can reach an exit, through cells that aren't rock, without going against an arrow or returning to its marker. Going against an arrow is leaving a marker by a way that it doesn't point, or entering it from a cell that it points at.
+7. A hint or a warning about a dead end names the marker of such an arrow, with the way if it's a double arrow, and turns it red. It picks the arrow on the slate that reaches the fewest cells, and crosses out just those cells, apart from any that have markers. If a swim could come back in at a double arrow's side, the words say so.
+8. If no arrow is a dead end, but double arrows lead round in a circle, those are named and turn red, and nothing is crossed out. Water that's walled in is said to be cut off, and its arrows aren't blamed for a dead end.
 
 The brief leaves some things open. Here a map is finished only when its rock is shaded too, though a button fills that in once all the water is found. A cell from which three ways tie never has a marker. There's no rule against pools or dead ends, so the markers alone decide every cell.
 
@@ -37,6 +40,7 @@ These hold for every puzzle and slate, whenever the call returns. Their claims a
 - **A cave has exactly one solution** (cave.stet). A puzzle becomes a `Cave` only if single deductions fill it in, and none of those can lose a solution.
 - **A warning is never a false alarm** (flaws.stet). If a contradiction is found, no way of finishing the slate works.
 - **A hint is never wrong** (hints.stet). It gives the true shade of a cell that the player hasn't got right yet. It argues only from cells that are true, and it has the contradiction that's found when that cell gets the other shade.
+- **An arrow that's blamed for a dead end leads into one,** as rule 6 has it, and the cells that are found for it are just those that a swim along it can reach (traps.stet). Putting that into words, red and crosses is only tested.
 - **An exit or a marker can't be shaded over,** by a stroke or by a saved slate (sketch.stet).
 - **The lamp's route stays in water,** and goes one step at a time (tour.stet).
 
@@ -46,17 +50,18 @@ That a cave has a loop is checked each time that one is made. Counting the loops
 
 - That there's always a hint until the map is finished, and that a full slate that's wrong always has a contradiction to show.
 - A contradiction's words and its picture, including the dotted route.
+- That the blamed arrow reaches the fewest cells, that a circle is named only if no arrow is a dead end, and that what's said of a circle is true.
 - That the twelve dives are all caves, and that charting a new one comes to an end. That each has a double arrow, an arrow that leads away from the exits, and water that's all joined up.
 - That the lamp lights all the water and leaves by an exit.
 - All of the page: strokes, undo, keys, addresses, saving, two tabs at once, and what the canvas shows. The tests read its pixels, so they tell one digit from two but can't read a number.
 
-The tests also compare distances with a slow model, and the reasoning with trying every shading of small puzzles.
+The tests also compare distances, dead ends and circles with slow models, and the reasoning with trying every shading of small puzzles.
 
 ## The code
 
 | In site/src/ | |
 |-|-|
-| rules/ | The game, with no vars or views. judge.stet states the rules, flaws.stet finds contradictions, and carve.stet and chart.stet make new caves |
+| rules/ | The game, with no vars or views. judge.stet states the rules, flaws.stet finds contradictions, traps.stet finds the arrows to blame for one, and carve.stet and chart.stet make new caves |
 | draw/ | Painting the slate, a contradiction, the finished cave and the lamp |
 | session.stet, voyage.stet, logbook.stet, lamplight.stet | The state: the open dive, its address, what's saved, and the tour |
 | explain.stet, wording.stet | What the page says |
