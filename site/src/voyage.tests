@@ -62,6 +62,22 @@ test "an uncharted cave is new each time, and its address brings the same one ba
   expect friend.slate() == slate
 }
 
+// chart.tests pins these caves too, but there they aren't charted by the page's JavaScript.
+test "a link to a sump or a labyrinth opens the cave that it always has" {
+  set_time_limit(120s)
+  (code, side, expected) = each(
+    ("sump-1", 8, "......~. ~...~..~ ..~..... ...~.... ~....~.~ ..~..... ~...~.~. .~....~."),
+    (
+      "labyrinth-1",
+      10,
+      "~.~..~...~ .......... .........~ ....~..... .......~~. ...~.~.... ..~....... ~.....~..~ .......... .~.....~~.",
+    ),
+  )
+  player = Player { tab: open_tab("/?dive={code}"), side }
+  wait(1s)
+  expect player.slate() == expected
+}
+
 test "two tabs share a dive, and neither can undo the other's work" {
   (first, second) = (first_dive(), first_dive())
   first.sweep("A1")

@@ -1,3 +1,5 @@
+import codec
+import sha256 { sha256 }
 import ./judge { is_solution }
 import ./notation { write_puzzle }
 import ./samples { all_solutions, puzzle_of }
@@ -44,6 +46,59 @@ test "a seed always gives the same cave" {
     """
   expect write_puzzle(chart(plan_for(:cavern), 1).puzzle) == expected
 }
+
+test "a seed always gives the same sump" {
+  expected = """
+    .    .    .    .    .    .    v2   .
+    ^11  .    .    .    ^v   .    .    E
+    .    .    ^v   .    .    .    .    .
+    .    .    .    >v6  .    .    .    .
+    ^14  .    .    .    .    v9   .    ^5
+    .    .    <3   .    .    .    .    .
+    E    .    .    .    v    .    ><8  .
+    .    ^    .    .    .    .    ^9   .
+    """
+  expect write_puzzle(chart(plan_for(:sump), 1).puzzle) == expected
+}
+
+test "a seed always gives the same labyrinth" {
+  set_time_limit(120s)
+  expected = """
+    v9   .    E    .    .    <    .    .    .    <8
+    .    .    .    .    .    .    .    .    .    .
+    .    .    .    .    .    .    .    .    .    E
+    .    .    .    .    <8   .    .    .    .    .
+    .    .    .    .    .    .    .    ^>   >    .
+    .    .    .    ><13 .    ^v   .    .    .    .
+    .    .    v    .    .    .    .    .    .    .
+    E    .    .    .    .    .    <    .    .    ^9
+    .    .    .    .    .    .    .    .    .    .
+    .    <3   .    .    .    .    .    ><   ^12  .
+    """
+  expect write_puzzle(chart(plan_for(:labyrinth), 1).puzzle) == expected
+}
+
+// A digest of the caves from the first `count` seeds, and from the largest that a link can have.
+fn fingerprint(grade: Grade, count: Int) -> Text {
+  seeds = List.filled_by(count, seed => seed) + [Int(u32.max_value())]
+  caves = seeds.map(seed => write_puzzle(chart(plan_for(grade), seed).puzzle))
+  codec.hex(sha256(caves.join("\n\n"))[..8])
+}
+
+// A small change, such as one more step of effort for a rare flaw, leaves most caves as they were.
+test "many more seeds give the caves that they always have" {
+  set_time_limit(120s)
+  (grade, count, expected) = each(
+    (Grade.cavern, 60, "a9b663acdf8d6830"),
+    (Grade.sump, 30, "02f2c6672e5fae65"),
+    (Grade.labyrinth, 12, "ec2eda963bbbf0bd"),
+  )
+  expect fingerprint(grade, count) == expected
+}
+
+// Few labyrinths need a flaw at their very limit, so the seeds above wouldn't show that it had
+// moved.
+expect Grade.all.map(grade => plan_for(grade).max_effort) == [6, 10, 18]
 
 test "an arrow leads away if it points farther from every exit" {
   puzzle = puzzle_of("E < v .\n. >v . .")
