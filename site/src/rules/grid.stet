@@ -23,7 +23,17 @@ pub fn Grid.column(self, cell: Int) -> Int { cell % @width }
 
 pub fn Grid.row(self, cell: Int) -> Int { cell / @width }
 
+// Each cell has a column and a row that are on the slate, and no other cell has the same two.
+pub proof fn cells_have_places(grid: Grid, cell: Int) {
+  require grid.has(cell)
+  claim 0 <= grid.column(cell) < grid.width and 0 <= grid.row(cell) < grid.height
+  claim cell == grid.row(cell) * grid.width + grid.column(cell)
+}
+
 pub fn Grid.cell_at(self, column: Int, row: Int) -> Int? {
+  claim (result is not none) == (0 <= column < @width and 0 <= row < @height)
+  claim if result is some(cell) { @has(cell) and @column(cell) == column and @row(cell) == row }
+
   if 0 <= column < @width and 0 <= row < @height { row * @width + column } else { none }
 }
 
@@ -52,12 +62,27 @@ pub fn Grid.step(self, cell: Int, direction: Direction) -> Int? {
   if @has(next) { next } else { none }
 }
 
+// A step goes to the next column or row in its own direction, and never wraps round the slate.
+pub proof fn steps_go_straight(grid: Grid, cell: Int) {
+  require grid.has(cell)
+
+  spec column = grid.column(cell)
+  spec row = grid.row(cell)
+  claim grid.step(cell, :north) == grid.cell_at(column, row - 1)
+  claim grid.step(cell, :east) == grid.cell_at(column + 1, row)
+  claim grid.step(cell, :south) == grid.cell_at(column, row + 1)
+  claim grid.step(cell, :west) == grid.cell_at(column - 1, row)
+}
+
 pub proof fn steps_reverse(grid: Grid, cell: Int, direction: Direction) {
   claim if grid.step(cell, direction) is some(next) { grid.step(next, opposite(direction)) == cell }
 }
 
 pub fn Grid.neighbors(self, cell: Int) -> List<Int> {
-  claim every next in result { @has(next) }
+  claim every next in result {
+    @has(next) and any direction: Direction { @step(cell, direction) == next }
+  }
+
   claim every direction: Direction {
     if @step(cell, direction) is some(next) { result.has(next) }
   }
