@@ -1,5 +1,5 @@
 // Contradictions on a half-shaded slate. Each kind is simple enough to be drawn as one picture.
-import ./floors { completes, find_floors, floor_holds, is_at_most, is_settled_but_for }
+import ./floors { are_floors, completes, find_floors, floor_holds, is_at_most, is_settled_but_for }
 import ./grid { Direction }
 import ./judge { tells_truth }
 import ./puzzle { Puzzle, Shade, Slate }
@@ -89,16 +89,16 @@ fn marker_fault(
   ceilings: [Int?],
   cell: Int,
 ) -> Fault? {
-  proved require slate.size == puzzle.grid.size
-    and floors.size == slate.size
-    and puzzle.grid.has(cell)
+  proved require are_floors(puzzle, slate, floors) and puzzle.grid.has(cell)
   claim if result is some(fault) { is_real(puzzle, slate, floors, Flaw { cell, fault }) }
 
   marker = try puzzle.marker(cell)
   floor = floors[cell] else return :blocked(
     try Direction.all.first_where(way => marker.points(way) and is_walled(puzzle, slate, cell, way))
   )
-  if floor > (marker.distance else floor) { return :too_far(best_hope(puzzle, floors, cell)) }
+  if floor > (marker.distance else floor) {
+    return :too_far(best_hope(puzzle, slate, floors, cell))
+  }
 
   for way in Direction.all {
     steps = 1 + (beyond(puzzle.grid, ceilings, cell, way) else continue)
@@ -112,7 +112,7 @@ fn marker_fault(
     end = swim.cells[swim.cells.size - 1]
     if floors[end] != puzzle.given_distance(end) { continue }
     if is_too_short(marker.points(way), swim.steps, floor) {
-      return :shortcut(way, swim, best_hope(puzzle, floors, cell))
+      return :shortcut(way, swim, best_hope(puzzle, slate, floors, cell))
     }
   }
 

@@ -17,14 +17,69 @@ pub spec fn completes(puzzle: Puzzle, slate: [Shade], finished: [Shade]) -> Bool
     and (every cell, shade in slate { shade == :unshaded or shade == finished[cell] })
 }
 
+// Whether a diver at `cell` could hope to be out within `steps`, if every unshaded cell were water.
+// She has to leave a marker by its arrow, and can't beat its number. Both ways of a double arrow
+// have to get her out in time.
+pub spec fn can_hope(puzzle: Puzzle, slate: [Shade], cell: Int, steps: Int) -> Bool {
+  decreases max(steps + 1, 0)
+
+  if steps < 0 or not 0 <= cell < puzzle.grid.size or slate.get(cell) == Shade.rock { return false }
+  match puzzle.clues[cell] {
+    :exit => true
+    :blank => any way: Direction {
+      puzzle.grid.step(cell, way) is some(next) and can_hope(puzzle, slate, next, steps - 1)
+    }
+    :marker(marker) => steps >= (marker.distance else 0) and every way: Direction {
+      if marker.points(way) {
+        puzzle.grid.step(cell, way) is some(next) and can_hope(puzzle, slate, next, steps - 1)
+      }
+    }
+  }
+}
+
+// A cell's floor is the fewest steps that can be hoped for, and it's none if no number would do.
+pub proof fn floor_is_best_hope(
+  puzzle: Puzzle,
+  slate: [Shade],
+  floors: [Int?],
+  cell: Int,
+  steps: Int,
+) {
+  require are_floors(puzzle, slate, floors) and puzzle.grid.has(cell)
+  claim can_hope(puzzle, slate, cell, steps) == (floors[cell] is some(floor) and floor <= steps)
+  decreases max(steps + 1, 0)
+
+  if steps < 0 { return }
+  prove every way: Direction {
+    if puzzle.grid.step(cell, way) is some(next) {
+      can_hope(puzzle, slate, next, steps - 1)
+        == (floors[next] is some(floor) and floor <= steps - 1)
+    }
+  } by {
+    if puzzle.grid.step(cell, way) is some(next) {
+      floor_is_best_hope(puzzle, slate, floors, next, steps - 1)
+    }
+  }
+}
+
+// Each floor is just what its neighbors make it.
+pub spec fn are_floors(puzzle: Puzzle, slate: [Shade], floors: [Int?]) -> Bool {
+  is_settled_but_for(puzzle, slate, floors, []) and are_supported(puzzle, slate, floors)
+}
+
 pub fn find_floors(puzzle: Puzzle, slate: [Shade]) -> Floors {
   require slate.size == puzzle.grid.size
-  claim is_settled_but_for(puzzle, slate, result, [])
+  claim are_floors(puzzle, slate, result)
+  claim never panics
+  claim terminates
 
   var floors = List<Int?>.filled(slate.size, none), waiting = puzzle.exit_cells(), next = 0
   while next < waiting.size {
     invariant 0 <= next <= waiting.size
       and is_settled_but_for(puzzle, slate, floors, waiting[next..])
+    invariant are_supported(puzzle, slate, floors)
+    invariant are_bounded(floors)
+    decreases (floors.count(it => it is none), floors.sum(it => it else 0), waiting.size - next)
 
     cell = waiting[next]
     next += 1
@@ -37,6 +92,7 @@ pub fn find_floors(puzzle: Puzzle, slate: [Shade]) -> Floors {
     floors[cell] = floor
     waiting.extend(puzzle.grid.neighbors(cell))
     proof stays_settled(puzzle, slate, before, waited, floors, waiting[next..])
+    proof stays_supported(puzzle, slate, before, floors, cell)
   }
 
   floors
@@ -87,6 +143,17 @@ pub spec fn is_settled(puzzle: Puzzle, slate: [Shade], floors: [Int?], cell: Int
     is_at_most(floors[cell], floor)
   } else {
     true
+  }
+}
+
+// No rock has a floor, and no floor is lower than its neighbors make it.
+pub spec fn are_supported(puzzle: Puzzle, slate: [Shade], floors: [Int?]) -> Bool {
+  slate.size == puzzle.grid.size and floors.size == slate.size and every cell in 0..slate.size {
+    if floors[cell] is some(floor) {
+      floor >= 0
+        and slate[cell] != :rock
+        and is_at_most(floor_from_neighbors(puzzle, floors, cell), floor)
+    }
   }
 }
 

@@ -1,5 +1,5 @@
 // The routes and regions that show why a slate is flawed.
-import ./floors { is_at_most }
+import ./floors { are_floors, can_hope, floor_is_best_hope, is_at_most }
 import ./grid { Direction, Grid }
 import ./puzzle { Puzzle, Shade }
 import ./survey { beyond, is_best_way, is_swim }
@@ -75,9 +75,24 @@ pub spec fn is_sure_swim(
 }
 
 // The route that gives `start` its floor: the best that it can hope for, if all goes its way.
-pub fn best_hope(puzzle: Puzzle, floors: [Int?], start: Int) -> Route {
+pub fn best_hope(puzzle: Puzzle, slate: [Shade], floors: [Int?], start: Int) -> Route {
+  proved require are_floors(puzzle, slate, floors)
+    and puzzle.grid.has(start)
+    and floors[start] is not none
+  claim is_best_hope(puzzle, slate, start, result)
+  claim every i, passed in result.cells { floors[passed] == result.steps - i }
+  claim never panics
+  claim terminates
+
+  spec steps = floors[start] else 0
   var cells: List<Int> = [start], cell = start
   while floors[cell] != puzzle.given_distance(cell) {
+    invariant is_open_route(puzzle, slate, cells)
+      and cells[0] == start
+      and cells[cells.size - 1] == cell
+    invariant every i, passed in cells { floors[passed] == steps - i }
+    decreases floors[cell] else 0
+
     way = Direction.all.first_where(
       way => puzzle.allows(cell, way) and is_best_way(puzzle.grid, floors, cell, way)
     ) else panic("a floor has nothing under it")
@@ -85,7 +100,39 @@ pub fn best_hope(puzzle: Puzzle, floors: [Int?], start: Int) -> Route {
     cells.push(cell)
   }
 
+  prove every i, passed in cells { is_least_hope(puzzle, slate, passed, steps - i) } by {
+    floor_is_best_hope(puzzle, slate, floors, passed, steps - i)
+    floor_is_best_hope(puzzle, slate, floors, passed, steps - i - 1)
+  }
+
   Route { cells, steps: floors[start] else panic("the cell has no floor") }
+}
+
+// The route goes from `start` to an exit or a number, and its steps add up. From each of its cells,
+// what's left of it is the best that can be hoped for.
+pub spec fn is_best_hope(puzzle: Puzzle, slate: [Shade], start: Int, hope: Route) -> Bool {
+  cells = hope.cells
+  is_open_route(puzzle, slate, cells)
+    and cells[0] == start
+    and puzzle.given_distance(cells[cells.size - 1]) == hope.steps - (cells.size - 1)
+    and (every i, cell in cells { is_least_hope(puzzle, slate, cell, hope.steps - i) })
+}
+
+pub spec fn is_least_hope(puzzle: Puzzle, slate: [Shade], cell: Int, steps: Int) -> Bool {
+  can_hope(puzzle, slate, cell, steps) and not can_hope(puzzle, slate, cell, steps - 1)
+}
+
+// It goes a step at a time, keeps out of rock, and leaves each marker by an arrow.
+pub spec fn is_open_route(puzzle: Puzzle, slate: [Shade], cells: [Int]) -> Bool {
+  slate.size == puzzle.grid.size
+    and cells.size > 0
+    and (every cell in cells { 0 <= cell < slate.size and slate[cell] != :rock })
+    and (every i in 1..cells.size {
+      any way: Direction {
+        puzzle.grid.step(cells[i - 1], way) == cells[i]
+          and (if puzzle.marker(cells[i - 1]) is some(marker) { marker.points(way) })
+      }
+    })
 }
 
 // The open cells that are joined to `start` and that have no floor either.

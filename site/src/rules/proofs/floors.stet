@@ -26,3 +26,28 @@ proof fn stays_settled(
     }
   }
 }
+
+proof fn stays_supported(
+  puzzle: Puzzle,
+  slate: [Shade],
+  before: [Int?],
+  after: [Int?],
+  changed: Int,
+) {
+  require are_supported(puzzle, slate, before)
+    and puzzle.grid.has(changed)
+    and slate[changed] != :rock
+  require floor_from_neighbors(puzzle, before, changed) is some(floor)
+    and not is_at_most(before[changed], floor)
+  require after == before.with_item_at(changed, floor_from_neighbors(puzzle, before, changed))
+  claim are_supported(puzzle, slate, after)
+}
+
+// A floor is at most a marker's distance, and a step for each cell that has a floor.
+spec fn are_bounded(floors: [Int?]) -> Bool {
+  every floor in floors {
+    if floor is some(known) {
+      known <= Size.largest() + floors.count(other => other is not none)
+    }
+  }
+}
