@@ -9,8 +9,7 @@ import ./rules/chart { Grade, plan_for }
 import ./rules/dive_id { DiveId, grade_title }
 import ./rules/dives { dives }
 import ./rules/judge { is_solution }
-import ./rules/puzzle { Puzzle, Slate }
-import ./rules/sketch { fits }
+import ./rules/puzzle { Puzzle, Slate, fits }
 import ./session
 import ./voyage
 

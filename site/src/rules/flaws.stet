@@ -1,10 +1,16 @@
 // Contradictions on a half-shaded slate. Each kind is simple enough to be drawn as one picture.
-import ./floors { are_floors, completes, find_floors, floor_holds, is_at_most, is_settled_but_for }
+import ./floors {
+  are_floors, completes, find_floors, floor_holds, floor_is_best_hope, floors_are_hopes, has_hope,
+  is_at_most, is_settled,
+}
 import ./grid { Direction }
 import ./judge { tells_truth }
-import ./puzzle { Puzzle, Shade, Slate }
-import ./routes { Route, best_hope, find_ceilings, is_mouth, is_sure_swim, pocket_round, sure_swim }
-import ./survey { beyond, measure, no_swim_is_shorter }
+import ./puzzle { Puzzle, Shade, Slate, fits, keeps }
+import ./routes {
+  Route, best_hope, find_ceilings, is_best_hope, is_gathered, is_mouth, is_pocket, is_sure_swim,
+  pocket_round, sure_swim,
+}
+import ./survey { beyond, is_swim, measure, no_swim_is_shorter }
 
 part proofs/flaws
 
@@ -39,16 +45,90 @@ pub spec fn is_hopeless(puzzle: Puzzle, slate: [Shade]) -> Bool {
   every finished: Slate { not completes(puzzle, slate, finished) }
 }
 
+// Whether all that a flaw's picture shows is so.
+pub spec fn is_true_of(puzzle: Puzzle, slate: [Shade], flaw: Flaw) -> Bool {
+  (grid, cell) = (puzzle.grid, flaw.cell)
+  if slate.size != grid.size or not grid.has(cell) { return false }
+
+  match flaw.fault {
+    :blocked(way) => puzzle.marker(cell) is some(marker)
+      and marker.points(way)
+      and (if grid.step(cell, way) is some(next) { slate[next] == :rock })
+    :stranded(pocket) => slate[cell] == :water
+      and not has_hope(puzzle, slate, cell)
+      and is_pocket(grid, slate, cell, pocket)
+      and (if fits(puzzle, slate) { is_walled_in(puzzle, slate, pocket) })
+    :trapped(pocket) => slate[cell] == :water
+      and not has_hope(puzzle, slate, cell)
+      and is_pocket(grid, slate, cell, pocket)
+      and (any mouth in pocket { is_barred(puzzle, slate, mouth) })
+    :too_far(hope) => is_best_hope(puzzle, slate, cell, hope)
+      and puzzle.given_distance(cell) is some(given)
+      and given < hope.steps
+    :shortcut(way, swim, hope) => puzzle.marker(cell) is some(marker)
+      and is_sure_swim(puzzle, slate, cell, way, swim)
+      and not swim.cells[1..].has(cell)
+      and is_best_hope(puzzle, slate, cell, hope)
+      and hope.steps == (marker.distance else hope.steps)
+      // An arrow's own way has to be beaten, and by a swim that sets off another way than the hope.
+      and (if marker.points(way) {
+        swim.steps < hope.steps and hope.cells.get(1) != swim.cells[1]
+      } else {
+        swim.steps <= hope.steps
+      })
+  }
+}
+
+// These cells have no exit, and there's only rock round them.
+pub spec fn is_walled_in(puzzle: Puzzle, slate: [Shade], cells: [Int]) -> Bool {
+  every cell in cells {
+    puzzle.grid.has(cell) and not puzzle.is_exit(cell) and every way: Direction {
+      if puzzle.grid.step(cell, way) is some(next) {
+        slate.get(next) == Shade.rock or cells.has(next)
+      }
+    }
+  }
+}
+
+// Water that's walled in is cut off from every exit. No swim gets it to one, however the slate is
+// finished, and whatever the arrows say.
+pub proof fn walled_in_is_cut_off(
+  puzzle: Puzzle,
+  slate: [Shade],
+  pocket: [Int],
+  finished: [Shade],
+  swim: [Int],
+) {
+  require is_walled_in(puzzle, slate, pocket) and keeps(slate, finished)
+  require is_swim(puzzle.grid, finished, swim) and pocket.has(swim[0])
+  claim not puzzle.is_exit(swim[swim.size - 1])
+
+  if swim.size > 1 {
+    walled_in_is_cut_off(puzzle, slate, pocket, finished, swim[1..])
+  }
+}
+
+// The cell is beside a way out, which its arrow doesn't let it use.
+pub spec fn is_barred(puzzle: Puzzle, slate: [Shade], cell: Int) -> Bool {
+  puzzle.grid.has(cell)
+    and puzzle.marker(cell) is not none
+    and not has_hope(puzzle, slate, cell)
+    and (any way: Direction {
+      puzzle.grid.step(cell, way) is some(next) and has_hope(puzzle, slate, next)
+    })
+}
+
 // The flaw that's easiest to see, if the slate has one.
 pub fn simplest_flaw(puzzle: Puzzle, slate: [Shade]) -> Flaw? {
   require slate.size == puzzle.grid.size
   claim if result is not none { is_hopeless(puzzle, slate) }
+  claim if result is some(flaw) { is_true_of(puzzle, slate, flaw) }
 
   floors = find_floors(puzzle, slate)
   ceilings = find_ceilings(puzzle, slate)
   var flaws = stranded_water(puzzle, slate, floors)
   for cell in 0..slate.size {
-    invariant every flaw in flaws { is_real(puzzle, slate, floors, flaw) }
+    invariant every flaw in flaws { is_true_of(puzzle, slate, flaw) }
 
     if puzzle.marker(cell) is none { continue }
     if marker_fault(puzzle, slate, floors, ceilings, cell) is some(fault) {
@@ -66,16 +146,19 @@ pub fn simplest_flaw(puzzle: Puzzle, slate: [Shade]) -> Flaw? {
 
 // One flaw for each pocket that has water in it.
 fn stranded_water(puzzle: Puzzle, slate: [Shade], floors: [Int?]) -> List<Flaw> {
-  proved require slate.size == puzzle.grid.size and floors.size == slate.size
-  claim every flaw in result { is_real(puzzle, slate, floors, flaw) }
+  proved require are_floors(puzzle, slate, floors)
+  claim every flaw in result { is_true_of(puzzle, slate, flaw) }
 
   var flaws = List<Flaw>(), seen = List<Int>()
   for cell, shade in slate {
+    invariant every flaw in flaws { is_true_of(puzzle, slate, flaw) }
+
     if shade != :water or floors[cell] is not none or seen.has(cell) { continue }
     pocket = pocket_round(puzzle.grid, slate, floors, cell)
     seen.extend(pocket)
 
     has_mouth = pocket.any(it => slate[it] == :water and is_mouth(puzzle.grid, slate, pocket, it))
+    proof pocket_is_shut(puzzle, slate, floors, cell, pocket, has_mouth)
     flaws.push(Flaw { cell, fault: if has_mouth { :trapped(pocket) } else { :stranded(pocket) } })
   }
 
@@ -90,7 +173,7 @@ fn marker_fault(
   cell: Int,
 ) -> Fault? {
   proved require are_floors(puzzle, slate, floors) and puzzle.grid.has(cell)
-  claim if result is some(fault) { is_real(puzzle, slate, floors, Flaw { cell, fault }) }
+  claim if result is some(fault) { is_true_of(puzzle, slate, Flaw { cell, fault }) }
 
   marker = try puzzle.marker(cell)
   floor = floors[cell] else return :blocked(

@@ -2,7 +2,7 @@
 // finished. It hopes that every unshaded cell is water, but it still obeys the markers.
 import ./grid { Direction, Grid, opposite, steps_reverse }
 import ./judge { is_solution }
-import ./puzzle { Marker, Puzzle, Shade }
+import ./puzzle { Marker, Puzzle, Shade, keeps }
 import ./survey { beyond, is_best_way, is_survey, measure }
 
 part proofs/floors
@@ -12,9 +12,7 @@ pub type Floors = List<Int?>
 
 // Whether `finished` is a solution that keeps all that's shaded on `slate`.
 pub spec fn completes(puzzle: Puzzle, slate: [Shade], finished: [Shade]) -> Bool {
-  is_solution(puzzle, finished)
-    and slate.size == finished.size
-    and (every cell, shade in slate { shade == :unshaded or shade == finished[cell] })
+  is_solution(puzzle, finished) and keeps(slate, finished)
 }
 
 // Whether a diver at `cell` could hope to be out within `steps`, if every unshaded cell were water.
@@ -35,6 +33,10 @@ pub spec fn can_hope(puzzle: Puzzle, slate: [Shade], cell: Int, steps: Int) -> B
       }
     }
   }
+}
+
+pub spec fn has_hope(puzzle: Puzzle, slate: [Shade], cell: Int) -> Bool {
+  any steps: Int { can_hope(puzzle, slate, cell, steps) }
 }
 
 // A cell's floor is the fewest steps that can be hoped for, and it's none if no number would do.
@@ -62,9 +64,32 @@ pub proof fn floor_is_best_hope(
   }
 }
 
+pub proof fn floors_are_hopes(puzzle: Puzzle, slate: [Shade], floors: [Int?]) {
+  require are_floors(puzzle, slate, floors)
+  claim every cell in 0..slate.size { has_hope(puzzle, slate, cell) == (floors[cell] is not none) }
+
+  prove every cell in 0..slate.size {
+    has_hope(puzzle, slate, cell) == (floors[cell] is not none)
+  } by {
+    floor_is_best_hope(puzzle, slate, floors, cell, floors[cell] else 0)
+    prove every steps: Int {
+      if floors[cell] is none { not can_hope(puzzle, slate, cell, steps) }
+    } by {
+      floor_is_best_hope(puzzle, slate, floors, cell, steps)
+    }
+  }
+}
+
 // Each floor is just what its neighbors make it.
 pub spec fn are_floors(puzzle: Puzzle, slate: [Shade], floors: [Int?]) -> Bool {
-  is_settled_but_for(puzzle, slate, floors, []) and are_supported(puzzle, slate, floors)
+  is_settled_but_for(puzzle, slate, floors, [])
+    and are_supported(puzzle, slate, floors)
+    and are_small(floors)
+}
+
+// Adding a step to any of these can't overflow.
+pub spec fn are_small(distances: [Int?]) -> Bool {
+  every distance in distances { 0 <= (distance else 0) <= Size.largest() + distances.size }
 }
 
 pub fn find_floors(puzzle: Puzzle, slate: [Shade]) -> Floors {

@@ -69,3 +69,23 @@ pub fn Puzzle.marker_cells(self) -> List<Int> {
 pub fn Puzzle.fresh_slate(self) -> Slate {
   @clues.map(clue => if clue is :blank { Shade.unshaded } else { Shade.water })
 }
+
+// A slate fits a puzzle if it's the right size, and no exit or marker has been shaded over.
+pub fn fits(puzzle: Puzzle, slate: [Shade]) -> Bool {
+  claim result
+    == (slate.size == puzzle.clues.size
+      and every cell, shade in slate { puzzle.clues[cell] is :blank or shade == :water })
+
+  if slate.size != puzzle.clues.size { return false }
+  for cell, shade in slate {
+    if puzzle.has_clue(cell) and shade != :water { return false }
+  }
+
+  true
+}
+
+// Whether all that's shaded on `slate` has the same shade on `later`.
+pub spec fn keeps(slate: [Shade], later: [Shade]) -> Bool {
+  slate.size == later.size
+    and (every cell, shade in slate { shade == :unshaded or shade == later[cell] })
+}

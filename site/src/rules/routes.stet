@@ -2,7 +2,7 @@
 import ./floors { are_floors, can_hope, floor_is_best_hope, is_at_most }
 import ./grid { Direction, Grid }
 import ./puzzle { Puzzle, Shade }
-import ./survey { beyond, is_best_way, is_swim }
+import ./survey { are_adjacent, beyond, is_best_way, is_swim }
 
 // A route ends at an exit, or at a marker that gives its distance. Its `steps` go all the way to
 // the open air, so they include that distance.
@@ -36,7 +36,9 @@ pub fn sure_swim(
   first_way: Direction,
 ) -> Route? {
   require slate.size == puzzle.grid.size
-  claim if result is some(swim) { is_sure_swim(puzzle, slate, start, first_way, swim) }
+  claim if result is some(swim) {
+    is_sure_swim(puzzle, slate, start, first_way, swim) and not swim.cells[1..].has(start)
+  }
 
   grid = puzzle.grid
   var cells: List<Int> = [start], way = first_way
@@ -138,10 +140,27 @@ pub spec fn is_open_route(puzzle: Puzzle, slate: [Shade], cells: [Int]) -> Bool 
 // The open cells that are joined to `start` and that have no floor either.
 pub fn pocket_round(grid: Grid, slate: [Shade], floors: [Int?], start: Int) -> List<Int> {
   require grid.has(start)
-  claim every cell in result { grid.has(cell) }
+  proved require slate.size == grid.size and floors.size == grid.size
+  proved require slate[start] != :rock and floors[start] is none
+  claim is_pocket(grid, slate, start, result)
+  claim every cell in result {
+    floors[cell] is none and is_gathered(slate, floors, result, grid.neighbors(cell))
+  }
+
+  claim never panics
+  claim terminates
 
   var pocket: List<Int> = [start], at = 0
   while pocket.get(at) is some(cell) {
+    invariant is_pocket(grid, slate, start, pocket) and pocket.all_distinct(it => it)
+    invariant every found in pocket { floors[found] is none }
+    invariant every done in pocket[..at] {
+      is_gathered(slate, floors, pocket, grid.neighbors(done))
+    }
+
+    decreases grid.size - at
+
+    proof pigeonhole_in_range(pocket, it => it, 0, grid.size)
     at += 1
     for next in grid.neighbors(cell) {
       if slate[next] != :rock and floors[next] is none and not pocket.has(next) {
@@ -153,7 +172,30 @@ pub fn pocket_round(grid: Grid, slate: [Shade], floors: [Int?], start: Int) -> L
   pocket
 }
 
+// It's open cells, each of which is joined to `start` through those before it.
+pub spec fn is_pocket(grid: Grid, slate: [Shade], start: Int, cells: [Int]) -> Bool {
+  slate.size == grid.size
+    and cells.size > 0
+    and cells[0] == start
+    and (every cell in cells { grid.has(cell) and slate[cell] != :rock })
+    and (every i in 1..cells.size {
+      any j in 0..i { are_adjacent(grid, cells[j], cells[i]) }
+    })
+}
+
+// The pocket has each of these cells that's open and has no floor.
+pub spec fn is_gathered(slate: [Shade], floors: [Int?], pocket: [Int], cells: [Int]) -> Bool {
+  every cell in cells {
+    slate.get(cell) == Shade.rock or floors.get(cell) is some(some(_)) or pocket.has(cell)
+  }
+}
+
 // Whether a cell of a pocket is beside an open cell that's outside it.
 pub fn is_mouth(grid: Grid, slate: [Shade], pocket: [Int], cell: Int) -> Bool {
+  require slate.size == grid.size
+  claim result == any way: Direction {
+    grid.step(cell, way) is some(next) and slate[next] != :rock and not pocket.has(next)
+  }
+
   grid.neighbors(cell).any(next => slate[next] != :rock and not pocket.has(next))
 }

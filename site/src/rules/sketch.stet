@@ -1,24 +1,10 @@
 // The player's work on a cave, and the strokes of the pencil that change it.
 import ./cave { Cave }
 import ./judge { is_solution }
-import ./puzzle { Puzzle, Shade, Slate }
+import ./puzzle { Puzzle, Shade, Slate, fits }
 
 pub type Sketch { pub readonly cave: Cave, pub readonly slate: Slate }
   claim fits(@cave.puzzle, @slate)
-
-// A slate fits a puzzle if it's the right size, and no exit or marker has been shaded over.
-pub fn fits(puzzle: Puzzle, slate: [Shade]) -> Bool {
-  claim result
-    == (slate.size == puzzle.clues.size
-      and every cell, shade in slate { puzzle.clues[cell] is :blank or shade == :water })
-
-  if slate.size != puzzle.clues.size { return false }
-  for cell, shade in slate {
-    if puzzle.has_clue(cell) and shade != :water { return false }
-  }
-
-  true
-}
 
 // A saved slate that doesn't fit the cave is ignored.
 pub fn Sketch.new(take cave: Cave, saved: [Shade] = []) -> Sketch {

@@ -1,27 +1,6 @@
 // Why each kind of flaw rules out every solution.
 part of flaws
 
-// What a flaw says about the slate.
-spec fn is_real(puzzle: Puzzle, slate: [Shade], floors: [Int?], flaw: Flaw) -> Bool {
-  cell = flaw.cell
-  if slate.size != puzzle.grid.size or floors.size != slate.size or not puzzle.grid.has(cell) {
-    return false
-  }
-
-  floor = floors[cell]
-  match flaw.fault {
-    :blocked(way) => puzzle.marker(cell) is some(marker)
-      and marker.points(way)
-      and is_walled(puzzle, slate, cell, way)
-    :stranded(_) | :trapped(_) => slate[cell] == :water and floor is none
-    :too_far(_) => puzzle.given_distance(cell) is some(distance) and not is_at_most(floor, distance)
-    :shortcut(way, swim, _) => puzzle.marker(cell) is some(marker)
-      and floor is some(least)
-      and is_sure_swim(puzzle, slate, cell, way, swim)
-      and is_too_short(marker.points(way), swim.steps, least)
-  }
-}
-
 // A slate that has a flaw can't be finished, whatever is done with its unshaded cells.
 proof fn flaw_is_fatal(
   puzzle: Puzzle,
@@ -30,7 +9,7 @@ proof fn flaw_is_fatal(
   flaw: Flaw,
   finished: [Shade],
 ) {
-  require is_settled_but_for(puzzle, slate, floors, []) and is_real(puzzle, slate, floors, flaw)
+  require are_floors(puzzle, slate, floors) and is_true_of(puzzle, slate, flaw)
   claim not completes(puzzle, slate, finished)
 
   if not completes(puzzle, slate, finished) { return }
@@ -42,9 +21,54 @@ proof fn flaw_is_fatal(
 
   if distances[flaw.cell] is some(distance) {
     floor_holds(puzzle, slate, floors, finished, distances, flaw.cell, distance)
+    floor_is_best_hope(puzzle, slate, floors, flaw.cell, distance)
+    floor_is_best_hope(puzzle, slate, floors, flaw.cell, floors[flaw.cell] else 0)
+    if flaw.fault is :too_far(hope) | :shortcut(_, _, hope) {
+      floor_is_best_hope(puzzle, slate, floors, flaw.cell, hope.steps - 1)
+    }
   }
 
   if flaw.fault is :shortcut(_, swim, _) {
     no_swim_is_shorter(puzzle, finished, distances, swim.cells[1..])
+  }
+}
+
+// A cell with no floor that's beside one with a floor has to be a marker. So a pocket's only mouths
+// are markers, and those are water.
+proof fn pocket_is_shut(
+  puzzle: Puzzle,
+  slate: [Shade],
+  floors: [Int?],
+  cell: Int,
+  pocket: [Int],
+  has_mouth: Bool,
+) {
+  require are_floors(puzzle, slate, floors)
+    and is_pocket(puzzle.grid, slate, cell, pocket)
+    and slate[cell] == :water
+  require every other in pocket {
+    floors[other] is none and is_gathered(slate, floors, pocket, puzzle.grid.neighbors(other))
+  }
+
+  require has_mouth == any other in pocket {
+    slate[other] == :water and is_mouth(puzzle.grid, slate, pocket, other)
+  }
+
+  claim is_true_of(puzzle, slate, Flaw {
+    cell,
+    fault: if has_mouth { :trapped(pocket) } else { :stranded(pocket) },
+  })
+
+  floors_are_hopes(puzzle, slate, floors)
+  prove every other in pocket {
+    not puzzle.is_exit(other) and every way: Direction {
+      if puzzle.grid.step(other, way) is some(next)
+          and slate[next] != :rock
+          and not pocket.has(next) {
+        floors[next] is not none and is_barred(puzzle, slate, other)
+      }
+    }
+  } by {
+    prove is_settled(puzzle, slate, floors, other)
   }
 }
