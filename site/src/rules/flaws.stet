@@ -7,8 +7,8 @@ import ./grid { Direction }
 import ./judge { tells_truth }
 import ./puzzle { Puzzle, Shade, Slate, fits, keeps }
 import ./routes {
-  Route, best_hope, find_ceilings, is_best_hope, is_gathered, is_mouth, is_pocket, is_sure_swim,
-  pocket_round, sure_swim,
+  Route, are_ceilings, best_hope, find_ceilings, is_best_hope, is_gathered, is_mouth, is_pocket,
+  is_sure_swim, pocket_round, sure_swim,
 }
 import ./survey { beyond, is_swim, measure, no_swim_is_shorter }
 
@@ -123,6 +123,8 @@ pub fn simplest_flaw(puzzle: Puzzle, slate: [Shade]) -> Flaw? {
   require slate.size == puzzle.grid.size
   claim if result is not none { is_hopeless(puzzle, slate) }
   claim if result is some(flaw) { is_true_of(puzzle, slate, flaw) }
+  claim never panics
+  claim terminates
 
   floors = find_floors(puzzle, slate)
   ceilings = find_ceilings(puzzle, slate)
@@ -148,6 +150,7 @@ pub fn simplest_flaw(puzzle: Puzzle, slate: [Shade]) -> Flaw? {
 fn stranded_water(puzzle: Puzzle, slate: [Shade], floors: [Int?]) -> List<Flaw> {
   proved require are_floors(puzzle, slate, floors)
   claim every flaw in result { is_true_of(puzzle, slate, flaw) }
+  claim never panics
 
   var flaws = List<Flaw>(), seen = List<Int>()
   for cell, shade in slate {
@@ -172,8 +175,10 @@ fn marker_fault(
   ceilings: [Int?],
   cell: Int,
 ) -> Fault? {
-  proved require are_floors(puzzle, slate, floors) and puzzle.grid.has(cell)
+  proved require are_floors(puzzle, slate, floors) and are_ceilings(puzzle, slate, ceilings)
+  proved require puzzle.grid.has(cell)
   claim if result is some(fault) { is_true_of(puzzle, slate, Flaw { cell, fault }) }
+  claim never panics
 
   marker = try puzzle.marker(cell)
   floor = floors[cell] else return :blocked(

@@ -37,7 +37,12 @@ pub fn Grid.cell_at(self, column: Int, row: Int) -> Int? {
   if 0 <= column < @width and 0 <= row < @height { row * @width + column } else { none }
 }
 
-pub fn Grid.cells_where(self, is_wanted: fn(Int) -> Bool) -> List<Int> {
+pub inline fn Grid.cells_where(self, is_wanted: fn(Int) -> Bool) -> List<Int> {
+  claim every cell in result { @has(cell) and is_wanted(cell) }
+  claim every cell in 0..@size {
+    if is_wanted(cell) { result.has(cell) }
+  }
+
   var cells = List<Int>()
   for cell in 0..@size {
     if is_wanted(cell) { cells.push(cell) }

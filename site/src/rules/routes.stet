@@ -1,8 +1,10 @@
 // The routes and regions that show why a slate is flawed.
-import ./floors { are_floors, can_hope, floor_is_best_hope, is_at_most }
+import ./floors { are_bounded, are_floors, are_small, can_hope, floor_is_best_hope, is_at_most }
 import ./grid { Direction, Grid }
-import ./puzzle { Puzzle, Shade }
-import ./survey { are_adjacent, beyond, is_best_way, is_swim }
+import ./puzzle { Puzzle, Shade, fits }
+import ./survey { are_adjacent, beyond, is_best_way, is_passed_on, is_swim, neighbors_are_mutual }
+
+part proofs/routes
 
 // A route ends at an exit, or at a marker that gives its distance. Its `steps` go all the way to
 // the open air, so they include that distance.
@@ -10,20 +12,74 @@ pub data Route { cells: List<Int>, steps: Int }
 
 // The most that each cell's distance could turn out to be, going by the water that's shaded.
 pub fn find_ceilings(puzzle: Puzzle, slate: [Shade]) -> List<Int?> {
+  require slate.size == puzzle.grid.size
+  claim are_ceilings(puzzle, slate, result)
+  claim never panics
+  claim terminates
+
   var ceilings = List<Int?>.filled_by(slate.size, cell => puzzle.given_distance(cell))
   var waiting = puzzle.grid.cells_where(cell => ceilings[cell] is not none), at = 0
-  while waiting.get(at) is some(cell) {
+  while at < waiting.size {
+    invariant 0 <= at <= waiting.size
+      and are_ceilings_but_for(puzzle, slate, ceilings, waiting[at..])
+    decreases (ceilings.count(it => it is none), ceilings.sum(it => it else 0), waiting.size - at)
+
     at += 1
-    ceiling = 1 + (ceilings[cell] else panic("a cell was queued without a ceiling"))
-    for direction in Direction.all {
-      next = puzzle.grid.step(cell, direction) else continue
-      if slate[next] != :water or is_at_most(ceilings[next], ceiling) { continue }
-      ceilings[next] = ceiling
-      waiting.push(next)
-    }
+    pass_on(puzzle, slate, edit ceilings, edit waiting, at)
   }
 
   ceilings
+}
+
+// Lowers the ceilings of the water round the cell that's waiting just before `at`.
+fn pass_on(
+  puzzle: Puzzle,
+  slate: [Shade],
+  edit ceilings: List<Int?>,
+  edit waiting: List<Int>,
+  at: Int,
+) {
+  proved require 1 <= at <= waiting.size
+    and are_ceilings_but_for(puzzle, slate, ceilings, waiting[at - 1..])
+  claim at <= waiting.size and are_ceilings_but_for(puzzle, slate, ceilings, waiting[at..])
+  claim is_lower(ceilings, old ceilings) or (ceilings == old ceilings and waiting == old waiting)
+  claim never panics
+
+  cell = waiting[at - 1]
+  prove waiting[at - 1..].has(cell)
+  ceiling = 1 + (ceilings[cell] else panic("a cell was queued without a ceiling"))
+  for tried, direction in Direction.all {
+    invariant at <= waiting.size and waiting[at - 1] == cell and ceilings[cell] == ceiling - 1
+    invariant are_ceilings_but_for(puzzle, slate, ceilings, waiting[at - 1..])
+    invariant is_capped_toward(puzzle.grid, slate, ceilings, cell, Direction.all[..tried], ceiling)
+    invariant is_lower(ceilings, old ceilings)
+      or (ceilings == old ceilings and waiting == old waiting)
+
+    next = puzzle.grid.step(cell, direction) else continue
+    if slate[next] != :water or is_at_most(ceilings[next], ceiling) { continue }
+    proof stays_capped(puzzle, slate, ceilings, waiting[at - 1..], direction, next, ceiling)
+    ceilings[next] = ceiling
+    waiting.push(next)
+  }
+}
+
+pub spec fn are_ceilings(puzzle: Puzzle, slate: [Shade], ceilings: [Int?]) -> Bool {
+  slate.size == puzzle.grid.size
+    and ceilings.size == slate.size
+    and are_small(ceilings)
+    and (every cell in 0..slate.size { has_grounds(puzzle, slate, ceilings, cell) })
+    and (every cell in 0..slate.size { is_passed_on(puzzle.grid, slate, ceilings, cell) })
+}
+
+// A ceiling is the number that's printed on its cell, or is a lower one that came from a neighbor.
+pub spec fn has_grounds(puzzle: Puzzle, slate: [Shade], ceilings: [Int?], cell: Int) -> Bool {
+  if ceilings[cell] == puzzle.given_distance(cell) { return true }
+  ceiling = ceilings[cell] else return false
+  slate[cell] == :water
+    and ceiling <= (puzzle.given_distance(cell) else ceiling)
+    and (any way: Direction {
+      beyond(puzzle.grid, ceilings, cell, way) is some(next) and next < ceiling
+    })
 }
 
 // The shortest route from `start` that sets off in one direction and stays in shaded water. It's
@@ -36,9 +92,18 @@ pub fn sure_swim(
   first_way: Direction,
 ) -> Route? {
   require slate.size == puzzle.grid.size
+  proved require are_ceilings(puzzle, slate, ceilings)
+  proved require beyond(puzzle.grid, ceilings, start, first_way) is not none
+  spec ahead = beyond(puzzle.grid, ceilings, start, first_way) else 0
   claim if result is some(swim) {
-    is_sure_swim(puzzle, slate, start, first_way, swim) and not swim.cells[1..].has(start)
+    is_sure_swim(puzzle, slate, start, first_way, swim)
+      and not swim.cells[1..].has(start)
+      and swim.steps == 1 + ahead
   }
+
+  claim if result is none and fits(puzzle, slate) { is_at_most(ceilings[start], ahead - 1) }
+  claim never panics
+  claim terminates
 
   grid = puzzle.grid
   var cells: List<Int> = [start], way = first_way
@@ -49,6 +114,10 @@ pub fn sure_swim(
       grid.step(start, first_way) == cells[1] and is_swim(grid, slate, cells[1..])
     }
 
+    invariant cells.size >= 1 and cells[0] == start and not cells[1..].has(start)
+    invariant beyond(grid, ceilings, cells[cells.size - 1], way) == ahead - (cells.size - 1)
+    decreases ahead + 1 - cells.size
+
     cell = try grid.step(cells[cells.size - 1], way)
     if slate[cell] != :water or cell == start { return none }
     cells.push(cell)
@@ -56,6 +125,7 @@ pub fn sure_swim(
       return Route { cells, steps: cells.size - 1 + left }
     }
 
+    proof ceiling_has_a_way(puzzle, slate, ceilings, cell)
     way = try Direction.all.first_where(next_way => is_best_way(grid, ceilings, cell, next_way))
   }
 }
@@ -74,6 +144,19 @@ pub spec fn is_sure_swim(
     and puzzle.grid.step(start, way) == cells[1]
     and is_swim(puzzle.grid, slate, cells[1..])
     and puzzle.given_distance(cells[cells.size - 1]) == swim.steps - (cells.size - 1)
+}
+
+// No swim through shaded water to an exit or a number is shorter than its first cell's ceiling.
+pub proof fn ceiling_holds(puzzle: Puzzle, slate: [Shade], ceilings: [Int?], swim: [Int]) {
+  require are_ceilings(puzzle, slate, ceilings) and is_swim(puzzle.grid, slate, swim)
+  claim if puzzle.given_distance(swim[swim.size - 1]) is some(left) {
+    ceilings[swim[0]] is some(ceiling) and ceiling <= swim.size - 1 + left
+  }
+
+  if swim.size > 1 {
+    ceiling_holds(puzzle, slate, ceilings, swim[1..])
+    neighbors_are_mutual(puzzle.grid, swim[0], swim[1])
+  }
 }
 
 // The route that gives `start` its floor: the best that it can hope for, if all goes its way.

@@ -116,6 +116,17 @@ pub spec fn are_adjacent(grid: Grid, from: Int, to: Int) -> Bool {
   any direction: Direction { grid.step(from, direction) == to }
 }
 
+pub proof fn neighbors_are_mutual(grid: Grid, from: Int, to: Int) {
+  require are_adjacent(grid, from, to)
+  claim are_adjacent(grid, to, from)
+
+  prove every direction: Direction {
+    if grid.step(from, direction) == to { grid.step(to, opposite(direction)) == from }
+  } by {
+    steps_reverse(grid, from, direction)
+  }
+}
+
 // One of the shortest swims from a cell to an exit, with both of its ends. It shows that a
 // surveyed distance can really be swum.
 pub fn shortest_swim(puzzle: Puzzle, slate: [Shade], start: Int) -> List<Int>? {
@@ -155,12 +166,6 @@ pub proof fn no_swim_is_shorter(puzzle: Puzzle, slate: [Shade], distances: [Int?
 
   if swim.size > 1 {
     no_swim_is_shorter(puzzle, slate, distances, swim[1..])
-    prove every direction: Direction {
-      if puzzle.grid.step(swim[0], direction) == swim[1] {
-        puzzle.grid.step(swim[1], opposite(direction)) == swim[0]
-      }
-    } by {
-      steps_reverse(puzzle.grid, swim[0], direction)
-    }
+    neighbors_are_mutual(puzzle.grid, swim[0], swim[1])
   }
 }

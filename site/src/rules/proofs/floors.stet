@@ -43,11 +43,9 @@ proof fn stays_supported(
   claim are_supported(puzzle, slate, after)
 }
 
-// A floor is at most a marker's distance, and a step for each cell that has a floor.
-spec fn are_bounded(floors: [Int?]) -> Bool {
-  every floor in floors {
-    if floor is some(known) {
-      known <= Size.largest() + floors.count(other => other is not none)
-    }
+// Each is at most a marker's number, and a step for each cell that has been reached.
+pub spec fn are_bounded(distances: [Int?]) -> Bool {
+  every distance in distances {
+    0 <= (distance else 0) <= Size.largest() + distances.count(other => other is not none)
   }
 }
