@@ -1,18 +1,21 @@
 // Contradictions on a half-shaded slate. Each kind is simple enough to be drawn as one picture.
 import ./floors {
-  are_floors, completes, find_floors, floor_holds, floor_is_best_hope, floors_are_hopes, has_hope,
-  is_at_most, is_settled,
+  are_floors, can_hope, completes, find_floors, floor_holds, floor_is_best_hope, floor_leads_out,
+  floors_are_hopes, has_hope, is_at_most, is_settled,
 }
 import ./grid { Direction }
-import ./judge { tells_truth }
+import ./judge { is_solution, tells_truth }
 import ./puzzle { Puzzle, Shade, Slate, fits, keeps }
 import ./routes {
-  Route, are_ceilings, best_hope, find_ceilings, is_best_hope, is_gathered, is_mouth, is_pocket,
-  is_sure_swim, pocket_round, sure_swim,
+  Route, are_ceilings, best_hope, ceiling_holds, find_ceilings, has_grounds, is_best_hope,
+  is_gathered, is_mouth, is_pocket, is_sure_swim, pocket_round, sure_swim,
 }
-import ./survey { beyond, is_swim, measure, no_swim_is_shorter }
+import ./survey {
+  beyond, is_best_way, is_survey, is_swim, measure, neighbors_are_mutual, no_swim_is_shorter,
+}
 
 part proofs/flaws
+part proofs/no_flaw
 
 pub type Fault =
   // The marker points at rock, or off the slate.
@@ -118,11 +121,53 @@ pub spec fn is_barred(puzzle: Puzzle, slate: [Shade], cell: Int) -> Bool {
     })
 }
 
+// Whether there's anything wrong with the slate that a flaw could show.
+pub spec fn has_contradiction(puzzle: Puzzle, slate: [Shade]) -> Bool {
+  any cell in 0..puzzle.grid.size { is_contradicted(puzzle, slate, cell) }
+}
+
+// The cell is water that can't hope to get out, or a marker that can't hope to meet its number or
+// to do better than a swim that's already shaded.
+pub spec fn is_contradicted(puzzle: Puzzle, slate: [Shade], cell: Int) -> Bool {
+  if not puzzle.grid.has(cell) or slate.get(cell) != Shade.water { return false }
+  if not has_hope(puzzle, slate, cell) { return true }
+  marker = puzzle.marker(cell) else return false
+  if marker.distance is some(given) and not can_hope(puzzle, slate, cell, given) { return true }
+  any way: Direction {
+    any swim: Route { is_outswum(puzzle, slate, cell, way, swim) }
+  }
+}
+
+// A swim may tie with the marker's best only if it sets off along an arrow.
+pub spec fn is_outswum(
+  puzzle: Puzzle,
+  slate: [Shade],
+  cell: Int,
+  way: Direction,
+  swim: Route,
+) -> Bool {
+  puzzle.grid.has(cell)
+    and is_sure_swim(puzzle, slate, cell, way, swim)
+    and not can_hope(
+      puzzle,
+      slate,
+      cell,
+      if puzzle.allows(cell, way) { swim.steps } else { swim.steps - 1 },
+    )
+}
+
 // The flaw that's easiest to see, if the slate has one.
 pub fn simplest_flaw(puzzle: Puzzle, slate: [Shade]) -> Flaw? {
   require slate.size == puzzle.grid.size
   claim if result is not none { is_hopeless(puzzle, slate) }
   claim if result is some(flaw) { is_true_of(puzzle, slate, flaw) }
+  claim if fits(puzzle, slate) { (result is not none) == has_contradiction(puzzle, slate) }
+
+  // A full slate that's wrong always says why.
+  claim if fits(puzzle, slate) and not slate.has(:unshaded) {
+    (result is none) == is_solution(puzzle, slate)
+  }
+
   claim never panics
   claim terminates
 
@@ -131,6 +176,10 @@ pub fn simplest_flaw(puzzle: Puzzle, slate: [Shade]) -> Flaw? {
   var flaws = stranded_water(puzzle, slate, floors)
   for cell in 0..slate.size {
     invariant every flaw in flaws { is_true_of(puzzle, slate, flaw) }
+    invariant if flaws.is_empty() and fits(puzzle, slate) {
+      is_floored(slate, floors)
+        and every done in 0..cell { is_cleared(puzzle, floors, ceilings, done) }
+    }
 
     if puzzle.marker(cell) is none { continue }
     if marker_fault(puzzle, slate, floors, ceilings, cell) is some(fault) {
@@ -138,7 +187,9 @@ pub fn simplest_flaw(puzzle: Puzzle, slate: [Shade]) -> Flaw? {
     }
   }
 
+  proof nothing_is_missed(puzzle, slate, floors, ceilings)
   flaw = try flaws.min_by(it => it.effort())
+  proof flaw_is_contradiction(puzzle, slate, floors, flaw)
   prove every finished: Slate { not completes(puzzle, slate, finished) } by {
     flaw_is_fatal(puzzle, slate, floors, flaw, finished)
   }
@@ -150,11 +201,13 @@ pub fn simplest_flaw(puzzle: Puzzle, slate: [Shade]) -> Flaw? {
 fn stranded_water(puzzle: Puzzle, slate: [Shade], floors: [Int?]) -> List<Flaw> {
   proved require are_floors(puzzle, slate, floors)
   claim every flaw in result { is_true_of(puzzle, slate, flaw) }
+  claim if result.is_empty() { is_floored(slate, floors) }
   claim never panics
 
   var flaws = List<Flaw>(), seen = List<Int>()
   for cell, shade in slate {
     invariant every flaw in flaws { is_true_of(puzzle, slate, flaw) }
+    invariant if flaws.is_empty() { seen.is_empty() and is_floored(slate[..cell], floors) }
 
     if shade != :water or floors[cell] is not none or seen.has(cell) { continue }
     pocket = pocket_round(puzzle.grid, slate, floors, cell)
@@ -178,6 +231,7 @@ fn marker_fault(
   proved require are_floors(puzzle, slate, floors) and are_ceilings(puzzle, slate, ceilings)
   proved require puzzle.grid.has(cell)
   claim if result is some(fault) { is_true_of(puzzle, slate, Flaw { cell, fault }) }
+  claim if result is none and fits(puzzle, slate) { is_cleared(puzzle, floors, ceilings, cell) }
   claim never panics
 
   marker = try puzzle.marker(cell)
@@ -188,7 +242,11 @@ fn marker_fault(
     return :too_far(best_hope(puzzle, slate, floors, cell))
   }
 
-  for way in Direction.all {
+  for tried, way in Direction.all {
+    invariant if fits(puzzle, slate) {
+      every done in Direction.all[..tried] { is_excused(puzzle, floors, ceilings, cell, done) }
+    }
+
     steps = 1 + (beyond(puzzle.grid, ceilings, cell, way) else continue)
     if not is_too_short(marker.points(way), steps, floor) { continue }
 

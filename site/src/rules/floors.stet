@@ -3,7 +3,7 @@
 import ./grid { Direction, Grid, opposite, steps_reverse }
 import ./judge { is_solution }
 import ./puzzle { Marker, Puzzle, Shade, keeps }
-import ./survey { beyond, is_best_way, is_survey, measure }
+import ./survey { beyond, is_best_way, is_survey, measure, neighbors_are_mutual }
 
 part proofs/floors
 
@@ -206,6 +206,39 @@ pub proof fn floor_holds(
   } by {
     if puzzle.grid.step(cell, way) is some(next) {
       floor_holds(puzzle, slate, floors, finished, distances, next, distance - 1)
+    }
+  }
+}
+
+// If every open cell is flooded, a cell that has a floor is at most that far from an exit.
+pub proof fn floor_leads_out(
+  puzzle: Puzzle,
+  slate: [Shade],
+  floors: [Int?],
+  flooded: [Shade],
+  distances: [Int?],
+  cell: Int,
+) {
+  require are_floors(puzzle, slate, floors) and is_survey(puzzle, flooded, distances)
+  require every other, shade in slate { shade == :rock or flooded[other] == :water }
+  require puzzle.grid.has(cell)
+  claim if floors[cell] is some(floor) { is_at_most(distances[cell], floor) }
+  decreases floors[cell] else 0
+
+  floor = floors[cell] else return
+  if puzzle.is_exit(cell) { return }
+  prove any way: Direction {
+    is_at_most(beyond(puzzle.grid, floors, cell, way), floor - 1)
+  }
+
+  prove every way: Direction {
+    if puzzle.grid.step(cell, way) is some(next) and is_at_most(floors[next], floor - 1) {
+      is_at_most(distances[cell], floor)
+    }
+  } by {
+    if puzzle.grid.step(cell, way) is some(next) {
+      floor_leads_out(puzzle, slate, floors, flooded, distances, next)
+      neighbors_are_mutual(puzzle.grid, cell, next)
     }
   }
 }

@@ -72,3 +72,21 @@ proof fn pocket_is_shut(
     prove is_settled(puzzle, slate, floors, other)
   }
 }
+
+proof fn flaw_is_contradiction(puzzle: Puzzle, slate: [Shade], floors: [Int?], flaw: Flaw) {
+  require are_floors(puzzle, slate, floors) and is_true_of(puzzle, slate, flaw)
+  claim if fits(puzzle, slate) { is_contradicted(puzzle, slate, flaw.cell) }
+
+  floors_are_hopes(puzzle, slate, floors)
+  if flaw.fault is :too_far(hope) {
+    floor_is_best_hope(puzzle, slate, floors, flaw.cell, hope.steps - 1)
+    floor_is_best_hope(puzzle, slate, floors, flaw.cell, puzzle.given_distance(flaw.cell) else 0)
+  }
+
+  if flaw.fault is :shortcut(way, swim, hope) {
+    floor_is_best_hope(puzzle, slate, floors, flaw.cell, hope.steps - 1)
+    floor_is_best_hope(puzzle, slate, floors, flaw.cell, swim.steps)
+    floor_is_best_hope(puzzle, slate, floors, flaw.cell, swim.steps - 1)
+    prove is_outswum(puzzle, slate, flaw.cell, way, swim)
+  }
+}
