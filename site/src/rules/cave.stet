@@ -1,9 +1,11 @@
 // A cave is a puzzle that's fit to be played: reasoning alone leads to its one solution.
-import ./flaws { Flaw, simplest_flaw }
+import ./flaws { Flaw, contradictions_last, has_contradiction, is_true_of, simplest_flaw }
 import ./floors { completes }
 import ./judge { is_solution }
 import ./passages { count_loops }
-import ./puzzle { Puzzle, Shade, Slate }
+import ./puzzle { Puzzle, Shade, Slate, fits, keeps, other_shade }
+
+part proofs/cave
 
 pub type Cave { pub readonly puzzle: Puzzle, pub readonly solution: Slate }
   claim is_solution(@puzzle, @solution)
@@ -11,6 +13,25 @@ pub type Cave { pub readonly puzzle: Puzzle, pub readonly solution: Slate }
     if is_solution(@puzzle, other) { other == @solution }
   }
   claim count_loops(@puzzle.grid, @solution) >= 1
+  // No guess is ever needed, in whatever order the player has found her cells.
+  claim every slate: Slate {
+    if fits(@puzzle, slate) and keeps(slate, @solution) and slate != @solution {
+      can_go_on(@puzzle, slate, @solution)
+    }
+  }
+
+// Some cell that's unshaded on `slate` has to be as it is on `goal`, since the other shade would
+// cause a contradiction.
+pub spec fn can_go_on(puzzle: Puzzle, slate: [Shade], goal: [Shade]) -> Bool {
+  slate.size == goal.size and any cell, shade in goal { is_forced(puzzle, slate, cell, shade) }
+}
+
+pub spec fn is_forced(puzzle: Puzzle, slate: [Shade], cell: Int, shade: Shade) -> Bool {
+  0 <= cell < slate.size
+    and slate[cell] == :unshaded
+    and shade != :unshaded
+    and has_contradiction(puzzle, slate.with_item_at(cell, other_shade(shade)))
+}
 
 // This is none if the puzzle needs a guess, has no solution or has no loop.
 pub fn Cave.of(take puzzle: Puzzle) -> Cave? {
@@ -26,6 +47,8 @@ pub fn reason_out(puzzle: Puzzle, max_effort: Int = Int.max_value()) -> Slate {
     if is_solution(puzzle, finished) { completes(puzzle, result, finished) }
   }
 
+  claim is_within_reach(puzzle, result)
+
   var slate = puzzle.fresh_slate(), is_stuck = false
   while not is_stuck {
     // No solution is ever lost, so if the slate fills up, it's the only one.
@@ -33,10 +56,16 @@ pub fn reason_out(puzzle: Puzzle, max_effort: Int = Int.max_value()) -> Slate {
       if is_solution(puzzle, finished) { completes(puzzle, slate, finished) }
     }
 
+    invariant is_within_reach(puzzle, slate)
+
     is_stuck = true
     for cell in 0..slate.size {
+      invariant is_within_reach(puzzle, slate)
+
       if slate[cell] != :unshaded { continue }
-      slate[cell] = deduce(puzzle, slate, cell, max_effort) else continue
+      shade = deduce(puzzle, slate, cell, max_effort) else continue
+      proof stays_within_reach(puzzle, slate, cell, shade)
+      slate[cell] = shade
       is_stuck = false
     }
   }
@@ -50,6 +79,10 @@ fn deduce(puzzle: Puzzle, slate: [Shade], cell: Int, max_effort: Int) -> Shade? 
     every finished: Slate {
       if completes(puzzle, slate, finished) { finished[cell] == shade }
     }
+  }
+
+  claim if result is some(shade) and fits(puzzle, slate) and slate[cell] == :unshaded {
+    is_forced(puzzle, slate, cell, shade)
   }
 
   if refute(puzzle, slate, cell, :water) is some(flaw) and flaw.effort() <= max_effort {
@@ -71,6 +104,14 @@ pub fn refute(puzzle: Puzzle, slate: [Shade], cell: Int, shade: Shade) -> Flaw? 
       if completes(puzzle, slate, finished) { finished[cell] != shade }
     }
   }
+
+  claim if result is some(flaw) { is_true_of(puzzle, slate.with_item_at(cell, shade), flaw) }
+  claim if fits(puzzle, slate) and slate[cell] == :unshaded {
+    (result is not none) == has_contradiction(puzzle, slate.with_item_at(cell, shade))
+  }
+
+  claim never panics
+  claim terminates
 
   var supposed: Slate = slate
   supposed[cell] = shade

@@ -1,7 +1,7 @@
 // Contradictions on a half-shaded slate. Each kind is simple enough to be drawn as one picture.
 import ./floors {
   are_floors, can_hope, completes, find_floors, floor_holds, floor_is_best_hope, floor_leads_out,
-  floors_are_hopes, has_hope, is_at_most, is_settled,
+  floors_are_hopes, has_hope, hope_only_fades, is_at_most, is_settled,
 }
 import ./grid { Direction }
 import ./judge { is_solution, tells_truth }
@@ -154,6 +154,18 @@ pub spec fn is_outswum(
       cell,
       if puzzle.allows(cell, way) { swim.steps } else { swim.steps - 1 },
     )
+}
+
+// Shading more cells never clears a contradiction.
+pub proof fn contradictions_last(puzzle: Puzzle, slate: [Shade], later: [Shade]) {
+  require keeps(slate, later)
+  claim if has_contradiction(puzzle, slate) { has_contradiction(puzzle, later) }
+
+  prove every cell in 0..puzzle.grid.size {
+    if is_contradicted(puzzle, slate, cell) { is_contradicted(puzzle, later, cell) }
+  } by {
+    stays_contradicted(puzzle, slate, later, cell)
+  }
 }
 
 // The flaw that's easiest to see, if the slate has one.

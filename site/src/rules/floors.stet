@@ -242,3 +242,27 @@ pub proof fn floor_leads_out(
     }
   }
 }
+
+// Shading more cells never gives a diver more hope.
+pub proof fn hope_only_fades(
+  puzzle: Puzzle,
+  slate: [Shade],
+  later: [Shade],
+  cell: Int,
+  steps: Int,
+) {
+  require keeps(slate, later)
+  claim if can_hope(puzzle, later, cell, steps) { can_hope(puzzle, slate, cell, steps) }
+  decreases max(steps + 1, 0)
+
+  if steps < 0 { return }
+  prove every way: Direction {
+    if puzzle.grid.step(cell, way) is some(next) and can_hope(puzzle, later, next, steps - 1) {
+      can_hope(puzzle, slate, next, steps - 1)
+    }
+  } by {
+    if puzzle.grid.step(cell, way) is some(next) {
+      hope_only_fades(puzzle, slate, later, next, steps - 1)
+    }
+  }
+}

@@ -1,9 +1,9 @@
 // Choosing a hint. Every hint comes with the flaw that the other shade would cause.
-import ./cave { Cave, refute }
-import ./flaws { Flaw }
+import ./cave { Cave, is_forced, refute }
+import ./flaws { Flaw, is_true_of }
 import ./floors { completes }
 import ./grid { Grid }
-import ./puzzle { Shade, Slate, other_shade }
+import ./puzzle { Shade, Slate, fits, keeps, other_shade }
 
 // The argument starts from `basis`, supposes that `cell` isn't `shade`, and arrives at `flaw`.
 pub data Hint { cell: Int, shade: Shade, flaw: Flaw, basis: Slate }
@@ -31,6 +31,16 @@ pub fn Hint.other_mistakes(self, grid: Grid, slate: [Shade]) -> List<Int> {
 pub fn find_hint(cave: Cave, slate: [Shade]) -> Hint? {
   require slate.size == cave.solution.size
   claim if result is some(hint) { is_sound(cave, hint) and slate[hint.cell] != hint.shade }
+  claim if result is some(hint) { is_true_of(cave.puzzle, hint.supposed(), hint.flaw) }
+  claim if fits(cave.puzzle, slate) { (result is none) == (slate == cave.solution) }
+
+  // With no mistake, it argues from the player's own slate. Otherwise it's about a mistake.
+  claim if result is some(hint) {
+    if keeps(slate, cave.solution) { hint.basis == slate } else { slate[hint.cell] != :unshaded }
+  }
+
+  claim never panics
+  claim terminates
 
   mistakes = find_mistakes(cave, slate)
   basis = List.filled_by(slate.size, cell => if slate[cell] == cave.solution[cell] {
@@ -46,9 +56,12 @@ pub fn find_hint(cave: Cave, slate: [Shade]) -> Hint? {
 }
 
 pub fn find_mistakes(cave: Cave, slate: [Shade]) -> List<Int> {
+  require slate.size == cave.solution.size
   claim every cell in result {
-    0 <= cell < slate.size and slate[cell] != cave.solution[cell]
+    0 <= cell < slate.size and slate[cell] != :unshaded and slate[cell] != cave.solution[cell]
   }
+
+  claim result.is_empty() == keeps(slate, cave.solution)
 
   cave.puzzle.grid.cells_where(
     cell => slate[cell] != :unshaded and slate[cell] != cave.solution[cell]
@@ -71,6 +84,10 @@ fn hint_at(cave: Cave, basis: [Shade], cell: Int) -> Hint? {
     is_sound(cave, hint) and hint.basis == basis and hint.cell == cell
   }
 
+  claim if fits(cave.puzzle, basis) {
+    (result is not none) == is_forced(cave.puzzle, basis, cell, cave.solution[cell])
+  }
+
   if basis[cell] != :unshaded { return none }
   shade = cave.solution[cell]
   Hint { cell, shade, flaw: try refute(cave.puzzle, basis, cell, other_shade(shade)), basis }
@@ -79,9 +96,14 @@ fn hint_at(cave: Cave, basis: [Shade], cell: Int) -> Hint? {
 fn deductions(cave: Cave, basis: [Shade]) -> List<Hint> {
   proved require completes(cave.puzzle, basis, cave.solution)
   claim every hint in result { is_sound(cave, hint) and hint.basis == basis }
+  claim if fits(cave.puzzle, basis) and result.is_empty() { basis == cave.solution }
 
   var hints = List<Hint>()
   for cell in 0..basis.size {
+    invariant if fits(cave.puzzle, basis) and hints.is_empty() {
+      every done in 0..cell { not is_forced(cave.puzzle, basis, done, cave.solution[done]) }
+    }
+
     if hint_at(cave, basis, cell) is some(hint) { hints.push(hint) }
   }
 
@@ -89,7 +111,7 @@ fn deductions(cave: Cave, basis: [Shade]) -> List<Hint> {
 }
 
 fn easiest(hints: [Hint]) -> Hint? {
-  claim if result is some(hint) { hints.has(hint) }
+  claim if result is some(hint) { hints.has(hint) } else { hints.is_empty() }
 
   hints.min_by(hint => hint.flaw.effort())
 }
@@ -97,14 +119,33 @@ fn easiest(hints: [Hint]) -> Hint? {
 // A wrong guess may not be refutable yet, so this reasons ahead until one of the mistakes is.
 fn reach_mistake(cave: Cave, start: [Shade], mistakes: [Int]) -> Hint? {
   proved require completes(cave.puzzle, start, cave.solution)
+  proved require mistakes.size > 0 and start.get(mistakes[0]) == Shade.unshaded
   claim if result is some(hint) { is_sound(cave, hint) and mistakes.has(hint.cell) }
+  claim if fits(cave.puzzle, start) { result is not none }
 
   var basis: Slate = start
   loop {
+    invariant keeps(start, basis)
+      and keeps(basis, cave.solution)
+      and basis[mistakes[0]] == :unshaded
+    decreases basis.count(shade => shade == :unshaded)
+
     hints = deductions(cave, basis)
     if hints.is_empty() { return none }
     if easiest(hints.filter(hint => mistakes.has(hint.cell))) is some(hint) { return hint }
-    for hint in hints { basis[hint.cell] = hint.shade }
+    spec left = basis.count(shade => shade == :unshaded)
+    for done, hint in hints {
+      invariant keeps(start, basis)
+        and keeps(basis, cave.solution)
+        and basis[mistakes[0]] == :unshaded
+      invariant if done == 0 {
+        basis == hints[0].basis
+      } else {
+        basis.count(shade => shade == :unshaded) < left
+      }
+
+      basis[hint.cell] = hint.shade
+    }
   }
 }
 

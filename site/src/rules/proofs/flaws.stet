@@ -90,3 +90,23 @@ proof fn flaw_is_contradiction(puzzle: Puzzle, slate: [Shade], floors: [Int?], f
     prove is_outswum(puzzle, slate, flaw.cell, way, swim)
   }
 }
+
+proof fn stays_contradicted(puzzle: Puzzle, slate: [Shade], later: [Shade], cell: Int) {
+  require keeps(slate, later) and is_contradicted(puzzle, slate, cell)
+  claim is_contradicted(puzzle, later, cell)
+
+  prove every steps: Int {
+    if can_hope(puzzle, later, cell, steps) { can_hope(puzzle, slate, cell, steps) }
+  } by {
+    hope_only_fades(puzzle, slate, later, cell, steps)
+  }
+
+  prove every way: Direction {
+    every swim: Route {
+      if is_outswum(puzzle, slate, cell, way, swim) { is_outswum(puzzle, later, cell, way, swim) }
+    }
+  } by {
+    hope_only_fades(puzzle, slate, later, cell, swim.steps)
+    hope_only_fades(puzzle, slate, later, cell, swim.steps - 1)
+  }
+}
