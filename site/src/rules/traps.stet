@@ -2,7 +2,7 @@
 import ./floors { find_floors }
 import ./grid { Direction, opposite }
 import ./puzzle { Puzzle, Shade }
-import ./survey { are_adjacent, beyond, measure }
+import ./survey { Distances, are_adjacent, beyond, is_survey, measure }
 
 part proofs/traps
 
@@ -35,8 +35,10 @@ pub fn Trap.reaches(self) -> List<Reach> {
 
 // The slate has to have a flaw that's `trapped`.
 pub fn find_trap(puzzle: Puzzle, slate: [Shade]) -> Trap {
-  claim if result is :dead_end(reach) {
-    is_dead_end(puzzle, slate, reach.arrow) and is_reach(puzzle, slate, reach)
+  require slate.size == puzzle.grid.size
+  claim match result {
+    :dead_end(reach) => is_smallest_dead_end(puzzle, slate, reach)
+    :circle(_) => has_no_dead_end(puzzle, slate)
   }
 
   if smallest_dead_end(puzzle, slate) is some(reach) { return :dead_end(reach) }
@@ -55,6 +57,27 @@ pub spec fn is_dead_end(puzzle: Puzzle, slate: [Shade], arrow: Arrow) -> Bool {
     and marker.points(arrow.way)
     and (every cell in 0..puzzle.grid.size {
       if puzzle.is_exit(cell) { not can_swim_to(puzzle, slate, arrow, cell) }
+    })
+}
+
+// Water that's walled in is a flaw of another kind, so its arrows aren't to blame.
+pub spec fn is_to_blame(puzzle: Puzzle, slate: [Shade], arrow: Arrow) -> Bool {
+  slate.size == puzzle.grid.size
+    and is_dead_end(puzzle, slate, arrow)
+    and measure_flooded(puzzle, slate)[arrow.cell] is not none
+}
+
+pub spec fn has_no_dead_end(puzzle: Puzzle, slate: [Shade]) -> Bool {
+  every arrow: Arrow { not is_to_blame(puzzle, slate, arrow) }
+}
+
+pub spec fn is_smallest_dead_end(puzzle: Puzzle, slate: [Shade], reach: Reach) -> Bool {
+  is_to_blame(puzzle, slate, reach.arrow)
+    and is_reach(puzzle, slate, reach)
+    and (every other: Reach {
+      if is_to_blame(puzzle, slate, other.arrow) and is_reach(puzzle, slate, other) {
+        reach.cells.size <= other.cells.size
+      }
     })
 }
 
@@ -99,19 +122,40 @@ pub spec fn points_at(puzzle: Puzzle, from: Int, to: Int) -> Bool {
   }
 }
 
-// The dead end that has the fewest cells. Water that's walled in is a flaw of another kind, so its
-// arrows are left out.
+// The distances if every unshaded cell were water, whatever the arrows say.
+pub fn measure_flooded(puzzle: Puzzle, slate: [Shade]) -> Distances {
+  require slate.size == puzzle.grid.size
+  claim is_survey(puzzle, flooded(slate), result)
+  claim never panics
+  claim terminates
+
+  measure(puzzle, slate.map(shade => if shade == :rock { Shade.rock } else { Shade.water }))
+}
+
+pub spec fn flooded(slate: [Shade]) -> [Shade] {
+  slate.map(shade => if shade == :unshaded { Shade.water } else { shade })
+}
+
 fn smallest_dead_end(puzzle: Puzzle, slate: [Shade]) -> Reach? {
+  require slate.size == puzzle.grid.size
   claim if result is some(reach) {
-    is_dead_end(puzzle, slate, reach.arrow) and is_reach(puzzle, slate, reach)
+    is_smallest_dead_end(puzzle, slate, reach)
+  } else {
+    has_no_dead_end(puzzle, slate)
   }
 
-  flooded = slate.map(shade => if shade == :rock { Shade.rock } else { Shade.water })
-  distances = measure(puzzle, flooded)
+  claim never panics
+  claim terminates
+
+  distances = measure_flooded(puzzle, slate)
+  arrows = arrows_of(puzzle)
   var dead_ends = List<Reach>()
-  for arrow in arrows_of(puzzle) {
-    invariant every reach in dead_ends {
-      is_dead_end(puzzle, slate, reach.arrow) and is_reach(puzzle, slate, reach)
+  for tried, arrow in arrows {
+    invariant are_dead_ends(puzzle, slate, dead_ends)
+    invariant every done in arrows[..tried] {
+      if is_to_blame(puzzle, slate, done) {
+        any reach in dead_ends { reach.arrow == done }
+      }
     }
 
     if distances[arrow.cell] is none { continue }
@@ -119,7 +163,9 @@ fn smallest_dead_end(puzzle: Puzzle, slate: [Shade]) -> Reach? {
     if not reach.cells.any(cell => puzzle.is_exit(cell)) { dead_ends.push(reach) }
   }
 
-  dead_ends.min_by(reach => reach.cells.size)
+  smallest = try dead_ends.min_by(reach => reach.cells.size)
+  proof none_is_smaller(puzzle, slate, dead_ends, smallest)
+  smallest
 }
 
 // With no dead end, trapped water gets out by double arrows that have a floor on one side only. The
@@ -156,10 +202,17 @@ fn arrows_of(puzzle: Puzzle) -> List<Arrow> {
       and marker.points(arrow.way)
   }
 
+  claim every cell in 0..puzzle.grid.size { has_arrows_of(puzzle, result, cell, Direction.all) }
+
   var arrows = List<Arrow>()
   for cell in 0..puzzle.grid.size {
+    invariant every done in 0..cell { has_arrows_of(puzzle, arrows, done, Direction.all) }
+
     marker = puzzle.marker(cell) else continue
-    for way in Direction.all {
+    for tried, way in Direction.all {
+      invariant every done in 0..cell { has_arrows_of(puzzle, arrows, done, Direction.all) }
+      invariant has_arrows_of(puzzle, arrows, cell, Direction.all[..tried])
+
       if marker.points(way) { arrows.push(Arrow { cell, way }) }
     }
   }
@@ -169,8 +222,13 @@ fn arrows_of(puzzle: Puzzle) -> List<Arrow> {
 
 // A swim that comes to one of the `stops` ends there.
 fn follow(puzzle: Puzzle, slate: [Shade], arrow: Arrow, stops: [Int] = []) -> Reach {
+  require slate.size == puzzle.grid.size and puzzle.grid.has(arrow.cell)
   claim result.arrow == arrow
+    and result.cells.first() == arrow.cell
+    and result.cells.all_distinct(it => it)
   claim if stops.is_empty() { is_reach(puzzle, slate, result) }
+  claim never panics
+  claim terminates
 
   prove is_swim_along(puzzle, slate, arrow, Swim { cells: [arrow.cell] })
   var cells: List<Int> = [arrow.cell], at = 0
@@ -180,6 +238,10 @@ fn follow(puzzle: Puzzle, slate: [Shade], arrow: Arrow, stops: [Int] = []) -> Re
       stops.has(done) or is_followed(puzzle, slate, arrow, cells, done, Direction.all)
     }
 
+    invariant are_listed_once(puzzle, cells) and cells.first() == arrow.cell
+    decreases puzzle.grid.size - at
+
+    proof pigeonhole_in_range(cells, it => it, 0, puzzle.grid.size)
     at += 1
     for tried, way in Direction.all {
       invariant stops.has(cell)

@@ -1,4 +1,5 @@
-// Why `follow` finds just the cells that a swim can reach.
+// Why `follow` finds just the cells that a swim can reach, and no dead end is smaller than the one
+// that's blamed.
 part of traps
 
 // Each step that a swim could take from `cell`, by one of these ways, is to one of the `cells`.
@@ -53,4 +54,46 @@ proof fn stays_within(
   decreases i
 
   if i > 0 { stays_within(puzzle, slate, arrow, cells, swim, i - 1) }
+}
+
+spec fn are_listed_once(puzzle: Puzzle, cells: [Int]) -> Bool {
+  cells.all_distinct(it => it) and every cell in cells { puzzle.grid.has(cell) }
+}
+
+spec fn has_arrows_of(puzzle: Puzzle, arrows: [Arrow], cell: Int, ways: [Direction]) -> Bool {
+  every way in ways {
+    if puzzle.grid.has(cell) and puzzle.marker(cell) is some(marker) and marker.points(way) {
+      arrows.has(Arrow { cell, way })
+    }
+  }
+}
+
+spec fn are_dead_ends(puzzle: Puzzle, slate: [Shade], reaches: [Reach]) -> Bool {
+  every reach in reaches {
+    is_to_blame(puzzle, slate, reach.arrow)
+      and is_reach(puzzle, slate, reach)
+      and reach.cells.all_distinct(it => it)
+  }
+}
+
+proof fn none_is_smaller(puzzle: Puzzle, slate: [Shade], dead_ends: [Reach], smallest: Reach) {
+  require are_dead_ends(puzzle, slate, dead_ends) and dead_ends.has(smallest)
+  require every reach in dead_ends { smallest.cells.size <= reach.cells.size }
+  require every arrow: Arrow {
+    if is_to_blame(puzzle, slate, arrow) {
+      any reach in dead_ends { reach.arrow == arrow }
+    }
+  }
+
+  claim is_smallest_dead_end(puzzle, slate, smallest)
+
+  prove every other: Reach {
+    if is_to_blame(puzzle, slate, other.arrow) and is_reach(puzzle, slate, other) {
+      smallest.cells.size <= other.cells.size
+    }
+  } by {
+    if dead_ends.first_where(reach => reach.arrow == other.arrow) is some(reach) {
+      pigeonhole(reach.cells, it => it, other.cells)
+    }
+  }
 }
