@@ -1,9 +1,11 @@
 // Which arrows are to blame, when water is joined to an exit but the arrows don't let it out.
-import ./floors { find_floors }
+import ./flaws { is_barred }
+import ./floors { are_floors, find_floors, floor_leads_out, floors_are_hopes, is_settled }
 import ./grid { Direction, opposite }
-import ./puzzle { Puzzle, Shade }
-import ./survey { Distances, are_adjacent, beyond, is_survey, measure }
+import ./puzzle { Puzzle, Shade, fits }
+import ./survey { Distances, are_adjacent, beyond, is_survey, measure, neighbors_are_mutual }
 
+part proofs/circles
 part proofs/traps
 
 // One of the ways that the marker at `cell` points.
@@ -41,8 +43,67 @@ pub fn find_trap(puzzle: Puzzle, slate: [Shade]) -> Trap {
     :circle(_) => has_no_dead_end(puzzle, slate)
   }
 
+  claim if is_trapping(puzzle, slate) and result is :circle(legs) { is_circle(puzzle, slate, legs) }
+  claim terminates
+
   if smallest_dead_end(puzzle, slate) is some(reach) { return :dead_end(reach) }
   :circle(smallest_circle(puzzle, slate) else panic("no water is trapped"))
+}
+
+// A flaw that's `trapped` shows this of the slate.
+pub spec fn is_trapping(puzzle: Puzzle, slate: [Shade]) -> Bool {
+  fits(puzzle, slate) and any cell in 0..puzzle.grid.size { is_barred(puzzle, slate, cell) }
+}
+
+// Each leg has to pass another, and none of them only leads into a smaller circle.
+pub spec fn is_circle(puzzle: Puzzle, slate: [Shade], legs: [Reach]) -> Bool {
+  legs.size > 0
+    and (every leg in legs { is_leg(puzzle, slate, leg, legs) })
+    and (every part: List<Reach> {
+      if part.size > 0 and is_among(part, legs) and keeps_to_itself(part, legs) {
+        is_among(legs, part)
+      }
+    })
+}
+
+// It's one way of a double arrow, and each of its cells can be swum to. It comes to another of the
+// `legs`, and no swim along it gets out without passing one that it comes to.
+pub spec fn is_leg(puzzle: Puzzle, slate: [Shade], leg: Reach, legs: [Reach]) -> Bool {
+  puzzle.grid.has(leg.arrow.cell)
+    and puzzle.marker(leg.arrow.cell) is some(marker)
+    and marker.ways().size == 2
+    and marker.points(leg.arrow.way)
+    and leg.cells.first() == leg.arrow.cell
+    and (every cell in leg.cells { can_swim_to(puzzle, slate, leg.arrow, cell) })
+    and (any other in legs { comes_to(leg, other) })
+    and (every swim: Swim {
+      if gets_out(puzzle, slate, leg.arrow, swim) {
+        any other in legs { comes_to(leg, other) and swim.cells.has(other.arrow.cell) }
+      }
+    })
+}
+
+pub spec fn comes_to(leg: Reach, other: Reach) -> Bool {
+  other.arrow.cell != leg.arrow.cell and leg.cells.has(other.arrow.cell)
+}
+
+pub spec fn is_among(part: [Reach], legs: [Reach]) -> Bool {
+  every leg in part { legs.has(leg) }
+}
+
+// Whichever of the `legs` a leg of `part` starts from or comes to is in `part` too.
+pub spec fn keeps_to_itself(part: [Reach], legs: [Reach]) -> Bool {
+  every leg in part {
+    every other in legs {
+      if leg.cells.has(other.arrow.cell) { part.has(other) }
+    }
+  }
+}
+
+pub spec fn gets_out(puzzle: Puzzle, slate: [Shade], arrow: Arrow, swim: Swim) -> Bool {
+  is_swim_along(puzzle, slate, arrow, swim)
+    and puzzle.grid.has(swim.end())
+    and puzzle.is_exit(swim.end())
 }
 
 // In a record, a swim can be of any length.
@@ -50,11 +111,15 @@ pub spec data Swim { cells: List<Int> }
 
 pub spec fn Swim.end(self) -> Int { @cells[@cells.size - 1] }
 
-// A marker has this arrow, and no swim along it reaches an exit.
-pub spec fn is_dead_end(puzzle: Puzzle, slate: [Shade], arrow: Arrow) -> Bool {
+pub spec fn is_arrow(puzzle: Puzzle, arrow: Arrow) -> Bool {
   puzzle.grid.has(arrow.cell)
     and puzzle.marker(arrow.cell) is some(marker)
     and marker.points(arrow.way)
+}
+
+// A marker has this arrow, and no swim along it reaches an exit.
+pub spec fn is_dead_end(puzzle: Puzzle, slate: [Shade], arrow: Arrow) -> Bool {
+  is_arrow(puzzle, arrow)
     and (every cell in 0..puzzle.grid.size {
       if puzzle.is_exit(cell) { not can_swim_to(puzzle, slate, arrow, cell) }
     })
@@ -172,20 +237,67 @@ fn smallest_dead_end(puzzle: Puzzle, slate: [Shade]) -> Reach? {
 // other way of each has to pass another, so they lead round in a circle. Taking the smallest leaves
 // out those that only lead into it.
 fn smallest_circle(puzzle: Puzzle, slate: [Shade]) -> List<Reach>? {
+  require slate.size == puzzle.grid.size
+  claim if is_trapping(puzzle, slate) and has_no_dead_end(puzzle, slate) {
+    result is some(circle) and is_circle(puzzle, slate, circle)
+  }
+
+  claim never panics
+  claim terminates
+
+  legs = find_legs(puzzle, slate)
+  circles = legs.map(leg => legs_onward(leg, legs))
+  smallest = try circles.min_by(circle => circle.size)
+  proof smallest_is_circle(puzzle, slate, legs, circles, smallest)
+  smallest
+}
+
+fn find_legs(puzzle: Puzzle, slate: [Shade]) -> List<Reach> {
+  require slate.size == puzzle.grid.size
+  claim if is_trapping(puzzle, slate) and has_no_dead_end(puzzle, slate) {
+    result.size > 0 and every leg in result { is_leg(puzzle, slate, leg, result) }
+  }
+
+  claim never panics
+  claim terminates
+
   floors = find_floors(puzzle, slate)
   arrows = arrows_of(puzzle)
   outward = arrows.filter(arrow => beyond(puzzle.grid, floors, arrow.cell, arrow.way) is not none)
+  prove every arrow: Arrow {
+    outward.has(arrow) == (is_arrow(puzzle, arrow) and not is_inward(puzzle, floors, arrow))
+  }
+
   doubles = outward.map(arrow => arrow.cell).filter(cell => floors[cell] is none)
+  proof doubles_are_found(puzzle, floors, outward, doubles)
   inward = arrows.filter(arrow => doubles.has(arrow.cell) and not outward.has(arrow))
+  prove every arrow: Arrow {
+    inward.has(arrow) == (doubles.has(arrow.cell) and is_inward(puzzle, floors, arrow))
+  }
+
   legs = inward.map(arrow => follow(puzzle, slate, arrow, stops: doubles))
-  legs.map(leg => legs_onward(leg, legs)).min_by(circle => circle.size)
+  proof legs_pass_each_other(puzzle, slate, floors, doubles, inward, legs)
+  legs
 }
 
 // `first`, the legs whose markers it comes to, those that they come to, and so on.
 fn legs_onward(first: Reach, legs: [Reach]) -> List<Reach> {
+  claim if legs.has(first) { is_onward(first, legs, result) }
+  claim never panics
+  claim terminates
+
   var found: List<Reach> = [first], at = 0
   while at < found.size {
-    for leg in legs {
+    invariant 0 <= at <= found.size and is_gathered_from(first, legs, found)
+    invariant every done in found[..at] { has_all_next(found, done, legs) }
+    decreases legs.size + 1 - at
+
+    proof pigeonhole(found, it => it, [first] + legs)
+    for tried, leg in legs {
+      invariant at < found.size and is_gathered_from(first, legs, found)
+      invariant every done in found[..at] { has_all_next(found, done, legs) }
+      invariant has_all_next(found, found[at], legs[..tried])
+
       if found[at].cells.has(leg.arrow.cell) and not found.has(leg) { found.push(leg) }
     }
 
@@ -196,13 +308,7 @@ fn legs_onward(first: Reach, legs: [Reach]) -> List<Reach> {
 }
 
 fn arrows_of(puzzle: Puzzle) -> List<Arrow> {
-  claim every arrow in result {
-    puzzle.grid.has(arrow.cell)
-      and puzzle.marker(arrow.cell) is some(marker)
-      and marker.points(arrow.way)
-  }
-
-  claim every cell in 0..puzzle.grid.size { has_arrows_of(puzzle, result, cell, Direction.all) }
+  claim every arrow: Arrow { result.has(arrow) == is_arrow(puzzle, arrow) }
 
   var arrows = List<Arrow>()
   for cell in 0..puzzle.grid.size {
@@ -226,6 +332,7 @@ fn follow(puzzle: Puzzle, slate: [Shade], arrow: Arrow, stops: [Int] = []) -> Re
   claim result.arrow == arrow
     and result.cells.first() == arrow.cell
     and result.cells.all_distinct(it => it)
+  claim is_followed_to(puzzle, slate, result, stops)
   claim if stops.is_empty() { is_reach(puzzle, slate, result) }
   claim never panics
   claim terminates
@@ -235,7 +342,8 @@ fn follow(puzzle: Puzzle, slate: [Shade], arrow: Arrow, stops: [Int] = []) -> Re
   while cells.get(at) is some(cell) {
     invariant every found in cells { can_swim_to(puzzle, slate, arrow, found) }
     invariant every done in cells[..at] {
-      stops.has(done) or is_followed(puzzle, slate, arrow, cells, done, Direction.all)
+      (stops.has(done) and done != arrow.cell)
+        or is_followed(puzzle, slate, arrow, cells, done, Direction.all)
     }
 
     invariant are_listed_once(puzzle, cells) and cells.first() == arrow.cell
@@ -244,7 +352,7 @@ fn follow(puzzle: Puzzle, slate: [Shade], arrow: Arrow, stops: [Int] = []) -> Re
     proof pigeonhole_in_range(cells, it => it, 0, puzzle.grid.size)
     at += 1
     for tried, way in Direction.all {
-      invariant stops.has(cell)
+      invariant (stops.has(cell) and cell != arrow.cell)
         or is_followed(puzzle, slate, arrow, cells, cell, Direction.all[..tried])
 
       may_go = if cell == arrow.cell { way == arrow.way } else { not stops.has(cell) }
