@@ -1,12 +1,15 @@
 // Contradictions and hints, in words that go with their pictures.
-import ./rules/flaws { Flaw }
+import ./rules/flaws { Flaw, is_true_of, simplest_flaw }
 import ./rules/floors { find_floors }
 import ./rules/grid { Direction, Grid }
-import ./rules/hints { Hint }
-import ./rules/puzzle { Puzzle, Shade, other_shade }
+import ./rules/hints { Hint, find_hint }
+import ./rules/puzzle { Puzzle, Shade, fits, other_shade }
 import ./rules/routes { Route }
+import ./rules/sketch { Sketch }
 import ./rules/survey { is_best_way }
 import ./rules/traps { Reach, find_trap }
+
+part proofs/explain
 
 pub fn headline(puzzle: Puzzle, slate: [Shade], hint: Hint) -> Text {
   name = puzzle.grid.name(hint.cell)

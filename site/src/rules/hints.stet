@@ -32,6 +32,7 @@ pub fn find_hint(cave: Cave, slate: [Shade]) -> Hint? {
   require slate.size == cave.solution.size
   claim if result is some(hint) { is_sound(cave, hint) and slate[hint.cell] != hint.shade }
   claim if result is some(hint) { is_true_of(cave.puzzle, hint.supposed(), hint.flaw) }
+  claim if result is some(hint) and fits(cave.puzzle, slate) { fits(cave.puzzle, hint.supposed()) }
   claim if fits(cave.puzzle, slate) { (result is none) == (slate == cave.solution) }
 
   // With no mistake, it argues from the player's own slate. Otherwise it's about a mistake.
@@ -120,7 +121,10 @@ fn easiest(hints: [Hint]) -> Hint? {
 fn reach_mistake(cave: Cave, start: [Shade], mistakes: [Int]) -> Hint? {
   proved require completes(cave.puzzle, start, cave.solution)
   proved require mistakes.size > 0 and start.get(mistakes[0]) == Shade.unshaded
-  claim if result is some(hint) { is_sound(cave, hint) and mistakes.has(hint.cell) }
+  claim if result is some(hint) {
+    is_sound(cave, hint) and mistakes.has(hint.cell) and keeps(start, hint.basis)
+  }
+
   claim if fits(cave.puzzle, start) { result is not none }
 
   var basis: Slate = start
@@ -153,6 +157,9 @@ fn reach_mistake(cave: Cave, start: [Shade], mistakes: [Int]) -> Hint? {
 fn trim_basis(cave: Cave, take first: Hint, slate: [Shade]) -> Hint {
   proved require is_sound(cave, first) and slate.size == cave.solution.size
   claim is_sound(cave, result) and result.cell == first.cell
+  claim if fits(cave.puzzle, slate) and fits(cave.puzzle, first.basis) {
+    fits(cave.puzzle, result.basis)
+  }
 
   var hint = first
   for cell, shade in slate {
