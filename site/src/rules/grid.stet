@@ -102,7 +102,13 @@ pub fn Grid.direction(self, from: Int, to: Int) -> Direction? {
 
 // A side of the cell that's on the slate's edge, if it has one.
 pub fn Grid.outward(self, cell: Int) -> Direction? {
+  claim if @has(cell) { (result is none) == @is_inland(cell) }
+
   Direction.all.first_where(direction => @step(cell, direction) is none)
+}
+
+pub spec fn Grid.is_inland(self, cell: Int) -> Bool {
+  @has(cell) and 0 < @column(cell) < @width - 1 and 0 < @row(cell) < @height - 1
 }
 
 // How many steps apart two cells would be if there were no rock.
