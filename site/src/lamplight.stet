@@ -1,16 +1,12 @@
 // Running the lamp's tour of a finished map.
-import ./rules/tour { plan_tour }
+import ./rules/tour { tour_of }
 import ./session
 
 const slowest_steps_a_second = 3.0
 const longest_seconds = 24.0
 const dawn_seconds = 1.4
 
-pub live tour = if session.is_solved {
-  plan_tour(session.puzzle, session.sketch.slate, session.puzzle.exit_cells()[0])
-} else {
-  []
-}
+pub live tour = if session.is_solved { tour_of(session.sketch.cave) } else { [] }
 
 // These two mean what they do in `draw_tour`. With no tour under way, the whole cave is lit.
 pub var progress = 0.0

@@ -1,9 +1,9 @@
 import ../rules/dives { dives }
-import ../rules/tour { plan_tour }
+import ../rules/tour { tour_of }
 
 test "the diver never cuts a corner through rock" {
   cave = dives[each(0, 5, 7)].cave()
-  tour = plan_tour(cave.puzzle, cave.solution, cave.puzzle.exit_cells()[0])
+  tour = tour_of(cave)
   for tenths in 0..=10 * (tour.size - 1) {
     expect is_water(cave, position(cave.puzzle.grid, tour, F64(tenths) / 10.0))
   }

@@ -2,7 +2,7 @@
 import ./flaws { Flaw, contradictions_last, has_contradiction, is_true_of, simplest_flaw }
 import ./floors { completes }
 import ./judge { is_solution }
-import ./passages { count_loops }
+import ./passages { count_loops, is_joined_up, is_one_system }
 import ./puzzle { Puzzle, Shade, Slate, fits, keeps, other_shade }
 
 part proofs/cave
@@ -13,6 +13,7 @@ pub type Cave { pub readonly puzzle: Puzzle, pub readonly solution: Slate }
     if is_solution(@puzzle, other) { other == @solution }
   }
   claim count_loops(@puzzle.grid, @solution) >= 1
+  claim is_joined_up(@puzzle.grid, @solution)
   // No guess is ever needed, in whatever order the player has found her cells.
   claim every slate: Slate {
     if fits(@puzzle, slate) and keeps(slate, @solution) and slate != @solution {
@@ -33,10 +34,12 @@ pub spec fn is_forced(puzzle: Puzzle, slate: [Shade], cell: Int, shade: Shade) -
     and has_contradiction(puzzle, slate.with_item_at(cell, other_shade(shade)))
 }
 
-// This is none if the puzzle needs a guess, has no solution or has no loop.
+// This is none if the puzzle needs a guess, has no solution or has no loop, or if its water is in
+// parts that the lamp couldn't swim between.
 pub fn Cave.of(take puzzle: Puzzle) -> Cave? {
   solution = reason_out(puzzle)
   if not is_solution(puzzle, solution) or count_loops(puzzle.grid, solution) < 1 { return none }
+  if not is_one_system(puzzle.grid, solution) { return none }
   Cave { puzzle, solution }
 }
 

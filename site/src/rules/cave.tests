@@ -24,6 +24,13 @@ test "nor is one that has no solution, or no loop" {
   expect Cave.of(puzzle_of(each("E . <3", "E . <2"))) is none
 }
 
+test "nor is one whose water is in two parts" {
+  puzzle = puzzle_of("E . < . E\n. . ^ . E\n. < ^< . E")
+  expect is_solution(puzzle, reason_out(puzzle))
+    and count_loops(puzzle.grid, reason_out(puzzle)) == 1
+  expect Cave.of(puzzle) is none
+}
+
 test "whatever is reasoned out is so in every solution" (seed: u32) {
   var rng = random.new(seed)
   (bare, map) = random_map(edit rng, Grid(4, 3))

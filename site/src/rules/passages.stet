@@ -1,7 +1,9 @@
 // How a cave's passages join up.
-import ./grid { Grid }
+import ./grid { Grid, steps_go_straight }
 import ./puzzle { Puzzle, Shade }
-import ./survey { measure }
+import ./survey {
+  Swim, are_joined, is_survey, is_swim, measure, measured_water_gets_out, swim_shares_fate,
+}
 
 part proofs/passages
 
@@ -114,7 +116,57 @@ fn touching(grid: Grid, cell: Int) -> List<Int> {
 
 // Whether a diver can swim between any two cells of water without surfacing.
 pub fn is_one_system(grid: Grid, slate: [Shade]) -> Bool {
+  require slate.size == grid.size
+  claim if result { is_joined_up(grid, slate) }
+
   start = slate.find(:water) else return true
-  distances = measure(Puzzle.with_exits(grid, [start]), slate)
-  distances.count(distance => distance is not none) == slate.count(shade => shade == :water)
+  hub = Puzzle.with_exits(grid, [start])
+  distances = measure(hub, slate)
+  prove every cell, distance in distances {
+    distance is none or are_joined(grid, slate, cell, start)
+  } by {
+    if distance is not none { measured_water_gets_out(hub, slate, distances, cell) }
+  }
+
+  grid.cells_where(cell => slate[cell] == :water and distances[cell] is none).is_empty()
+}
+
+// There's a cell that all the water can swim to.
+pub spec fn is_joined_up(grid: Grid, slate: [Shade]) -> Bool {
+  any hub in 0..slate.size {
+    every cell, shade in slate { shade != :water or are_joined(grid, slate, cell, hub) }
+  }
+}
+
+// If any water is joined to an exit, all of it is.
+pub proof fn joined_water_shares_fate(puzzle: Puzzle, slate: [Shade], distances: [Int?]) {
+  require is_survey(puzzle, slate, distances) and is_joined_up(puzzle.grid, slate)
+  claim every cell, shade in slate {
+    if shade == :water and distances[cell] is none {
+      every distance in distances { distance is none }
+    }
+  }
+
+  prove every swim: Swim {
+    if is_swim(puzzle.grid, slate, swim.cells) {
+      (distances[swim.cells[0]] is none) == (distances[swim.end()] is none)
+    }
+  } by {
+    swim_shares_fate(puzzle, slate, distances, swim.cells)
+  }
+}
+
+// The cell just north of an island's first is water.
+pub proof fn loop_has_water(grid: Grid, slate: [Shade]) {
+  require count_islands(grid, slate, slate.size) >= 1
+  claim slate.has(:water)
+
+  prove every cell in 0..slate.size {
+    if begins_island(grid, slate, cell) { slate.has(:water) }
+  } by {
+    prove grid.is_inland(cell)
+    steps_go_straight(grid, cell)
+    prove are_touching(grid, cell, cell - grid.width)
+    prove slate[cell - grid.width] == :water
+  }
 }

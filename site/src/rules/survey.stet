@@ -112,6 +112,17 @@ pub spec fn is_swim(grid: Grid, slate: [Shade], cells: [Int]) -> Bool {
     and (every i in 1..cells.size { are_adjacent(grid, cells[i - 1], cells[i]) })
 }
 
+// In a record, a swim can be of any length.
+pub spec data Swim { cells: List<Int> }
+
+pub spec fn Swim.end(self) -> Int { @cells[@cells.size - 1] }
+
+pub spec fn are_joined(grid: Grid, slate: [Shade], from: Int, to: Int) -> Bool {
+  any swim: Swim {
+    is_swim(grid, slate, swim.cells) and swim.cells[0] == from and swim.end() == to
+  }
+}
+
 pub spec fn are_adjacent(grid: Grid, from: Int, to: Int) -> Bool {
   any direction: Direction { grid.step(from, direction) == to }
 }
@@ -139,6 +150,9 @@ pub fn shortest_swim(puzzle: Puzzle, slate: [Shade], start: Int) -> List<Int>? {
       and measure(puzzle, slate)[start] == swim.size - 1
   }
 
+  claim never panics
+  claim terminates
+
   grid = puzzle.grid
   distances = measure(puzzle, slate)
   distance = try distances[start]
@@ -146,6 +160,7 @@ pub fn shortest_swim(puzzle: Puzzle, slate: [Shade], start: Int) -> List<Int>? {
   while not puzzle.is_exit(cell) {
     invariant is_swim(grid, slate, swim) and swim[0] == start and swim[swim.size - 1] == cell
     invariant distances[cell] == distance - (swim.size - 1)
+    decreases distance + 1 - swim.size
 
     way = Direction.all.first_where(way => is_best_way(grid, distances, cell, way))
       else panic("the survey has a gap")
@@ -167,5 +182,47 @@ pub proof fn no_swim_is_shorter(puzzle: Puzzle, slate: [Shade], distances: [Int?
   if swim.size > 1 {
     no_swim_is_shorter(puzzle, slate, distances, swim[1..])
     neighbors_are_mutual(puzzle.grid, swim[0], swim[1])
+  }
+}
+
+// Either all the cells of a swim can reach an exit, or none can.
+pub proof fn swim_shares_fate(puzzle: Puzzle, slate: [Shade], distances: [Int?], swim: [Int]) {
+  require is_survey(puzzle, slate, distances) and is_swim(puzzle.grid, slate, swim)
+  claim (distances[swim[0]] is none) == (distances[swim[swim.size - 1]] is none)
+
+  if swim.size > 1 {
+    swim_shares_fate(puzzle, slate, distances, swim[1..])
+    neighbors_are_mutual(puzzle.grid, swim[0], swim[1])
+  }
+}
+
+pub proof fn measured_water_gets_out(puzzle: Puzzle, slate: [Shade], distances: [Int?], cell: Int) {
+  require is_survey(puzzle, slate, distances)
+    and puzzle.grid.has(cell)
+    and distances[cell] is not none
+  claim is_joined_to_exit(puzzle, slate, cell)
+  decreases max(distances[cell] else 0, 0)
+
+  joins_its_ends(puzzle.grid, slate, Swim { cells: [cell] })
+  if puzzle.is_exit(cell) { return }
+  prove every way: Direction {
+    if is_best_way(puzzle.grid, distances, cell, way) { is_joined_to_exit(puzzle, slate, cell) }
+  } by {
+    if puzzle.grid.step(cell, way) is some(next) {
+      measured_water_gets_out(puzzle, slate, distances, next)
+      prove every swim: Swim {
+        if is_swim(puzzle.grid, slate, swim.cells) and swim.cells[0] == next {
+          are_joined(puzzle.grid, slate, cell, swim.end())
+        }
+      } by {
+        joins_its_ends(puzzle.grid, slate, Swim { cells: [cell] + swim.cells })
+      }
+    }
+  }
+}
+
+pub spec fn is_joined_to_exit(puzzle: Puzzle, slate: [Shade], cell: Int) -> Bool {
+  any exit in 0..puzzle.grid.size {
+    puzzle.is_exit(exit) and are_joined(puzzle.grid, slate, cell, exit)
   }
 }

@@ -8,7 +8,7 @@ test "the lamp backs out of a dead end, and leaves by the nearest exit" {
 
 test "the lamp lights all the water of every dive, and ends at an exit" {
   cave = dives[each(0..dives.size)].cave()
-  tour = plan_tour(cave.puzzle, cave.solution, cave.puzzle.exit_cells()[0])
+  tour = tour_of(cave)
   for cell, shade in cave.solution { expect tour.has(cell) == (shade == :water) }
   expect cave.puzzle.is_exit(tour[tour.size - 1])
 }

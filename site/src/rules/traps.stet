@@ -3,7 +3,7 @@ import ./flaws { is_barred }
 import ./floors { are_floors, find_floors, floor_leads_out, floors_are_hopes, is_settled }
 import ./grid { Direction, opposite }
 import ./puzzle { Puzzle, Shade, fits }
-import ./survey { Distances, are_adjacent, beyond, is_survey, measure, neighbors_are_mutual }
+import ./survey { Distances, Swim, are_adjacent, beyond, is_survey, measure, neighbors_are_mutual }
 
 part proofs/circles
 part proofs/traps
@@ -105,11 +105,6 @@ pub spec fn gets_out(puzzle: Puzzle, slate: [Shade], arrow: Arrow, swim: Swim) -
     and puzzle.grid.has(swim.end())
     and puzzle.is_exit(swim.end())
 }
-
-// In a record, a swim can be of any length.
-pub spec data Swim { cells: List<Int> }
-
-pub spec fn Swim.end(self) -> Int { @cells[@cells.size - 1] }
 
 pub spec fn is_arrow(puzzle: Puzzle, arrow: Arrow) -> Bool {
   puzzle.grid.has(arrow.cell)

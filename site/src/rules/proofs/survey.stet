@@ -108,3 +108,8 @@ spec fn is_measured_toward(
     }
   }
 }
+
+proof fn joins_its_ends(grid: Grid, slate: [Shade], swim: Swim) {
+  require is_swim(grid, slate, swim.cells)
+  claim are_joined(grid, slate, swim.cells[0], swim.end())
+}
