@@ -56,6 +56,21 @@ test "a swim that beats or ties a bare arrow" {
     == "a swim west from B1 (red) reaches open air in 1 step. The arrow's other way (dotted) takes at least 2, so they can't tie."
 }
 
+test "a dotted route that ends at a number counts that number too" {
+  expect told("E > . >3 . . E", "~~.~..~")
+    == "a swim west from B1 (red) reaches open air in 1 step. That's a shortcut, since the arrow's way (dotted) takes at least 5."
+  expect told("E >< . >3 . . E", "~~.~..~")
+    == "a swim west from B1 (red) reaches open air in 1 step. The arrow's other way (dotted) takes at least 5, so they can't tie."
+  expect told("E . . > >2 . E", "~~~~~.~")
+    == "a swim west from D1 (red) reaches open air in 3 steps. The arrow's way (dotted) takes at least 3 too, so it isn't strictly better."
+}
+
+test "a shortcut's dotted route says why it takes a double arrow's longer way" {
+  markers = "E . >< . . E\n. . . . . .\n. . ^ . . .\n. . E . . ."
+  expect told(markers, "~.~..~ ##.### ##~### ##~###")
+    == "a swim south from C3 (red) reaches open air in 1 step. That's a shortcut, since the arrow's way (dotted) takes at least 5. Both ways from C1 have to tie, so its longer one counts."
+}
+
 test "a hint about a mistake owns up to what its picture adds and leaves out" {
   cave = Cave.of(puzzle_of("E . .\n. . ^\n. < ^<")) else panic("the ring was refused")
   (puzzle, slate) = (cave.puzzle, slate_of("~.. .~~ .~~"))

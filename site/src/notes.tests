@@ -187,3 +187,56 @@ test "double arrows that lead round in a circle are all red, and nothing is cros
   expect player.status().contains("Then the double arrows at A4 and B4 lead round in a circle")
   expect red_marks(player) == ("A4 B4", "")
 }
+
+test "water that's walled in is said to be cut off, and all of its pocket is crossed out" {
+  player = dive_with_rock(9, "H6 G7 G8")
+  player.sweep("H8")
+  expect player.status() == "{warning} the water at H8 is cut off from every exit."
+  expect red_marks(player) == ("", "H7 H8")
+}
+
+fn is_white(color: TestColor) -> Bool { color.r > 240 and color.g > 240 and color.b > 240 }
+
+fn is_amber(color: TestColor) -> Bool { color.r > 220 and 140 < color.g < 220 and color.b < 120 }
+
+// How many times a color starts or stops along a line.
+fn count_changes(is_inked: [Bool]) -> Int {
+  List.filled_by(is_inked.size - 1, i => is_inked[i] != is_inked[i + 1]).count(it => it)
+}
+
+test "a shortcut is drawn beside the dotted route that it beats, and the rest is dimmed" {
+  set_time_limit(120s)
+  player = dive_with_rock(3, "")
+  player.sweep("A5")
+  player.tab.click("Hint")
+  expect player.status()
+    == "A5 must be rock, not water Suppose that it's water. Then a swim west from B5 (red) reaches open air in 2 steps. That's a shortcut, since the arrow's way (dotted) takes at least 4."
+  expect red_line(player) == ["A4v", "A5>"]
+
+  // The dotted route goes from B5 by C5, C4 and B4 to the exit at A4, and has a disc on each blank.
+  blanks =
+    player.cells().filter(cell => not ["B1", "D1", "A2", "E2", "C3", "A4", "B5", "D5"].has(cell))
+  expect blanks.filter(cell => is_white(player.color(cell, across: 0.38))) == ["B4", "C4", "C5"]
+  between = List.filled_by(28, i => is_white(player.color("C4", down: 0.72 + F64(i) / 50.0)))
+  expect count_changes(between) >= 4
+
+  lights = ["C4", "C2"].map(cell => player.color(cell, across: 0.17, down: 0.83).r)
+  expect lights[0] > lights[1] + 30
+}
+
+test "a hint that looks ahead has a dashed frame round each cell that it borrows" {
+  player = dive_with_rock(1, "A1")
+  player.tab.click("Hint")
+  expect player.status().ends_with("This looks ahead to 2 cells in a dashed frame.")
+
+  var solid = List<Text>(), dashed = List<Text>()
+  for cell in player.cells() {
+    top = List.filled_by(
+      11,
+      i => is_amber(player.color(cell, across: 0.25 + F64(i) / 25.0, down: 0.04)),
+    )
+    if top.all(it => it) { solid.push(cell) } else if count_changes(top) >= 2 { dashed.push(cell) }
+  }
+
+  expect solid == ["A1"] and dashed == ["B2", "A4"]
+}

@@ -86,6 +86,20 @@ test "two tabs share a dive, and neither can undo the other's work" {
   expect first.tab.is_disabled("Undo") and second.tab.is_enabled("Undo")
 }
 
+test "a hint goes when another tab changes the slate, or another dive is opened" {
+  (first, second) = (first_dive(), first_dive())
+  first.tab.click("Hint")
+  expect first.status().starts_with("C1 must be water")
+  second.sweep("C1")
+  expect first.status().starts_with("Each arrow points")
+
+  first.tab.click("Hint")
+  expect first.status().contains("must be")
+  first.tab.click("Dives")
+  first.tab.click("Even Split, 5 × 5")
+  expect first.status().starts_with("A single arrow is strictly")
+}
+
 test "another tab's work on another dive leaves this one's history alone" {
   (first, second) = (first_dive(), Player { tab: open_tab("/?dive=2") })
   first.sweep("A1")
