@@ -59,12 +59,11 @@ pub fn reason_out(puzzle: Puzzle, max_effort: Int = Int.max_value()) -> Slate {
       if is_solution(puzzle, finished) { completes(puzzle, slate, finished) }
     }
 
+    // A player could make the same deductions, whatever other true cells she has shaded.
     invariant is_within_reach(puzzle, slate)
 
     is_stuck = true
     for cell in 0..slate.size {
-      invariant is_within_reach(puzzle, slate)
-
       if slate[cell] != :unshaded { continue }
       shade = deduce(puzzle, slate, cell, max_effort) else continue
       proof stays_within_reach(puzzle, slate, cell, shade)

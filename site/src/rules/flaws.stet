@@ -7,12 +7,10 @@ import ./grid { Direction }
 import ./judge { is_solution, tells_truth }
 import ./puzzle { Puzzle, Shade, Slate, fits, keeps }
 import ./routes {
-  Route, are_ceilings, best_hope, ceiling_holds, find_ceilings, has_grounds, is_best_hope,
-  is_gathered, is_mouth, is_pocket, is_sure_swim, pocket_round, sure_swim,
+  Route, are_ceilings, best_hope, ceiling_holds, find_ceilings, is_best_hope, is_gathered, is_mouth,
+  is_pocket, is_sure_swim, pocket_round, sure_swim,
 }
-import ./survey {
-  beyond, is_best_way, is_survey, is_swim, measure, neighbors_are_mutual, no_swim_is_shorter,
-}
+import ./survey { beyond, is_best_way, is_survey, is_swim, measure, no_swim_is_shorter }
 
 part proofs/flaws
 part proofs/no_flaw
@@ -218,7 +216,6 @@ fn stranded_water(puzzle: Puzzle, slate: [Shade], floors: [Int?]) -> List<Flaw> 
 
   var flaws = List<Flaw>(), seen = List<Int>()
   for cell, shade in slate {
-    invariant every flaw in flaws { is_true_of(puzzle, slate, flaw) }
     invariant if flaws.is_empty() { seen.is_empty() and is_floored(slate[..cell], floors) }
 
     if shade != :water or floors[cell] is not none or seen.has(cell) { continue }

@@ -1,9 +1,9 @@
 // The least that each cell's distance could turn out to be, however a half-shaded slate is
 // finished. It hopes that every unshaded cell is water, but it still obeys the markers.
-import ./grid { Direction, Grid, opposite, steps_reverse }
+import ./grid { Direction, steps_reverse }
 import ./judge { is_solution }
-import ./puzzle { Marker, Puzzle, Shade, keeps }
-import ./survey { beyond, is_best_way, is_survey, measure, neighbors_are_mutual }
+import ./puzzle { Puzzle, Shade, keeps }
+import ./survey { beyond, is_best_way, is_survey, measure }
 
 part proofs/floors
 
@@ -72,11 +72,6 @@ pub proof fn floors_are_hopes(puzzle: Puzzle, slate: [Shade], floors: [Int?]) {
     has_hope(puzzle, slate, cell) == (floors[cell] is not none)
   } by {
     floor_is_best_hope(puzzle, slate, floors, cell, floors[cell] else 0)
-    prove every steps: Int {
-      if floors[cell] is none { not can_hope(puzzle, slate, cell, steps) }
-    } by {
-      floor_is_best_hope(puzzle, slate, floors, cell, steps)
-    }
   }
 }
 
@@ -102,7 +97,6 @@ pub fn find_floors(puzzle: Puzzle, slate: [Shade]) -> Floors {
   while next < waiting.size {
     invariant 0 <= next <= waiting.size
       and is_settled_but_for(puzzle, slate, floors, waiting[next..])
-    invariant are_supported(puzzle, slate, floors)
     invariant are_bounded(floors)
     decreases (floors.count(it => it is none), floors.sum(it => it else 0), waiting.size - next)
 
@@ -227,9 +221,6 @@ pub proof fn floor_leads_out(
 
   floor = floors[cell] else return
   if puzzle.is_exit(cell) { return }
-  prove any way: Direction {
-    is_at_most(beyond(puzzle.grid, floors, cell, way), floor - 1)
-  }
 
   prove every way: Direction {
     if puzzle.grid.step(cell, way) is some(next) and is_at_most(floors[next], floor - 1) {
@@ -238,7 +229,6 @@ pub proof fn floor_leads_out(
   } by {
     if puzzle.grid.step(cell, way) is some(next) {
       floor_leads_out(puzzle, slate, floors, flooded, distances, next)
-      neighbors_are_mutual(puzzle.grid, cell, next)
     }
   }
 }

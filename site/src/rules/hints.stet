@@ -139,9 +139,6 @@ fn reach_mistake(cave: Cave, start: [Shade], mistakes: [Int]) -> Hint? {
     if easiest(hints.filter(hint => mistakes.has(hint.cell))) is some(hint) { return hint }
     spec left = basis.count(shade => shade == :unshaded)
     for done, hint in hints {
-      invariant keeps(start, basis)
-        and keeps(basis, cave.solution)
-        and basis[mistakes[0]] == :unshaded
       invariant if done == 0 {
         basis == hints[0].basis
       } else {

@@ -18,6 +18,7 @@ pub fn count_loops(grid: Grid, slate: [Shade]) -> Int {
 
   var is_seen = List.filled(slate.size, false), islands = 0
   for cell, shade in slate {
+    // Each body is gathered whole from its first cell, so none is counted twice.
     invariant 0 <= islands <= cell and islands == count_islands(grid, slate, cell)
     invariant is_seen_up_to(grid, slate, is_seen, cell)
 
@@ -75,18 +76,13 @@ fn gather_rock(grid: Grid, slate: [Shade], start: Int, edit is_seen: [Bool]) -> 
   is_seen[start] = true
   while body.get(at) is some(cell) {
     invariant is_gathering(grid, slate, start, body, old is_seen, is_seen)
-    invariant 0 <= at <= body.size
-      and every done in body[..at] { is_seen_round(grid, slate, is_seen, done) }
     decreases is_seen.count(it => not it) + body.size - at
 
     spec unseen = is_seen.count(it => not it) + body.size
     spec known = body
-    spec before = is_seen
     at += 1
     for next in touching(grid, cell) {
-      invariant is_gathering(grid, slate, start, body, old is_seen, is_seen)
       invariant body.starts_with(known) and is_seen.count(it => not it) + body.size == unseen
-      invariant every other in 0..grid.size { is_seen[other] or not before[other] }
 
       if slate[next] == :water or is_seen[next] { continue }
       is_seen[next] = true
@@ -166,7 +162,6 @@ pub proof fn loop_has_water(grid: Grid, slate: [Shade]) {
   } by {
     prove grid.is_inland(cell)
     steps_go_straight(grid, cell)
-    prove are_touching(grid, cell, cell - grid.width)
     prove slate[cell - grid.width] == :water
   }
 }

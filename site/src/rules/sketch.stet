@@ -1,7 +1,7 @@
 // The player's work on a cave, and the strokes of the pencil that change it.
 import ./cave { Cave }
 import ./judge { is_solution }
-import ./puzzle { Puzzle, Shade, Slate, fits }
+import ./puzzle { Shade, Slate, fits }
 
 pub type Sketch { pub readonly cave: Cave, pub readonly slate: Slate }
   claim fits(@cave.puzzle, @slate)

@@ -211,7 +211,6 @@ fn smallest_dead_end(puzzle: Puzzle, slate: [Shade]) -> Reach? {
   arrows = arrows_of(puzzle)
   var dead_ends = List<Reach>()
   for tried, arrow in arrows {
-    invariant are_dead_ends(puzzle, slate, dead_ends)
     invariant every done in arrows[..tried] {
       if is_to_blame(puzzle, slate, done) {
         any reach in dead_ends { reach.arrow == done }
@@ -259,17 +258,9 @@ fn find_legs(puzzle: Puzzle, slate: [Shade]) -> List<Reach> {
   floors = find_floors(puzzle, slate)
   arrows = arrows_of(puzzle)
   outward = arrows.filter(arrow => beyond(puzzle.grid, floors, arrow.cell, arrow.way) is not none)
-  prove every arrow: Arrow {
-    outward.has(arrow) == (is_arrow(puzzle, arrow) and not is_inward(puzzle, floors, arrow))
-  }
-
   doubles = outward.map(arrow => arrow.cell).filter(cell => floors[cell] is none)
   proof doubles_are_found(puzzle, floors, outward, doubles)
   inward = arrows.filter(arrow => doubles.has(arrow.cell) and not outward.has(arrow))
-  prove every arrow: Arrow {
-    inward.has(arrow) == (doubles.has(arrow.cell) and is_inward(puzzle, floors, arrow))
-  }
-
   legs = inward.map(arrow => follow(puzzle, slate, arrow, stops: doubles))
   proof legs_pass_each_other(puzzle, slate, floors, doubles, inward, legs)
   legs
@@ -284,13 +275,11 @@ fn legs_onward(first: Reach, legs: [Reach]) -> List<Reach> {
   var found: List<Reach> = [first], at = 0
   while at < found.size {
     invariant 0 <= at <= found.size and is_gathered_from(first, legs, found)
-    invariant every done in found[..at] { has_all_next(found, done, legs) }
     decreases legs.size + 1 - at
 
     proof pigeonhole(found, it => it, [first] + legs)
     for tried, leg in legs {
       invariant at < found.size and is_gathered_from(first, legs, found)
-      invariant every done in found[..at] { has_all_next(found, done, legs) }
       invariant has_all_next(found, found[at], legs[..tried])
 
       if found[at].cells.has(leg.arrow.cell) and not found.has(leg) { found.push(leg) }
@@ -310,10 +299,7 @@ fn arrows_of(puzzle: Puzzle) -> List<Arrow> {
     invariant every done in 0..cell { has_arrows_of(puzzle, arrows, done, Direction.all) }
 
     marker = puzzle.marker(cell) else continue
-    for tried, way in Direction.all {
-      invariant every done in 0..cell { has_arrows_of(puzzle, arrows, done, Direction.all) }
-      invariant has_arrows_of(puzzle, arrows, cell, Direction.all[..tried])
-
+    for way in Direction.all {
       if marker.points(way) { arrows.push(Arrow { cell, way }) }
     }
   }

@@ -30,14 +30,12 @@ proof fn stays_within_reach(puzzle: Puzzle, goal: [Shade], cell: Int, shade: Sha
       keeps(farther, slate) or can_go_on(puzzle, slate, farther)
     }
   } by {
-    prove agrees(slate, goal)
     if keeps(goal, slate) and slate[cell] == :unshaded {
       contradictions_last(
         puzzle,
         goal.with_item_at(cell, other_shade(shade)),
         slate.with_item_at(cell, other_shade(shade)),
       )
-      prove is_forced(puzzle, slate, cell, farther[cell])
     }
   }
 }

@@ -32,15 +32,6 @@ proof fn doubles_are_found(puzzle: Puzzle, floors: [Int?], outward: [Arrow], dou
   }
 
   claim are_doubles(puzzle, floors, doubles)
-
-  prove every cell in 0..floors.size {
-    every way: Direction {
-      if is_arrow(puzzle, Arrow { cell, way })
-          and beyond(puzzle.grid, floors, cell, way) is not none {
-        outward.has(Arrow { cell, way })
-      }
-    }
-  }
 }
 
 // It has the cells that a swim along its arrow can reach, as far as the `stops`.
@@ -93,8 +84,6 @@ proof fn has_an_inward_way(puzzle: Puzzle, slate: [Shade], floors: [Int?], cell:
   require are_floors(puzzle, slate, floors) and fits(puzzle, slate)
   require puzzle.grid.has(cell) and puzzle.marker(cell) is not none and floors[cell] is none
   claim any way: Direction { is_inward(puzzle, floors, Arrow { cell, way }) }
-
-  prove is_settled(puzzle, slate, floors, cell)
 }
 
 // A marker that's beside a floor isn't walled in. So with no dead ends, each of its ways gets out.
@@ -117,8 +106,6 @@ proof fn has_a_way_out(puzzle: Puzzle, slate: [Shade], floors: [Int?], arrow: Ar
       neighbors_are_mutual(puzzle.grid, arrow.cell, next)
     }
   }
-
-  prove not is_to_blame(puzzle, slate, arrow)
 }
 
 proof fn there_is_a_double(
@@ -204,16 +191,12 @@ proof fn legs_pass_each_other(
     any other in legs { other.arrow.cell == cell }
   } by {
     has_an_inward_way(puzzle, slate, floors, cell)
-    prove every way: Direction {
-      if is_inward(puzzle, floors, Arrow { cell, way }) { inward.has(Arrow { cell, way }) }
-    }
   }
 
   prove every cell in 0..slate.size {
     if is_barred(puzzle, slate, cell) { doubles.size > 0 }
   } by {
     floors_are_hopes(puzzle, slate, floors)
-    has_an_inward_way(puzzle, slate, floors, cell)
     prove every way: Direction {
       if is_inward(puzzle, floors, Arrow { cell, way }) { doubles.size > 0 }
     } by {

@@ -77,17 +77,10 @@ proof fn flaw_is_contradiction(puzzle: Puzzle, slate: [Shade], floors: [Int?], f
   require are_floors(puzzle, slate, floors) and is_true_of(puzzle, slate, flaw)
   claim if fits(puzzle, slate) { is_contradicted(puzzle, slate, flaw.cell) }
 
-  floors_are_hopes(puzzle, slate, floors)
-  if flaw.fault is :too_far(hope) {
-    floor_is_best_hope(puzzle, slate, floors, flaw.cell, hope.steps - 1)
-    floor_is_best_hope(puzzle, slate, floors, flaw.cell, puzzle.given_distance(flaw.cell) else 0)
-  }
-
   if flaw.fault is :shortcut(way, swim, hope) {
     floor_is_best_hope(puzzle, slate, floors, flaw.cell, hope.steps - 1)
     floor_is_best_hope(puzzle, slate, floors, flaw.cell, swim.steps)
     floor_is_best_hope(puzzle, slate, floors, flaw.cell, swim.steps - 1)
-    prove is_outswum(puzzle, slate, flaw.cell, way, swim)
   }
 }
 
@@ -99,14 +92,5 @@ proof fn stays_contradicted(puzzle: Puzzle, slate: [Shade], later: [Shade], cell
     if can_hope(puzzle, later, cell, steps) { can_hope(puzzle, slate, cell, steps) }
   } by {
     hope_only_fades(puzzle, slate, later, cell, steps)
-  }
-
-  prove every way: Direction {
-    every swim: Route {
-      if is_outswum(puzzle, slate, cell, way, swim) { is_outswum(puzzle, later, cell, way, swim) }
-    }
-  } by {
-    hope_only_fades(puzzle, slate, later, cell, swim.steps)
-    hope_only_fades(puzzle, slate, later, cell, swim.steps - 1)
   }
 }

@@ -84,12 +84,6 @@ proof fn nothing_is_missed(puzzle: Puzzle, slate: [Shade], floors: [Int?], ceili
 proof fn numbers_are_met(puzzle: Puzzle, slate: [Shade], floors: [Int?], ceilings: [Int?]) {
   require is_all_clear(puzzle, slate, floors, ceilings)
   claim are_numbers_met(puzzle, floors)
-
-  prove every cell in 0..slate.size {
-    if puzzle.given_distance(cell) is some(given) { floors[cell] == given }
-  } by {
-    prove is_settled(puzzle, slate, floors, cell) and is_cleared(puzzle, floors, ceilings, cell)
-  }
 }
 
 proof fn floor_is_under_ceiling(
@@ -105,7 +99,6 @@ proof fn floor_is_under_ceiling(
 
   ceiling = ceilings[cell] else return
   numbers_are_met(puzzle, slate, floors, ceilings)
-  prove has_grounds(puzzle, slate, ceilings, cell) and is_settled(puzzle, slate, floors, cell)
   if puzzle.given_distance(cell) == ceiling { return }
   prove every way: Direction {
     if puzzle.grid.step(cell, way) is some(next) and is_at_most(ceilings[next], ceiling - 1) {
@@ -131,8 +124,6 @@ proof fn no_way_is_too_short(
   require puzzle.grid.has(cell) and puzzle.marker(cell) is not none
   claim is_long_enough(puzzle, floors, ceilings, cell, way)
 
-  numbers_are_met(puzzle, slate, floors, ceilings)
-  prove is_cleared(puzzle, floors, ceilings, cell)
   floor_is_under_ceiling(puzzle, slate, floors, ceilings, cell)
   if puzzle.grid.step(cell, way) is some(next) {
     floor_is_under_ceiling(puzzle, slate, floors, ceilings, next)
@@ -151,7 +142,6 @@ proof fn is_not_contradicted(
 
   floors_are_hopes(puzzle, slate, floors)
   marker = puzzle.marker(cell) else return
-  numbers_are_met(puzzle, slate, floors, ceilings)
   floor_is_best_hope(puzzle, slate, floors, cell, marker.distance else 0)
   prove every way: Direction {
     every swim: Route { not is_outswum(puzzle, slate, cell, way, swim) }
@@ -159,8 +149,6 @@ proof fn is_not_contradicted(
     no_way_is_too_short(puzzle, slate, floors, ceilings, cell, way)
     if is_sure_swim(puzzle, slate, cell, way, swim) {
       ceiling_holds(puzzle, slate, ceilings, swim.cells[1..])
-      floor_is_best_hope(puzzle, slate, floors, cell, swim.steps)
-      floor_is_best_hope(puzzle, slate, floors, cell, swim.steps - 1)
     }
   }
 }
@@ -199,13 +187,11 @@ proof fn ceiling_is_under_distance(
   decreases max(distances[cell] else 0, 0)
 
   distance = distances[cell] else return
-  prove has_grounds(puzzle, slate, ceilings, cell)
   prove every way: Direction {
     if is_best_way(puzzle.grid, distances, cell, way) { is_at_most(ceilings[cell], distance) }
   } by {
     if puzzle.grid.step(cell, way) is some(next) {
       ceiling_is_under_distance(puzzle, slate, ceilings, distances, next)
-      neighbors_are_mutual(puzzle.grid, cell, next)
     }
   }
 }
@@ -226,14 +212,10 @@ proof fn full_slate_is_solution(puzzle: Puzzle, slate: [Shade], floors: [Int?], 
     if puzzle.marker(cell) is some(marker) { tells_truth(marker, puzzle.grid, distances, cell) }
   } by {
     if puzzle.marker(cell) is some(marker) {
-      prove is_cleared(puzzle, floors, ceilings, cell)
       prove every way: Direction {
         marker.points(way) == is_best_way(puzzle.grid, distances, cell, way)
       } by {
         no_way_is_too_short(puzzle, slate, floors, ceilings, cell, way)
-        if puzzle.grid.step(cell, way) is some(next) {
-          neighbors_are_mutual(puzzle.grid, cell, next)
-        }
       }
     }
   }

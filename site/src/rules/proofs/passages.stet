@@ -65,13 +65,4 @@ proof fn body_is_whole(
   require every rock in body { is_seen_round(grid, slate, after, rock) }
   claim is_seen_up_to(grid, slate, after, start + 1)
   claim begins_island(grid, slate, start) == every rock in body { grid.is_inland(rock) }
-
-  prove every rock in body {
-    every other in 0..grid.size {
-      if are_touching(grid, rock, other) { are_touching(grid, other, rock) and not before[other] }
-    }
-  }
-
-  prove is_whole(grid, slate, body)
-  prove every rock in body { rock >= start }
 }

@@ -63,10 +63,4 @@ proof fn ceiling_has_a_way(puzzle: Puzzle, slate: [Shade], ceilings: [Int?], cel
   require are_ceilings(puzzle, slate, ceilings) and puzzle.grid.has(cell)
   require ceilings[cell] != puzzle.given_distance(cell)
   claim any way: Direction { is_best_way(puzzle.grid, ceilings, cell, way) }
-
-  prove every way: Direction {
-    if puzzle.grid.step(cell, way) is some(next) { are_adjacent(puzzle.grid, next, cell) }
-  } by {
-    if puzzle.grid.step(cell, way) is some(next) { neighbors_are_mutual(puzzle.grid, cell, next) }
-  }
 }
