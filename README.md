@@ -23,7 +23,7 @@ It's written in Stet, whose pages are experimental. It has been tried only in Ch
 1. Exits and markers are in water, and all water connects to an exit.
 2. A distance counts whole steps through water to the nearest exit. No step is diagonal.
 3. A single arrow is the one strictly best direction. A double arrow is a tie between exactly two. A number is the marker's exact distance.
-4. Every cave has one solution, which has a loop round some rock and needs no guessing.
+4. Every cave has one solution, which has a loop round some rock and needs no guessing. Its water is all joined up, so that the lamp can tour it.
 5. A hint that declares a cell rock shows the shortcut or other contradiction that water there would create. One that declares water does the same for rock.
 6. An arrow leads into a dead end only if no swim that starts along it can reach an exit, through cells that aren't rock, without going against an arrow or returning to its marker. Going against an arrow is leaving a marker by a way that it doesn't point, or entering it from a cell that it points at.
 7. A hint or a warning about a dead end names the marker of such an arrow, with the way if it's a double arrow, and turns it red. It picks the arrow on the slate that reaches the fewest cells, and crosses out just those cells, apart from any that have markers. If a swim could come back in at a double arrow's side, the words say so.
@@ -33,40 +33,50 @@ The brief leaves some things open. Here a map is finished only when its rock is 
 
 ## What's proved
 
-These hold for every puzzle and slate, whenever the call returns. Their claims are in site/src/rules/.
+These hold for every puzzle and slate, whenever the call returns. Their claims are in site/src/rules/. Those about cut-off water, circles, and there being a hint or a contradiction to show need the exits and markers to be shaded as water, which is proved of the player's slate and of the one that a hint supposes.
 
-- **Distances are the shortest swims** (survey.stet). Each one can be swum, no swim is shorter, and water has none only if it can't reach an exit. That a step goes to the cell beside it, and doesn't wrap round the slate, is only tested.
+- **A step goes to the cell beside it,** in its own direction, and never wraps round the slate (grid.stet).
+- **Distances are the shortest swims** (survey.stet). Each one can be swum, no swim is shorter, and water has none only if it can't reach an exit.
 - **A map is accepted exactly when it's fully shaded and keeps rules 1 to 3** (judge.stet, sketch.stet).
-- **A cave has exactly one solution** (cave.stet). A puzzle becomes a `Cave` only if single deductions fill it in, and none of those can lose a solution.
+- **A cave has exactly one solution, and never needs a guess,** in whatever order its cells are found (cave.stet). A puzzle becomes a `Cave` only if single deductions fill it in, and none of those can lose a solution.
 - **A warning is never a false alarm** (flaws.stet). If a contradiction is found, no way of finishing the slate works.
-- **A hint is never wrong** (hints.stet). It gives the true shade of a cell that the player hasn't got right yet. It argues only from cells that are true, and it has the contradiction that's found when that cell gets the other shade.
-- **An arrow that's blamed for a dead end leads into one,** as rule 6 has it, and the cells that are found for it are just those that a swim along it can reach (traps.stet). Putting that into words, red and crosses is only tested.
+- **A contradiction's routes and cells are true of the slate** (flaws.stet, routes.stet).
+  - A red route stays in shaded water as far as an exit or a number, never goes back through its marker, and beats that marker or ties where it mustn't.
+  - A dotted route keeps out of rock, follows the arrows to an exit or a number, and has just the steps that it's said to. No fewer can be hoped for, if every unshaded cell were water, no marker's number were beaten, and both ways of each double arrow had to count.
+  - Water that's called cut off is in a pocket that has no exit and only rock round it. Water that's walled in like that is never called trapped by its arrows.
+- **A full slate that's wrong always has a contradiction to show** (flaws.stet). On any other slate, one is found whenever water has no hope of getting out, a marker has none of meeting its number, or shaded water makes a shortcut. A half-shaded slate can still be wrong in a way that's too deep for a warning.
+- **There's a hint until the map is finished, and it's never wrong** (hints.stet). It gives the true shade of a cell that the player hasn't got right yet, and that's one of the mistakes if there are any. It argues only from cells that are true, and has a true contradiction for that cell's other shade.
+- **An arrow that's blamed for a dead end leads into one,** as rule 6 has it (traps.stet). Its cells are just those that a swim along it can reach, and no other dead end has fewer, apart from those that are walled in.
+- **A circle is found only if there's no such dead end, and it is a circle** (traps.stet). Each of its arrows is one way of a double arrow that can't get out without passing another of them, and none only leads into the circle.
+- **Finding a warning or a hint, and putting it into words, always ends and never panics** (site/src/proofs/explain.stet). That's proved of a flaw with the slate that it was found on.
 - **An exit or a marker can't be shaded over,** by a stroke or by a saved slate (sketch.stet).
-- **The lamp's route stays in water,** and goes one step at a time (tour.stet).
+- **The count of loops is the number of islands:** bodies of rock that don't reach the edge (passages.stet).
+- **The lamp's route goes in by an exit, passes through all the water, and leaves by an exit,** one step at a time and never through rock (tour.stet).
 
-That a cave has a loop is checked each time that one is made. Counting the loops is only tested.
+That a cave has a loop, and water that's all joined up, is checked each time that one is made.
 
 ## What's only tested
 
-- That there's always a hint until the map is finished, and that a full slate that's wrong always has a contradiction to show.
-- A contradiction's words and its picture, including the dotted route.
-- That the blamed arrow reaches the fewest cells, that a circle is named only if no arrow is a dead end, and that what's said of a circle is true.
-- That the twelve dives are all caves, and that charting a new one comes to an end. That each has a double arrow, an arrow that leads away from the exits, and water that's all joined up.
-- That the lamp lights all the water and leaves by an exit.
-- All of the page: strokes, undo, keys, addresses, saving, two tabs at once, and what the canvas shows. The tests read its pixels, so they tell one digit from two but can't read a number.
+- Turning a contradiction into words, lines, crosses and red markers, and that the page shows it with the slate that it was found on.
+- That a hint or a warning is the easiest one to see.
+- That the twelve dives are all caves, and that charting a new one comes to an end. That each has a double arrow and an arrow that leads away from the exits.
+- That a link still gives the same cave.
+- That each island has one loop of water round it.
+- All of the page: strokes, undo, keys, addresses, saving, two tabs at once, the lamp's beam, and what the canvas shows. The tests read its pixels, so they tell one digit from two but can't read a number.
 
-The tests also compare distances, dead ends and circles with slow models, and the reasoning with trying every shading of small puzzles.
+The tests also compare distances, loops, dead ends and circles with slow models, and the reasoning with trying every shading of small puzzles.
 
 ## The code
 
 | In site/src/ | |
 |-|-|
 | rules/ | The game, with no vars or views. judge.stet states the rules, flaws.stet finds contradictions, traps.stet finds the arrows to blame for one, and carve.stet and chart.stet make new caves |
+| rules/proofs/, proofs/ | The steps of the longer proofs |
 | draw/ | Painting the slate, a contradiction, the finished cave and the lamp |
 | session.stet, voyage.stet, logbook.stet, lamplight.stet | The state: the open dive, its address, what's saved, and the tour |
 | explain.stet, wording.stet | What the page says |
 | The rest | The views |
 
-An uncharted cave is named by its seed. So a change to the charting, or to how much effort a flaw is said to take, changes the cave behind each link. A test pins one seed, to give warning of that.
+An uncharted cave is named by its seed. So a change to the charting, or to how much effort a flaw is said to take, changes the cave behind each link. To give warning of that, tests pin 105 seeds across the three sizes, and open one link of each size in the page.
 
 The page uses Stet's look, icons, dialog, toasts, shortcuts and undo. It leaves out extra/zoomable, because a drag on the slate has to shade it, and the largest cave fits a phone.
