@@ -40,6 +40,20 @@ test "a route that takes a double arrow's longer way says why" {
     == "C2 says 3, but its best route (dotted) takes 4 steps. Both ways from C1 have to tie, so its longer one counts."
 }
 
+test "a route that goes round a double arrow says why the way through it is no better" {
+  markers = "E . >< . . . .\n. . . . . . E\n. . ^4 . . . ."
+  expect told(markers, "~.~.... ##....~ ##~####")
+    == "C3 says 4, but its best route (dotted) takes 5 steps. Both ways from C1 have to tie, so its longer one counts."
+}
+
+test "a swim that beats or ties a double arrow names the way, and says why it's the longer one" {
+  markers = "E . >< . . E\n. . . . . .\n. . . E . ."
+  expect told(markers, "~.~..~ ##~### ##~~##")
+    == "a swim south from C1 (red) reaches open air in 3 steps. The double arrow's east way (dotted) takes at least 3 too, so it isn't strictly better. Both ways from C1 have to tie, so its longer one counts."
+  expect told("E . >< . E\n. . E . .", "~.~.~ ##~##")
+    == "a swim south from C1 (red) reaches open air in 1 step. That's a shortcut, since the double arrow's east way (dotted) takes at least 2."
+}
+
 test "a swim that beats or ties a distance" {
   expect told("E . v6\n. . .", "~~~ ...")
     == "a swim west from C1 (red) reaches open air in 2 steps. That's a shortcut, since the marker says 6."
