@@ -15,7 +15,7 @@ It's written in Stet, whose pages are experimental. It has been tried only in Ch
 
 - Click or drag to shade, and start on the same shade to rub it out. The right button, or Shift, uses the other pencil.
 - On the slate, the arrow keys move a frame and Space shades it. W is water, R is rock, E rubs out, and H asks for a hint or takes it. "How to play" lists the rest.
-- A hint names a cell, and draws what the other shade would do there. A red line is a swim through shaded water, and a dotted one is the best that a marker can still hope for. If the slate has a mistake, the hint is about that.
+- A hint names a cell, and draws what the other shade would do there. A red line is a swim through shaded water, and a dotted one is the best that a marker can still hope for. If a double arrow's shorter way would seem to beat that, the words name the arrow. If the slate has a mistake, the hint is about that.
 - Two switches turn off the step counts and the warnings. A full slate that's wrong still says why.
 
 ## The rules
@@ -64,13 +64,13 @@ That a cave has a loop, and water that's all joined up, is checked each time tha
 - That each island has one loop of water round it.
 - All of the page: strokes, undo, keys, addresses, saving, two tabs at once, the lamp's beam, and what the canvas shows. The tests read its pixels, so they tell one digit from two but can't read a number.
 
-The tests also compare distances, loops, dead ends and circles with slow models, and the reasoning with trying every shading of small puzzles.
+The tests also compare distances, loops, dotted routes, dead ends and circles with slow models, and the reasoning with trying every shading of small puzzles.
 
 ## The code
 
 | In site/src/ | |
 |-|-|
-| rules/ | The game, with no vars or views. judge.stet states the rules, flaws.stet finds contradictions, traps.stet finds the arrows to blame for one, and carve.stet and chart.stet make new caves |
+| rules/ | The game, with no vars or views. judge.stet states the rules, flaws.stet finds contradictions, traps.stet and ties.stet find the arrows that their words name, and carve.stet and chart.stet make new caves |
 | rules/proofs/, proofs/ | The steps of the longer proofs |
 | draw/ | Painting the slate, a contradiction, the finished cave and the lamp |
 | session.stet, voyage.stet, logbook.stet, lamplight.stet | The state: the open dive, its address, what's saved, and the tour |

@@ -1,12 +1,11 @@
 // Contradictions and hints, in words that go with their pictures.
 import ./rules/flaws { Flaw, is_true_of, simplest_flaw }
-import ./rules/floors { find_floors }
 import ./rules/grid { Direction, Grid }
 import ./rules/hints { Hint, find_hint }
 import ./rules/puzzle { Puzzle, Shade, fits, other_shade }
 import ./rules/routes { Route }
 import ./rules/sketch { Sketch }
-import ./rules/survey { is_best_way }
+import ./rules/ties { tempting_doubles }
 import ./rules/traps { Reach, find_trap }
 
 part proofs/explain
@@ -55,7 +54,8 @@ pub fn explain_flaw(puzzle: Puzzle, slate: [Shade], flaw: Flaw) -> Text {
     }
     :shortcut(way, swim, hope) => {
       found = "a swim {way.name} from {name} (red) reaches open air in {length(puzzle, swim)}"
-      "{found}. {objection(puzzle, flaw.cell, way, swim, hope)}{detour(puzzle, slate, hope)}"
+      aside = detour(puzzle, slate, hope, either_way: not puzzle.allows(flaw.cell, way))
+      "{found}. {objection(puzzle, flaw.cell, way, swim, hope)}{aside}"
     }
   }
 }
@@ -113,25 +113,33 @@ fn objection(puzzle: Puzzle, cell: Int, way: Direction, swim: Route, hope: Route
     return "The arrow's other way (dotted) takes at least {hope.steps}, so they can't tie."
   }
 
-  if is_tie {
-    "The arrow's way (dotted) takes at least {hope.steps} too, so it isn't strictly better."
+  beaten = if is_double(puzzle, cell) {
+    "double arrow's {first_way(puzzle.grid, hope).name} way"
   } else {
-    "That's a shortcut, since the arrow's way (dotted) takes at least {hope.steps}."
+    "arrow's way"
+  }
+
+  if is_tie {
+    "The {beaten} (dotted) takes at least {hope.steps} too, so it isn't strictly better."
+  } else {
+    "That's a shortcut, since the {beaten} (dotted) takes at least {hope.steps}."
   }
 }
 
-// A route that takes the longer way out of a double arrow would look wrong without a word on why.
-fn detour(puzzle: Puzzle, slate: [Shade], hope: Route) -> Text {
-  floors = find_floors(puzzle, slate)
-  for i in 1..hope.cells.size - 1 {
-    cell = hope.cells[i]
-    ways = puzzle.marker(cell)?.ways() else continue
-    if ways.any(way => not is_best_way(puzzle.grid, floors, cell, way)) {
-      return " Both ways from {puzzle.grid.name(cell)} have to tie, so its longer one counts."
-    }
+fn first_way(grid: Grid, route: Route) -> Direction {
+  grid.direction(route.cells[0], route.cells[1]) else panic("a route skips a cell")
+}
+
+// A route would look wrong without a word on why a double arrow's shorter way doesn't beat it.
+fn detour(puzzle: Puzzle, slate: [Shade], hope: Route, either_way: Bool = false) -> Text {
+  doubles = tempting_doubles(puzzle, slate, hope, either_way)
+  if doubles.is_empty() { return "" }
+  names = list_cells(puzzle.grid, doubles, "and")
+  if doubles.size == 1 {
+    return " Both ways from {names} have to tie, so its longer one counts."
   }
 
-  ""
+  " Both ways from each of {names} have to tie, so their longer ones count."
 }
 
 fn length(puzzle: Puzzle, route: Route) -> Text {

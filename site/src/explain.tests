@@ -46,6 +46,12 @@ test "a route that goes round a double arrow says why the way through it is no b
     == "C3 says 4, but its best route (dotted) takes 5 steps. Both ways from C1 have to tie, so its longer one counts."
 }
 
+test "each double arrow that seems to offer a better route is named" {
+  markers = "E . >< . . . . . E\n. . . . . . . . .\n. >5 . . . . . . E\n. . . . . . . . .\nE . >< . . . . . E"
+  expect told(markers, "~.~.....~ ##.###### #~......~ ##.###### ~.~.....~")
+    == "B3 says 5, but its best route (dotted) takes 7 steps. Both ways from each of C1 and C5 have to tie, so their longer ones count."
+}
+
 test "a swim that beats or ties a double arrow names the way, and says why it's the longer one" {
   markers = "E . >< . . E\n. . . . . .\n. . . E . ."
   expect told(markers, "~.~..~ ##~### ##~~##")

@@ -355,7 +355,7 @@ fn follow(puzzle: Puzzle, slate: [Shade], arrow: Arrow, stops: [Int] = []) -> Re
 }
 
 // The cell that's one step away, unless it's rock or the step goes against an arrow.
-fn step_with_arrows(puzzle: Puzzle, slate: [Shade], cell: Int, way: Direction) -> Int? {
+pub fn step_with_arrows(puzzle: Puzzle, slate: [Shade], cell: Int, way: Direction) -> Int? {
   claim result
     == if puzzle.grid.step(cell, way) is some(next) and is_fair_step(puzzle, slate, cell, next) {
       some(next)
