@@ -124,3 +124,20 @@ test "the game goes on if nothing can be saved" {
   player.solve_first_dive()
   expect player.tab.is_visible("Mapped")
 }
+
+test "a tab that was frozen doesn't save its old slate over another tab's work" {
+  player = first_dive()
+  book = `{"slates":{"1":"~~~~~~...~.~.~.....~~.~.."}}`
+  player.tab.store(:local, "open-air.logbook", book, is_heard: false)
+  player.right_click("A4")
+  player.tab.reload()
+  expect player.slate().starts_with("~~~~~ ~...~")
+}
+
+test "a tab that was frozen keeps its stroke, if the other tab was on another dive" {
+  player = first_dive()
+  book = `{"slates":{"2":"~~~.~~......~.~..~...~..."}}`
+  player.tab.store(:local, "open-air.logbook", book, is_heard: false)
+  player.sweep("A1")
+  expect player.slate() == "~~.~. ..... .~.~. ....~ ~.~.." and player.tab.is_enabled("Undo")
+}
