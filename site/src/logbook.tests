@@ -1,0 +1,74 @@
+// A tab that's frozen misses what other tabs save. Whatever is done in it next, no work is lost.
+import test_tabs { open_tab }
+import ./player { Player, first_dive }
+
+with test_tabs
+
+type Change = click | key | hint | undo | redo | wipe
+
+// The first dive, with a step to undo and one to redo.
+fn under_way() -> Player {
+  player = first_dive()
+  player.sweep("A1 E1 E5")
+  player.sweep("A2 A3 E3")
+  player.sweep("B5")
+  player.tab.click("Undo")
+  player
+}
+
+fn make(player: Player, change: Change) {
+  match change {
+    :click => player.right_click("A4")
+    :key => {
+      player.point_at("A4")
+      player.tab.press("r")
+    }
+    :hint => for _ in 0..2 { player.tab.press("h") }
+    :undo => player.tab.click("Undo")
+    :redo => player.tab.click("Redo")
+    :wipe => player.tab.click("Wipe")
+  }
+}
+
+// Saves a slate as another tab would, but this one doesn't hear of it.
+fn save_unheard(player: Player, dive: Int, slate: Str) {
+  own = if dive == 1 { "" } else { "\"1\":\"{player.slate()}\"," }
+  text = "\{\"slates\":\{{own}\"{dive}\":\"{slate}\"\}\}"
+  player.tab.store(:local, "open-air.logbook", text, is_heard: false)
+}
+
+const first_theirs = "~~~~~ ~###~ ~~~~~ ....~ ~.~.."
+const second_theirs = "~~~.~ ~.... ..~.~ ..~.. .~..."
+
+test "no change to an old slate is saved over a newer one" {
+  set_time_limit(120s)
+  player = under_way()
+  save_unheard(player, 1, first_theirs)
+  make(player, each(Change.all))
+  expect player.slate() == first_theirs and player.tab.is_disabled("Undo")
+  player.tab.reload()
+  expect player.slate() == first_theirs
+}
+
+test "every change is kept, with its history, if the other tab was on another dive" {
+  set_time_limit(120s)
+  change = each(Change.all)
+  player = under_way()
+  before = player.slate()
+  save_unheard(player, 2, second_theirs)
+  make(player, change)
+  after = player.slate()
+  expect after != before and player.tab.is_enabled("Undo")
+  player.tab.reload()
+  expect player.slate() == after
+  expect Player { tab: open_tab("/?dive=2") }.slate() == second_theirs
+}
+
+test "a tab catches up as soon as it's shown, so its next stroke counts" {
+  player = first_dive()
+  player.tab.hide()
+  save_unheard(player, 1, first_theirs)
+  player.tab.show()
+  player.right_click("A4")
+  expect player.slate() == "~~~~~ ~###~ ~~~~~ #...~ ~.~.."
+}
