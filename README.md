@@ -17,6 +17,7 @@ It's written in Stet, whose pages are experimental. It has been tried only in Ch
 - On the slate, the arrow keys move a frame and Space shades it. W is water, R is rock, E rubs out, and H asks for a hint or takes it. "How to play" lists the rest.
 - A hint names a cell, and draws what the other shade would do there. A red line is a swim through shaded water, and a dotted one is the best that a marker can still hope for. If a double arrow's shorter way would seem to beat that, the words name the arrow. If the slate has a mistake, the hint is about that.
 - Two switches turn off the step counts and the warnings. A full slate that's wrong still says why.
+- Tabs share their slates. If two change the same dive, the first to save wins, and the other takes up its slate.
 
 ## The rules
 

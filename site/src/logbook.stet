@@ -25,6 +25,16 @@ pub fn show_distances(is_on: Bool) { @saved_aids.change(it => it.distances = is_
 
 pub fn show_warnings(is_on: Bool) { @saved_aids.change(it => it.warnings = is_on) }
 
+// A tab that's frozen in the background misses what other tabs save.
+pub fn catch_up() { @book.read_again() }
+
+task catch_up_when_shown {
+  loop {
+    await Window.wait_for(["visibilitychange"])
+    catch_up()
+  }
+}
+
 pub fn last_opened() -> DiveId { DiveId.read(@book.value.last_opened) else :listed(1) }
 
 pub fn is_mapped(id: DiveId) -> Bool { @book.value.mapped.has(id.code()) }

@@ -72,3 +72,14 @@ test "a tab catches up as soon as it's shown, so its next stroke counts" {
   player.right_click("A4")
   expect player.slate() == "~~~~~ ~###~ ~~~~~ #...~ ~.~.."
 }
+
+test "catching up doesn't lose a slate that couldn't be saved" {
+  player = first_dive()
+  player.tab.set_storage_full(true)
+  player.sweep("A1")
+  player.tab.hide()
+  save_unheard(player, 1, first_theirs)
+  player.tab.show()
+  player.sweep("E5")
+  expect player.slate() == "~~.~. ..... .~.~. ....~ ~.~.~"
+}

@@ -11,9 +11,6 @@ import ./rules/hints { Hint, find_hint }
 import ./rules/puzzle { Shade }
 import ./rules/sketch { Sketch, Stroke }
 
-// A stroke that's still under way. It becomes one step of the history when it ends.
-data Drag { stroke: Stroke, before: Sketch }
-
 pub var has_opened = false
 pub var id = DiveId.listed(1)
 pub var sketch = Sketch(dives[0].cave())
@@ -23,7 +20,12 @@ pub var pencil = Shade.water
 // The cell that the mouse is over, or that the arrow keys have moved to.
 pub var cursor: Int? = none
 pub var hint: Hint? = none
-var drag: Drag? = none
+
+// A stroke that's still under way. It becomes one step of the history when it ends.
+var drag: Stroke? = none
+
+// The sketch as this tab last saved or read it. If the logbook has another, that's another tab's.
+var saved = @sketch
 
 pub live puzzle = @sketch.cave.puzzle
 pub live is_dragging = @drag is not none
@@ -51,11 +53,12 @@ pub fn open(next: DiveId, take cave: Cave) {
 
 // Takes up what another tab has done to this dive. The history goes, or Undo would erase that work.
 pub fn adopt_saved_slate() {
-  saved = Sketch(@sketch.cave, saved: logbook.saved_slate(@id))
-  if saved != (@drag?.before else @sketch) { start_from(saved) }
+  newest = Sketch(@sketch.cave, saved: logbook.saved_slate(@id))
+  if newest != @saved { start_from(newest) }
 }
 
 fn start_from(take next: Sketch) {
+  @saved = next
   @sketch = next
   @drag = none
   @hint = none
@@ -85,25 +88,24 @@ pub fn begin_stroke(cell: Int, shade: Shade) {
   end_stroke()
   if @is_solved { return }
   @hint = none
-  @drag = Drag { stroke: @sketch.start_stroke(cell, shade), before: @sketch }
+  @drag = @sketch.start_stroke(cell, shade)
   extend_stroke(cell)
 }
 
 pub fn extend_stroke(cell: Int) {
-  stroke = @drag?.stroke else return
+  stroke = @drag else return
   @sketch.apply(stroke, cell)
 }
 
 pub fn end_stroke() {
-  finished = @drag.take() else return
-  if finished.before == @sketch { return }
-  @history.record(finished.before)
+  if @drag.take() is none or @sketch == @saved { return }
+  @history.record(@saved)
   note_change()
 }
 
 pub fn cancel_stroke() {
-  canceled = @drag.take() else return
-  @sketch = canceled.before
+  @drag = none
+  @sketch = @saved
 }
 
 pub fn undo_step() {
@@ -141,6 +143,10 @@ fn change_to(take next: Sketch) {
 
 fn note_change() {
   @hint = none
+
+  // If another tab has saved this dive unheard, its slate takes the place of this one.
+  logbook.catch_up()
+  @saved = @sketch
   logbook.save(@id, @sketch)
   if @sketch.is_solved() { lamplight.celebrate() } else { lamplight.stop() }
 }
