@@ -141,3 +141,18 @@ test "a tab that was frozen keeps its stroke, if the other tab was on another di
   player.sweep("A1")
   expect player.slate() == "~~.~. ..... .~.~. ....~ ~.~.." and player.tab.is_enabled("Undo")
 }
+
+test "the list leads back to an uncharted cave that's been started" {
+  player = Player { tab: open_tab("/?dive=cavern-1"), side: 6 }
+  wait(1s)
+  player.sweep("A1 C1")
+  player.tab.click("Dives")
+  player.tab.click("Even Split, 5 × 5")
+  player.tab.close()
+
+  later = Player { tab: open_tab("/"), side: 6 }
+  later.tab.click("Dives")
+  later.tab.click("Cavern 1")
+  wait(1s)
+  expect later.slate() == "~~~..~ ~.~~~. .....~ .~.~.. .....~ ~~...~"
+}
