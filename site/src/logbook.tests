@@ -1,6 +1,6 @@
-// A tab that's frozen misses what other tabs save. Whatever is done in it next, no work is lost.
-import test_tabs { open_tab }
+import test_tabs { css, open_blank_tab, open_tab }
 import ./player { Player, first_dive }
+import ./rules/chart { Grade, plan_for }
 
 with test_tabs
 
@@ -30,7 +30,7 @@ fn make(player: Player, change: Change) {
   }
 }
 
-// Saves a slate as another tab would, but this one doesn't hear of it.
+// Saves a slate as another tab would while this one was frozen, so that it doesn't hear of it.
 fn save_unheard(player: Player, dive: Int, slate: Str) {
   own = if dive == 1 { "" } else { "\"1\":\"{player.slate()}\"," }
   text = "\{\"slates\":\{{own}\"{dive}\":\"{slate}\"\}\}"
@@ -82,4 +82,29 @@ test "catching up doesn't lose a slate that couldn't be saved" {
   player.tab.show()
   player.sweep("E5")
   expect player.slate() == "~~.~. ..... .~.~. ....~ ~.~.~"
+}
+
+// There's a slate that's part shaded, one that's full but wrong, one that's mapped, and one that's
+// mapped and has been started again.
+test "the list has every cave with unfinished work, and no other" {
+  set_time_limit(120s)
+  grade = each(Grade.all)
+  var saved = Book {}, expected = List<Text>()
+  for seed, (is_full, was_mapped) in [(false, false), (true, false), (true, true), (false, true)] {
+    id = DiveId.uncharted(grade, u32(seed))
+    last = if is_full { "#" } else { "." }
+    saved.slates[id.code()] = "~".repeat(plan_for(grade).grid.size - 1) + last
+    if was_mapped { saved.mapped.push(id.code()) }
+    if not (is_full and was_mapped) { expected.push(id.title()) }
+  }
+
+  // A listed dive has its card, and a code may be from another version of the page.
+  saved.slates["1"] = first_theirs
+  saved.slates["abyss-7"] = "~."
+  tab = open_blank_tab()
+  tab.store(:local, "open-air.logbook", json.encode(saved))
+  tab.visit("/")
+  tab.click("Dives")
+  expect tab.texts(css(".dive-card small"))[0] == "Dive 1 · Started"
+  expect tab.texts(css(".unfinished button")) == expected
 }
