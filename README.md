@@ -2,7 +2,7 @@
 
 A logic puzzle on a diver's slate. You're given a flooded cave's exits and a few markers from its guideline, and you shade every other cell as water or rock so that every marker is true. Then a lamp tours the cave that you've mapped.
 
-There are twelve dives, from 5 × 5 to 12 × 12, and endless uncharted caves in three sizes. Each has an address that can be shared, and your slates are kept in the browser.
+There are twelve dives, from 5 × 5 to 12 × 12, and endless uncharted caves in three sizes. Each has an address that can be shared, and your slates are kept in the browser. "Dives" lists the twelve, and any uncharted cave that you've left unfinished.
 
     stet run --watch    # serves it at http://127.0.0.1:8080
     stet test           # most of the page's tests need Chromium

@@ -44,6 +44,13 @@ pub fn saved_slate(id: DiveId) -> Slate {
   read_slate(@book.value.slates.get(id.code()) else "") else []
 }
 
+// The dives that have been started, apart from those that are mapped and still fully shaded.
+pub fn unfinished() -> List<DiveId> {
+  @book.value.slates.keys()
+    .filter_map(code => DiveId.read(code))
+    .filter(id => not is_mapped(id) or saved_slate(id).has(:unshaded))
+}
+
 pub fn note_opening(id: DiveId) {
   if id != last_opened() { @book.change(it => it.last_opened = id.code()) }
 }

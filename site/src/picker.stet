@@ -14,6 +14,8 @@ import ./session
 import ./voyage
 
 pub view Picker(on.close) {
+  live unfinished = logbook.unfinished().filter(id => id is :uncharted(_, _))
+
   fn choose(id: DiveId) {
     voyage.go_to(id)
     on.close()
@@ -34,6 +36,14 @@ pub view Picker(on.close) {
         </button>
       }
     </div>
+    if not @unfinished.is_empty() {
+      <div class="uncharted unfinished">
+        <p><strong>"Started."</strong> " Uncharted caves that you can go back to."</p>
+        for id in @unfinished key id.code() {
+          <button on.click={choose(id)}>{id.title()}</button>
+        }
+      </div>
+    }
   </Overlay>
 }
 
