@@ -155,6 +155,15 @@ test "steps are counted, and the way out is traced, until that's switched off" {
   expect not player.tab.is_checked("Count steps for me")
 }
 
+test "the line under the slate doesn't count steps once that's switched off" {
+  player = first_dive()
+  player.tab.click("Count steps for me")
+  player.sweep("E1 E3")
+  expect readout(player) == "E3: water."
+  player.point_at("D3")
+  expect readout(player) == "D3: an arrow east that says 4."
+}
+
 test "the count in the water reaches two digits on the tenth step from an exit" {
   player = Player { tab: open_tab("/?dive=8"), side: 8 }
   player.tab.click("Warn me of contradictions")
