@@ -164,6 +164,25 @@ test "the line under the slate doesn't count steps once that's switched off" {
   expect readout(player) == "D3: an arrow east that says 4."
 }
 
+// All that the page says as the pointer rests on each of some cells.
+fn screens(player: Player, cells: Str) -> List<Text> {
+  cells.words().list().map(cell => {
+    player.point_at(cell)
+    player.tab.screen()
+  })
+}
+
+test "what the page says of a cell depends on its swim only while steps are counted" {
+  is_counting = each(true, false)
+  player = first_dive()
+  if not is_counting { player.tab.click("Count steps for me") }
+  player.sweep("A1 A3 E3 E2")
+  cells = "A1 B1 A2 B3 C3 D3 E3 E4"
+  cut_off = screens(player, cells)
+  player.sweep("C1 E1")
+  for i, joined in screens(player, cells) { expect (joined != cut_off[i]) == is_counting }
+}
+
 test "the count in the water reaches two digits on the tenth step from an exit" {
   player = Player { tab: open_tab("/?dive=8"), side: 8 }
   player.tab.click("Warn me of contradictions")
