@@ -1,6 +1,7 @@
 // The canvas, and what the pointer and the arrow keys do on it.
 import browser
 import ./draw/layout { Point, cell_under, from_canvas }
+import ./logbook
 import ./painter
 import ./rules/puzzle { other_shade }
 import ./session
@@ -86,7 +87,7 @@ pub view Board() {
   <painter.Painter/>
   <p class="readout" aria-live="polite">
     if session.cursor is some(cell) {
-      {describe_cell(session.puzzle, session.sketch.slate, cell)}
+      {describe_cell(session.puzzle, session.sketch.slate, cell, logbook.aids.distances)}
     }
   </p>
 }

@@ -6,11 +6,14 @@ import ./rules/survey { measure }
 
 fn steps(count: Int) -> Text { count.with_noun("step", "steps") }
 
-// Such as "C4: water, 5 steps from open air so far."
-pub fn describe_cell(puzzle: Puzzle, slate: [Shade], cell: Int) -> Text {
+// Such as "C4: water. So far it's 5 steps from open air."
+pub fn describe_cell(puzzle: Puzzle, slate: [Shade], cell: Int, counts_steps: Bool) -> Text {
   name = puzzle.grid.name(cell)
   if puzzle.is_exit(cell) { return "{name}: an exit." }
   if slate[cell] != :water { return "{name}: {slate[cell].name}." }
+
+  what = puzzle.marker(cell).map(describe_marker) else "water"
+  if not counts_steps { return "{name}: {what}." }
 
   progress = match measure(puzzle, slate)[cell] {
     some(distance) if not slate.has(:unshaded) => "It's {steps(distance)} from open air."
@@ -18,7 +21,6 @@ pub fn describe_cell(puzzle: Puzzle, slate: [Shade], cell: Int) -> Text {
     none => "It isn't joined to an exit yet."
   }
 
-  what = puzzle.marker(cell).map(describe_marker) else "water"
   "{name}: {what}. {progress}"
 }
 

@@ -3,7 +3,7 @@ import ./rules/samples { puzzle_of, slate_of }
 test "each kind of cell is described" {
   puzzle = puzzle_of("E . . ^v7\n< . . .")
   slate = slate_of("~~#~ ~.~.")
-  expect [0, 1, 2, 3, 4, 5].map(cell => describe_cell(puzzle, slate, cell)) == [
+  expect [0, 1, 2, 3, 4, 5].map(cell => describe_cell(puzzle, slate, cell, true)) == [
     "A1: an exit.",
     "B1: water. So far it's 1 step from open air.",
     "C1: rock.",
