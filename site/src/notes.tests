@@ -90,6 +90,14 @@ test "once all the water is found, the rock can be filled in" {
   expect player.status().starts_with("Mapped")
 }
 
+test "once all the water is found, a hint still shows why a cell is rock" {
+  player = first_dive()
+  player.flood_first_dive()
+  player.tab.press("h")
+  expect player.status().starts_with("D2 must be rock Suppose that it's water.")
+  expect red_line(player) == ["D1v", "D2v"]
+}
+
 test "an arrow into rock is crossed out" {
   player = first_dive()
   player.right_click("C1")
