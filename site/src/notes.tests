@@ -1,6 +1,8 @@
 import test_tabs { TestColor, open_blank_tab, open_tab }
 import ./player { Player, first_dive, first_fresh }
 import ./rules/dives { dives }
+import ./rules/notation { write_slate }
+import ./rules/puzzle { Shade, other_shade }
 
 with test_tabs
 
@@ -96,6 +98,35 @@ test "once all the water is found, a hint still shows why a cell is rock" {
   player.tab.press("h")
   expect player.status().starts_with("D2 must be rock Suppose that it's water.")
   expect red_line(player) == ["D1v", "D2v"]
+}
+
+test "every cell that's left gets a hint of its own, with a reason, until the map is finished" {
+  set_time_limit(120s)
+  (number, is_flooded, by_key) = (each(1, 3), each(false, true), each(false, true))
+  cave = dives[number - 1].cave()
+  slate = if is_flooded {
+    cave.solution.map(shade => if shade == :rock { Shade.unshaded } else { shade })
+  } else {
+    cave.puzzle.fresh_slate()
+  }
+
+  player = Player { tab: open_blank_tab() }
+  book = "\{\"slates\":\{\"{number}\":\"{write_slate(slate)}\"\}\}"
+  player.tab.store(:local, "open-air.logbook", book)
+  player.tab.visit("/?dive={number}")
+  var left = cave.puzzle.grid.cells_where(cell => slate[cell] == :unshaded)
+  while not left.is_empty() {
+    if by_key { player.tab.press("h") } else { player.tab.click("Hint") }
+    words = player.status()
+    cell = left.first_where(it => words.starts_with("{cave.puzzle.grid.name(it)} must be"))
+      else panic("that's no hint for a cell that's left: {words}")
+    shade = cave.solution[cell]
+    expect words.contains("must be {shade.name} Suppose that it's {other_shade(shade).name}. Then")
+    if by_key { player.tab.press("h") } else { player.tab.click("Shade it as {shade.name}") }
+    left.retain(it => it != cell)
+  }
+
+  expect player.status().starts_with("Mapped")
 }
 
 test "an arrow into rock is crossed out" {
