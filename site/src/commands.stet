@@ -24,7 +24,7 @@ pub fn obey(order: Order) {
     :swap => session.pick_pencil(other_shade(session.pencil))
     :undo => session.undo_step()
     :redo => session.redo_step()
-    :hint => session.take_next_step()
+    :hint => session.ask_or_take_hint()
     :close_hint => session.dismiss_hint()
   }
 }

@@ -41,14 +41,12 @@ pub view Note() {
   </section>
 }
 
-// One button takes all three parts, so that it keeps the focus as it changes.
+// One button asks for a hint and takes it, so that it keeps the focus as it changes.
 view NoteButtons() {
   <div class="row">
-    <button class.primary={@tone is :hint | :good} on.click={session.take_next_step()}>
+    <button class.primary={@tone is :hint} on.click={session.ask_or_take_hint()}>
       if session.hint is some(hint) {
         "Shade it as {hint.shade.name}"
-      } else if session.lacks_only_rock {
-        "Fill in the rock"
       } else {
         <Icon name={icons.lightbulb}/>
         "Hint"
@@ -56,6 +54,8 @@ view NoteButtons() {
     </button>
     if session.hint is not none {
       <button class="ghost" on.click={session.dismiss_hint()}>"Close"</button>
+    } else if session.lacks_only_rock {
+      <button class="primary" on.click={session.fill_in_rock()}>"Fill in the rock"</button>
     }
   </div>
 }

@@ -96,8 +96,9 @@ test "once all the water is found, a hint still shows why a cell is rock" {
   player = first_dive()
   player.flood_first_dive()
   player.tab.press("h")
-  expect player.status().starts_with("D2 must be rock Suppose that it's water.")
-  expect red_line(player) == ["D1v", "D2v"]
+  expect player.status().starts_with("B2 must be rock Suppose that it's water.")
+  player.tab.hover("Close")  // This takes the cursor's frame off the slate.
+  expect red_line(player) == ["B1v", "B2v"]
 }
 
 test "every cell that's left gets a hint of its own, with a reason, until the map is finished" {

@@ -120,13 +120,13 @@ pub fn redo_step() {
 
 pub fn wipe() { change_to(Sketch(@sketch.cave)) }
 
-// Takes the hint that's showing, or fills in the last of the rock, or else asks for a hint.
-pub fn take_next_step() {
+pub fn fill_in_rock() { change_to(@sketch.with_rest_as_rock()) }
+
+// Takes the hint that's showing, or else asks for one.
+pub fn ask_or_take_hint() {
   end_stroke()
   if @hint is some(shown) {
     shade_cell(shown.cell, shown.shade)
-  } else if @lacks_only_rock {
-    change_to(@sketch.with_rest_as_rock())
   } else {
     @hint = find_hint(@sketch.cave, @sketch.slate)
   }
