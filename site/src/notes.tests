@@ -53,6 +53,14 @@ test "a hint changes nothing until it's taken, and goes when the slate changes" 
   expect player.status().starts_with("Each arrow points") and player.slate() == first_fresh
 }
 
+test "a hint stays until H is pressed again, however long it's held" {
+  player = first_dive()
+  player.tab.key_down("h")
+  for _ in 0..40 { player.tab.key_repeat("h") }
+  player.tab.key_up("h")
+  expect player.status().starts_with("C1 must be water") and player.tab.is_disabled("Undo")
+}
+
 test "hints alone finish the dive, and mend a mistake first" {
   player = first_dive()
   player.right_click("E2")
