@@ -36,3 +36,23 @@ test "random steps don't make the page panic" {
   set_time_limit(120s)
   open_tab("/").run_random_steps(60)
 }
+
+// What the page says, and the shades that it has saved.
+fn state(player: Player) -> (Text, Text?) {
+  (player.tab.screen(), player.tab.stored(:local, "open-air.logbook"))
+}
+
+// Undo and Redo are meant to repeat, as they do in other programs.
+test "holding any other key on the slate does no more than pressing it" {
+  set_time_limit(120s)
+  keys = commands.filter(it => it.id is not (:undo | :redo)).map(it => Text(it.keys))
+  key = each(keys + ["space", "enter"])
+  player = first_dive()
+  player.tab.press_in(board(), "down")
+  player.tab.key_down(key)
+  pressed = state(player)
+  for _ in 0..3 {
+    player.tab.key_repeat(key)
+    expect state(player) == pressed
+  }
+}
