@@ -21,7 +21,9 @@ view Page() {
   <div
     class="page dark"
     on.keydown={
-      if voyage.is_ready and @listener.press(event, commands) is some(order) { obey(order) }
+      if voyage.is_ready and @listener.press(event, commands) is some(order) {
+        obey(order, event.repeat)
+      }
     }
   >
     <header class="masthead">

@@ -16,7 +16,10 @@ pub const commands: List<Command<Order>> = [
   Command { id: Order.close_hint, label: "Close the hint", keys: "escape" },
 ]
 
-pub fn obey(order: Order) {
+pub fn obey(order: Order, is_repeat: Bool) {
+  // A key that's held down would take one hint after another, before any could be read.
+  if is_repeat and order is not (:undo | :redo) { return }
+
   match order {
     :water => session.shade_cursor(:water)
     :rock => session.shade_cursor(:rock)
