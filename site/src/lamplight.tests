@@ -1,5 +1,5 @@
-import test_tabs { wait }
-import ./player { Player, first_dive }
+import test_tabs { css, wait }
+import ./player { Player, board, first_dive }
 
 with test_tabs
 
@@ -85,4 +85,12 @@ test "a stroke that only passes through the solution doesn't finish the map" {
   player.point_at("A3")
   player.tab.pointer_up()
   expect player.slate() == "~~~~~ ~###~ #~~~~ ####~ ~~~~~"
+}
+
+test "the arrow keys move a frame over the finished cave too" {
+  player = finish()
+  player.tab.click("Skip the tour")
+  for key in ["down", "down", "down"] { player.tab.press_in(board(), key) }
+  expect player.tab.texts(css(".readout")) == ["A3: water. It's 5 steps from open air."]
+  expect player.framed_cells() == ["A3"]
 }

@@ -81,6 +81,14 @@ pub fn Player.writing_span(self, cell: Str, is_dark: Bool = false, reach: Int = 
   (inked.last() else 0) - (inked.first() else 0)
 }
 
+// The cells that have the cursor's white frame along their tops.
+pub fn Player.framed_cells(self) -> List<Text> {
+  @cells().filter(cell => [0.3, 0.7].all(across => {
+    color = @color(cell, across: across, down: 0.04)
+    min(color.r, min(color.g, color.b)) > 245
+  }))
+}
+
 pub fn Player.status(self) -> Text { @tab.texts(role(:status)).join(" ") }
 
 // Shades all of the first dive's water, and none of its rock.
