@@ -133,6 +133,27 @@ test "the slate can be shaded from the keyboard, and each cell is read out" {
   expect player.slate() == "~~~~. ~#... .~.~. ....~ ~.~.."
 }
 
+type Picture = plain | warning | hint | cave
+
+test "whatever the canvas shows, the cell that's read out is the one that's framed" {
+  set_time_limit(120s)
+  player = first_dive()
+  player.tab.set_reduced_motion(true)
+  match each(Picture.all) {
+    :plain => player.sweep("A1")
+    :warning => player.sweep("B2")
+    :hint => player.tab.press("h")
+    :cave => player.solve_first_dive()
+  }
+
+  player.tab.hover("Dives")
+  expect player.framed_cells().is_empty()
+  for (key, cell) in [("down", "A1"), ("down", "A2"), ("right", "B2")] {
+    player.tab.press_in(board(), key)
+    expect readout(player).starts_with(cell) and player.framed_cells() == [cell]
+  }
+}
+
 test "an undo in the middle of a stroke takes the stroke back, and ends it" {
   player = first_dive()
   player.point_at("A2")
