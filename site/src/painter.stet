@@ -1,5 +1,6 @@
 // Keeping the board's canvas up to date.
 import browser
+import ./draw/aids { frame_cursor }
 import ./draw/cavern { draw_cavern }
 import ./draw/lamp { draw_tour }
 import ./draw/pen { Pen, prepare }
@@ -18,6 +19,10 @@ live scene = Scene {
   flaw: session.flaw,
   hint: session.hint,
 }
+
+// The finished cave has no lettering, so only the frame shows which cell is being read out. It
+// keeps out of the way of the tour.
+live cave_cursor = if lamplight.is_touring { none } else { session.cursor }
 
 pub fn watch_size(board: HTMLCanvasElement) {
   ResizeObserver(_ => @width = board.client_width).observe(board)
@@ -40,7 +45,7 @@ pub view Painter() {
 
   task paint_cave {
     run while session.is_solved
-    restart on session.id, lamplight.is_touring, @width
+    restart on session.id, lamplight.is_touring, @cave_cursor, @width
 
     await next_draw()
     backdrop = document.element("canvas#backdrop")
@@ -50,6 +55,7 @@ pub view Painter() {
       draw_tour(
         pen, backdrop, session.sketch.cave, lamplight.tour, lamplight.progress, lamplight.dawn,
       )
+      frame_cursor(pen, session.puzzle.grid, @cave_cursor)
       if not lamplight.is_touring { return }
       _ = await Window.next_frame()
     }

@@ -19,6 +19,10 @@ pub fn draw_way_out(pen: Pen, puzzle: Puzzle, slate: [Shade], start: Int) {
   line(pen, swim.map(cell => center(puzzle.grid, cell)), "rgb(4 44 70 / 0.36)", 44.0)
 }
 
+pub fn frame_cursor(pen: Pen, grid: Grid, cursor: Int?) {
+  if cursor is some(cell) { frame_cell(pen, grid, cell, "#ffffff") }
+}
+
 pub fn frame_cell(pen: Pen, grid: Grid, cell: Int, color: Str) {
   (at, half) = (center(grid, cell), cell_size / 2.0 - 4.0)
   pen.begin_path()

@@ -26,6 +26,7 @@ pub fn draw_tour(
   beam = cast_beam(cave, at, heading)
 
   // The light is drawn first, as a mask, and the cave shows only where the mask is.
+  pen.save()
   cover(pen, grid, "rgb(0 0 0 / {0.07 + 0.93 * dawn})")
   passed = tour[..progress.to_int_clamped(0, tour.size - 1) + 1]
   for cell in Set.of(passed) {
@@ -49,6 +50,7 @@ pub fn draw_tour(
   pen.global_composite_operation = :source_over
   draw_bubbles(pen, grid, tour, progress)
   draw_diver(pen, at, heading, progress)
+  pen.restore()
 }
 
 // Averaging over a stretch of the tour rounds its corners off.

@@ -3,7 +3,7 @@ import browser
 import ../rules/flaws { Flaw }
 import ../rules/hints { Hint }
 import ../rules/sketch { Sketch }
-import ./aids { draw_distances, draw_way_out, frame_cell }
+import ./aids { draw_distances, draw_way_out, frame_cell, frame_cursor }
 import ./flaw { blamed_cells, cells_of, dim_all_but, draw_flaw }
 import ./layout { Point, center }
 import ./pen { Pen, amber, disc, ink, stroke, write }
@@ -13,9 +13,7 @@ pub data Scene { sketch: Sketch, cursor: Int?, shows_distances: Bool, flaw: Flaw
 
 pub fn draw_scene(pen: Pen, scene: Scene) {
   if scene.hint is some(hint) { draw_hint(pen, scene.sketch, hint) } else { draw_work(pen, scene) }
-  if scene.cursor is some(cell) {
-    frame_cell(pen, scene.sketch.cave.puzzle.grid, cell, "#ffffff")
-  }
+  frame_cursor(pen, scene.sketch.cave.puzzle.grid, scene.cursor)
 }
 
 fn draw_work(pen: Pen, scene: Scene) {
