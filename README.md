@@ -46,11 +46,11 @@ These hold for every puzzle and slate, whenever the call returns. Their claims a
   - A dotted route keeps out of rock, follows the arrows to an exit or a number, and has just the steps that it's said to. No fewer can be hoped for, if every unshaded cell were water, no marker's number were beaten, and both ways of each double arrow had to count.
   - Water that's called cut off is in a pocket that has no exit and only rock round it. Water that's walled in like that is never called trapped by its arrows.
 - **A full slate that's wrong always has a contradiction to show** (flaws.stet). On any other slate, one is found whenever water has no hope of getting out, a marker has none of meeting its number, or shaded water makes a shortcut. A half-shaded slate can still be wrong in a way that's too deep for a warning.
-- **There's a hint until the map is finished, and it's never wrong** (hints.stet). It gives the true shade of a cell that the player hasn't got right yet, and that's one of the mistakes if there are any. It argues only from cells that are true, and has a true contradiction for that cell's other shade.
+- **There's a hint until the map is finished, and it's never wrong** (hints.stet). It gives the true shade of a cell that the player hasn't got right yet, and that's one of the mistakes if there are any. It argues only from cells that are true, keeps all that the player has got right, and has a true contradiction for that cell's other shade. If there's no mistake, no other cell's contradiction takes less effort, as flaws.stet rates that.
 - **An arrow that's blamed for a dead end leads into one,** as rule 6 has it (traps.stet). Its cells are just those that a swim along it can reach, and no other dead end has fewer, apart from those that are walled in.
 - **A circle is found only if there's no such dead end, and it is a circle** (traps.stet). Each of its arrows is one way of a double arrow that can't get out without passing another of them, and none only leads into the circle.
 - **Finding a warning or a hint, and putting it into words, always ends and never panics** (site/src/proofs/explain.stet). That's proved of a flaw with the slate that it was found on.
-- **An exit or a marker can't be shaded over,** by a stroke or by a saved slate (sketch.stet).
+- **An exit or a marker can't be shaded over,** by a stroke or by a saved slate. A saved slate that fits its cave is taken whole, and filling in the rock changes no cell that's shaded (sketch.stet).
 - **The count of loops is the number of islands:** bodies of rock that don't reach the edge (passages.stet).
 - **The lamp's route goes in by an exit, passes through all the water, and leaves by an exit,** one step at a time and never through rock (tour.stet).
 
@@ -59,7 +59,7 @@ That a cave has a loop, and water that's all joined up, is checked each time tha
 ## What's only tested
 
 - Turning a contradiction into words, lines, crosses and red markers, and that the page shows it with the slate that it was found on.
-- That a hint or a warning is the easiest one to see.
+- That a warning, or a hint about a mistake, is the easiest one to see, and that such a hint looks ahead to no more cells than it needs.
 - That the twelve dives are all caves, and that charting a new one comes to an end. That each has a double arrow and an arrow that leads away from the exits.
 - That a link still gives the same cave.
 - That each island has one loop of water round it.

@@ -40,6 +40,16 @@ pub fn find_hint(cave: Cave, slate: [Shade]) -> Hint? {
     if keeps(slate, cave.solution) { hint.basis == slate } else { slate[hint.cell] != :unshaded }
   }
 
+  // Its picture keeps all that the player has got right, so none of that is counted as a mistake.
+  claim if result is some(hint) { keeps_right_cells(cave, slate, hint.basis) }
+
+  // With no mistake, no other cell has a flaw that takes less effort to see.
+  claim if result is some(hint) and keeps(slate, cave.solution) {
+    every cell in 0..slate.size {
+      if effort_at(cave, slate, cell) is some(effort) { hint.flaw.effort() <= effort }
+    }
+  }
+
   claim never panics
   claim terminates
 
@@ -79,6 +89,16 @@ pub spec fn is_sound(cave: Cave, hint: Hint) -> Bool {
     and refute(cave.puzzle, hint.basis, hint.cell, other_shade(hint.shade)) == hint.flaw
 }
 
+pub spec fn keeps_right_cells(cave: Cave, slate: [Shade], basis: [Shade]) -> Bool {
+  every cell, shade in slate { cave.solution.get(cell) != shade or basis.get(cell) == shade }
+}
+
+// The effort of seeing that an unshaded cell can't have the wrong shade, if that can be seen yet.
+pub spec fn effort_at(cave: Cave, slate: [Shade], cell: Int) -> Int? {
+  if slate.size != cave.solution.size or slate.get(cell) != Shade.unshaded { return none }
+  (try refute(cave.puzzle, slate, cell, other_shade(cave.solution[cell]))).effort()
+}
+
 fn hint_at(cave: Cave, basis: [Shade], cell: Int) -> Hint? {
   proved require completes(cave.puzzle, basis, cave.solution) and cave.puzzle.grid.has(cell)
   claim if result is some(hint) {
@@ -89,6 +109,8 @@ fn hint_at(cave: Cave, basis: [Shade], cell: Int) -> Hint? {
     (result is not none) == is_forced(cave.puzzle, basis, cell, cave.solution[cell])
   }
 
+  claim result?.flaw.effort() == effort_at(cave, basis, cell)
+
   if basis[cell] != :unshaded { return none }
   shade = cave.solution[cell]
   Hint { cell, shade, flaw: try refute(cave.puzzle, basis, cell, other_shade(shade)), basis }
@@ -98,6 +120,11 @@ fn deductions(cave: Cave, basis: [Shade]) -> List<Hint> {
   proved require completes(cave.puzzle, basis, cave.solution)
   claim every hint in result { is_sound(cave, hint) and hint.basis == basis }
   claim if fits(cave.puzzle, basis) and result.is_empty() { basis == cave.solution }
+  claim every cell in 0..basis.size {
+    if effort_at(cave, basis, cell) is some(effort) {
+      any hint in result { hint.flaw.effort() == effort }
+    }
+  }
 
   var hints = List<Hint>()
   for cell in 0..basis.size {
@@ -113,6 +140,9 @@ fn deductions(cave: Cave, basis: [Shade]) -> List<Hint> {
 
 fn easiest(hints: [Hint]) -> Hint? {
   claim if result is some(hint) { hints.has(hint) } else { hints.is_empty() }
+  claim if result is some(hint) {
+    every other in hints { hint.flaw.effort() <= other.flaw.effort() }
+  }
 
   hints.min_by(hint => hint.flaw.effort())
 }
@@ -154,6 +184,10 @@ fn reach_mistake(cave: Cave, start: [Shade], mistakes: [Int]) -> Hint? {
 fn trim_basis(cave: Cave, take first: Hint, slate: [Shade]) -> Hint {
   proved require is_sound(cave, first) and slate.size == cave.solution.size
   claim is_sound(cave, result) and result.cell == first.cell
+  claim if keeps_right_cells(cave, slate, first.basis) {
+    keeps_right_cells(cave, slate, result.basis)
+  }
+
   claim if fits(cave.puzzle, slate) and fits(cave.puzzle, first.basis) {
     fits(cave.puzzle, result.basis)
   }

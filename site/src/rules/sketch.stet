@@ -1,13 +1,16 @@
 // The player's work on a cave, and the strokes of the pencil that change it.
 import ./cave { Cave }
 import ./judge { is_solution }
-import ./puzzle { Shade, Slate, fits }
+import ./puzzle { Shade, Slate, fits, keeps }
 
 pub type Sketch { pub readonly cave: Cave, pub readonly slate: Slate }
   claim fits(@cave.puzzle, @slate)
 
 // A saved slate that doesn't fit the cave is ignored.
 pub fn Sketch.new(take cave: Cave, saved: [Shade] = []) -> Sketch {
+  claim result.cave == cave
+  claim if fits(cave.puzzle, saved) { result.slate == saved }
+
   slate: Slate = if fits(cave.puzzle, saved) { saved } else { cave.puzzle.fresh_slate() }
   Sketch { cave, slate }
 }
@@ -34,6 +37,8 @@ pub fn Sketch.is_fresh(self) -> Bool { @slate == @cave.puzzle.fresh_slate() }
 pub fn Sketch.unshaded_count(self) -> Int { @slate.count(shade => shade == :unshaded) }
 
 pub fn Sketch.with_rest_as_rock(self) -> Sketch {
+  claim keeps(@slate, result.slate) and not result.slate.has(:unshaded)
+
   Sketch(@cave, saved: @slate.map(shade => if shade == :unshaded { Shade.rock } else { shade }))
 }
 
