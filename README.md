@@ -11,12 +11,18 @@ There are twelve dives, from 5 × 5 to 12 × 12, and endless uncharted caves in 
 
 It's written in Stet, whose pages are experimental. It has been tried only in Chromium.
 
+## Open questions
+
+- **Should a slate outlast a browser's crash?** Each stroke is saved at once, but a browser that's killed can lose its last minute of saves. Stet's `:unsent` storage would keep them, and the slates that people already have would need moving to it.
+- **Should Wipe ask first?** It can be undone, but only until the page is reloaded, another dive is opened, or another tab changes this one.
+- **Should a link say which charting made its cave?** It has only a size and a seed, so the charting can't be changed without spoiling old links and their slates.
+
 ## Playing
 
 - Click or drag to shade, and start on the same shade to rub it out. The right button, or Shift, uses the other pencil.
 - On the slate, the arrow keys move a frame and Space shades it. W is water, R is rock, E rubs out, and H asks for a hint or takes it. "How to play" lists the rest.
 - A hint names a cell, and draws what the other shade would do there. A red line is a swim through shaded water, and a dotted one is the best that a marker can still hope for. If a double arrow's shorter way would seem to beat that, the words name the arrow. If the slate has a mistake, the hint is about that.
-- Two switches turn off the step counts and the warnings. A full slate that's wrong still says why.
+- Two switches turn off the step counts and the warnings. A full slate that's wrong still says why, and a hint or a warning still counts its own steps.
 - Tabs share their slates. If two change the same dive, the first to save wins, and the other takes up its slate.
 
 ## The rules
@@ -63,7 +69,7 @@ That a cave has a loop, and water that's all joined up, is checked each time tha
 - That the twelve dives are all caves, and that charting a new one comes to an end. That each has a double arrow and an arrow that leads away from the exits.
 - That a link still gives the same cave.
 - That each island has one loop of water round it.
-- All of the page: strokes, undo, keys, addresses, saving, two tabs at once, the lamp's beam, and what the canvas shows. The tests read its pixels, so they tell one digit from two but can't read a number.
+- All of the page: strokes, undo, keys, addresses, saving, two tabs at once, a tab that has missed a save, the lamp's beam, and what the canvas shows. The tests read its pixels, so they tell one digit from two but can't read a number.
 
 The tests also compare distances, loops, dotted routes, dead ends and circles with slow models, and the reasoning with trying every shading of small puzzles.
 
