@@ -37,6 +37,7 @@ fn save_unheard(player: Player, dive: Int, slate: Str) {
   player.tab.store(:local, "open-air.logbook", text, is_heard: false)
 }
 
+// What the other tab saves, for dives 1 and 2.
 const first_theirs = "~~~~~ ~###~ ~~~~~ ....~ ~.~.."
 const second_theirs = "~~~.~ ~.... ..~.~ ..~.. .~..."
 

@@ -28,6 +28,8 @@ pub fn tempting_doubles(
       for way in Direction.all {
         next = step_with_arrows(puzzle, slate, cell, way) else continue
         if steps == 1 and not either_way and hope.cells.get(1) != next { continue }
+
+        // Only a double arrow can be more than a step farther out than a cell that it leads to.
         if floors[next] is some(floor)
             and steps + floor < hope.steps
             and not is_at_most(floors[cell], floor + 1) {
