@@ -11,18 +11,14 @@ There are twelve dives, from 5 × 5 to 12 × 12, and endless uncharted caves in 
 
 It's written in Stet, whose pages are experimental. It has been tried only in Chromium.
 
-## Open questions
-
-- **Should a slate outlast a browser's crash?** Each stroke is saved at once, but a browser that's killed can lose its last minute of saves. Stet's `:unsent` storage would keep them, and the slates that people already have would need moving to it.
-- **Should Wipe ask first?** It can be undone, but only until the page is reloaded, another dive is opened, or another tab changes this one.
-- **Should a link say which charting made its cave?** It has only a size and a seed, so the charting can't be changed without spoiling old links and their slates.
-
 ## Playing
 
 - Click or drag to shade, and start on the same shade to rub it out. The right button, or Shift, uses the other pencil.
 - On the slate, the arrow keys move a frame and Space shades it. W is water, R is rock, E rubs out, and H asks for a hint or takes it. "How to play" lists the rest.
 - A hint names a cell, and draws what the other shade would do there. A red line is a swim through shaded water, and a dotted one is the best that a marker can still hope for. If a double arrow's shorter way would seem to beat that, the words name the arrow. If the slate has a mistake, the hint is about that.
 - Two switches turn off the step counts and the warnings. A full slate that's wrong still says why, and a hint or a warning still counts its own steps.
+- Wipe doesn't ask first, since Undo brings the slate back. It no longer can once the page is reloaded or closed, another dive is opened, another tab's change to this dive is taken up, or 1,000 more changes have been made.
+- Each stroke is saved at once, but a browser's crash may lose the last minute of them, which is an accepted limit.
 - Tabs share their slates. If two change the same dive, the first to save wins, and the other takes up its slate.
 
 ## The rules
@@ -35,6 +31,7 @@ It's written in Stet, whose pages are experimental. It has been tried only in Ch
 6. An arrow leads into a dead end only if no swim that starts along it can reach an exit, through cells that aren't rock, without going against an arrow or returning to its marker. Going against an arrow is leaving a marker by a way that it doesn't point, or entering it from a cell that it points at.
 7. A hint or a warning about a dead end names the marker of such an arrow, with the way if it's a double arrow, and turns it red. It picks the arrow on the slate that reaches the fewest cells, and crosses out just those cells, apart from any that have markers. If a swim could come back in at a double arrow's side, the words say so.
 8. If no arrow is a dead end, but double arrows lead round in a circle, those are named and turn red, and nothing is crossed out. Water that's walled in is said to be cut off, and its arrows aren't blamed for a dead end.
+9. A link always gives the same cave, so links need no version, and any new way of charting would take a new form of address.
 
 The brief leaves some things open. Here a map is finished only when its rock is shaded too, though a button fills that in once all the water is found. A cell from which three ways tie never has a marker. There's no rule against pools or dead ends, so the markers alone decide every cell.
 
@@ -84,6 +81,6 @@ The tests also compare distances, loops, dotted routes, dead ends and circles wi
 | explain.stet, wording.stet | What the page says |
 | The rest | The views |
 
-An uncharted cave is named by its seed. So a change to the charting, or to how much effort a flaw is said to take, changes the cave behind each link. To give warning of that, tests pin 105 seeds across the three sizes, and open one link of each size in the page.
+An uncharted cave is named by its seed. So a change to the charting, or to how much effort a flaw is said to take, would change the cave behind each link, which rule 9 forbids. To catch that, tests pin 105 seeds across the three sizes, and open one link of each size in the page.
 
 The page uses Stet's look, icons, dialog, toasts, shortcuts and undo. It leaves out extra/zoomable, because a drag on the slate has to shade it, and the largest cave fits a phone.
