@@ -85,6 +85,47 @@ test "catching up doesn't lose a slate that couldn't be saved" {
   expect player.slate() == "~~.~. ..... .~.~. ....~ ~.~.~"
 }
 
+const notice = "Your changes couldn't be saved on this device."
+
+fn on_dive(number: Int) -> Player { Player { tab: open_tab("/?dive={number}") } }
+
+// The first dive, with water at A1 that couldn't be saved. There's room again by now.
+fn after_failed_save() -> Player {
+  player = first_dive()
+  player.tab.set_storage_full(true)
+  player.sweep("A1")
+  expect player.tab.is_visible(notice)
+  player.tab.set_storage_full(false)
+  player
+}
+
+test "once there's room, a stroke saves it all, though another tab has saved another dive" {
+  (first, second) = (after_failed_save(), on_dive(2))
+  second.sweep("A1")
+  second.sweep("C1")
+  first.sweep("E1 E5")
+  expect not first.tab.is_visible(notice)
+  first.tab.reload()
+  second.tab.reload()
+  expect first.slate() == "~~.~~ ....~ .~.~~ ....~ ~.~.~"
+  expect second.slate() == "~~~.~ ~.... ..~.~ ..~.. .~..."
+}
+
+test "another tab's save of the same dive stands, and the other dives are still saved" {
+  (first, second) = (after_failed_save(), on_dive(1))
+  theirs = ".~~~. ..... .~.~. ....~ ~.~.."
+  second.sweep("C1")
+  first.sweep("E1 E5")
+  expect first.tab.is_visible(notice)
+  expect on_dive(1).slate() == theirs
+
+  first.tab.click("Dives")
+  first.tab.click("The Long Way, 5 × 5")
+  first.sweep("A1")
+  expect on_dive(2).slate() == "~~..~ ~.... ..~.~ ..~.. .~..."
+  expect on_dive(1).slate() == theirs and first.tab.is_visible(notice)
+}
+
 // There's a slate that's part shaded, one that's full but wrong, one that's mapped, and one that's
 // mapped and has been started again.
 test "the list has every cave with unfinished work, and no other" {
