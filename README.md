@@ -20,6 +20,9 @@ It's written in Stet, whose pages are experimental. It has been tried only in Ch
 - Wipe doesn't ask first, since Undo brings the slate back. It no longer can once the page is reloaded or closed, another dive is opened, another tab's change to this dive is taken up, or 1,000 more changes have been made.
 - Each stroke is saved at once, but a browser's crash may lose the last minute of them, which is an accepted limit.
 - Tabs share their slates. If two change the same dive, the first to save wins, and the other takes up its slate.
+- If the browser has no room, a notice says so, and the tab holds on to its work. Once there's room, its next change saves every dive that no other tab has changed meanwhile, and the switches. A dive that was changed and then put back counts as unchanged.
+- Where another tab has changed such a dive, that tab's save stands. This one goes on showing its own slate, unsaved, until it's reloaded.
+- The notice goes when nothing is left unsaved. Once dismissed, it comes back only when saving fails afresh, or when what's left is a dive that another tab has changed.
 
 ## The rules
 
@@ -32,6 +35,7 @@ It's written in Stet, whose pages are experimental. It has been tried only in Ch
 7. A hint or a warning about a dead end names the marker of such an arrow, with the way if it's a double arrow, and turns it red. It picks the arrow on the slate that reaches the fewest cells, and crosses out just those cells, apart from any that have markers. If a swim could come back in at a double arrow's side, the words say so.
 8. If no arrow is a dead end, but double arrows lead round in a circle, those are named and turn red, and nothing is crossed out. Water that's walled in is said to be cut off, and its arrows aren't blamed for a dead end.
 9. A link always gives the same cave, so links need no version, and any new way of charting would take a new form of address.
+10. A save never erases what another tab has saved, and every slate that has been saved still opens.
 
 The brief leaves some things open. Here a map is finished only when its rock is shaded too, though a button fills that in once all the water is found. A cell from which three ways tie never has a marker. There's no rule against pools or dead ends, so the markers alone decide every cell.
 
@@ -54,6 +58,7 @@ These hold for every puzzle and slate, whenever the call returns. Their claims a
 - **A circle is found only if there's no such dead end, and it is a circle** (traps.stet). Each of its arrows is one way of a double arrow that can't get out without passing another of them, and none only leads into the circle.
 - **Finding a warning or a hint, and putting it into words, always ends and never panics** (site/src/proofs/explain.stet). That's proved of a flaw with the slate that it was found on.
 - **An exit or a marker can't be shaded over,** by a stroke or by a saved slate. A saved slate that fits its cave is taken whole, and filling in the rock changes no cell that's shaded (sketch.stet).
+- **The logbook that a tab saves has its work on every dive that's still stored as the tab found it, and leaves every other dive as it's stored** (book.stet). No dive is unmapped, and work stops waiting only when it's in the stored logbook. Reading and writing the storage are only tested, and a browser has no lock for two saves that come within a few milliseconds.
 - **The count of loops is the number of islands:** bodies of rock that don't reach the edge (passages.stet).
 - **The lamp's route goes in by an exit, passes through all the water, and leaves by an exit,** one step at a time and never through rock (tour.stet).
 
@@ -66,15 +71,15 @@ That a cave has a loop, and water that's all joined up, is checked each time tha
 - That the twelve dives are all caves, and that charting a new one comes to an end. That each has a double arrow and an arrow that leads away from the exits.
 - That a link still gives the same cave.
 - That each island has one loop of water round it.
-- All of the page: strokes, undo, keys, addresses, saving, two tabs at once, a tab that has missed a save, the lamp's beam, and what the canvas shows. The tests read its pixels, so they tell one digit from two but can't read a number.
+- All of the page: strokes, undo, keys, addresses, saving, two tabs at once, a tab that has missed a save, full storage and its notice, the lamp's beam, and what the canvas shows. The tests read its pixels, so they tell one digit from two but can't read a number.
 
-The tests also compare distances, loops, dotted routes, dead ends and circles with slow models, and the reasoning with trying every shading of small puzzles.
+The tests also compare distances, loops, dotted routes, dead ends and circles with slow models, the reasoning with trying every shading of small puzzles, and two tabs' random play with a model of what each has to save.
 
 ## The code
 
 | In site/src/ | |
 |-|-|
-| rules/ | The game, with no vars or views. judge.stet states the rules, flaws.stet finds contradictions, traps.stet and ties.stet find the arrows that their words name, and carve.stet and chart.stet make new caves |
+| rules/ | The game, with no vars or views. judge.stet states the rules, flaws.stet finds contradictions, traps.stet and ties.stet find the arrows that their words name, carve.stet and chart.stet make new caves, and book.stet merges a tab's work into the logbook |
 | rules/proofs/, proofs/ | The steps of the longer proofs |
 | draw/ | Painting the slate, a contradiction, the finished cave and the lamp |
 | session.stet, voyage.stet, logbook.stet, lamplight.stet | The state: the open dive, its address, what's saved, and the tour |
@@ -83,4 +88,4 @@ The tests also compare distances, loops, dotted routes, dead ends and circles wi
 
 An uncharted cave is named by its seed. So a change to the charting, or to how much effort a flaw is said to take, would change the cave behind each link, which rule 9 forbids. To catch that, tests pin 105 seeds across the three sizes, and open one link of each size in the page.
 
-The page uses Stet's look, icons, dialog, toasts, shortcuts and undo. It leaves out extra/zoomable, because a drag on the slate has to shade it, and the largest cave fits a phone.
+The page uses Stet's look, icons, dialog, toasts, shortcuts and undo. It leaves out extra/zoomable, because a drag on the slate has to shade it, and the largest cave fits a phone. The notice of unsaved work is the page's own. A storage slot's would go at the next good save, though a dive was still unsaved, and a toast floats over whatever is in its corner.

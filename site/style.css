@@ -50,6 +50,24 @@ body {
   letter-spacing: 0;
 }
 
+.unsaved {
+  position: fixed;
+  inset: auto 1rem 1rem;
+  z-index: 1;
+  display: flex;
+  align-items: center;
+  gap: 0.875rem;
+  width: fit-content;
+  margin: 0 auto;
+  padding: 0.6125rem 1rem;
+  border-radius: var(--radius);
+  box-shadow: 0 1px 2px rgb(0 0 0 / 0.4), 0 6px 20px -4px rgb(0 0 0 / 0.6);
+  background: #eff0f3;
+  color: #131416;
+}
+
+.unsaved button { min-height: 1.5rem; color: inherit; font-weight: 500; text-decoration: underline }
+
 .dive {
   display: grid;
   grid-template: "stage heading" auto "stage panel" 1fr / var(--board-size) 22rem;

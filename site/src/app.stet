@@ -5,6 +5,7 @@ import widgets/toasts
 import ./board { Board }
 import ./commands { commands, obey }
 import ./help { Help, Key }
+import ./logbook
 import ./notes { Note }
 import ./picker { Picker }
 import ./session
@@ -28,6 +29,7 @@ view Page() {
   >
     <header class="masthead">
       <h1>"Arrows Toward Open Air"</h1>
+      if logbook.trouble is some(trouble) { <Unsaved key={trouble.name}/> }
       <button class="ghost" on.click={@is_picking = true}>
         <Icon name={icons.map}/><span>"Dives"</span>
       </button>
@@ -62,4 +64,16 @@ view Dive() {
 
 view Charting() {
   <div class="stage charting"><span class="spinner"></span><p>"Laying the guideline…"</p></div>
+}
+
+// Once dismissed, it stays away until there's a new kind of trouble, or the old kind comes back.
+view Unsaved() {
+  var is_dismissed = false
+
+  if not @is_dismissed {
+    <p class="unsaved" role="alert">
+      <span>"Your changes couldn't be saved on this device."</span>
+      <button class="link" on.click={@is_dismissed = true}>"Dismiss"</button>
+    </p>
+  }
 }

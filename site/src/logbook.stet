@@ -1,6 +1,7 @@
 // What's kept in the browser from one visit to the next.
 import json { Json }
 import storage
+import ./rules/book { Backlog, Book }
 import ./rules/dive_id { DiveId }
 import ./rules/notation { read_slate, write_slate }
 import ./rules/puzzle { Slate }
@@ -10,23 +11,70 @@ import ./session
 pub data Aids { distances: Bool = true, warnings: Bool = true }
 Aids is Json
 
-// Dives are named by their codes. One stays `mapped` even if its slate is wiped for another go.
-data Book { slates: Map<Text, Text> = Map(), mapped: List<Text> = [], last_opened: Text = "1" }
-Book is Json
+// A slot whose save has failed holds on to its own value, and no longer follows the storage. So
+// these two never save, and always say what's stored.
+live stored_aids = storage.slot("open-air.aids", Aids {}, on.outside_change: settle())
+live stored_book = storage.slot("open-air.logbook", Book {}, on.outside_change: settle())
 
-live saved_aids = storage.slot("open-air.aids", Aids {})
+// These two only save, and only `flush` uses them.
+live aids_writer = storage.slot("open-air.aids", Aids {}, shows_notice: false)
+live book_writer = storage.slot("open-air.logbook", Book {}, shows_notice: false)
 
-live book =
-  storage.slot("open-air.logbook", Book {}, on.outside_change: session.adopt_saved_slate())
+// Each change waits here until it's seen in the storage, which is usually at once.
+var backlog = Backlog()
+var unsaved_distances: Bool? = none
+var unsaved_warnings: Bool? = none
 
-pub live aids = @saved_aids.value
+pub live aids = Aids {
+  distances: @unsaved_distances else @stored_aids.value.distances,
+  warnings: @unsaved_warnings else @stored_aids.value.warnings,
+}
 
-pub fn show_distances(is_on: Bool) { @saved_aids.change(it => it.distances = is_on) }
+live book = @backlog.shown(@stored_book.value)
+live book_to_save = @backlog.merged(@stored_book.value)
 
-pub fn show_warnings(is_on: Bool) { @saved_aids.change(it => it.warnings = is_on) }
+// Why something is unsaved. A clash is work on a dive that another tab has changed meanwhile.
+pub type Trouble = no_room | clash
+
+pub live trouble: Trouble? = if @aids != @stored_aids.value or @book_to_save != @stored_book.value {
+  :no_room
+} else if not @backlog.dives.is_empty() {
+  :clash
+} else {
+  none
+}
+
+pub fn show_distances(is_on: Bool) {
+  @unsaved_distances = is_on
+  flush()
+}
+
+pub fn show_warnings(is_on: Bool) {
+  @unsaved_warnings = is_on
+  flush()
+}
+
+// Saves all that's waiting, apart from any clashes.
+fn flush() {
+  catch_up()
+  if @book_to_save != @stored_book.value { @book_writer.set(@book_to_save) }
+  if @aids != @stored_aids.value { @aids_writer.set(@aids) }
+  catch_up()
+}
 
 // A tab that's frozen in the background misses what other tabs save.
-pub fn catch_up() { @book.read_again() }
+pub fn catch_up() {
+  @stored_aids.read_again()
+  @stored_book.read_again()
+  settle()
+}
+
+fn settle() {
+  @backlog.settle(@stored_book.value)
+  if @unsaved_distances == @stored_aids.value.distances { @unsaved_distances = none }
+  if @unsaved_warnings == @stored_aids.value.warnings { @unsaved_warnings = none }
+  session.adopt_saved_slate()
+}
 
 task catch_up_when_shown {
   loop {
@@ -35,35 +83,28 @@ task catch_up_when_shown {
   }
 }
 
-pub fn last_opened() -> DiveId { DiveId.read(@book.value.last_opened) else :listed(1) }
+pub fn last_opened() -> DiveId { DiveId.read(@book.last_opened) else :listed(1) }
 
-pub fn is_mapped(id: DiveId) -> Bool { @book.value.mapped.has(id.code()) }
+pub fn is_mapped(id: DiveId) -> Bool { @book.mapped.has(id.code()) }
 
 // It's empty if nothing is saved, or nothing that can be read.
-pub fn saved_slate(id: DiveId) -> Slate {
-  read_slate(@book.value.slates.get(id.code()) else "") else []
-}
+pub fn saved_slate(id: DiveId) -> Slate { read_slate(@book.slates.get(id.code()) else "") else [] }
 
 // The dives that have been started, apart from those that are mapped and still fully shaded.
 pub fn unfinished() -> List<DiveId> {
-  @book.value.slates.keys()
+  @book.slates.keys()
     .filter_map(code => DiveId.read(code))
     .filter(id => not is_mapped(id) or saved_slate(id).has(:unshaded))
 }
 
 pub fn note_opening(id: DiveId) {
-  if id != last_opened() { @book.change(it => it.last_opened = id.code()) }
+  catch_up()
+  @backlog.note_opening(@stored_book.value, id.code())
+  flush()
 }
 
 pub fn save(id: DiveId, sketch: Sketch) {
-  code = id.code()
-  @book.change(it => {
-    if sketch.is_fresh() {
-      _ = it.slates.swap_remove(code)
-    } else {
-      it.slates[code] = write_slate(sketch.slate)
-    }
-
-    if sketch.is_solved() and not it.mapped.has(code) { it.mapped.push(code) }
-  })
+  slate: Text? = if sketch.is_fresh() { none } else { write_slate(sketch.slate) }
+  @backlog.note_slate(@stored_book.value, id.code(), slate, sketch.is_solved())
+  flush()
 }

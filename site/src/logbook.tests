@@ -126,6 +126,55 @@ test "another tab's save of the same dive stands, and the other dives are still 
   expect on_dive(1).slate() == theirs and first.tab.is_visible(notice)
 }
 
+test "a dive that was mapped or wiped while the storage was full is saved by a stroke on another" {
+  first = on_dive(3)
+  first.sweep("A1")
+  first.tab.set_storage_full(true)
+  first.tab.click("Wipe")
+  first.tab.click("Dives")
+  first.tab.click("Daylight Zone, 5 × 5")
+  first.solve_first_dive()
+  first.tab.click("Next dive")
+  first.tab.set_storage_full(false)
+  second = on_dive(4)
+  first.sweep("A1")
+  expect not first.tab.is_visible(notice)
+  second.tab.click("Dives")
+  expect second.tab.texts(css(".dive-card small"))[..3]
+    == ["Dive 1 · Mapped", "Dive 2 · Started", "Dive 3 · 5 × 5"]
+}
+
+test "a tab with unsaved work keeps a save that it never heard of" {
+  player = after_failed_save()
+  text = "\{\"slates\":\{\"2\":\"{second_theirs}\"\}\}"
+  player.tab.store(:local, "open-air.logbook", text, is_heard: false)
+  player.sweep("E5")
+  expect on_dive(1).slate() == "~~.~. ..... .~.~. ....~ ~.~.~"
+  expect on_dive(2).slate() == second_theirs
+}
+
+test "a notice that's been dismissed comes back only for new trouble" {
+  player = first_dive()
+  player.tab.set_storage_full(true)
+  player.sweep("A1")
+  player.tab.click("Dismiss")
+  player.sweep("A2")
+  expect not player.tab.is_visible(notice)
+
+  // Making room won't help now.
+  player.tab.set_storage_full(false)
+  on_dive(1).sweep("C1")
+  player.tab.click("Dismiss")
+  player.tab.click("Dives")
+  player.tab.click("The Long Way, 5 × 5")
+  player.sweep("A1")
+  expect not player.tab.is_visible(notice)
+
+  player.tab.set_storage_full(true)
+  player.sweep("C1")
+  expect player.tab.is_visible(notice)
+}
+
 // There's a slate that's part shaded, one that's full but wrong, one that's mapped, and one that's
 // mapped and has been started again.
 test "the list has every cave with unfinished work, and no other" {
