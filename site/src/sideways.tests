@@ -1,5 +1,5 @@
 // Playing in a window that's wider than it's tall.
-import test_tabs { BoundingBox, css, open_blank_tab }
+import test_tabs { BoundingBox, becomes_true, css, open_blank_tab, role }
 import ./player { Player, board, first_fresh }
 
 with test_tabs
@@ -85,4 +85,92 @@ test "on a sideways phone, the whole cave is in view during the tour" {
   player.tab.set_frame_rate(5)
   player.solve_first_dive()
   expect_in_view(player, (667, 375), [board(), heading("Mapped"), "Next dive", "Skip the tour"])
+}
+
+// The shortest and the squarest windows, and those on each side of a change in the layout.
+const others: List<Screen> = [
+  (568, 567), (640, 480), (768, 320), (768, 767), (769, 320), (769, 576), (769, 577), (769, 768),
+  (1024, 600), (1280, 800), (2560, 320), (2560, 1440),
+]
+
+// What has to be in view while playing, and what only has to be within reach.
+const at_hand = "#board, .pencils button, .note, .edits button, [role=alert]"
+const elsewhere = "h1, .masthead > button, .heading, .readout, .aids, .key"
+
+fn are_apart(boxes: [BoundingBox]) -> Bool {
+  every i in 0..boxes.size { boxes[..i].all(other => not other.overlaps(boxes[i])) }
+}
+
+fn expect_playable(player: Player, size: Screen) {
+  tab = player.tab
+  page = tab.bounding_box(css("html"))
+  expect page.y == 0.0 and not tab.overflows_horizontally(css("html"))
+  needed = tab.bounding_boxes(css(at_hand))
+  expect needed.all(box => holds(window_of(size), box))
+  rest = tab.bounding_boxes(css(elsewhere))
+  expect rest.all(box => holds(page, box))
+
+  // The notice floats over the foot of a tall window, so it's only kept clear of what's needed.
+  expect are_apart(needed)
+  expect are_apart(tab.bounding_boxes(css("{elsewhere}, #board, .pencils, .note, .edits")))
+
+  note = tab.bounding_box(css(".note"))
+  parts = tab.bounding_boxes(css(".note h3, .note p, .note button"))
+  expect parts.all(box => holds(note, box)) and are_apart(parts)
+  expect tab.bounding_box(css(".note p")).height >= 38.0
+  expect not tab.overflows_horizontally(css(".note p, button"))
+  if phones.has(size) {
+    expect tab.bounding_box(board()).height >= 0.75 * F64(size.1)
+  }
+}
+
+type Stage = advice | long_hint | mistake | only_rock | mapped | long_title | unsaved
+
+fn reach(player: Player, stage: Stage) {
+  match stage {
+    :advice => {}
+    :long_hint => {
+      player.tab.visit("/?dive=9")
+      for _ in 0..27 { player.tab.press("h") }
+    }
+    :mistake => {
+      player.right_click("C1")
+      player.right_click("A4")
+      player.sweep("B2 D2")
+      player.tab.click("Hint")
+    }
+    :only_rock => player.flood_first_dive()
+    :mapped => player.solve_first_dive()
+    :long_title => {
+      player.tab.visit("/?dive=labyrinth-4294967295")
+      expect becomes_true(10s, () => player.tab.is_visible(board()))
+    }
+    :unsaved => {
+      player.tab.set_storage_full(true)
+      player.sweep("A1")
+      expect player.tab.is_visible(role(:alert))
+    }
+  }
+}
+
+test "in any window that's wider than it's tall, the game is in view and nothing overlaps" {
+  set_time_limit(180s)
+  tab = open_blank_tab()
+  if each(false, true) { tab.add_touch_screen() }
+  tab.visit("/")
+  tab.set_frame_rate(1)
+  player = Player { tab }
+  reach(player, each(Stage.all))
+  for size in phones + others {
+    tab.resize(size.0, size.1)
+    expect_playable(player, size)
+  }
+}
+
+test "a phone that was scrolled while upright has the game in view once it's turned" {
+  player = open_at((320, 568), 9)
+  player.tab.click("Hint")
+  expect player.tab.bounding_box(css("html")).y < 0.0
+  player.tab.resize(568, 320)
+  expect_playable(player, (568, 320))
 }
