@@ -16,6 +16,7 @@ It's written in Stet, whose pages are experimental. It has been tried only in Ch
 - Click or drag to shade, and start on the same shade to rub it out. The right button, or Shift, uses the other pencil.
 - On the slate, the arrow keys move a frame and Space shades it. W is water, R is rock, E rubs out, and H asks for a hint or takes it. "How to play" lists the rest.
 - A hint names a cell, and draws what the other shade would do there. A red line is a swim through shaded water, and a dotted one is the best that a marker can still hope for. If a double arrow's shorter way would seem to beat that, the words name the arrow. If the slate has a mistake, the hint is about that.
+- On a sideways phone, the slate is beside the note, and the switches and the key are further down the page. Turning the phone keeps the slate, its history and any hint.
 - Two switches turn off the step counts and the warnings. A full slate that's wrong still says why, and a hint or a warning still counts its own steps.
 - Wipe doesn't ask first, since Undo brings the slate back. It no longer can once the page is reloaded or closed, another dive is opened, another tab's change to this dive is taken up, or 1,000 more changes have been made.
 - Each stroke is saved at once, but a browser's crash may lose the last minute of them, which is an accepted limit.
@@ -36,6 +37,7 @@ It's written in Stet, whose pages are experimental. It has been tried only in Ch
 8. If no arrow is a dead end, but double arrows lead round in a circle, those are named and turn red, and nothing is crossed out. Water that's walled in is said to be cut off, and its arrows aren't blamed for a dead end.
 9. A link always gives the same cave, so links need no version, and any new way of charting would take a new form of address.
 10. A save never erases what another tab has saved, and every slate that has been saved still opens.
+11. A hint's picture and its words can be seen together on a sideways phone. In any window that's wider than it's tall, from 568 × 320 up, the whole slate, both pencils, the note with its buttons, and Undo are in view without scrolling the page. Words that are too long scroll inside the note, with an arrow at each edge that has more.
 
 The brief leaves some things open. Here a map is finished only when its rock is shaded too, though a button fills that in once all the water is found. A cell from which three ways tie never has a marker. There's no rule against pools or dead ends, so the markers alone decide every cell.
 
@@ -72,6 +74,7 @@ That a cave has a loop, and water that's all joined up, is checked each time tha
 - That a link still gives the same cave.
 - That each island has one loop of water round it.
 - All of the page: strokes, undo, keys, addresses, saving, two tabs at once, a tab that has missed a save, full storage and its notice, the lamp's beam, and what the canvas shows. The tests read its pixels, so they tell one digit from two but can't read a number.
+- That the game is in view, with nothing overlapping, in 16 wide windows. The arrow that marks more words has only been checked by eye.
 
 The tests also compare distances, loops, dotted routes, dead ends and circles with slow models, the reasoning with trying every shading of small puzzles, and two tabs' random play with a model of what each has to save.
 
@@ -88,4 +91,4 @@ The tests also compare distances, loops, dotted routes, dead ends and circles wi
 
 An uncharted cave is named by its seed. So a change to the charting, or to how much effort a flaw is said to take, would change the cave behind each link, which rule 9 forbids. To catch that, tests pin 105 seeds across the three sizes, and open one link of each size in the page.
 
-The page uses Stet's look, icons, dialog, toasts, shortcuts and undo. It leaves out extra/zoomable, because a drag on the slate has to shade it, and the largest cave fits a phone. The notice of unsaved work is the page's own. A storage slot's would go at the next good save, though a dive was still unsaved, and a toast floats over whatever is in its corner.
+The page uses Stet's look, icons, dialog, toasts, shortcuts and undo. It leaves out extra/zoomable, because a drag on the slate has to shade it, and the largest cave fits a phone. The notice of unsaved work is the page's own. A storage slot's would go at the next good save, though a dive was still unsaved, and a toast would cover the controls of a sideways phone.

@@ -50,7 +50,7 @@ body {
   letter-spacing: 0;
 }
 
-.unsaved {
+#unsaved {
   position: fixed;
   inset: auto 1rem 1rem;
   z-index: 1;
@@ -66,7 +66,13 @@ body {
   color: #131416;
 }
 
-.unsaved button { min-height: 1.5rem; color: inherit; font-weight: 500; text-decoration: underline }
+#unsaved button {
+  min-height: 1.5rem;
+  color: inherit;
+  font-weight: 500;
+  text-decoration: underline;
+  text-underline-offset: auto;
+}
 
 .dive {
   display: grid;
@@ -123,12 +129,8 @@ body {
 
 /* The tools */
 
-.panel {
-  grid-area: panel;
-  display: flex;
-  flex-direction: column;
-  gap: 0.75rem;
-}
+.panel { grid-area: panel }
+.panel, .controls { display: flex; flex-direction: column; gap: 0.75rem }
 
 .pencils, .edits { display: flex; gap: 0.5rem }
 .pencils button, .edits button { flex: 1 }
@@ -241,4 +243,93 @@ dialog.overlay { width: min(60rem, 100vw - 1.5rem); max-width: none }
   .dive { grid-template: "heading" "stage" "panel" / minmax(0, 1fr); gap: 0.6rem }
   .heading h2 { font-size: 1.4rem }
   .note { min-height: 0; font-size: 0.95rem }
+}
+
+/* In a window that's wider than it's tall, the slate and the controls are all in view. The note
+   gives up whatever height that takes, and its words scroll. */
+@media (orientation: landscape) and (min-width: 568px) {
+  .heading { white-space: nowrap }
+
+  /* That leaves room for the masthead, the heading and the notice. */
+  .controls { max-height: calc(100dvh - 13.25rem) }
+
+  .note [role="status"] {
+    display: flex;
+    flex-direction: column;
+    min-height: 0;
+    margin-right: -0.6rem;
+  }
+
+  /* A phone has no scroll bars, so an arrow and a glow mark each edge that has more beyond it. The
+     first two layers scroll with the words, and cover those marks when an end is reached. */
+  .words {
+    --cover: linear-gradient(var(--card), var(--card));
+    --glow: rgb(157 185 199 / 0.35);
+    padding-right: 0.6rem;
+    overflow-y: auto;
+    scrollbar-width: thin;
+    background:
+      var(--cover) top / 100% 0.75rem no-repeat local,
+      var(--cover) bottom / 100% 0.75rem no-repeat local,
+      conic-gradient(from 150deg at top, var(--amber) 60deg, #0000 0) top right / 0.6rem 0.5rem no-repeat,
+      conic-gradient(from -30deg at bottom, var(--amber) 60deg, #0000 0) bottom right / 0.6rem 0.5rem no-repeat,
+      radial-gradient(farthest-side at top, var(--glow), #0000) top / 100% 0.6rem no-repeat,
+      radial-gradient(farthest-side at bottom, var(--glow), #0000) bottom / 100% 0.6rem no-repeat;
+  }
+}
+
+/* A sideways phone, or any such window that's too short or too narrow for the full layout. */
+@media (orientation: landscape) and (min-width: 568px) and (max-width: 48rem),
+  (orientation: landscape) and (min-width: 568px) and (max-height: 36rem) {
+  :root { --board-size: min(100dvh - 4rem, 100vw - 19.5rem) }
+
+  .page { width: auto; max-width: calc(var(--board-size) + 28rem); padding-inline: 0.75rem }
+  .masthead { height: 2.5rem }
+  .masthead h1 { font-size: 1.1rem }
+
+  /* The notice takes the title's place, since anywhere else it would cover part of the game. */
+  .masthead:has(#unsaved) h1 { display: none }
+
+  #unsaved {
+    position: static;
+    margin-left: 0;
+    padding: 0.2rem 0.75rem;
+    font-size: 0.875rem;
+    line-height: 1.1;
+    scroll-margin-top: 1rem;
+  }
+
+  .dive {
+    grid-template: "stage heading" 1.375rem "stage panel" 1fr / var(--board-size) minmax(0, 1fr);
+    gap: 0.375rem 0.75rem;
+  }
+
+  .heading { display: flex; align-items: baseline; gap: 0.5rem }
+  .heading p { overflow: hidden; font-size: 0.7rem; letter-spacing: 0.06em; text-overflow: ellipsis }
+  .heading h2 { font-size: 1.15rem }
+  .stage { position: sticky; top: 0.5rem; align-self: start }
+  .readout { margin-top: 0.2rem; font-size: 0.8rem }
+
+  .controls {
+    --room: calc(100dvh - 4.5rem);
+    gap: 0.375rem;
+    min-height: min(var(--room), 22rem);
+    max-height: var(--room);
+  }
+
+  .pencils button { height: 2.25rem }
+  .masthead > button, .controls button { min-height: 0; padding-inline: 0.6rem; font-size: 0.875rem }
+  .masthead > button, .note button, .edits button { height: 2rem }
+
+  .note {
+    flex: auto;
+    gap: 0.375rem;
+    min-height: 0;
+    padding: 0.5rem 0.75rem;
+    font-size: 0.875rem;
+    line-height: 1.4;
+  }
+
+  .note h3 { margin-bottom: 0.125rem; font-size: 1.05rem }
+  .words { overscroll-behavior-y: contain }
 }

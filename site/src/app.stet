@@ -1,3 +1,4 @@
+import browser
 import icons { Icon }
 import site
 import widgets/shortcuts
@@ -14,6 +15,13 @@ import ./voyage
 
 const config = site.Config { base: "./" }
 
+// An upright phone may have been scrolled down to the note, but a sideways one has it all at the
+// top.
+fn scroll_up_when_turned() {
+  sideways = window.match_media("(orientation: landscape)")
+  sideways.on_change(_ => if sideways.matches { Window.scroll("html", 0, 0) })
+}
+
 view Page() {
   var listener = shortcuts.Listener()
   var is_picking = false
@@ -21,6 +29,7 @@ view Page() {
 
   <div
     class="page dark"
+    on.mount={scroll_up_when_turned()}
     on.keydown={
       if voyage.is_ready and @listener.press(event, commands) is some(order) {
         obey(order, event.repeat)
@@ -54,9 +63,7 @@ view Dive() {
   </hgroup>
   <div class="stage"><Board/></div>
   <div class="panel">
-    <Pencils/>
-    <Note/>
-    <Edits/>
+    <div class="controls"><Pencils/><Note/><Edits/></div>
     <AidSwitches/>
     <Key/>
   </div>
@@ -71,7 +78,7 @@ view Unsaved() {
   var is_dismissed = false
 
   if not @is_dismissed {
-    <p class="unsaved" role="alert">
+    <p id="unsaved" role="alert" on.mount={Window.scroll_into_view("unsaved")}>
       <span>"Your changes couldn't be saved on this device."</span>
       <button class="link" on.click={@is_dismissed = true}>"Dismiss"</button>
     </p>

@@ -23,23 +23,26 @@ pub view Note() {
     <div role="status">
       if session.hint is some(hint) {
         <h3>{headline(puzzle, slate, hint)}</h3>
-        <p>{explain_hint(puzzle, slate, hint)}</p>
+        <Words text={explain_hint(puzzle, slate, hint)}/>
       } else if session.flaw is some(flaw) {
         <h3>"That can't be right"</h3>
-        <p>"As the slate stands, {explain_flaw(puzzle, slate, flaw)}"</p>
+        <Words text="As the slate stands, {explain_flaw(puzzle, slate, flaw)}"/>
       } else if session.is_solved {
         <h3>"Mapped"</h3>
-        <p>{describe_cave(session.sketch.cave)}</p>
+        <Words text={describe_cave(session.sketch.cave)}/>
       } else if session.lacks_only_rock {
         <h3>"Every marker is true"</h3>
-        <p>"You've found all the water, so what's left is rock."</p>
+        <Words text="You've found all the water, so what's left is rock."/>
       } else {
-        <p>{session.id.advice()}</p>
+        <Words text={session.id.advice()}/>
       }
     </div>
     if session.is_solved { <Onward/> } else { <NoteButtons/> }
   </section>
 }
+
+// The words may have to scroll. With the key, new ones begin at their top.
+view Words(text: Str) { <div class="words" key={text}><p>{text}</p></div> }
 
 // One button asks for a hint and takes it, so that it keeps the focus as it changes.
 view NoteButtons() {

@@ -8,11 +8,11 @@ type Screen = (Int, Int)
 
 const phones: List<Screen> = [(568, 320), (667, 375), (740, 360), (844, 390)]
 
-fn open_at(size: Screen, dive: Int, side: Int = 5) -> Player {
+fn open_at(size: Screen, dive: Int) -> Player {
   tab = open_blank_tab()
   tab.resize(size.0, size.1)
   tab.visit("/?dive={dive}")
-  Player { tab, side }
+  Player { tab }
 }
 
 fn window_of(size: Screen) -> BoundingBox {
@@ -47,21 +47,44 @@ test "on a sideways phone, a hint's picture and its words are in view together" 
   expect player.tab.bounding_box(board()).height >= 0.75 * F64(size.1)
 }
 
+// How much of the note's words is hidden above their space, and how much below it.
+fn hidden_words(player: Player) -> (F64, F64) {
+  (space, words) = (player.tab.bounding_box(css(".words")), player.tab.bounding_box(css(".note p")))
+  (space.y - words.y, words.y + words.height - space.y - space.height)
+}
+
+// The first of these just fits, and the second is the longest of its dive.
 test "a long hint can be read to its end, with the slate still in view" {
   set_time_limit(120s)
+  (taken, title, ending) = each(
+    (13, "H3 must be rock", "takes at least 6."),
+    (17, "E6 must be rock", "so its longer one counts."),
+  )
   player = open_at((568, 320), 9)
-  for _ in 0..27 { player.tab.press("h") }
-  words = css(".note p")
-  expect player.tab.has_text(words, "takes at least 6.")
+  for _ in 0..=2 * taken { player.tab.press("h") }
+  expect player.status().ends_with(ending) and hidden_words(player).0 == 0.0
+  if taken == 17 { expect hidden_words(player).1 > 20.0 }
   for _ in 0..3 {
-    expect_in_view(player, (568, 320), [
-      board(),
-      heading("H3 must be rock"),
-      words,
-      "Shade it as rock",
-    ])
-    player.tab.scroll_by(words, 0.0, 200.0)
+    expect_in_view(player, (568, 320), [board(), heading(title), css(".words"), "Shade it as rock"])
+    player.tab.scroll_by(css(".words"), 0.0, 200.0)
   }
+
+  expect hidden_words(player).1 < 1.0
+}
+
+// A key turns one long warning into another, with no other note between them.
+test "new words begin at their top, though the last were scrolled" {
+  set_time_limit(120s)
+  player = Player { tab: open_at((568, 320), 9).tab, side: 8 }
+  for _ in 0..34 { player.tab.press("h") }
+  player.sweep("E6")
+  warning = player.status()
+  player.tab.scroll_by(css(".words"), 0.0, 20.0)
+  expect hidden_words(player).0 > 0.0
+  player.point_at("G7")
+  player.tab.press("r")
+  (above, below) = hidden_words(player)
+  expect player.status() != warning and above == 0.0 and below > 1.0
 }
 
 test "turning the phone keeps the slate, its history and the hint" {
@@ -115,10 +138,10 @@ fn expect_playable(player: Player, size: Screen) {
   expect are_apart(tab.bounding_boxes(css("{elsewhere}, #board, .pencils, .note, .edits")))
 
   note = tab.bounding_box(css(".note"))
-  parts = tab.bounding_boxes(css(".note h3, .note p, .note button"))
+  parts = tab.bounding_boxes(css(".note h3, .words, .note button"))
   expect parts.all(box => holds(note, box)) and are_apart(parts)
-  expect tab.bounding_box(css(".note p")).height >= 38.0
-  expect not tab.overflows_horizontally(css(".note p, button"))
+  expect hidden_words(player).1 < 1.0 or tab.bounding_box(css(".words")).height >= 55.0
+  expect not tab.overflows_horizontally(css(".words, button"))
   if phones.has(size) {
     expect tab.bounding_box(board()).height >= 0.75 * F64(size.1)
   }
@@ -131,7 +154,7 @@ fn reach(player: Player, stage: Stage) {
     :advice => {}
     :long_hint => {
       player.tab.visit("/?dive=9")
-      for _ in 0..27 { player.tab.press("h") }
+      for _ in 0..35 { player.tab.press("h") }
     }
     :mistake => {
       player.right_click("C1")
@@ -173,4 +196,20 @@ test "a phone that was scrolled while upright has the game in view once it's tur
   expect player.tab.bounding_box(css("html")).y < 0.0
   player.tab.resize(568, 320)
   expect_playable(player, (568, 320))
+}
+
+test "the notice of a failed save comes into view on a sideways phone that's been scrolled" {
+  player = open_at((568, 320), 1)
+  player.tab.set_storage_full(true)
+  player.tab.click("Count steps for me")
+  expect holds(window_of((568, 320)), player.tab.bounding_box(role(:alert)))
+}
+
+test "both dialogs can be used on the smallest sideways phone" {
+  player = open_at((568, 320), 1)
+  player.tab.click(each("Dives", "How to play"))
+  expect holds(window_of((568, 320)), player.tab.bounding_box(role(:dialog)))
+  expect not player.tab.overflows_horizontally(role(:dialog))
+  player.tab.click("Close")
+  expect player.tab.count(role(:dialog)) == 0
 }
