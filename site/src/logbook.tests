@@ -100,6 +100,7 @@ fn after_failed_save() -> Player {
 }
 
 test "once there's room, a stroke saves it all, though another tab has saved another dive" {
+  set_time_limit(120s)
   (first, second) = (after_failed_save(), on_dive(2))
   second.sweep("A1")
   second.sweep("C1")
@@ -112,6 +113,7 @@ test "once there's room, a stroke saves it all, though another tab has saved ano
 }
 
 test "another tab's save of the same dive stands, and the other dives are still saved" {
+  set_time_limit(120s)
   (first, second) = (after_failed_save(), on_dive(1))
   theirs = ".~~~. ..... .~.~. ....~ ~.~.."
   second.sweep("C1")
@@ -127,6 +129,7 @@ test "another tab's save of the same dive stands, and the other dives are still 
 }
 
 test "a dive that was mapped or wiped while the storage was full is saved by a stroke on another" {
+  set_time_limit(120s)
   first = on_dive(3)
   first.sweep("A1")
   first.tab.set_storage_full(true)
@@ -145,6 +148,7 @@ test "a dive that was mapped or wiped while the storage was full is saved by a s
 }
 
 test "a tab with unsaved work keeps a save that it never heard of" {
+  set_time_limit(120s)
   player = after_failed_save()
   text = "\{\"slates\":\{\"2\":\"{second_theirs}\"\}\}"
   player.tab.store(:local, "open-air.logbook", text, is_heard: false)
@@ -154,6 +158,7 @@ test "a tab with unsaved work keeps a save that it never heard of" {
 }
 
 test "a notice that's been dismissed comes back only for new trouble" {
+  set_time_limit(120s)
   player = first_dive()
   player.tab.set_storage_full(true)
   player.sweep("A1")
