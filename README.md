@@ -25,6 +25,20 @@ It's written in Stet, whose pages are experimental. It has been tried only in Ch
 - Where another tab has changed such a dive, that tab's save stands. This one goes on showing its own slate, unsaved, until it's reloaded.
 - The notice goes when nothing is left unsaved. Once dismissed, it comes back only when saving fails afresh, or when what's left is a dive that another tab has changed.
 
+## Trials
+
+"Suppose", or S, begins a trial on any slate that has an unshaded cell, and closes any hint. What's already shaded is settled. The first cell that you then shade is the supposition, and strokes change neither it nor a settled cell. Three buttons end the trial, or try to:
+
+- "Keep", or K, settles every trial cell, right or wrong.
+- "Drop", or D, rubs them all out.
+- "Rule it out", or O, checks your argument as rules 12 and 13 say, even with warnings off.
+
+Step counts and warnings take trial cells as shaded, so a trial that fills the slate wrongly says why, as any full slate does. There are no hints during a trial, and nothing is mapped or toured until it's kept. "Fill in the rock" adds trial cells, and if there's no supposition yet, that's the first of them in reading order.
+
+Beginning a trial, each stroke in it and ending it are each one step for Undo, and Wipe clears the trial too. A slate and its trial are saved, and shared between tabs, as one piece of work. "Dives" counts trial cells as a start, but not a trial that has none, and previews only settled cells.
+
+An answer from "Rule it out" stays until the slate or its trial changes, and a hint only covers it. Like a hint, it isn't saved.
+
 ## The rules
 
 1. Exits and markers are in water, and all water connects to an exit.
@@ -33,11 +47,19 @@ It's written in Stet, whose pages are experimental. It has been tried only in Ch
 4. Every cave has one solution, which has a loop round some rock and needs no guessing. Its water is all joined up, so that the lamp can tour it.
 5. A hint that declares a cell rock shows the shortcut or other contradiction that water there would create. One that declares water does the same for rock.
 6. An arrow leads into a dead end only if no swim that starts along it can reach an exit, through cells that aren't rock, without going against an arrow or returning to its marker. Going against an arrow is leaving a marker by a way that it doesn't point, or entering it from a cell that it points at.
-7. A hint or a warning about a dead end names the marker of such an arrow, with the way if it's a double arrow, and turns it red. It picks the arrow on the slate that reaches the fewest cells, and crosses out just those cells, apart from any that have markers. If a swim could come back in at a double arrow's side, the words say so.
+7. A hint or a warning about a dead end names the marker of such an arrow, with the way if it's a double arrow, and turns it red, apart from a double arrow's other way. It picks the arrow on the slate that reaches the fewest cells, and crosses out just those cells, apart from any that have markers. If a swim could come back in at a double arrow's side, the words say so.
 8. If no arrow is a dead end, but double arrows lead round in a circle, those are named and turn red, and nothing is crossed out. Water that's walled in is said to be cut off, and its arrows aren't blamed for a dead end.
 9. A link always gives the same cave, so links need no version, and any new way of charting would take a new form of address.
 10. A save never erases what another tab has saved, and every slate that has been saved still opens.
 11. A hint's picture and its words can be seen together on a sideways phone. In any window that's wider than it's tall, from 568 × 320 up, the whole slate, both pencils, the note with its buttons, and Undo are in view without scrolling the page. Words that are too long scroll inside the note, with an arrow at each edge that has more.
+12. A trial cell *follows* if its other shade would make a contradiction, of any kind that warnings find, given the settled cells, the supposition, and the trial cells already found to follow. The order of the strokes doesn't matter, and no unshaded cell is filled in for the player. Any other trial cell is a *guess*.
+13. "Rule it out" needs a supposition, and gives the first of these answers that applies. Only the second changes the slate.
+    1. The settled cells alone have a contradiction. It's shown, and said to be older than the trial.
+    2. Those, the supposition and the cells that follow have one. The trial is dropped, and the supposition's cell is settled with the other shade.
+    3. The whole slate has one. Every guess is marked, and the first three in reading order are named.
+    4. There's no contradiction yet.
+14. If the settled cells are right, they're still right after "Rule it out", whatever was shaded in the trial.
+15. "Drop" gives back exactly the slate that the trial began from.
 
 The brief leaves some things open. Here a map is finished only when its rock is shaded too, though a button fills that in once all the water is found. A cell from which three ways tie never has a marker. There's no rule against pools or dead ends, so the markers alone decide every cell.
 
