@@ -225,6 +225,34 @@ test "a hint blames the arrow that leads into a dead end, and crosses out what i
   expect red_marks(player) == marks
 }
 
+// A red line may leave a marker too, but it's darker.
+fn is_marker_red(color: TestColor) -> Bool { is_red(color) and color.g >= 90 }
+
+// The ways in which a marker has a red head.
+fn red_heads(player: Player, cell: Str) -> Text {
+  heads = [("north", 0.5, 0.2), ("east", 0.8, 0.5), ("south", 0.5, 0.8), ("west", 0.2, 0.5)]
+  heads
+    .filter(head => is_marker_red(player.color(cell, across: head.1, down: head.2)))
+    .map(head => Text(head.0))
+    .join(" ")
+}
+
+test "only the way of a double arrow that leads into a dead end has a red head" {
+  player = dive_with_rock(1, "A2 A4")
+  player.sweep("A3")
+  expect player.status() == "{warning} B3's west way {dead_end}"
+  expect red_heads(player, "B3") == "west" and is_amber(player.color("B3", across: 0.8))
+}
+
+test "a hint reddens only that way too, but a circle or a shortcut reddens both" {
+  set_time_limit(120s)
+  expect red_heads(dive_after_hints(12, 50), "H7") == "south"
+  expect red_heads(dive_with_rock(5, "A6 B6 C5"), "B4") == "east west"
+  player = dive_with_rock(1, "")
+  player.sweep("B2")
+  expect red_heads(player, "B3") == "east west"
+}
+
 test "double arrows that lead round in a circle are all red, and nothing is crossed out" {
   player = dive_with_rock(5, "A6 B6 C5")
   expect player.status()

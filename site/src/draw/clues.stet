@@ -1,7 +1,7 @@
 // Drawing exits and markers.
 import browser
 import math { tau }
-import ../rules/grid { Grid }
+import ../rules/grid { Direction, Grid }
 import ../rules/puzzle { Marker }
 import ./layout { Point, at_angle, cell_size, center, margin, unit }
 import ./pen { Pen, amber, disc, glow, ink, line, stroke, trace_line, write }
@@ -15,10 +15,24 @@ pub table Standing | color: Str {
   broken           | "#ff7a6b"
 }
 
-pub fn draw_marker(pen: Pen, at: Point, marker: Marker, standing: Standing) {
+// If the standing is of `only` one way, a double arrow's other way is drawn as open.
+pub fn draw_marker(
+  pen: Pen,
+  at: Point,
+  marker: Marker,
+  standing: Standing,
+  only: Direction? = none,
+) {
   // The whole shape is outlined first and filled afterward, so that its parts merge.
-  fill_marker(pen, at, marker, ink, 6.0)
-  fill_marker(pen, at, marker, standing.color, 0.0)
+  ways = marker.ways()
+  fill_marker(pen, at, marker, ways, ink, 6.0)
+  if only is some(way) and ways.size > 1 {
+    fill_marker(pen, at, marker, ways.filter(other => other != way), Standing.open.color, 0.0)
+    fill_marker(pen, at, marker, [way], standing.color, 0.0)
+  } else {
+    fill_marker(pen, at, marker, ways, standing.color, 0.0)
+  }
+
   if marker.distance is some(distance) {
     write(pen, "{distance}", at, if distance < 10 { 31.0 } else { 26.0 }, ink)
   }
@@ -26,7 +40,7 @@ pub fn draw_marker(pen: Pen, at: Point, marker: Marker, standing: Standing) {
   if standing == :met { draw_tick(pen, at.plus(Point { x: 31.0, y: 31.0 })) }
 }
 
-fn fill_marker(pen: Pen, at: Point, marker: Marker, color: Str, border: F64) {
+fn fill_marker(pen: Pen, at: Point, marker: Marker, ways: [Direction], color: Str, border: F64) {
   is_lone_arrow = marker.distance is none and marker.tied_way is none
   (tail, neck, tip, flare) = if is_lone_arrow {
     (-28.0, 8.0, 36.0, 19.0)
@@ -34,7 +48,7 @@ fn fill_marker(pen: Pen, at: Point, marker: Marker, color: Str, border: F64) {
     (0.0, 24.0, 43.0, 14.0)
   }
 
-  for way in marker.ways() {
+  for way in ways {
     along = unit(way)
     base = at.plus(along, times: neck)
     line(pen, [at.plus(along, times: tail), base], color, 12.0 + border)

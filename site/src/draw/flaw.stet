@@ -1,7 +1,7 @@
 // Drawing a contradiction, so that it can be checked by eye.
 import browser
 import ../rules/flaws { Flaw }
-import ../rules/grid { Grid }
+import ../rules/grid { Direction, Grid }
 import ../rules/puzzle { Puzzle, Shade }
 import ../rules/routes { Route }
 import ../rules/traps { find_trap }
@@ -24,10 +24,15 @@ pub fn cells_of(puzzle: Puzzle, slate: [Shade], flaw: Flaw) -> List<Int> {
   }
 }
 
-// The cells that the flaw's words blame.
-pub fn blamed_cells(puzzle: Puzzle, slate: [Shade], flaw: Flaw) -> List<Int> {
-  if flaw.fault is not :trapped(_) { return [flaw.cell] }
-  find_trap(puzzle, slate).reaches().map(reach => reach.arrow.cell)
+// A cell that a flaw's words blame, with the way that leads into a dead end if that's the flaw.
+pub data Blame { cell: Int, way: Direction? = none }
+
+pub fn find_blame(puzzle: Puzzle, slate: [Shade], flaw: Flaw) -> List<Blame> {
+  if flaw.fault is not :trapped(_) { return [Blame { cell: flaw.cell }] }
+  match find_trap(puzzle, slate) {
+    :dead_end(reach) => [Blame { cell: reach.arrow.cell, way: reach.arrow.way }]
+    :circle(legs) => legs.map(leg => Blame { cell: leg.arrow.cell })
+  }
 }
 
 pub fn dim_all_but(pen: Pen, grid: Grid, cells: [Int]) {

@@ -4,7 +4,7 @@ import ../rules/flaws { Flaw }
 import ../rules/hints { Hint }
 import ../rules/sketch { Sketch }
 import ./aids { draw_distances, draw_way_out, frame_cell, frame_cursor }
-import ./flaw { blamed_cells, cells_of, dim_all_but, draw_flaw }
+import ./flaw { cells_of, dim_all_but, draw_flaw, find_blame }
 import ./layout { Point, center }
 import ./pen { Pen, amber, disc, ink, stroke, write }
 import ./slate { draw_clues, draw_ground }
@@ -28,7 +28,7 @@ fn draw_work(pen: Pen, scene: Scene) {
     draw_distances(pen, puzzle, slate)
   }
 
-  draw_clues(pen, puzzle, slate, scene.flaw.map(flaw => blamed_cells(puzzle, slate, flaw)) else [])
+  draw_clues(pen, puzzle, slate, scene.flaw.map(flaw => find_blame(puzzle, slate, flaw)) else [])
 }
 
 // A hint shows the slate as it would be with the wrong shade in its cell, and what would go wrong.
@@ -43,7 +43,7 @@ fn draw_hint(pen: Pen, sketch: Sketch, hint: Hint) {
   pen.set_line_dash(List<F64>())
   frame_cell(pen, grid, hint.cell, amber)
   draw_flaw(pen, puzzle, supposed, hint.flaw)
-  draw_clues(pen, puzzle, supposed, blamed_cells(puzzle, supposed, hint.flaw))
+  draw_clues(pen, puzzle, supposed, find_blame(puzzle, supposed, hint.flaw))
 
   corner = center(grid, hint.cell).plus(Point { x: 37.0, y: -37.0 })
   disc(pen, corner, 15.0, amber)

@@ -5,6 +5,7 @@ import ../rules/judge { is_true }
 import ../rules/puzzle { Puzzle, Shade }
 import ../rules/survey { measure }
 import ./clues { draw_marker, draw_opening, draw_sun }
+import ./flaw { Blame }
 import ./layout { Point, cell_size, center, margin, span }
 import ./pen { Pen, cover, line, stroke, trace_shade, write }
 
@@ -76,15 +77,16 @@ fn draw_lettering(pen: Pen, grid: Grid) {
   }
 }
 
-// `broken` is the cells that are blamed for a flaw that's being shown.
-pub fn draw_clues(pen: Pen, puzzle: Puzzle, slate: [Shade], broken: [Int]) {
+// `blamed` is what's blamed for a flaw that's being shown.
+pub fn draw_clues(pen: Pen, puzzle: Puzzle, slate: [Shade], blamed: [Blame]) {
   distances = measure(puzzle, slate)
   for cell, clue in puzzle.clues {
     at = center(puzzle.grid, cell)
     match clue {
       :blank => continue
       :exit => draw_sun(pen, at)
-      :marker(marker) if broken.has(cell) => draw_marker(pen, at, marker, :broken)
+      :marker(marker) if blamed.first_where(it => it.cell == cell) is some(blame) =>
+        draw_marker(pen, at, marker, :broken, only: blame.way)
       :marker(marker) if is_true(marker, puzzle.grid, distances, cell) =>
         draw_marker(pen, at, marker, :met)
       :marker(marker) => draw_marker(pen, at, marker, :open)
