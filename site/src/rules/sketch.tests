@@ -6,10 +6,14 @@ fn ring(saved: Str) -> Sketch {
   Sketch(cave, saved: slate_of(saved))
 }
 
-fn after_stroke(saved: Str, pencil: Shade, cells: [Int]) -> Text {
-  var sketch = ring(saved)
+fn sweep(edit sketch: Sketch, pencil: Shade, cells: [Int]) {
   stroke = sketch.start_stroke(cells[0], pencil)
   for cell in cells { sketch.apply(stroke, cell) }
+}
+
+fn after_stroke(saved: Str, pencil: Shade, cells: [Int]) -> Text {
+  var sketch = ring(saved)
+  sweep(edit sketch, pencil, cells)
   write_slate(sketch.slate)
 }
 
@@ -39,4 +43,61 @@ test "a map isn't solved until its rock is shaded too" {
   sketch = ring("~~~ ~.~ ~~~")
   expect not sketch.is_solved() and sketch.unshaded_count() == 1
   expect sketch.with_rest_as_rock().is_solved()
+}
+
+fn on_trial(settled: Str) -> Sketch {
+  var sketch = ring(settled)
+  sketch.suppose()
+  sketch
+}
+
+test "in a trial, a stroke draws onward from a settled cell, and its first cell is the supposition" {
+  var sketch = on_trial("~#. ..~ .~~")
+  sweep(edit sketch, :rock, [1, 4, 3])
+  expect sketch.slate == slate_of("~#. ##~ .~~") and sketch.supposition() == 4
+  expect sketch.cave.puzzle.grid.cells_where(cell => sketch.is_on_trial(cell)) == [3, 4]
+}
+
+test "other trial cells can be reshaded or rubbed out, but not the supposition or a settled cell" {
+  var sketch = on_trial("~#. ..~ .~~")
+  sweep(edit sketch, :rock, [4, 3, 6])
+  sweep(edit sketch, :water, [3, 4, 1])
+  sweep(edit sketch, :rock, [6, 3, 4, 1])
+  expect sketch.slate == slate_of("~#. ~#~ .~~")
+}
+
+test "rubbing out an unshaded cell doesn't make it the supposition" {
+  var sketch = on_trial("~.. ..~ .~~")
+  sketch.shade(1, :unshaded)
+  expect sketch == on_trial("~.. ..~ .~~") and not sketch.is_fresh()
+}
+
+test "a full slate can't begin a trial" { expect on_trial("~~~ ~~~ ~~~").trial is none }
+
+test "rock that's filled in is on trial, and the map isn't solved until it's kept" {
+  var sketch = on_trial("~~~ ~.~ ~~~").with_rest_as_rock()
+  expect sketch.supposition() == 4 and sketch.is_complete() and not sketch.is_solved()
+  sketch.keep_trial()
+  expect sketch.is_solved()
+}
+
+type RingCell = Int where 0 <= it < 9
+
+test "a drop gives back the slate that the trial began from" (
+  before: List<(RingCell, Shade)>,
+  during: List<(RingCell, Shade)>,
+) {
+  var sketch = ring("")
+  for (cell, shade) in before {
+    if cell != 4 { sketch.shade(cell, shade) }
+  }
+
+  start = sketch
+  for (cell, shade) in during {
+    sketch.suppose()
+    sketch.shade(cell, shade)
+  }
+
+  sketch.drop_trial()
+  expect sketch == start
 }
