@@ -3,9 +3,8 @@ import json { Json }
 import storage
 import ./rules/book { Backlog, Book }
 import ./rules/dive_id { DiveId }
-import ./rules/notation { read_slate, write_slate }
-import ./rules/puzzle { Slate }
-import ./rules/sketch { Sketch }
+import ./rules/notation { read_work, write_work }
+import ./rules/sketch { Sketch, Work }
 import ./session
 
 pub data Aids { distances: Bool = true, warnings: Bool = true }
@@ -88,13 +87,16 @@ pub fn last_opened() -> DiveId { DiveId.read(@book.last_opened) else :listed(1) 
 pub fn is_mapped(id: DiveId) -> Bool { @book.mapped.has(id.code()) }
 
 // It's empty if nothing is saved, or nothing that can be read.
-pub fn saved_slate(id: DiveId) -> Slate { read_slate(@book.slates.get(id.code()) else "") else [] }
+pub fn saved_work(id: DiveId) -> Work {
+  read_work(@book.slates.get(id.code()) else "") else Work {}
+}
 
-// The dives that have been started, apart from those that are mapped and still fully shaded.
+// The dives that have been started, apart from those that are mapped and still fully settled.
 pub fn unfinished() -> List<DiveId> {
-  @book.slates.keys()
-    .filter_map(code => DiveId.read(code))
-    .filter(id => not is_mapped(id) or saved_slate(id).has(:unshaded))
+  @book.slates.keys().filter_map(code => DiveId.read(code)).filter(id => {
+    work = saved_work(id)
+    not work.slate.is_empty() and (not is_mapped(id) or work.settled().has(:unshaded))
+  })
 }
 
 pub fn note_opening(id: DiveId) {
@@ -104,7 +106,7 @@ pub fn note_opening(id: DiveId) {
 }
 
 pub fn save(id: DiveId, sketch: Sketch) {
-  slate: Text? = if sketch.is_fresh() { none } else { write_slate(sketch.slate) }
+  slate: Text? = if sketch.is_fresh() { none } else { write_work(sketch.work()) }
   @backlog.note_slate(@stored_book.value, id.code(), slate, sketch.is_solved())
   flush()
 }

@@ -1,5 +1,5 @@
 import test_tabs { css, open_blank_tab, open_tab }
-import ./player { Player, first_dive }
+import ./player { Player, first_dive, first_fresh }
 import ./rules/chart { Grade, plan_for }
 
 with test_tabs
@@ -203,4 +203,20 @@ test "the list has every cave with unfinished work, and no other" {
   tab.click("Dives")
   expect tab.texts(css(".dive-card small"))[0] == "Dive 1 · Started"
   expect tab.texts(css(".unfinished button")) == expected
+}
+
+test "trial cells are a start, even on a cave that was mapped, but an empty trial isn't" {
+  (fresh, full) = (".".repeat(36), "~".repeat(36))
+  var saved = Book { mapped: ["cavern-3"] }
+  saved.slates["1"] = "~~.~. ..... .~.~. ....~ ~.~../{first_fresh}/0"
+  saved.slates["2"] = "/.~..~ ~.... ..~.~ ..~.. .~..."
+  saved.slates["cavern-1"] = "~{fresh[1..]}/{fresh}/0"
+  saved.slates["cavern-2"] = "/{fresh}"
+  saved.slates["cavern-3"] = "{full}/{fresh}/0"
+  tab = open_blank_tab()
+  tab.store(:local, "open-air.logbook", json.encode(saved))
+  tab.visit("/")
+  tab.click("Dives")
+  expect tab.texts(css(".dive-card small"))[..2] == ["Dive 1 · Started", "Dive 2 · 5 × 5"]
+  expect tab.texts(css(".unfinished button")) == ["Cavern 1", "Cavern 3"]
 }

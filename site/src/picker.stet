@@ -50,8 +50,9 @@ pub view Picker(on.close) {
 view DiveCard(number: Int, on.pick) {
   id = DiveId.listed(number)
   puzzle = dives[number - 1].puzzle
-  saved = logbook.saved_slate(id)
-  is_started = fits(puzzle, saved)
+  saved = logbook.saved_work(id)
+  is_started = fits(puzzle, saved.slate)
+  preview = if fits(puzzle, saved.settled()) { saved.settled() } else { puzzle.fresh_slate() }
   progress = if logbook.is_mapped(id) {
     "Mapped"
   } else if is_started {
@@ -68,11 +69,7 @@ view DiveCard(number: Int, on.pick) {
     autofocus={id == session.id}
     on.click={on.pick()}
   >
-    <canvas
-      on.mount={
-        await paint_preview(element, puzzle, if is_started { saved } else { puzzle.fresh_slate() })
-      }
-    ></canvas>
+    <canvas on.mount={await paint_preview(element, puzzle, preview)}></canvas>
     <span>{id.title()}</span>
     <small>"Dive {number} · {progress}"</small>
   </button>

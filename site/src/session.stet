@@ -34,7 +34,7 @@ pub live is_dragging = @drag is not none
 pub live is_solved = not @is_dragging and @sketch.is_solved()
 
 pub live lacks_only_rock =
-  not @is_dragging and @sketch.unshaded_count() > 0 and @sketch.with_rest_as_rock().is_solved()
+  not @is_dragging and @sketch.unshaded_count() > 0 and @sketch.with_rest_as_rock().is_complete()
 
 // A full slate that's wrong always says why, since it would otherwise look stuck.
 pub live flaw = if not @is_dragging and (logbook.aids.warnings or @sketch.unshaded_count() == 0) {
@@ -47,13 +47,13 @@ pub fn open(next: DiveId, take cave: Cave) {
   @has_opened = true
   @id = next
   @cursor = none
-  start_from(Sketch(cave, saved: logbook.saved_slate(next)))
+  start_from(Sketch.resume(cave, logbook.saved_work(next)))
   logbook.note_opening(next)
 }
 
 // Takes up what another tab has done to this dive. The history goes, or Undo would erase that work.
 pub fn adopt_saved_slate() {
-  newest = Sketch(@sketch.cave, saved: logbook.saved_slate(@id))
+  newest = Sketch.resume(@sketch.cave, logbook.saved_work(@id))
   if newest != @saved { start_from(newest) }
 }
 

@@ -5,7 +5,8 @@ import json { Json }
 pub data Book { slates: Map<Text, Text> = Map(), mapped: List<Text> = [], last_opened: Text = "1" }
 Book is Json
 
-// All that a book says of one dive. A fresh slate is left out.
+// All that a book says of one dive. A slate's text has its trial too, so the two are never saved
+// apart. A fresh slate with no trial is left out.
 pub data Entry { slate: Text?, is_mapped: Bool }
 
 pub fn Book.entry(self, code: Str) -> Entry {

@@ -4,8 +4,12 @@
 // of the arrows "^>v<", and then its distance if it gives one, as in "^<12".
 //
 // In a slate, each cell is one character: "~" for water, "#" for rock and "." if it's unshaded.
+//
+// Saved work is a slate. If it has a trial, "/" and the settled slate come next, and then "/" and
+// the supposition's cell if there is one.
 import ./grid { Direction, Grid, Side }
 import ./puzzle { Clue, Marker, Puzzle, Shade, Slate }
+import ./sketch { Trial, Work }
 
 table arrow(direction: Direction) -> Str {
   :north => "^"
@@ -73,3 +77,24 @@ pub fn read_slate(text: Str) -> Slate? {
 }
 
 pub fn write_slate(slate: [Shade]) -> Text { slate.map(symbol).join("") }
+
+pub fn read_work(text: Str) -> Work? {
+  (slate, rest) = text.cut('/')
+  trial = rest else return Work { slate: try read_slate(slate) }
+  (settled, cell) = trial.cut('/')
+  supposition: Int? = if cell is some(digits) { try digits.to_int() } else { none }
+  Work {
+    slate: try read_slate(slate),
+    trial: Trial { settled: try read_slate(settled), supposition },
+  }
+}
+
+pub fn write_work(work: Work) -> Text {
+  var text = write_slate(work.slate)
+  if work.trial is some(trial) {
+    text.add("/{write_slate(trial.settled)}")
+    if trial.supposition is some(cell) { text.add("/{cell}") }
+  }
+
+  text
+}

@@ -19,3 +19,18 @@ test "a slate reads back as it was written" (slate: List<Shade>) {
 
 expect read_slate("~#\n .") == [Shade.water, :rock, :unshaded]
 expect read_slate("~?") is none
+
+test "work reads back as it was written" (work: Work) { expect read_work(write_work(work)) == work }
+
+test "a slate that was saved before there were trials reads as work without one" (
+  slate: List<Shade>,
+) {
+  expect read_work(write_slate(slate)) == Work { slate }
+}
+
+expect write_work(Work {
+  slate: [:water, :rock],
+  trial: Trial { settled: [:water, :unshaded], supposition: 1 },
+}) == "~#/~./1"
+
+expect read_work(each("?", "~/?", "~/~/", "~/~/x", "~/~/0/0")) is none

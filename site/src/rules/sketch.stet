@@ -35,6 +35,33 @@ pub fn Sketch.new(take cave: Cave, saved: [Shade] = []) -> Sketch {
   Sketch { cave, slate }
 }
 
+// All that's saved of a sketch. A slate with nothing shaded is left empty, so that it's known not
+// to be a start without charting its cave.
+pub data Work { slate: Slate = [], trial: Trial? = none }
+
+pub fn Work.settled(self) -> Slate { @trial?.settled else @slate }
+
+pub fn Sketch.work(self) -> Work {
+  Work { slate: if @slate == @cave.puzzle.fresh_slate() { [] } else { @slate }, trial: @trial }
+}
+
+// A saved trial that doesn't fit its slate is ignored.
+pub fn Sketch.resume(take cave: Cave, work: Work) -> Sketch {
+  claim result.cave == cave
+  claim if fits(cave.puzzle, work.slate) { result.slate == work.slate }
+
+  var sketch = Sketch(cave, saved: work.slate)
+  if work.trial is some(trial) and is_trial_of(sketch.cave.puzzle, sketch.slate, trial) {
+    sketch.trial = trial
+  }
+
+  sketch
+}
+
+pub proof fn work_resumes(sketch: Sketch) {
+  claim Sketch.resume(sketch.cave, sketch.work()) == sketch
+}
+
 pub fn Sketch.settled(self) -> Slate { @trial?.settled else @slate }
 
 pub fn Sketch.supposition(self) -> Int? { try (try @trial).supposition }

@@ -101,3 +101,22 @@ test "a drop gives back the slate that the trial began from" (
   sketch.drop_trial()
   expect sketch == start
 }
+
+test "a saved trial that doesn't fit its slate is ignored" {
+  (settled, supposition) = each(
+    ("~..", some(1)),
+    ("#.. ..~ .~~", some(1)),
+    ("~.# ..~ .~~", some(1)),
+    ("~.. ..~ .~~", none),
+    ("~.. ..~ .~~", some(-1)),
+    ("~.. ..~ .~~", some(0)),
+    ("~.. ..~ .~~", some(2)),
+    ("~.. ..~ .~~", some(9)),
+  )
+  work = Work {
+    slate: slate_of("~#. ..~ .~~"),
+    trial: Trial { settled: slate_of(settled), supposition },
+  }
+
+  expect Sketch.resume(ring("").cave, work) == ring("~#. ..~ .~~")
+}
