@@ -9,6 +9,7 @@
   --amber: #ffc247;
   --coral: #ff8a7c;
   --mint: #8fe8bd;
+  --lilac: #e3b3ff;
   --board-size: clamp(20rem, min(100dvh - 8.5rem, 100vw - 27rem), 56rem);
 }
 
@@ -172,6 +173,11 @@ body {
   line-height: 1.5;
 }
 
+/* A hint's two buttons share one row with Suppose. */
+.note .row { --gap: 0.375rem }
+.note button { padding-inline: 0.7rem }
+
+.note[data-tone="trial"] { --tone: var(--lilac) }
 .note[data-tone="hint"] { --tone: var(--amber) }
 .note[data-tone="flaw"] { --tone: var(--coral) }
 .note[data-tone="good"] { --tone: var(--mint) }
@@ -330,6 +336,8 @@ dialog.overlay { width: min(60rem, 100vw - 1.5rem); max-width: none }
     line-height: 1.4;
   }
 
+  .note .row { --gap: 0.25rem; margin-inline: -0.375rem }
+  .note button { padding-inline: 0.4rem }
   .note h3 { margin-bottom: 0.125rem; font-size: 1.05rem }
   .words { overscroll-behavior-y: contain }
 }

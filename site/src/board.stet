@@ -87,7 +87,15 @@ pub view Board() {
   <painter.Painter/>
   <p class="readout" aria-live="polite">
     if session.cursor is some(cell) {
-      {describe_cell(session.puzzle, session.sketch.slate, cell, logbook.aids.distances)}
+      {
+        describe_cell(
+          session.puzzle,
+          session.sketch.slate,
+          cell,
+          logbook.aids.distances,
+          is_on_trial: session.sketch.is_on_trial(cell),
+        )
+      }
     }
   </p>
 }

@@ -113,8 +113,6 @@ test "each arrow is drawn the way that it points" {
   }
 }
 
-fn readout(player: Player) -> Text { player.tab.texts(css(".readout")).join("") }
-
 test "the slate can be shaded from the keyboard, and each cell is read out" {
   player = first_dive()
   player.tab.focus(board())
@@ -123,12 +121,12 @@ test "the slate can be shaded from the keyboard, and each cell is read out" {
   }
 
   expect player.slate() == "~~.~. ~##.. .~.~. ....~ ~.~.."
-  expect readout(player) == "C2: rock."
+  expect player.readout() == "C2: rock."
   for key in ["e", "up", "w", "left", "r", "left", "down"] { player.tab.press(key) }
   expect player.slate() == "~~~~. ~#... .~.~. ....~ ~.~.."
-  expect readout(player) == "A2: water. So far it's 4 steps from open air."
+  expect player.readout() == "A2: water. So far it's 4 steps from open air."
   player.tab.press("ctrl+z")
-  expect readout(player) == "A2: water. It isn't joined to an exit yet."
+  expect player.readout() == "A2: water. It isn't joined to an exit yet."
   player.tab.press("ctrl+shift+z")
   expect player.slate() == "~~~~. ~#... .~.~. ....~ ~.~.."
 }
@@ -150,7 +148,7 @@ test "whatever the canvas shows, the cell that's read out is the one that's fram
   expect player.framed_cells().is_empty()
   for (key, cell) in [("down", "A1"), ("down", "A2"), ("right", "B2")] {
     player.tab.press_in(board(), key)
-    expect readout(player).starts_with(cell) and player.framed_cells() == [cell]
+    expect player.readout().starts_with(cell) and player.framed_cells() == [cell]
   }
 }
 
@@ -180,9 +178,9 @@ test "the line under the slate doesn't count steps once that's switched off" {
   player = first_dive()
   player.tab.click("Count steps for me")
   player.sweep("E1 E3")
-  expect readout(player) == "E3: water."
+  expect player.readout() == "E3: water."
   player.point_at("D3")
-  expect readout(player) == "D3: an arrow east that says 4."
+  expect player.readout() == "D3: an arrow east that says 4."
 }
 
 // All that the page says as the pointer rests on each of some cells.

@@ -3,7 +3,18 @@ import widgets/shortcuts { Command }
 import ./rules/puzzle { other_shade }
 import ./session
 
-pub type Order = water | rock | rub_out | swap | undo | redo | hint | close_hint
+pub type Order =
+  | water
+  | rock
+  | rub_out
+  | swap
+  | undo
+  | redo
+  | hint
+  | close_hint
+  | suppose
+  | keep
+  | drop
 
 pub const commands: List<Command<Order>> = [
   Command { id: Order.water, label: "Shade the framed cell as water", keys: "w" },
@@ -14,6 +25,9 @@ pub const commands: List<Command<Order>> = [
   Command { id: Order.redo, label: "Redo", keys: "mod+shift+z" },
   Command { id: Order.hint, label: "Ask for a hint, or take it", keys: "h" },
   Command { id: Order.close_hint, label: "Close the hint", keys: "escape" },
+  Command { id: Order.suppose, label: "Suppose", keys: "s" },
+  Command { id: Order.keep, label: "Keep the trial", keys: "k" },
+  Command { id: Order.drop, label: "Drop the trial", keys: "d" },
 ]
 
 pub fn obey(order: Order, is_repeat: Bool) {
@@ -29,5 +43,8 @@ pub fn obey(order: Order, is_repeat: Bool) {
     :redo => session.redo_step()
     :hint => session.ask_or_take_hint()
     :close_hint => session.dismiss_hint()
+    :suppose => session.suppose()
+    :keep => session.keep_trial()
+    :drop => session.drop_trial()
   }
 }

@@ -2,40 +2,69 @@
 import icons { Icon }
 import ./explain { explain_flaw, explain_hint, headline }
 import ./lamplight
+import ./rules/flaws { Flaw }
 import ./session
 import ./voyage
-import ./wording { describe_cave }
+import ./wording { describe_cave, describe_trial }
 
-type Tone = plain | hint | flaw | good
+type Tone = plain | trial | hint | flaw | good
 
-live tone = find_tone()
+data Message { tone: Tone, title: Text?, words: Text }
 
-fn find_tone() -> Tone {
-  if session.hint is not none { return :hint }
-  if session.flaw is not none { return :flaw }
-  if session.is_solved or session.lacks_only_rock { :good } else { :plain }
+live message = if session.sketch.trial is none { usual_message() } else { trial_message() }
+
+fn usual_message() -> Message {
+  (puzzle, slate) = (session.puzzle, session.sketch.slate)
+  if session.hint is some(hint) {
+    Message {
+      tone: :hint,
+      title: headline(puzzle, slate, hint),
+      words: explain_hint(puzzle, slate, hint),
+    }
+  } else if session.flaw is some(flaw) {
+    Message { tone: :flaw, title: "That can't be right", words: warn_of(flaw) }
+  } else if session.is_solved {
+    Message { tone: :good, title: "Mapped", words: describe_cave(session.sketch.cave) }
+  } else if session.lacks_only_rock {
+    Message {
+      tone: :good,
+      title: "Every marker is true",
+      words: "You've found all the water, so what's left is rock.",
+    }
+  } else {
+    Message { tone: :plain, title: none, words: session.id.advice() }
+  }
+}
+
+// Whatever else there is to say, the title names the supposition.
+fn trial_message() -> Message {
+  title = describe_trial(session.sketch)
+  if session.flaw is some(flaw) {
+    Message { tone: :flaw, title, words: "That can't be right. {warn_of(flaw)}" }
+  } else if session.is_complete {
+    Message { tone: :good, title, words: "This trial completes the map. Keep it to see the cave." }
+  } else if session.lacks_only_rock {
+    Message { tone: :good, title, words: "Every marker is true, so what's left is rock." }
+  } else if session.sketch.supposition() is none {
+    Message {
+      tone: :trial,
+      title,
+      words: "The next cell that you shade is your supposition. What's already shaded is settled.",
+    }
+  } else {
+    Message { tone: :trial, title, words: "Shade what follows from it, and see where that leads." }
+  }
+}
+
+fn warn_of(flaw: Flaw) -> Text {
+  "As the slate stands, {explain_flaw(session.puzzle, session.sketch.slate, flaw)}"
 }
 
 pub view Note() {
-  (puzzle, slate) = (session.puzzle, session.sketch.slate)
-
-  <section class="note" data-tone={@tone.name}>
+  <section class="note" data-tone={@message.tone.name}>
     <div role="status">
-      if session.hint is some(hint) {
-        <h3>{headline(puzzle, slate, hint)}</h3>
-        <Words text={explain_hint(puzzle, slate, hint)}/>
-      } else if session.flaw is some(flaw) {
-        <h3>"That can't be right"</h3>
-        <Words text="As the slate stands, {explain_flaw(puzzle, slate, flaw)}"/>
-      } else if session.is_solved {
-        <h3>"Mapped"</h3>
-        <Words text={describe_cave(session.sketch.cave)}/>
-      } else if session.lacks_only_rock {
-        <h3>"Every marker is true"</h3>
-        <Words text="You've found all the water, so what's left is rock."/>
-      } else {
-        <Words text={session.id.advice()}/>
-      }
+      if @message.title is some(title) { <h3>{title}</h3> }
+      <Words text={@message.words}/>
     </div>
     if session.is_solved { <Onward/> } else { <NoteButtons/> }
   </section>
@@ -44,23 +73,36 @@ pub view Note() {
 // The words may have to scroll. With the key, new ones begin at their top.
 view Words(text: Str) { <div class="words" key={text}><p>{text}</p></div> }
 
-// One button asks for a hint and takes it, so that it keeps the focus as it changes.
 view NoteButtons() {
   <div class="row">
-    <button class.primary={@tone is :hint} on.click={session.ask_or_take_hint()}>
-      if session.hint is some(hint) {
-        "Shade it as {hint.shade.name}"
-      } else {
-        <Icon name={icons.lightbulb}/>
-        "Hint"
-      }
-    </button>
-    if session.hint is not none {
-      <button class="ghost" on.click={session.dismiss_hint()}>"Close"</button>
-    } else if session.lacks_only_rock {
+    if session.sketch.trial is none { <Helpers/> } else { <Endings/> }
+    if session.hint is none and session.lacks_only_rock {
       <button class="primary" on.click={session.fill_in_rock()}>"Fill in the rock"</button>
     }
   </div>
+}
+
+// One button asks for a hint and takes it, so that it keeps the focus as it changes.
+view Helpers() {
+  <button class.primary={session.hint is not none} on.click={session.ask_or_take_hint()}>
+    if session.hint is some(hint) {
+      "Shade it as {hint.shade.name}"
+    } else {
+      <Icon name={icons.lightbulb}/>
+      "Hint"
+    }
+  </button>
+  if session.hint is not none {
+    <button class="ghost" on.click={session.dismiss_hint()}>"Close"</button>
+  }
+  <button disabled={not session.sketch.can_suppose()} on.click={session.suppose()}>
+    "Suppose"
+  </button>
+}
+
+view Endings() {
+  <button class.primary={session.is_complete} on.click={session.keep_trial()}>"Keep"</button>
+  <button on.click={session.drop_trial()}>"Drop"</button>
 }
 
 view Onward() {

@@ -53,14 +53,17 @@ pub fn Player.color(self, cell: Str, across: F64 = 0.5, down: F64 = 0.5) -> Test
   @tab.color_at(board(), x, y)
 }
 
+pub fn shade_of(color: TestColor) -> Text {
+  if color.b > color.r + 40 { "~" } else if color.r > 160 { "." } else { "#" }
+}
+
 // The shades that the canvas shows, going by a spot in each cell that nothing is drawn over.
 pub fn Player.slate(self) -> Text {
   var rows = List<Text>()
   for row in 0..@side {
     var shades = ""
     for column in 0..@side {
-      color = @color(name_of(column, row), across: 0.17, down: 0.83)
-      shades.add(if color.b > color.r + 40 { "~" } else if color.r > 160 { "." } else { "#" })
+      shades.add(shade_of(@color(name_of(column, row), across: 0.17, down: 0.83)))
     }
 
     rows.push(shades)
@@ -90,6 +93,8 @@ pub fn Player.framed_cells(self) -> List<Text> {
 }
 
 pub fn Player.status(self) -> Text { @tab.texts(role(:status)).join(" ") }
+
+pub fn Player.readout(self) -> Text { @tab.texts(css(".readout")).join("") }
 
 // Shades all of the first dive's water, and none of its rock.
 pub fn Player.flood_first_dive(self) {

@@ -33,6 +33,9 @@ pub live is_dragging = @drag is not none
 // Passing through the solution in the middle of a stroke doesn't count.
 pub live is_solved = not @is_dragging and @sketch.is_solved()
 
+// A trial may complete the map, which isn't solved until that's kept.
+pub live is_complete = not @is_dragging and @sketch.is_complete()
+
 pub live lacks_only_rock =
   not @is_dragging and @sketch.unshaded_count() > 0 and @sketch.with_rest_as_rock().is_complete()
 
@@ -78,11 +81,7 @@ pub fn shade_cursor(shade: Shade) {
   if @cursor is some(cell) and not @is_solved { shade_cell(cell, shade) }
 }
 
-fn shade_cell(cell: Int, shade: Shade) {
-  var next = @sketch
-  next.shade(cell, shade)
-  change_to(next)
-}
+fn shade_cell(cell: Int, shade: Shade) { change(sketch => sketch.shade(cell, shade)) }
 
 pub fn begin_stroke(cell: Int, shade: Shade) {
   end_stroke()
@@ -122,17 +121,31 @@ pub fn wipe() { change_to(Sketch(@sketch.cave)) }
 
 pub fn fill_in_rock() { change_to(@sketch.with_rest_as_rock()) }
 
-// Takes the hint that's showing, or else asks for one.
+pub fn suppose() { change(sketch => sketch.suppose()) }
+
+pub fn keep_trial() { change(sketch => sketch.keep_trial()) }
+
+pub fn drop_trial() { change(sketch => sketch.drop_trial()) }
+
+// Takes the hint that's showing, or else asks for one. A trial has none.
 pub fn ask_or_take_hint() {
   end_stroke()
   if @hint is some(shown) {
     shade_cell(shown.cell, shown.shade)
-  } else {
+  } else if @sketch.trial is none {
     @hint = find_hint(@sketch.cave, @sketch.slate)
   }
 }
 
 pub fn dismiss_hint() { @hint = none }
+
+// Ending a stroke may bring in another tab's slate, so that comes before the sketch is read.
+fn change(make_change: fn(edit Sketch)) {
+  end_stroke()
+  var next = @sketch
+  make_change(edit next)
+  change_to(next)
+}
 
 fn change_to(take next: Sketch) {
   end_stroke()

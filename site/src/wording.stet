@@ -1,19 +1,26 @@
-// What the page says about cells and finished caves.
+// What the page says about cells, trials and finished caves.
 import ./rules/cave { Cave }
 import ./rules/passages { count_loops }
 import ./rules/puzzle { Marker, Puzzle, Shade }
+import ./rules/sketch { Sketch }
 import ./rules/survey { measure }
 
 fn steps(count: Int) -> Text { count.with_noun("step", "steps") }
 
 // Such as "C4: water. So far it's 5 steps from open air."
-pub fn describe_cell(puzzle: Puzzle, slate: [Shade], cell: Int, counts_steps: Bool) -> Text {
+pub fn describe_cell(
+  puzzle: Puzzle,
+  slate: [Shade],
+  cell: Int,
+  counts_steps: Bool,
+  is_on_trial: Bool = false,
+) -> Text {
   name = puzzle.grid.name(cell)
   if puzzle.is_exit(cell) { return "{name}: an exit." }
-  if slate[cell] != :water { return "{name}: {slate[cell].name}." }
 
-  what = puzzle.marker(cell).map(describe_marker) else "water"
-  if not counts_steps { return "{name}: {what}." }
+  kind: Text = puzzle.marker(cell).map(describe_marker) else slate[cell].name
+  what = if is_on_trial { "{kind}, on trial" } else { kind }
+  if slate[cell] != :water or not counts_steps { return "{name}: {what}." }
 
   progress = match measure(puzzle, slate)[cell] {
     some(distance) if not slate.has(:unshaded) => "It's {steps(distance)} from open air."
@@ -32,6 +39,11 @@ fn describe_marker(marker: Marker) -> Text {
   } else {
     "{kind} {ways}"
   }
+}
+
+pub fn describe_trial(sketch: Sketch) -> Text {
+  cell = sketch.supposition() else return "What if…"
+  "Supposing that {sketch.cave.puzzle.grid.name(cell)} is {sketch.slate[cell].name}"
 }
 
 pub fn describe_cave(cave: Cave) -> Text {
