@@ -92,6 +92,27 @@ pub fn Player.framed_cells(self) -> List<Text> {
   }))
 }
 
+// The shaded cells that have bare slate or a ring round them, as only those on trial do. The
+// pointer has to be off the slate.
+pub fn Player.loose_cells(self) -> Text {
+  @cells()
+    .filter(
+      cell => shade_of(@color(cell, across: 0.17, down: 0.83)) != "."
+        and @color(cell, across: 0.06, down: 0.3).r > 160
+    )
+    .join(" ")
+}
+
+// The cells that have the supposition's lilac ring.
+pub fn Player.ringed_cells(self) -> Text {
+  @cells()
+    .filter(cell => {
+      color = @color(cell, across: 0.08, down: 0.3)
+      color.r > color.g + 40 and color.b > color.g + 40
+    })
+    .join(" ")
+}
+
 pub fn Player.status(self) -> Text { @tab.texts(role(:status)).join(" ") }
 
 pub fn Player.readout(self) -> Text { @tab.texts(css(".readout")).join("") }

@@ -1,5 +1,5 @@
 // Beginning a trial, shading in it, and keeping or dropping it.
-import test_tabs { css }
+import test_tabs { css, open_tab }
 import ./player { Player, first_dive, first_fresh, shade_of }
 
 with test_tabs
@@ -61,6 +61,34 @@ test "the keys pass over them too, and the line under the slate says which cells
   player.tab.click("Count steps for me")
   player.point_at("E2")
   expect player.readout() == "E2: water, on trial."
+}
+
+test "trial cells are loose tiles, and the supposition has a ring, until they're kept" {
+  set_time_limit(120s)
+  (dive, side, width, height) = each((1, 5, 1280, 800), (12, 12, 568, 320))
+  player = Player { tab: open_tab("/?dive={dive}"), side }
+  player.tab.resize(width, height, pixel_ratio: 2.0)
+  player.tab.click("Warn me of contradictions")
+  player.sweep("C1")
+  player.right_click("C2")
+  player.tab.press("s")
+  player.sweep("E1 E2")
+  player.right_click("D2")
+  player.tab.hover("Keep")
+  shades = player.slate()
+  expect shades[2..5] == "~~~" and shades[side + 3..side + 6] == "##~"
+  expect player.loose_cells() == "E1 D2 E2" and player.ringed_cells() == "E1"
+  player.tab.click("Keep")
+  expect player.slate() == shades and player.loose_cells() == "" and player.ringed_cells() == ""
+}
+
+test "steps are counted through trial cells" {
+  player = first_dive()
+  player.tab.click("Suppose")
+  player.sweep("E1 E3")
+  expect player.writing_span("E3") > 0
+  player.tab.click("Count steps for me")
+  expect player.writing_span("E3") == 0
 }
 
 test "a trial closes the hint, and has no other, nor a second trial" {

@@ -8,6 +8,7 @@ import ./flaw { cells_of, dim_all_but, draw_flaw, find_blame }
 import ./layout { Point, center }
 import ./pen { Pen, amber, disc, ink, stroke, write }
 import ./slate { draw_clues, draw_ground }
+import ./trial { draw_trial }
 
 pub data Scene { sketch: Sketch, cursor: Int?, shows_distances: Bool, flaw: Flaw?, hint: Hint? }
 
@@ -18,7 +19,8 @@ pub fn draw_scene(pen: Pen, scene: Scene) {
 
 fn draw_work(pen: Pen, scene: Scene) {
   (puzzle, slate) = (scene.sketch.cave.puzzle, scene.sketch.slate)
-  draw_ground(pen, puzzle, slate)
+  draw_ground(pen, puzzle, scene.sketch.settled())
+  draw_trial(pen, scene.sketch)
 
   // A flaw's routes have numbers of their own, which distances would be confused with.
   if scene.flaw is some(flaw) {

@@ -9,7 +9,7 @@ import ./flaw { Blame }
 import ./layout { Point, cell_size, center, margin, span }
 import ./pen { Pen, cover, line, stroke, trace_shade, write }
 
-const slate_color = "#efeadb"
+pub const slate_color = "#efeadb"
 pub const water_color = "#1f86b4"
 const rock_color = "#48443f"
 const pencil_color = "#5f5a50"
@@ -20,7 +20,8 @@ const wobble = 2.2
 pub fn draw_ground(pen: Pen, puzzle: Puzzle, slate: [Shade]) {
   grid = puzzle.grid
   cover(pen, grid, slate_color)
-  draw_rock(pen, grid, slate)
+  trace_shade(pen, grid, slate, :rock, rounding, wobble)
+  fill_rock(pen, grid)
   trace_shade(pen, grid, slate, :water, rounding, wobble)
   pen.fill_style = water_color
   pen.fill()
@@ -30,9 +31,8 @@ pub fn draw_ground(pen: Pen, puzzle: Puzzle, slate: [Shade]) {
   draw_lettering(pen, grid)
 }
 
-// Rock is hatched, so that it can be told from water without seeing color.
-fn draw_rock(pen: Pen, grid: Grid, slate: [Shade]) {
-  trace_shade(pen, grid, slate, :rock, rounding, wobble)
+// Fills the pen's path. Rock is hatched, so that it can be told from water without seeing color.
+pub fn fill_rock(pen: Pen, grid: Grid) {
   pen.fill_style = rock_color
   pen.fill()
   pen.save()
