@@ -15,6 +15,7 @@ pub type Order =
   | suppose
   | keep
   | drop
+  | rule_out
 
 pub const commands: List<Command<Order>> = [
   Command { id: Order.water, label: "Shade the framed cell as water", keys: "w" },
@@ -28,6 +29,7 @@ pub const commands: List<Command<Order>> = [
   Command { id: Order.suppose, label: "Suppose", keys: "s" },
   Command { id: Order.keep, label: "Keep the trial", keys: "k" },
   Command { id: Order.drop, label: "Drop the trial", keys: "d" },
+  Command { id: Order.rule_out, label: "Rule it out", keys: "o" },
 ]
 
 pub fn obey(order: Order, is_repeat: Bool) {
@@ -46,5 +48,6 @@ pub fn obey(order: Order, is_repeat: Bool) {
     :suppose => session.suppose()
     :keep => session.keep_trial()
     :drop => session.drop_trial()
+    :rule_out => session.rule_it_out()
   }
 }

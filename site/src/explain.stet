@@ -1,4 +1,5 @@
-// Contradictions and hints, in words that go with their pictures.
+// Contradictions, hints and verdicts, in words that go with their pictures.
+import ./rules/argument { Verdict }
 import ./rules/flaws { Flaw, is_true_of, simplest_flaw }
 import ./rules/grid { Direction, Grid }
 import ./rules/hints { Hint, find_hint }
@@ -30,6 +31,28 @@ pub fn explain_hint(puzzle: Puzzle, slate: [Shade], hint: Hint) -> Text {
   }
 
   text
+}
+
+pub fn explain_verdict(sketch: Sketch, verdict: Verdict) -> Text {
+  puzzle = sketch.cave.puzzle
+  match verdict {
+    :older_mistake(flaw) => "The mistake is older than the trial. With only the settled cells, {explain_flaw(puzzle, sketch.settled(), flaw)}"
+    :ruled_out(cell, shade) => {
+      name = puzzle.grid.name(cell)
+      "Supposing {shade.name} led to a contradiction, so {name} is settled as {other_shade(shade).name}."
+    }
+    :guessed(guesses) => "There's a contradiction, but a guess may be to blame. {name_guesses(puzzle.grid, guesses)}, marked “?”."
+    :no_contradiction => "There's no contradiction yet."
+  }
+}
+
+const most_guesses_named = 3
+
+fn name_guesses(grid: Grid, guesses: [Int]) -> Text {
+  if guesses.size == 1 { return "{grid.name(guesses[0])} is a guess" }
+  if guesses.size <= most_guesses_named { return "{list_cells(grid, guesses, "and")} are guesses" }
+  named = guesses[..most_guesses_named].map(cell => grid.name(cell)).join(", ")
+  "{named} and {guesses.size - most_guesses_named} more are guesses"
 }
 
 // It begins in lower case, to follow some words of the caller's.

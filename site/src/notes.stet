@@ -1,6 +1,6 @@
 // The note beside the slate, which says how the dive stands.
 import icons { Icon }
-import ./explain { explain_flaw, explain_hint, headline }
+import ./explain { explain_flaw, explain_hint, explain_verdict, headline }
 import ./lamplight
 import ./rules/flaws { Flaw }
 import ./session
@@ -11,7 +11,29 @@ type Tone = plain | trial | hint | flaw | good
 
 data Message { tone: Tone, title: Text?, words: Text }
 
-live message = if session.sketch.trial is none { usual_message() } else { trial_message() }
+live message =
+  with_verdict(if session.sketch.trial is none { usual_message() } else { trial_message() })
+
+// A verdict comes first, and whatever else the player needs to know follows it.
+fn with_verdict(message: Message) -> Message {
+  verdict = session.verdict else return message
+  if message.tone is :hint { return message }
+
+  answer = explain_verdict(session.sketch, verdict)
+  match verdict {
+    :older_mistake(_) => Message { ..message, tone: :flaw, words: answer }
+    :guessed(_) => {
+      words = if session.flaw is some(flaw) { "{answer} {warn_of(flaw)}" } else { answer }
+      Message { ..message, tone: :flaw, words }
+    }
+    :ruled_out(_, _) if message.tone is :plain => Message {
+      tone: :good,
+      title: "Ruled out",
+      words: answer,
+    }
+    :ruled_out(_, _) | :no_contradiction => Message { ..message, words: "{answer} {message.words}" }
+  }
+}
 
 fn usual_message() -> Message {
   (puzzle, slate) = (session.puzzle, session.sketch.slate)
@@ -103,6 +125,9 @@ view Helpers() {
 view Endings() {
   <button class.primary={session.is_complete} on.click={session.keep_trial()}>"Keep"</button>
   <button on.click={session.drop_trial()}>"Drop"</button>
+  <button disabled={session.sketch.supposition() is none} on.click={session.rule_it_out()}>
+    "Rule it out"
+  </button>
 }
 
 view Onward() {

@@ -1,26 +1,10 @@
 import test_tabs { TestColor, open_blank_tab, open_tab }
-import ./player { Player, first_dive, first_fresh }
+import ./player { Player, first_dive, first_fresh, is_amber, is_red }
 import ./rules/dives { dives }
 import ./rules/notation { write_slate }
 import ./rules/puzzle { Shade, other_shade }
 
 with test_tabs
-
-fn is_red(color: TestColor) -> Bool { color.r > 220 and color.g < 140 and color.b < 120 }
-
-// The cells whose east or south side the red line crosses, such as "B1>" or "B1v".
-fn red_line(player: Player) -> List<Text> {
-  var crossings = List<Text>()
-  for row in 1..=5 {
-    for column in "ABCDE".chars {
-      cell = "{column}{row}"
-      if is_red(player.color(cell, across: 1.0)) { crossings.push("{cell}>") }
-      if is_red(player.color(cell, down: 1.0)) { crossings.push("{cell}v") }
-    }
-  }
-
-  crossings
-}
 
 test "a hint that declares rock draws the shortcut that water would make" {
   player = first_dive()
@@ -31,11 +15,11 @@ test "a hint that declares rock draws the shortcut that water would make" {
   player.tab.click("Hint")
   expect player.status()
     == "D2 must be rock Suppose that it's water. Then a swim north from D3 (red) reaches open air in 2 steps. That's a shortcut, since the marker says 4."
-  expect red_line(player) == ["D1v", "D2v"]
+  expect player.red_line() == ["D1v", "D2v"]
   expect player.slate() == "~~~~~ .#.~~ ~~~~~ ....~ ~~~~~"
 
   player.tab.click("Shade it as rock")
-  expect player.slate() == "~~~~~ .#.#~ ~~~~~ ....~ ~~~~~" and red_line(player).is_empty()
+  expect player.slate() == "~~~~~ .#.#~ ~~~~~ ....~ ~~~~~" and player.red_line().is_empty()
 }
 
 test "a hint changes nothing until it's taken, and goes when the slate changes" {
@@ -76,10 +60,10 @@ test "a contradiction is drawn as soon as it's made, unless warnings are off" {
   expect player.status()
     == "That can't be right As the slate stands, a swim north from B3 (red) reaches open air in 4 steps: 2 to the marker at B1, and then its 2. That's a shortcut, since the marker says 6."
   player.tab.hover("Hint")  // This takes the cursor's frame off the line.
-  expect red_line(player) == ["B1v", "B2v"]
+  expect player.red_line() == ["B1v", "B2v"]
   expect is_red(player.color("B3", across: 0.8)) and not is_red(player.color("B1", across: 0.8))
   player.tab.click("Warn me of contradictions")
-  expect player.status().starts_with("Each arrow points") and red_line(player).is_empty()
+  expect player.status().starts_with("Each arrow points") and player.red_line().is_empty()
 }
 
 test "a full slate that's wrong says why, even with warnings off" {
@@ -106,7 +90,7 @@ test "once all the water is found, a hint still shows why a cell is rock" {
   player.tab.press("h")
   expect player.status().starts_with("B2 must be rock Suppose that it's water.")
   player.tab.hover("Close")  // This takes the cursor's frame off the slate.
-  expect red_line(player) == ["B1v", "B2v"]
+  expect player.red_line() == ["B1v", "B2v"]
 }
 
 test "every cell that's left gets a hint of its own, with a reason, until the map is finished" {
@@ -273,8 +257,6 @@ test "water that's walled in is said to be cut off, and all of its pocket is cro
 
 fn is_white(color: TestColor) -> Bool { color.r > 240 and color.g > 240 and color.b > 240 }
 
-fn is_amber(color: TestColor) -> Bool { color.r > 220 and 140 < color.g < 220 and color.b < 120 }
-
 // How many times a color starts or stops along a line.
 fn count_changes(is_inked: [Bool]) -> Int {
   List.filled_by(is_inked.size - 1, i => is_inked[i] != is_inked[i + 1]).count(it => it)
@@ -287,7 +269,7 @@ test "a shortcut is drawn beside the dotted route that it beats, and the rest is
   player.tab.click("Hint")
   expect player.status()
     == "A5 must be rock, not water Suppose that it's water. Then a swim west from B5 (red) reaches open air in 2 steps. That's a shortcut, since the arrow's way (dotted) takes at least 4."
-  expect red_line(player) == ["A4v", "A5>"]
+  expect player.red_line() == ["A4v", "A5>"]
 
   // The dotted route goes from B5 by C5, C4 and B4 to the exit at A4, and has a disc on each blank.
   blanks =

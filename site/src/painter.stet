@@ -18,6 +18,7 @@ live scene = Scene {
   shows_distances: logbook.aids.distances,
   flaw: session.flaw,
   hint: session.hint,
+  verdict: session.verdict,
 }
 
 // The finished cave has no lettering, so only the frame shows which cell is being read out. It

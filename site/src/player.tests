@@ -113,6 +113,26 @@ pub fn Player.ringed_cells(self) -> Text {
     .join(" ")
 }
 
+pub fn is_red(color: TestColor) -> Bool { color.r > 220 and color.g < 140 and color.b < 120 }
+
+pub fn is_amber(color: TestColor) -> Bool {
+  color.r > 220 and 140 < color.g < 220 and color.b < 120
+}
+
+// The cells whose east or south side the red line crosses, such as "B1>" or "B1v".
+pub fn Player.red_line(self) -> List<Text> {
+  var crossings = List<Text>()
+  for row in 1..=5 {
+    for column in "ABCDE".chars {
+      cell = "{column}{row}"
+      if is_red(@color(cell, across: 1.0)) { crossings.push("{cell}>") }
+      if is_red(@color(cell, down: 1.0)) { crossings.push("{cell}v") }
+    }
+  }
+
+  crossings
+}
+
 pub fn Player.status(self) -> Text { @tab.texts(role(:status)).join(" ") }
 
 pub fn Player.readout(self) -> Text { @tab.texts(css(".readout")).join("") }

@@ -2,6 +2,7 @@
 import extra/undo
 import ./lamplight
 import ./logbook
+import ./rules/argument { Verdict, rule_out }
 import ./rules/cave { Cave }
 import ./rules/dive_id { DiveId }
 import ./rules/dives { dives }
@@ -26,6 +27,12 @@ var drag: Stroke? = none
 
 // The sketch as this tab last saved or read it. If the logbook has another, that's another tab's.
 var saved = @sketch
+
+// What "Rule it out" last said of the `saved` sketch.
+var last_verdict: Verdict? = none
+
+// A stroke hides the verdict once it changes a cell, but it may yet be taken back.
+pub live verdict = if @sketch == @saved { @last_verdict } else { none }
 
 pub live puzzle = @sketch.cave.puzzle
 pub live is_dragging = @drag is not none
@@ -65,6 +72,7 @@ fn start_from(take next: Sketch) {
   @sketch = next
   @drag = none
   @hint = none
+  @last_verdict = none
   @history.clear()
   lamplight.stop()
 }
@@ -127,6 +135,16 @@ pub fn keep_trial() { change(sketch => sketch.keep_trial()) }
 
 pub fn drop_trial() { change(sketch => sketch.drop_trial()) }
 
+pub fn rule_it_out() {
+  end_stroke()
+  var next = @sketch
+  found = rule_out(edit next) else return
+  change_to(next)
+
+  // Saving may have brought in another tab's slate instead.
+  if @sketch == next { @last_verdict = found }
+}
+
 // Takes the hint that's showing, or else asks for one. A trial has none.
 pub fn ask_or_take_hint() {
   end_stroke()
@@ -156,6 +174,7 @@ fn change_to(take next: Sketch) {
 
 fn note_change() {
   @hint = none
+  @last_verdict = none
 
   // If another tab has saved this dive unheard, its slate takes the place of this one.
   logbook.catch_up()

@@ -95,7 +95,8 @@ test "a trial closes the hint, and has no other, nor a second trial" {
   player = first_dive()
   player.tab.click("Hint")
   if each(false, true) { player.tab.press("s") } else { player.tab.click("Suppose") }
-  expect player.status().starts_with("What if…") and buttons(player) == ["Keep", "Drop"]
+  expect player.status().starts_with("What if…")
+    and buttons(player) == ["Keep", "Drop", "Rule it out"]
   player.sweep("A1")
   for key in ["h", "h", "s"] { player.tab.press(key) }
   expect player.status()
