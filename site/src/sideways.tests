@@ -42,9 +42,35 @@ test "on a sideways phone, a hint's picture and its words are in view together" 
   player = open_at(size, 9)
   player.tab.click("Hint")
   expect_in_view(player, size, [
-    board(), heading("H1 must be water"), "Shade it as water", "Close", "Water", "Rock", "Undo",
+    board(), heading("H1 must be water"), "Shade it as water", "Close", "Suppose", "Water", "Rock",
+    "Undo",
   ])
   expect player.tab.bounding_box(board()).height >= 0.75 * F64(size.1)
+}
+
+test "on a sideways phone, a trial's picture, its words and its buttons are in view together" {
+  set_time_limit(120s)
+  size = each(phones)
+  player = Player { tab: open_at(size, 12).tab, side: 12 }
+  expect_in_view(player, size, ["Hint", "Suppose"])
+  player.tab.click("Suppose")
+  player.right_click("B1")
+  expect_in_view(player, size, [
+    board(),
+    "Water",
+    "Rock",
+    heading("Supposing that B1 is rock"),
+    css(".note p"),
+    "Keep",
+    "Drop",
+    "Rule it out",
+    "Undo",
+  ])
+  expect player.status().ends_with("the arrow at A1 points into rock.")
+    and hidden_words(player).1 < 1.0
+  player.tab.click("Rule it out")
+  expect player.status().ends_with("so B1 is settled as water.")
+    and player.slate().starts_with("~~.~")
 }
 
 // How much of the note's words is hidden above their space, and how much below it.
@@ -147,7 +173,17 @@ fn expect_playable(player: Player, size: Screen) {
   }
 }
 
-type Stage = advice | long_hint | mistake | only_rock | mapped | long_title | unsaved
+type Stage =
+  | advice
+  | long_hint
+  | mistake
+  | only_rock
+  | mapped
+  | long_title
+  | unsaved
+  | long_verdict
+  | trial_lacks_rock
+  | ruled_out
 
 fn reach(player: Player, stage: Stage) {
   match stage {
@@ -173,11 +209,30 @@ fn reach(player: Player, stage: Stage) {
       player.sweep("A1")
       expect player.tab.is_visible(role(:alert))
     }
+    :long_verdict => {
+      player.tab.press("s")
+      player.sweep("A1 A2 E2")
+      player.tab.press("o")
+      expect player.status().contains("a guess may be to blame")
+    }
+    :trial_lacks_rock => {
+      player.tab.press("s")
+      player.flood_first_dive()
+      player.tab.press("o")
+      expect player.tab.count(css(".note button")) == 4
+    }
+    :ruled_out => {
+      player.flood_first_dive()
+      player.tab.press("s")
+      player.sweep("B2")
+      player.tab.press("o")
+      expect player.status().starts_with("Every marker is true Supposing water")
+    }
   }
 }
 
 test "in any window that's wider than it's tall, the game is in view and nothing overlaps" {
-  set_time_limit(180s)
+  set_time_limit(240s)
   tab = open_blank_tab()
   if each(false, true) { tab.add_touch_screen() }
   tab.visit("/")
