@@ -13,6 +13,15 @@ test "the rules open in a dialog, which keeps its keys from the slate" {
   expect player.status().starts_with("Each arrow points")
 }
 
+test "the rules explain a trial's buttons, and give their keys" {
+  player = first_dive()
+  player.tab.click("How to play")
+  expect player.tab.texts(css(".help strong")) == ["Suppose", "Keep", "Drop", "Rule it out"]
+  expect player.tab.texts(css(".help dt, .help dd"))
+    .join(" ")
+    .ends_with("Suppose S Keep the trial K Drop the trial D Rule it out O")
+}
+
 test "on a phone, the slate, the pencils and a hint are all in view" {
   tab = open_tab("/?dive=12")
   tab.resize(390, 800, pixel_ratio: 2.0)

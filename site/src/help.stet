@@ -57,6 +57,7 @@ pub view Help(on.close) {
           </li>
           <li>"There's exactly one solution, and it needs no guessing."</li>
         </ul>
+        <Trials/>
       </div>
       <div>
         <p>
@@ -67,4 +68,20 @@ pub view Help(on.close) {
       </div>
     </div>
   </Overlay>
+}
+
+view Trials() {
+  <h3>"Trying a supposition"</h3>
+  <p>
+    <strong>"Suppose"</strong>
+    " begins a trial, in which what's already shaded is settled and can't be changed. The first cell that you shade is your supposition, and gets a ring. Trial cells are loose tiles with dashed edges. There are no hints until the trial ends."
+  </p>
+  <ul>
+    <li><strong>"Keep"</strong> " settles every trial cell, right or wrong."</li>
+    <li><strong>"Drop"</strong> " rubs them all out."</li>
+    <li>
+      <strong>"Rule it out"</strong>
+      " checks your argument. A trial cell follows if its other shade would make a contradiction, and any other is a guess. If the supposition and the cells that follow have a contradiction, the trial is dropped, and the supposition's cell is settled with the other shade."
+    </li>
+  </ul>
 }
