@@ -1,5 +1,5 @@
 // Contradictions, hints and verdicts, in words that go with their pictures.
-import ./rules/argument { Verdict }
+import ./rules/argument { Verdict, rule_out }
 import ./rules/flaws { Flaw, is_true_of, simplest_flaw }
 import ./rules/grid { Direction, Grid }
 import ./rules/hints { Hint, find_hint }
@@ -33,10 +33,9 @@ pub fn explain_hint(puzzle: Puzzle, slate: [Shade], hint: Hint) -> Text {
   text
 }
 
-pub fn explain_verdict(sketch: Sketch, verdict: Verdict) -> Text {
-  puzzle = sketch.cave.puzzle
+pub fn explain_verdict(puzzle: Puzzle, settled: [Shade], verdict: Verdict) -> Text {
   match verdict {
-    :older_mistake(flaw) => "The mistake is older than the trial. With only the settled cells, {explain_flaw(puzzle, sketch.settled(), flaw)}"
+    :older_mistake(flaw) => "The mistake is older than the trial. With only the settled cells, {explain_flaw(puzzle, settled, flaw)}"
     :ruled_out(cell, shade) => {
       name = puzzle.grid.name(cell)
       "Supposing {shade.name} led to a contradiction, so {name} is settled as {other_shade(shade).name}."

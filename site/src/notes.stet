@@ -19,7 +19,7 @@ fn with_verdict(message: Message) -> Message {
   verdict = session.verdict else return message
   if message.tone is :hint { return message }
 
-  answer = explain_verdict(session.sketch, verdict)
+  answer = explain_verdict(session.puzzle, session.sketch.settled(), verdict)
   match verdict {
     :older_mistake(_) => Message { ..message, tone: :flaw, words: answer }
     :guessed(_) => {

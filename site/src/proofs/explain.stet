@@ -19,6 +19,28 @@ pub fn can_explain_hint(sketch: Sketch) {
   explain_true_hint(sketch.cave.puzzle, sketch.slate, hint)
 }
 
+pub fn can_explain_verdict(take sketch: Sketch) {
+  claim never panics
+  claim terminates
+
+  verdict = rule_out(edit sketch) else return
+  explain_true_verdict(sketch.cave.puzzle, sketch.settled(), verdict)
+}
+
+fn explain_true_verdict(puzzle: Puzzle, settled: [Shade], verdict: Verdict) {
+  proved require fits(puzzle, settled)
+  proved require match verdict {
+    :older_mistake(flaw) => is_true_of(puzzle, settled, flaw)
+    :ruled_out(cell, _) => puzzle.grid.has(cell)
+    :guessed(guesses) => guesses.size > 0 and guesses.all(cell => puzzle.grid.has(cell))
+    :no_contradiction => true
+  }
+
+  claim never panics
+
+  _ = explain_verdict(puzzle, settled, verdict)
+}
+
 fn explain_true_flaw(puzzle: Puzzle, slate: [Shade], flaw: Flaw) {
   proved require fits(puzzle, slate) and is_true_of(puzzle, slate, flaw)
   claim never panics

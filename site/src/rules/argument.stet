@@ -1,9 +1,11 @@
 // Checking whether a trial rules out its supposition.
 import ./cave { is_forced, refute }
-import ./flaws { Flaw, has_contradiction, is_true_of, simplest_flaw }
+import ./flaws { Flaw, contradictions_last, has_contradiction, is_true_of, simplest_flaw }
 import ./floors { completes }
 import ./puzzle { Puzzle, Shade, Slate, fits, keeps, other_shade }
 import ./sketch { Sketch }
+
+part proofs/argument
 
 pub type Verdict =
   // The settled cells alone have this flaw.
@@ -86,11 +88,7 @@ fn follow(puzzle: Puzzle, start: [Shade], slate: [Shade]) -> Slate {
 
   // It has every cell that follows and no other, so the order of finding them doesn't matter.
   claim if keeps(start, slate) { lacks_nothing_that_follows(puzzle, result, slate) }
-  claim every other: Slate {
-    if keeps(start, other) and lacks_nothing_that_follows(puzzle, other, slate) {
-      keeps(result, other)
-    }
-  }
+  claim has_only_what_follows(puzzle, start, result, slate)
 
   claim every finished: Slate {
     if completes(puzzle, start, finished) { keeps(result, finished) }
@@ -98,10 +96,18 @@ fn follow(puzzle: Puzzle, start: [Shade], slate: [Shade]) -> Slate {
 
   var known: Slate = start, is_stuck = false
   while not is_stuck {
+    invariant has_only_what_follows(puzzle, start, known, slate)
+    decreases known.count(shade => shade == :unshaded) + if is_stuck { 0 } else { 1 }
+
+    spec left = known.count(shade => shade == :unshaded)
     is_stuck = true
     for cell, shade in slate {
+      invariant has_only_what_follows(puzzle, start, known, slate)
+      invariant known.count(it => it == :unshaded) + (if is_stuck { 0 } else { 1 }) <= left
+
       if shade == :unshaded or known[cell] != :unshaded { continue }
       if refute(puzzle, known, cell, other_shade(shade)) is none { continue }
+      proof also_follows(puzzle, start, known, slate, cell)
       known[cell] = shade
       is_stuck = false
     }
@@ -113,4 +119,18 @@ fn follow(puzzle: Puzzle, start: [Shade], slate: [Shade]) -> Slate {
 // `known` is a part of `slate`, and no other cell of that follows from it.
 spec fn lacks_nothing_that_follows(puzzle: Puzzle, known: [Shade], slate: [Shade]) -> Bool {
   keeps(known, slate) and every cell, shade in slate { not is_forced(puzzle, known, cell, shade) }
+}
+
+// No argument from `start` could come to a stop without all that's on `known`.
+spec fn has_only_what_follows(
+  puzzle: Puzzle,
+  start: [Shade],
+  known: [Shade],
+  slate: [Shade],
+) -> Bool {
+  every other: Slate {
+    if keeps(start, other) and lacks_nothing_that_follows(puzzle, other, slate) {
+      keeps(known, other)
+    }
+  }
 }

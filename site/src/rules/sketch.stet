@@ -62,7 +62,11 @@ pub proof fn work_resumes(sketch: Sketch) {
   claim Sketch.resume(sketch.cave, sketch.work()) == sketch
 }
 
-pub fn Sketch.settled(self) -> Slate { @trial?.settled else @slate }
+pub fn Sketch.settled(self) -> Slate {
+  claim fits(@cave.puzzle, result) and keeps(result, @slate)
+
+  @trial?.settled else @slate
+}
 
 pub fn Sketch.supposition(self) -> Int? { try (try @trial).supposition }
 
@@ -89,7 +93,13 @@ pub fn Sketch.shade(edit self, cell: Int, shade: Shade) {
     @slate[other] == if other == cell and is_free { shade } else { (old @slate)[other] }
   }
 
-  claim if old @supposition() is some(supposed) { @supposition() == supposed }
+  // The first cell that's shaded in a trial is its supposition from then on.
+  claim if old @supposition() is some(supposed) {
+    @supposition() == supposed
+  } else {
+    @supposition()
+      == if @trial is not none and is_free and shade != :unshaded { some(cell) } else { none }
+  }
 
   if @is_fixed(cell) { return }
   @slate[cell] = shade
