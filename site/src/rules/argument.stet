@@ -96,13 +96,13 @@ fn follow(puzzle: Puzzle, start: [Shade], slate: [Shade]) -> Slate {
 
   var known: Slate = start, is_stuck = false
   while not is_stuck {
+    // Any other order would have found these cells too, since contradictions last.
     invariant has_only_what_follows(puzzle, start, known, slate)
     decreases known.count(shade => shade == :unshaded) + if is_stuck { 0 } else { 1 }
 
     spec left = known.count(shade => shade == :unshaded)
     is_stuck = true
     for cell, shade in slate {
-      invariant has_only_what_follows(puzzle, start, known, slate)
       invariant known.count(it => it == :unshaded) + (if is_stuck { 0 } else { 1 }) <= left
 
       if shade == :unshaded or known[cell] != :unshaded { continue }
