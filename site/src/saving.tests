@@ -12,7 +12,8 @@ with test_tabs
 const notice = "Your changes couldn't be saved on this device."
 const switches: List<Text> = ["Count steps for me", "Warn me of contradictions"]
 
-// Each thing that's kept, by its name: a dive's slate, a switch, or the dive that was last opened.
+// Each thing that's kept, by its name: a dive's slate with its trial, a switch, or the dive that
+// was last opened.
 type Things = Map<Text, Text>
 
 // What the browser holds, read without the page's help.
@@ -27,7 +28,14 @@ fn stored_things(player: Player) -> Things {
   aids = json.decode<StoredAids>(player.tab.stored(:local, "open-air.aids") else "\{}")
   var things = Things()
   for i in 0..2 {
-    things["{i + 1}"] = book.slates.get("{i + 1}") else write_slate(dives[i].puzzle.fresh_slate())
+    // A fresh slate is left out, even if it has a trial.
+    work: Text = book.slates.get("{i + 1}") else ""
+    is_fresh = work.cut('/').0.is_empty()
+    things["{i + 1}"] = if is_fresh {
+      write_slate(dives[i].puzzle.fresh_slate()) + work
+    } else {
+      work
+    }
   }
 
   things[switches[0]] = "{aids.distances}"
@@ -61,7 +69,14 @@ fn Model.change(edit self, seat: Int, name: Str, wanted: Str) {
   }
 }
 
-type Step = shade(column: Int) | flip(switch: Int) | change_dive | fill_or_clear
+type Step =
+  | shade(column: Int)
+  | flip(switch: Int)
+  | change_dive
+  | fill_or_clear
+  | suppose
+  | keep
+  | drop
 
 // Half of the steps are strokes. There are only two cells and two dives, so the tabs often clash.
 const steps: List<Step> = [
@@ -69,14 +84,40 @@ const steps: List<Step> = [
   :fill_or_clear, :fill_or_clear,
 ]
 
+const trial_steps: List<Step> = [:suppose, :suppose, :suppose, :keep, :drop]
+
+// Work has up to three parts: the slate, a trial's settled slate, and its supposition.
+fn work_after(work: Str, step: Step) -> Text {
+  var parts = work.split('/').list().map(part => Text(part))
+  is_trial = parts.size > 1
+  match step {
+    :shade(column) => {
+      if is_trial and (parts[1][column] != '.' or parts.get(2) == "{column}") { return work }
+      shade = if work[column] == '~' { "." } else { "~" }
+      parts[0] = "{parts[0][..column]}{shade}{parts[0][column + 1..]}"
+      if parts.size == 2 { parts.push("{column}") }
+      parts.join("/")
+    }
+    :suppose if not is_trial => "{work}/{work}"
+    :keep => parts[0]
+    :drop if is_trial => parts[1]
+    else => work
+  }
+}
+
 fn play(edit model: Model, player: Player, seat: Int, step: Step) {
   dive: Text = model.seats[seat].dive
   match step {
-    :shade(column) => {
-      player.sweep(player.cells()[column])
-      slate = model.shown(seat, dive)
-      shade = if slate[column] == '~' { "." } else { "~" }
-      model.change(seat, dive, "{slate[..column]}{shade}{slate[column + 1..]}")
+    :shade(_) | :suppose | :keep | :drop => {
+      match step {
+        :shade(column) => player.sweep(player.cells()[column])
+        :suppose => player.tab.press("s")
+        :keep => player.tab.press("k")
+        else => player.tab.press("d")
+      }
+
+      work = work_after(model.shown(seat, dive), step)
+      if work != model.shown(seat, dive) { model.change(seat, dive, work) }
     }
     :flip(switch) => {
       name = switches[switch]
@@ -99,12 +140,14 @@ fn play(edit model: Model, player: Player, seat: Int, step: Step) {
 
 test "all that can be saved is, no tab's save is erased, and the notice shows just when it's true" {
   set_time_limit(180s)
-  var rng = random.new(each(1..=4))
+  seed = each(1..=7)
+  choices = if seed <= 4 { steps } else { steps + trial_steps }
+  var rng = random.new(seed)
   players = [Player { tab: open_tab("/?dive=1") }, Player { tab: open_tab("/?dive=1") }]
   var model = Model { stored: stored_things(players[0]), seats: [Seat {}, Seat {}] }
   for _ in 0..50 {
     seat = rng.below(2)
-    play(edit model, players[seat], seat, steps[rng.below(steps.size)])
+    play(edit model, players[seat], seat, choices[rng.below(choices.size)])
     expect stored_things(players[0]) == model.stored
     for i, player in players {
       expect player.tab.is_visible(notice) == not model.seats[i].unsaved.is_empty()
@@ -112,7 +155,9 @@ test "all that can be saved is, no tab's save is erased, and the notice shows ju
   }
 
   for i, player in players {
-    expect player.slate().replace(" ", "") == model.shown(i, model.seats[i].dive)
+    work = model.shown(i, model.seats[i].dive)
+    expect player.slate().replace(" ", "") == work.cut('/').0
+    expect player.tab.is_visible("Drop") == work.has('/')
     for name in switches {
       expect "{player.tab.is_checked(name)}" == model.shown(i, name)
     }
