@@ -33,6 +33,8 @@ It's written in Stet, whose pages are experimental. It has been tried only in Ch
 - "Drop", or D, rubs them all out.
 - "Rule it out", or O, checks your argument as rules 12 and 13 say, even with warnings off.
 
+Trial cells are loose tiles with dashed edges. The supposition has a lilac ring, and a guess that "Rule it out" finds has a "?".
+
 Step counts and warnings take trial cells as shaded, so a trial that fills the slate wrongly says why, as any full slate does. There are no hints during a trial, and nothing is mapped or toured until it's kept. "Fill in the rock" adds trial cells, and if there's no supposition yet, that's the first of them in reading order.
 
 Beginning a trial, each stroke in it and ending it are each one step for Undo, and Wipe clears the trial too. A slate and its trial are saved, and shared between tabs, as one piece of work. "Dives" counts trial cells as a start, but not a trial that has none, and previews only settled cells.
@@ -80,8 +82,11 @@ These hold for every puzzle and slate, whenever the call returns. Their claims a
 - **There's a hint until the map is finished, and it's never wrong** (hints.stet). It gives the true shade of a cell that the player hasn't got right yet, and that's one of the mistakes if there are any. It argues only from cells that are true, keeps all that the player has got right, and has a true contradiction for that cell's other shade. If there's no mistake, no other cell's contradiction takes less effort, as flaws.stet rates that.
 - **An arrow that's blamed for a dead end leads into one,** as rule 6 has it (traps.stet). Its cells are just those that a swim along it can reach, and no other dead end has fewer, apart from those that are walled in.
 - **A circle is found only if there's no such dead end, and it is a circle** (traps.stet). Each of its arrows is one way of a double arrow that can't get out without passing another of them, and none only leads into the circle.
-- **Finding a warning or a hint, and putting it into words, always ends and never panics** (site/src/proofs/explain.stet). That's proved of a flaw with the slate that it was found on.
+- **Finding a warning, a hint or an answer to "Rule it out", and putting it into words, always ends and never panics** (site/src/proofs/explain.stet). That's proved of a flaw with the slate that it was found on.
 - **An exit or a marker can't be shaded over,** by a stroke or by a saved slate. A saved slate that fits its cave is taken whole, and filling in the rock changes no cell that's shaded (sketch.stet).
+- **"Drop" gives back exactly the slate that the trial began from** (sketch.stet). No stroke, and no filling in of rock, changes a settled cell or the supposition, which is the first cell that's shaded. "Keep" changes no shade, and a map isn't solved while it's on trial.
+- **Settled cells that are right are still right after "Rule it out",** whatever was shaded in the trial (argument.stet).
+- **"Rule it out" gives the first answer of rule 13 that applies,** and only the second changes anything (argument.stet). The cells that it takes to follow are just those of rule 12, in whatever order they're found, and the guesses are all the other trial cells.
 - **The logbook that a tab saves has its work on every dive that's still stored as the tab found it, and leaves every other dive as it's stored** (book.stet). No dive is unmapped, and work stops waiting only when it's in the stored logbook. Reading and writing the storage are only tested, and a browser has no lock for two saves that come within a few milliseconds.
 - **The count of loops is the number of islands:** bodies of rock that don't reach the edge (passages.stet).
 - **The lamp's route goes in by an exit, passes through all the water, and leaves by an exit,** one step at a time and never through rock (tour.stet).
@@ -94,23 +99,26 @@ That a cave has a loop, and water that's all joined up, is checked each time tha
 - That a warning, or a hint about a mistake, is the easiest one to see, and that such a hint looks ahead to no more cells than it needs.
 - That the twelve dives are all caves, and that charting a new one comes to an end. That each has a double arrow and an arrow that leads away from the exits.
 - That a link still gives the same cave.
+- That guesses are named in reading order, and that a slate and its trial read back from their saved text.
 - That each island has one loop of water round it.
-- All of the page: strokes, undo, keys, addresses, saving, two tabs at once, a tab that has missed a save, full storage and its notice, the lamp's beam, and what the canvas shows. The tests read its pixels, so they tell one digit from two but can't read a number.
+- All of the page: strokes, a trial's buttons and how long an answer stays, undo, keys, addresses, saving, two tabs at once, a tab that has missed a save, full storage and its notice, the lamp's beam, and what the canvas shows. The tests read its pixels, so they tell one digit from two but can't read a number.
 - That the game is in view, with nothing overlapping, in 16 wide windows. The arrow that marks more words has only been checked by eye.
 
-The tests also compare distances, loops, dotted routes, dead ends and circles with slow models, the reasoning with trying every shading of small puzzles, and two tabs' random play with a model of what each has to save.
+The tests also compare distances, loops, dotted routes, dead ends, circles and the answers to "Rule it out" with slow models, the reasoning with trying every shading of small puzzles, and two tabs' random play with a model of what each has to save.
 
 ## The code
 
 | In site/src/ | |
 |-|-|
-| rules/ | The game, with no vars or views. judge.stet states the rules, flaws.stet finds contradictions, traps.stet and ties.stet find the arrows that their words name, carve.stet and chart.stet make new caves, and book.stet merges a tab's work into the logbook |
+| rules/ | The game, with no vars or views. judge.stet states the rules, flaws.stet finds contradictions, traps.stet and ties.stet find the arrows that their words name, sketch.stet holds a slate and its trial, argument.stet checks a trial's argument, carve.stet and chart.stet make new caves, and book.stet merges a tab's work into the logbook |
 | rules/proofs/, proofs/ | The steps of the longer proofs |
-| draw/ | Painting the slate, a contradiction, the finished cave and the lamp |
+| draw/ | Painting the slate, a trial, a contradiction, the finished cave and the lamp |
 | session.stet, voyage.stet, logbook.stet, lamplight.stet | The state: the open dive, its address, what's saved, and the tour |
 | explain.stet, wording.stet | What the page says |
 | The rest | The views |
 
 An uncharted cave is named by its seed. So a change to the charting, or to how much effort a flaw is said to take, would change the cave behind each link, which rule 9 forbids. To catch that, tests pin 105 seeds across the three sizes, and open one link of each size in the page.
+
+A trial is saved in its slate's own text, as notation.stet describes, so the two can't be parted. A version of the page from before trials shows such a dive as fresh, and a stroke there would replace it.
 
 The page uses Stet's look, icons, dialog, toasts, shortcuts and undo. It leaves out extra/zoomable, because a drag on the slate has to shade it, and the largest cave fits a phone. The notice of unsaved work is the page's own. A storage slot's would go at the next good save, though a dive was still unsaved, and a toast would cover the controls of a sideways phone.

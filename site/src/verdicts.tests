@@ -106,7 +106,7 @@ test "a mistake that's older than the trial is shown, even with warnings off" {
   expect player.slate() == "~~.~. ...~. .~.~. ....~ ~.~.." and player.loose_cells() == "A1"
 }
 
-// With the trial's rock at D5, the smallest dead end would be E4's, and B3 would point into rock.
+// With the trial's rock, B3's east way and E4's arrow would be dead ends too.
 test "an older mistake is shown as the settled cells have it, and not as the trial does" {
   player = first_dive()
   for cell in ["A2", "A4"] { player.right_click(cell) }

@@ -63,6 +63,7 @@ pub proof fn work_resumes(sketch: Sketch) {
 }
 
 pub fn Sketch.settled(self) -> Slate {
+  claim if @trial is some(trial) { result == trial.settled } else { result == @slate }
   claim fits(@cave.puzzle, result) and keeps(result, @slate)
 
   @trial?.settled else @slate
