@@ -25,6 +25,16 @@ It's written in Stet, whose pages are experimental. It has been tried only in Ch
 - Where another tab has changed such a dive, that tab's save stands. This one goes on showing its own slate, unsaved, until it's reloaded.
 - The notice goes when nothing is left unsaved. Once dismissed, it comes back only when saving fails afresh, or when what's left is a dive that another tab has changed.
 
+## Asking about a cell
+
+"Ask", or A, lets you choose the cell that a hint is about. It doesn't work during a trial, while a hint is open, or on a slate with no unshaded cell.
+
+The note says "Which cell?", with any warning after it, and the slate takes the keyboard's focus. Pick an unshaded cell with either button or a tap, or with Space or Enter on the framed one. That shades nothing, even if you go on to drag. A shaded cell, a marker or an exit does nothing, and the note goes on asking.
+
+The answer is a hint, as rule 16 says, to take or close like any other. If the cell can't be worked out from the slate in one step, the hint looks ahead to the cells that its argument needs, each in a dashed frame. Taking it doesn't shade those.
+
+"Close" or Escape calls the question off. So do Hint, Suppose, opening another dive and any change to the slate, such as by W, R, E, Undo or another tab. Asking is no step for Undo, and isn't saved.
+
 ## Trials
 
 "Suppose", or S, begins a trial on any slate that has an unshaded cell, and closes any hint. What's already shaded is settled. The first cell that you then shade is the supposition, and strokes change neither it nor a settled cell. Three buttons end the trial, or try to:
@@ -39,7 +49,7 @@ Step counts and warnings take trial cells as shaded, so a trial that fills the s
 
 Beginning a trial, each stroke in it and ending it are each one step for Undo, and Wipe clears the trial too. A slate and its trial are saved, and shared between tabs, as one piece of work. "Dives" counts trial cells as a start, but not a trial that has none, and previews only settled cells.
 
-An answer from "Rule it out" stays until the slate or its trial changes, and a hint only covers it. Like a hint, it isn't saved.
+An answer from "Rule it out" stays until the slate or its trial changes, and a hint or a question only covers it. Like a hint, it isn't saved.
 
 ## The rules
 
@@ -62,6 +72,8 @@ An answer from "Rule it out" stays until the slate or its trial changes, and a h
     4. There's no contradiction yet.
 14. If the settled cells are right, they're still right after "Rule it out", whatever was shaded in the trial.
 15. "Drop" gives back exactly the slate that the trial began from.
+16. "Ask" gives the true shade of the cell that's picked. If the slate has a mistake, it gives Hint's own hint instead, whichever unshaded cell is picked.
+17. Asking never changes the slate, or the hints that Hint gives. Taking the answer changes just the cell that it names, and never wrongly.
 
 The brief leaves some things open. Here a map is finished only when its rock is shaded too, though a button fills that in once all the water is found. A cell from which three ways tie never has a marker. There's no rule against pools or dead ends, so the markers alone decide every cell.
 
