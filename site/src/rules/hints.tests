@@ -1,6 +1,10 @@
+import codec
 import random
+import sha256 { sha256 }
 import ./chart { chart, plan_for }
+import ./dives { dives }
 import ./flaws { simplest_flaw }
+import ./notation { write_slate }
 import ./samples { puzzle_of, slate_of }
 
 fn ring() -> Cave {
@@ -70,4 +74,33 @@ test "hints alone finish a cave from any scribbles, and each one has a picture" 
   }
 
   expect slate == cave.solution
+}
+
+// A digest of the hints that finish a dive, from a slate with rock in its first `rocks` blanks.
+fn fingerprint(dive: Int, rocks: Int) -> Text {
+  cave = dives[dive - 1].cave()
+  var slate = cave.puzzle.fresh_slate(), lines = List<Text>()
+  for cell in cave.puzzle.grid.cells_where(it => slate[it] == :unshaded)[..rocks] {
+    slate[cell] = :rock
+  }
+
+  while find_hint(cave, slate) is some(hint) {
+    lines.push("{hint.cell} {hint.flaw.cell} {hint.flaw.effort()} {write_slate(hint.supposed())}")
+    slate[hint.cell] = hint.shade
+  }
+
+  codec.hex(sha256(lines.join("\n"))[..8])
+}
+
+test "Hint gives the hints that it always has, in the same order" {
+  set_time_limit(120s)
+  (dive, rocks, expected) = each(
+    (1, 0, "dc72d2c334a404b4"),
+    (1, 8, "f002a2ffc153e233"),
+    (5, 12, "3dbf3093df45181c"),
+    (9, 0, "77f90a7a51a2dec5"),
+    (9, 16, "9f24b0ce9f986481"),
+    (12, 0, "1ab25a5c6b82a0e8"),
+  )
+  expect fingerprint(dive, rocks) == expected
 }
