@@ -62,8 +62,17 @@ pub fn find_hint(cave: Cave, slate: [Shade]) -> Hint? {
 
   if mistakes.is_empty() { return easiest(deductions(cave, basis)) }
 
-  hint = try reach_mistake(cave, basis, mistakes)
+  hint = try reach_any(cave, basis, mistakes)
   trim_basis(cave, hint, slate)
+}
+
+// The hint for an unshaded cell that the player has picked. Her mistakes still come first.
+pub fn hint_about(cave: Cave, slate: [Shade], cell: Int) -> Hint? {
+  require slate.size == cave.solution.size and cave.puzzle.grid.has(cell)
+
+  if slate[cell] != :unshaded { return none }
+  if not find_mistakes(cave, slate).is_empty() { return find_hint(cave, slate) }
+  trim_basis(cave, try reach_any(cave, slate, [cell]), slate)
 }
 
 pub fn find_mistakes(cave: Cave, slate: [Shade]) -> List<Int> {
@@ -147,26 +156,24 @@ fn easiest(hints: [Hint]) -> Hint? {
   hints.min_by(hint => hint.flaw.effort())
 }
 
-// A wrong guess may not be refutable yet, so this reasons ahead until one of the mistakes is.
-fn reach_mistake(cave: Cave, start: [Shade], mistakes: [Int]) -> Hint? {
+// None of the wanted cells may be deducible yet, so this reasons ahead until one of them is.
+fn reach_any(cave: Cave, start: [Shade], wanted: [Int]) -> Hint? {
   proved require completes(cave.puzzle, start, cave.solution)
-  proved require mistakes.size > 0 and start.get(mistakes[0]) == Shade.unshaded
+  proved require wanted.size > 0 and start.get(wanted[0]) == Shade.unshaded
   claim if result is some(hint) {
-    is_sound(cave, hint) and mistakes.has(hint.cell) and keeps(start, hint.basis)
+    is_sound(cave, hint) and wanted.has(hint.cell) and keeps(start, hint.basis)
   }
 
   claim if fits(cave.puzzle, start) { result is not none }
 
   var basis: Slate = start
   loop {
-    invariant keeps(start, basis)
-      and keeps(basis, cave.solution)
-      and basis[mistakes[0]] == :unshaded
+    invariant keeps(start, basis) and keeps(basis, cave.solution) and basis[wanted[0]] == :unshaded
     decreases basis.count(shade => shade == :unshaded)
 
     hints = deductions(cave, basis)
     if hints.is_empty() { return none }
-    if easiest(hints.filter(hint => mistakes.has(hint.cell))) is some(hint) { return hint }
+    if easiest(hints.filter(hint => wanted.has(hint.cell))) is some(hint) { return hint }
     spec left = basis.count(shade => shade == :unshaded)
     for done, hint in hints {
       invariant if done == 0 {

@@ -76,6 +76,47 @@ test "hints alone finish a cave from any scribbles, and each one has a picture" 
   expect slate == cave.solution
 }
 
+test "a cell that can be deduced at once is argued from the player's own slate" {
+  slate = slate_of("~~~ ~.~ ~~~")
+  expect hint_about(ring(), slate, 4)?.supposed() == slate_of("~~~ ~~~ ~~~")
+}
+
+test "a cell that can't be deduced yet borrows the cells that it needs" {
+  cave = dives[0].cave()
+  slate = cave.puzzle.fresh_slate()
+  hint = hint_about(cave, slate, 0) else panic("there's no answer")
+  expect hint.cell == 0 and hint.shade == :water
+
+  // Rock at A1 would shut in B3's west way, once B2 and A4 are known to be rock.
+  expect hint.supposed() == slate_of("#~.~. .#... .~.~. #...~ ~.~..")
+}
+
+test "every unshaded cell has an answer, with a picture that borrows nothing needless" {
+  set_time_limit(120s)
+  (seed, has_mistakes) = (each(0..8), each(false, true))
+  cave = chart(plan_for(if seed < 6 { :cavern } else { :sump }), seed)
+  var rng = random.new(seed), slate = cave.puzzle.fresh_slate()
+  for cell, shade in cave.solution {
+    if slate[cell] != :unshaded or rng.below(12) >= seed { continue }
+    slate[cell] = if has_mistakes and rng.chance(0.3) { other_shade(shade) } else { shade }
+  }
+
+  is_right = every cell, shade in slate { shade == :unshaded or shade == cave.solution[cell] }
+  for cell, shade in slate {
+    answer = hint_about(cave, slate, cell)
+    expect (answer is none) == (shade != :unshaded)
+    hint = answer else continue
+    expect is_drawable(cave, hint) and hint.shade == cave.solution[hint.cell]
+    expect if is_right { hint.cell == cell } else { hint == find_hint(cave, slate) }
+    for borrowed in hint.borrowed_cells(cave.puzzle.grid, slate) {
+      expect hint.basis[borrowed] == cave.solution[borrowed]
+      var without = hint.supposed()
+      without[borrowed] = :unshaded
+      expect simplest_flaw(cave.puzzle, without) is none
+    }
+  }
+}
+
 // A digest of the hints that finish a dive, from a slate with rock in its first `rocks` blanks.
 fn fingerprint(dive: Int, rocks: Int) -> Text {
   cave = dives[dive - 1].cave()
