@@ -73,6 +73,7 @@ pub view Board() {
     id="board"
     role="application"
     tabindex="0"
+    autofocus={session.is_asking}
     aria-label="The slate. Move with the arrow keys, and press W for water or R for rock."
     class.lit={session.is_solved}
     on.mount={painter.watch_size(element)}

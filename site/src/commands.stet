@@ -11,6 +11,7 @@ pub type Order =
   | undo
   | redo
   | hint
+  | ask
   | close_hint
   | suppose
   | keep
@@ -25,7 +26,8 @@ pub const commands: List<Command<Order>> = [
   Command { id: Order.undo, label: "Undo", keys: "mod+z" },
   Command { id: Order.redo, label: "Redo", keys: "mod+shift+z" },
   Command { id: Order.hint, label: "Ask for a hint, or take it", keys: "h" },
-  Command { id: Order.close_hint, label: "Close the hint", keys: "escape" },
+  Command { id: Order.ask, label: "Ask about a cell", keys: "a" },
+  Command { id: Order.close_hint, label: "Close the hint or the question", keys: "escape" },
   Command { id: Order.suppose, label: "Suppose", keys: "s" },
   Command { id: Order.keep, label: "Keep the trial", keys: "k" },
   Command { id: Order.drop, label: "Drop the trial", keys: "d" },
@@ -44,6 +46,7 @@ pub fn obey(order: Order, is_repeat: Bool) {
     :undo => session.undo_step()
     :redo => session.redo_step()
     :hint => session.ask_or_take_hint()
+    :ask => session.ask_which_cell()
     :close_hint => session.dismiss_hint()
     :suppose => session.suppose()
     :keep => session.keep_trial()

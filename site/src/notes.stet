@@ -43,6 +43,11 @@ fn usual_message() -> Message {
       title: headline(puzzle, slate, hint),
       words: explain_hint(puzzle, slate, hint),
     }
+  } else if session.is_asking {
+    // A warning's picture stays on the slate, so its words stay too.
+    prompt = "Pick an unshaded cell."
+    words: Text = if session.flaw is some(flaw) { "{prompt} {warn_of(flaw)}" } else { prompt }
+    Message { tone: :hint, title: "Which cell?", words }
   } else if session.flaw is some(flaw) {
     Message { tone: :flaw, title: "That can't be right", words: warn_of(flaw) }
   } else if session.is_solved {
@@ -114,8 +119,10 @@ view Helpers() {
       "Hint"
     }
   </button>
-  if session.hint is not none {
+  if session.hint is not none or session.is_asking {
     <button class="ghost" on.click={session.dismiss_hint()}>"Close"</button>
+  } else {
+    <button disabled={not session.can_ask} on.click={session.ask_which_cell()}>"Ask"</button>
   }
   <button disabled={not session.sketch.can_suppose()} on.click={session.suppose()}>
     "Suppose"

@@ -8,7 +8,7 @@ import ./rules/dive_id { DiveId }
 import ./rules/dives { dives }
 import ./rules/flaws { simplest_flaw }
 import ./rules/grid { Direction }
-import ./rules/hints { Hint, find_hint }
+import ./rules/hints { Hint, find_hint, hint_about }
 import ./rules/puzzle { Shade }
 import ./rules/sketch { Sketch, Stroke }
 
@@ -21,6 +21,12 @@ pub var pencil = Shade.water
 // The cell that the mouse is over, or that the arrow keys have moved to.
 pub var cursor: Int? = none
 pub var hint: Hint? = none
+
+// Whether the player has pressed "Ask", and has yet to pick her cell.
+pub var is_asking = false
+pub live can_ask = @hint is none and @sketch.trial is none and @sketch.unshaded_count() > 0
+
+tested claim if @is_asking { @can_ask and @sketch == @saved }
 
 // A stroke that's still under way. It becomes one step of the history when it ends.
 var drag: Stroke? = none
@@ -71,7 +77,7 @@ fn start_from(take next: Sketch) {
   @saved = next
   @sketch = next
   @drag = none
-  @hint = none
+  dismiss_hint()
   @last_verdict = none
   @history.clear()
   lamplight.stop()
@@ -94,6 +100,7 @@ fn shade_cell(cell: Int, shade: Shade) { change(sketch => sketch.shade(cell, sha
 pub fn begin_stroke(cell: Int, shade: Shade) {
   end_stroke()
   if @is_solved { return }
+  if @is_asking { return pick(cell) }
   @hint = none
   @drag = @sketch.start_stroke(cell, shade)
   extend_stroke(cell)
@@ -148,6 +155,7 @@ pub fn rule_it_out() {
 // Takes the hint that's showing, or else asks for one. A trial has none.
 pub fn ask_or_take_hint() {
   end_stroke()
+  @is_asking = false
   if @hint is some(shown) {
     shade_cell(shown.cell, shown.shade)
   } else if @sketch.trial is none {
@@ -155,7 +163,23 @@ pub fn ask_or_take_hint() {
   }
 }
 
-pub fn dismiss_hint() { @hint = none }
+pub fn ask_which_cell() {
+  end_stroke()
+  if @can_ask { @is_asking = true }
+}
+
+// The press goes on as a stroke that shades nothing, so that a second finger is still ignored.
+fn pick(cell: Int) {
+  @hint = hint_about(@sketch.cave, @sketch.slate, cell)
+  @is_asking = @hint is none
+  @drag = Stroke { from: :unshaded, to: :unshaded }
+}
+
+// Closes the hint, or calls off the question that would lead to one.
+pub fn dismiss_hint() {
+  @hint = none
+  @is_asking = false
+}
 
 // Ending a stroke may bring in another tab's slate, so that comes before the sketch is read.
 fn change(make_change: fn(edit Sketch)) {
@@ -173,7 +197,7 @@ fn change_to(take next: Sketch) {
 }
 
 fn note_change() {
-  @hint = none
+  dismiss_hint()
   @last_verdict = none
 
   // If another tab has saved this dive unheard, its slate takes the place of this one.

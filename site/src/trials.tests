@@ -24,7 +24,7 @@ fn is_under_way(player: Player) -> Bool {
 }
 
 fn has_no_trial(player: Player, slate: Str) -> Bool {
-  player.slate() == slate and buttons(player) == ["Hint", "Suppose"]
+  player.slate() == slate and buttons(player) == ["Hint", "Ask", "Suppose"]
 }
 
 test "strokes pass over settled cells and the supposition, and a second tab can drop the trial" {
@@ -196,7 +196,7 @@ test "a trial comes back after a visit to another dive, and waits for room with 
   player.sweep("A1 E1")
   player.tab.click("Dives")
   player.tab.click("Even Split, 5 × 5")
-  expect buttons(player) == ["Hint", "Suppose"]
+  expect buttons(player) == ["Hint", "Ask", "Suppose"]
   player.tab.set_storage_full(false)
   player.tab.back()
   expect is_under_way(player)

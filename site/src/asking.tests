@@ -1,0 +1,138 @@
+// Asking about a cell, and what's then said, shown and done.
+import test_tabs { css, open_tab }
+import ./player { Player, board, first_dive, first_fresh, is_amber }
+
+with test_tabs
+
+const question = "Which cell? Pick an unshaded cell."
+
+fn buttons(player: Player) -> List<Text> { player.tab.texts(css(".note button")) }
+
+fn asking() -> Player {
+  player = first_dive()
+  player.tab.click("Ask")
+  expect player.status() == question and buttons(player) == ["Hint", "Close", "Suppose"]
+  player
+}
+
+test "the answer is a hint for the cell that's picked, and taking it is one step for Undo" {
+  player = asking()
+  player.sweep("D2")
+  expect player.status()
+    == "D2 must be rock Suppose that it's water. Then a swim north from D3 (red) reaches open air in 2 steps. That's a shortcut, since the marker says 4."
+  player.tab.hover("Close")  // This takes the cursor's frame off the line.
+  expect player.red_line() == ["D1v", "D2v"] and player.tab.is_disabled("Undo")
+  player.tab.click("Shade it as rock")
+  expect player.slate() == ".~.~. ...#. .~.~. ....~ ~.~.."
+  player.tab.click("Undo")
+  expect player.slate() == first_fresh and player.tab.is_disabled("Undo")
+}
+
+test "a marker or an exit isn't picked, a drag shades nothing, and Hint is as it was" {
+  player = first_dive()
+  player.tab.click("Rock")
+  player.tab.click("Ask")
+  for cells in ["B3", "D1", "B3 A3 A1"] {
+    player.sweep(cells)
+    expect player.status() == question
+  }
+
+  player.sweep("E2 A2")
+  expect player.status().starts_with("E2 must be water")
+  player.tab.click("Close")
+  expect player.slate() == first_fresh and player.tab.is_disabled("Undo")
+  player.tab.click("Hint")
+  expect player.status().starts_with("C1 must be water")
+}
+
+test "a shaded cell is neither picked nor rubbed out, and the other pencil picks too" {
+  player = first_dive()
+  player.sweep("C1")
+  player.tab.click("Ask")
+  player.sweep("C1")
+  player.right_click("C1")
+  expect player.status() == question
+  player.right_click("B5")
+  expect player.status().starts_with("B5 must be water")
+  player.tab.press("escape")
+  expect player.slate() == ".~~~. ..... .~.~. ....~ ~.~.."
+}
+
+test "Space or Enter picks the framed cell, however the frame got there" {
+  set_time_limit(120s)
+  player = first_dive()
+  if each(false, true) {
+    player.point_at("B2")
+  } else {
+    for key in ["down", "down", "right"] { player.tab.press_in(board(), key) }
+  }
+
+  player.tab.press("a")
+  key = each("space", "enter")
+  player.tab.key_down(key)
+  player.tab.key_repeat(key)
+  player.tab.key_up(key)
+  expect player.status().starts_with("B2 must be rock") and player.tab.is_disabled("Undo")
+  player.tab.press("h")
+  expect player.slate() == ".~.~. .#... .~.~. ....~ ~.~.."
+}
+
+test "a touch picks a cell, and a second finger shades nothing until the first is lifted" {
+  player = asking()
+  for finger, cell in ["D2", "A2"] {
+    (x, y) = player.pixel(cell)
+    player.tab.finger_down(board(), x, y, finger: finger + 1)
+  }
+
+  for finger in 1..=2 { player.tab.finger_up(finger: finger) }
+  expect player.status().starts_with("D2 must be rock") and player.tab.is_disabled("Undo")
+
+  // The pencils then work as they do with any hint open.
+  player.sweep("A2")
+  expect player.slate() == ".~.~. ~.... .~.~. ....~ ~.~.."
+    and player.status().starts_with("Each arrow")
+}
+
+test "an answer that looks ahead frames the cells that it borrows, and shades none of them" {
+  player = asking()
+  player.sweep("A1")
+  expect player.status()
+    == "A1 must be water Suppose that it's rock. Then B3's west way leads into a dead end, where the only way out is against an arrow. This looks ahead to 2 cells in a dashed frame."
+  player.tab.hover("Close")
+  framed = player.cells().filter(cell => [0.3, 0.38, 0.46].any(across => {
+    is_amber(player.color(cell, across: across, down: 0.04))
+  }))
+
+  expect framed == ["A1", "B2", "A4"]
+  player.tab.click("Shade it as water")
+  expect player.slate() == "~~.~. ..... .~.~. ....~ ~.~.."
+}
+
+test "a mistake gets Hint's own hint, whichever cell is picked" {
+  player = first_dive()
+  player.tab.click("Warn me of contradictions")
+  player.sweep("D2")
+  player.tab.click("Ask")
+  expect player.status() == question
+  player.sweep("B5")
+  answer = player.status()
+  expect answer.starts_with("D2 must be rock, not water")
+    and player.slate() == ".~.~. ...~. .~.~. ....~ ~.~.."
+  player.tab.press("escape")
+  player.tab.press("h")
+  expect player.status() == answer
+}
+
+test "an answer isn't saved, and doesn't start the dive" {
+  player = Player { tab: open_tab("/?dive=12"), side: 12 }
+  player.tab.click("Ask")
+  if each(false, true) {
+    player.sweep("F12")
+    expect player.status().starts_with("F12 must be water")
+  }
+
+  player.tab.reload()
+  expect player.status().starts_with("Everything that you've learned")
+  player.tab.click("Dives")
+  expect player.tab.is_visible("End of the Line, 12 × 12")
+}
