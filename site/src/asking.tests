@@ -136,3 +136,126 @@ test "an answer isn't saved, and doesn't start the dive" {
   player.tab.click("Dives")
   expect player.tab.is_visible("End of the Line, 12 × 12")
 }
+
+test "Escape or Undo calls the question off, and a trial has no Ask" {
+  player = Player { tab: open_tab("/?dive=2") }
+  (fresh, advice) = (player.slate(), player.status())
+  player.tab.click("Ask")
+  player.tab.press("escape")
+  player.sweep("C1")
+  expect player.slate() == "{fresh[..2]}~{fresh[3..]}" and fresh[2] == '.'
+  player.tab.click("Ask")
+  expect player.status() == question
+  player.tab.click("Undo")
+  expect player.slate() == fresh and player.status() == advice
+  player.tab.click("Suppose")
+  player.tab.press("a")
+  expect not player.tab.is_visible("Ask") and player.status().starts_with("What if…")
+  player.tab.press("d")
+  expect player.status() == advice
+}
+
+type Ending = close | hint | suppose | key | redo | wipe | other_dive | other_tab
+
+fn end_question(player: Player, ending: Ending) {
+  match ending {
+    :close => player.tab.click("Close")
+    :hint => player.tab.click("Hint")
+    :suppose => player.tab.click("Suppose")
+    :key => {
+      player.point_at("D2")
+      player.tab.press("r")
+    }
+    :redo => player.tab.click("Redo")
+    :wipe => player.tab.click("Wipe")
+    :other_dive => {
+      player.tab.click("Dives")
+      player.tab.click("Even Split, 5 × 5")
+    }
+    :other_tab => first_dive().sweep("A1")
+  }
+}
+
+test "whatever else calls the question off also does what it always does" {
+  set_time_limit(120s)
+  (ending, words, slate) = each(
+    (Ending.close, "Each arrow", ".~~~. ..... .~.~. ....~ ~.~.."),
+    (Ending.hint, "A3 must be water", ".~~~. ..... #~.~. ....~ ~.~.."),
+    (Ending.suppose, "What if…", ".~~~. ..... .~.~. ....~ ~.~.."),
+    (Ending.key, "Each arrow", ".~~~. ...#. .~.~. ....~ ~.~.."),
+    (Ending.redo, "Each arrow", ".~~~~ ..... .~.~. ....~ ~.~.."),
+    (Ending.wipe, "Each arrow", first_fresh),
+    (Ending.other_dive, "A single arrow", ".~.~. ~...~ ..~.. ~.... .~.~."),
+    (Ending.other_tab, "Each arrow", "~~~~. ..... .~.~. ....~ ~.~.."),
+  )
+  player = first_dive()
+  for cell in ["C1", "E1"] { player.sweep(cell) }
+  player.tab.click("Undo")
+  player.tab.press("a")
+  expect player.status() == question
+  end_question(player, ending)
+  expect player.status().starts_with(words) and player.slate() == slate
+
+  // The next click shades, and picks nothing.
+  player.sweep("E3")
+  expect player.slate()[16] == '~' and not player.status().starts_with("E3 must")
+}
+
+test "what doesn't change the slate leaves the question open" {
+  player = asking()
+  player.point_at("B3")
+  for key in ["a", "x", "r", "e", "space", "ctrl+z", "k", "d", "o"] { player.tab.press(key) }
+  player.tab.click("Count steps for me")
+  Player { tab: open_tab("/?dive=2") }.sweep("C1")
+  expect player.status() == question and player.slate() == first_fresh
+}
+
+test "there's no asking while a hint is open" {
+  player = first_dive()
+  player.tab.click("Hint")
+  player.tab.press("a")
+  expect player.status().starts_with("C1 must be water")
+    and buttons(player) == ["Shade it as water", "Close", "Suppose"]
+  player.sweep("A1")
+  expect player.slate() == "~~.~. ..... .~.~. ....~ ~.~.."
+}
+
+test "there's no asking on a full slate, though Hint still finds its mistake" {
+  player = first_dive()
+  player.sweep("A4")
+  player.solve_first_dive()
+  player.tab.press("a")
+  expect player.tab.is_disabled("Ask") and player.status().starts_with("That can't be right")
+  player.tab.click("Hint")
+  expect player.status().starts_with("A4 must be rock, not water")
+  for key in ["h", "a"] { player.tab.press(key) }
+  expect player.status().starts_with("Mapped")
+}
+
+test "asking in the middle of a stroke ends it, and keeps what it has shaded" {
+  player = first_dive()
+  player.point_at("A1")
+  player.tab.pointer_down()
+  player.tab.press("a")
+  player.point_at("A3")
+  player.tab.pointer_up()
+  expect player.status() == question and player.slate() == "~~.~. ..... .~.~. ....~ ~.~.."
+}
+
+test "a warning keeps its words and its picture during the question" {
+  player = first_dive()
+  player.sweep("D2")
+  player.tab.click("Ask")
+  expect player.status().starts_with("{question} As the slate stands, a swim north from D3 (red)")
+  expect player.red_line() == ["D1v", "D2v"]
+}
+
+test "the question only covers an answer from \"Rule it out\"" {
+  player = first_dive()
+  player.tab.click("Suppose")
+  player.right_click("C1")
+  for key in ["o", "a"] { player.tab.press(key) }
+  expect player.status() == question
+  player.tab.press("escape")
+  expect player.status().ends_with("so C1 is settled as water.")
+}

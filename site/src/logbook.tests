@@ -4,7 +4,7 @@ import ./rules/chart { Grade, plan_for }
 
 with test_tabs
 
-type Change = click | key | hint | undo | redo | wipe
+type Change = click | key | hint | answer | undo | redo | wipe
 
 // The first dive, with a step to undo and one to redo.
 fn under_way() -> Player {
@@ -24,6 +24,11 @@ fn make(player: Player, change: Change) {
       player.tab.press("r")
     }
     :hint => for _ in 0..2 { player.tab.press("h") }
+    :answer => {
+      player.tab.press("a")
+      player.sweep("A4")
+      player.tab.press("h")
+    }
     :undo => player.tab.click("Undo")
     :redo => player.tab.click("Redo")
     :wipe => player.tab.click("Wipe")
