@@ -13,10 +13,13 @@ test "the rules open in a dialog, which keeps its keys from the slate" {
   expect player.status().starts_with("Each arrow points")
 }
 
-test "the rules explain a trial's buttons, and give their keys" {
+test "the rules explain Ask and a trial's buttons, and give their keys" {
   player = first_dive()
   player.tab.click("How to play")
-  expect player.tab.texts(css(".help strong")) == ["Suppose", "Keep", "Drop", "Rule it out"]
+  expect player.tab.texts(css(".help strong")) == ["Ask", "Suppose", "Keep", "Drop", "Rule it out"]
+  expect player.tab.texts(css(".help dt, .help dd"))
+    .join(" ")
+    .contains("Ask about a cell A Close the hint or the question")
   expect player.tab.texts(css(".help dt, .help dd"))
     .join(" ")
     .ends_with("Suppose S Keep the trial K Drop the trial D Rule it out O")

@@ -57,6 +57,7 @@ pub view Help(on.close) {
           </li>
           <li>"There's exactly one solution, and it needs no guessing."</li>
         </ul>
+        <Asking/>
         <Trials/>
       </div>
       <div>
@@ -68,6 +69,15 @@ pub view Help(on.close) {
       </div>
     </div>
   </Overlay>
+}
+
+view Asking() {
+  <h3>"Asking about a cell"</h3>
+  <p>
+    "Hint chooses its own cell. To choose one yourself, press "
+    <strong>"Ask"</strong>
+    ", and then click or tap any unshaded cell, or press Space or Enter on the framed one. Nothing is shaded until you take the answer, which may look ahead to cells in dashed frames. If your slate has a mistake, you're told about that instead. Close or Escape calls the question off."
+  </p>
 }
 
 view Trials() {
