@@ -338,6 +338,10 @@ dialog.overlay { width: min(60rem, 100vw - 1.5rem); max-width: none }
 
   .note .row { --gap: 0.25rem; margin-inline: -0.375rem }
   .note button { padding-inline: 0.4rem }
+
+  /* Hint gives up its icon so that "Fill in the rock" needn't take a row from the words. */
+  .note .row:has(> :nth-child(4)) svg { display: none }
+
   .note h3 { margin-bottom: 0.125rem; font-size: 1.05rem }
   .words { overscroll-behavior-y: contain }
 }

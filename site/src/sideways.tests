@@ -52,7 +52,7 @@ test "on a sideways phone, a trial's picture, its words and its buttons are in v
   set_time_limit(120s)
   size = each(phones)
   player = Player { tab: open_at(size, 12).tab, side: 12 }
-  expect_in_view(player, size, ["Hint", "Suppose"])
+  expect_in_view(player, size, ["Hint", "Ask", "Suppose"])
   player.tab.click("Suppose")
   player.right_click("B1")
   expect_in_view(player, size, [
@@ -71,6 +71,16 @@ test "on a sideways phone, a trial's picture, its words and its buttons are in v
   player.tab.click("Rule it out")
   expect player.status().ends_with("so B1 is settled as water.")
     and player.slate().starts_with("~~.~")
+}
+
+test "on a sideways phone, a question and its answer are each in view with the slate" {
+  set_time_limit(120s)
+  size = each(phones)
+  player = Player { tab: open_at(size, 12).tab, side: 12 }
+  player.tab.click("Ask")
+  expect_in_view(player, size, [board(), heading("Which cell?"), "Hint", "Close", "Suppose"])
+  player.sweep("F12")
+  expect_in_view(player, size, [board(), heading("F12 must be water"), "Shade it as water"])
 }
 
 // How much of the note's words is hidden above their space, and how much below it.
@@ -184,6 +194,8 @@ type Stage =
   | long_verdict
   | trial_lacks_rock
   | ruled_out
+  | question
+  | long_answer
 
 fn reach(player: Player, stage: Stage) {
   match stage {
@@ -227,6 +239,18 @@ fn reach(player: Player, stage: Stage) {
       player.sweep("B2")
       player.tab.press("o")
       expect player.status().starts_with("Every marker is true Supposing water")
+    }
+    :question => {
+      player.flood_first_dive()
+      player.tab.press("a")
+      expect player.status().starts_with("Which cell?")
+        and player.tab.count(css(".note button")) == 4
+    }
+    :long_answer => {
+      player.tab.visit("/?dive=12")
+      player.tab.press("a")
+      Player { ..player, side: 12 }.sweep("B6")
+      expect player.status().ends_with("cells in a dashed frame.")
     }
   }
 }
