@@ -14,7 +14,7 @@ It's written in Stet, whose pages are experimental. It has been tried only in Ch
 ## Playing
 
 - Click or drag to shade, and start on the same shade to rub it out. The right button, or Shift, uses the other pencil.
-- On the slate, the arrow keys move a frame and Space shades it. W is water, R is rock, E rubs out, and H asks for a hint or takes it. "How to play" lists the rest.
+- On the slate, the arrow keys move a frame and Space shades it. W is water, R is rock, E rubs out, H asks for a hint or takes it, and A asks about a cell. "How to play" lists the rest.
 - A hint names a cell, and draws what the other shade would do there. A red line is a swim through shaded water, and a dotted one is the best that a marker can still hope for. If a double arrow's shorter way would seem to beat that, the words name the arrow. If the slate has a mistake, the hint is about that.
 - On a sideways phone, the slate is beside the note, and the switches and the key are further down the page. Turning the phone keeps the slate, its history and any hint.
 - Two switches turn off the step counts and the warnings. A full slate that's wrong still says why, and a hint or a warning still counts its own steps.
@@ -92,9 +92,10 @@ These hold for every puzzle and slate, whenever the call returns. Their claims a
   - Water that's called cut off is in a pocket that has no exit and only rock round it. Water that's walled in like that is never called trapped by its arrows.
 - **A full slate that's wrong always has a contradiction to show** (flaws.stet). On any other slate, one is found whenever water has no hope of getting out, a marker has none of meeting its number, or shaded water makes a shortcut. A half-shaded slate can still be wrong in a way that's too deep for a warning.
 - **There's a hint until the map is finished, and it's never wrong** (hints.stet). It gives the true shade of a cell that the player hasn't got right yet, and that's one of the mistakes if there are any. It argues only from cells that are true, keeps all that the player has got right, and has a true contradiction for that cell's other shade. If there's no mistake, no other cell's contradiction takes less effort, as flaws.stet rates that.
+- **"Ask" has an answer for just the unshaded cells, and it's never wrong** (hints.stet). If there's no mistake, it gives the true shade of the cell that's picked, and otherwise it's the very hint that Hint gives. It argues only from cells that are true, keeps all that the player has got right, and has a true contradiction for the other shade. Shading the cell as it says changes no other cell. That the page does just that, and that picking a cell shades nothing, are only tested.
 - **An arrow that's blamed for a dead end leads into one,** as rule 6 has it (traps.stet). Its cells are just those that a swim along it can reach, and no other dead end has fewer, apart from those that are walled in.
 - **A circle is found only if there's no such dead end, and it is a circle** (traps.stet). Each of its arrows is one way of a double arrow that can't get out without passing another of them, and none only leads into the circle.
-- **Finding a warning, a hint or an answer to "Rule it out", and putting it into words, always ends and never panics** (site/src/proofs/explain.stet). That's proved of a flaw with the slate that it was found on.
+- **Finding a warning, a hint, or an answer to "Ask" or "Rule it out", and putting it into words, always ends and never panics** (site/src/proofs/explain.stet). That's proved of a flaw with the slate that it was found on.
 - **An exit or a marker can't be shaded over,** by a stroke or by a saved slate. A saved slate that fits its cave is taken whole, and filling in the rock changes no cell that's shaded (sketch.stet).
 - **"Drop" gives back exactly the slate that the trial began from** (sketch.stet). No stroke, and no filling in of rock, changes a settled cell or the supposition, which is the first cell that's shaded. "Keep" changes no shade, and a map isn't solved while it's on trial.
 - **Settled cells that are right are still right after "Rule it out",** whatever was shaded in the trial (argument.stet).
@@ -108,12 +109,13 @@ That a cave has a loop, and water that's all joined up, is checked each time tha
 ## What's only tested
 
 - Turning a contradiction into words, lines, crosses and red markers, and that the page shows it with the slate that it was found on.
-- That a warning, or a hint about a mistake, is the easiest one to see, and that such a hint looks ahead to no more cells than it needs.
+- That a warning, or a hint about a mistake, is the easiest one to see, and that such a hint, or an answer to "Ask", looks ahead to no cell that it could do without.
+- That Hint gives the same hints as it did before there was "Ask", on six slates of four dives.
 - That the twelve dives are all caves, and that charting a new one comes to an end. That each has a double arrow and an arrow that leads away from the exits.
 - That a link still gives the same cave.
 - That guesses are named in reading order, and that a slate and its trial read back from their saved text.
 - That each island has one loop of water round it.
-- All of the page: strokes, a trial's buttons and how long an answer stays, undo, keys, addresses, saving, two tabs at once, a tab that has missed a save, full storage and its notice, the lamp's beam, and what the canvas shows. The tests read its pixels, so they tell one digit from two but can't read a number.
+- All of the page: strokes, picking a cell and calling the question off, a trial's buttons and how long an answer stays, undo, keys, addresses, saving, two tabs at once, a tab that has missed a save, full storage and its notice, the lamp's beam, and what the canvas shows. The tests read its pixels, so they tell one digit from two but can't read a number.
 - That the game is in view, with nothing overlapping, in 16 wide windows. The arrow that marks more words has only been checked by eye.
 
 The tests also compare distances, loops, dotted routes, dead ends, circles and the answers to "Rule it out" with slow models, the reasoning with trying every shading of small puzzles, and two tabs' random play with a model of what each has to save.

@@ -17,12 +17,9 @@ test "the rules explain Ask and a trial's buttons, and give their keys" {
   player = first_dive()
   player.tab.click("How to play")
   expect player.tab.texts(css(".help strong")) == ["Ask", "Suppose", "Keep", "Drop", "Rule it out"]
-  expect player.tab.texts(css(".help dt, .help dd"))
-    .join(" ")
-    .contains("Ask about a cell A Close the hint or the question")
-  expect player.tab.texts(css(".help dt, .help dd"))
-    .join(" ")
-    .ends_with("Suppose S Keep the trial K Drop the trial D Rule it out O")
+  keys = player.tab.texts(css(".help dt, .help dd")).join(" ")
+  expect keys.contains("Ask about a cell A Close the hint or the question")
+  expect keys.ends_with("Suppose S Keep the trial K Drop the trial D Rule it out O")
 }
 
 test "on a phone, the slate, the pencils and a hint are all in view" {

@@ -2,7 +2,7 @@
 import ./rules/argument { Verdict, rule_out }
 import ./rules/flaws { Flaw, is_true_of, simplest_flaw }
 import ./rules/grid { Direction, Grid }
-import ./rules/hints { Hint, find_hint }
+import ./rules/hints { Hint, find_hint, hint_about }
 import ./rules/puzzle { Puzzle, Shade, fits, other_shade }
 import ./rules/routes { Route }
 import ./rules/sketch { Sketch }

@@ -19,6 +19,16 @@ pub fn can_explain_hint(sketch: Sketch) {
   explain_true_hint(sketch.cave.puzzle, sketch.slate, hint)
 }
 
+pub fn can_explain_answer(sketch: Sketch, cell: Int) {
+  require sketch.cave.puzzle.grid.has(cell)
+  claim never panics
+  claim terminates
+
+  hint = hint_about(sketch.cave, sketch.slate, cell) else return
+  _ = headline(sketch.cave.puzzle, sketch.slate, hint)
+  explain_true_hint(sketch.cave.puzzle, sketch.slate, hint)
+}
+
 pub fn can_explain_verdict(take sketch: Sketch) {
   claim never panics
   claim terminates

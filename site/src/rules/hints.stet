@@ -4,6 +4,7 @@ import ./flaws { Flaw, is_true_of }
 import ./floors { completes }
 import ./grid { Grid }
 import ./puzzle { Shade, Slate, fits, keeps, other_shade }
+import ./sketch { Sketch }
 
 // The argument starts from `basis`, supposes that `cell` isn't `shade`, and arrives at `flaw`.
 pub data Hint { cell: Int, shade: Shade, flaw: Flaw, basis: Slate }
@@ -69,10 +70,39 @@ pub fn find_hint(cave: Cave, slate: [Shade]) -> Hint? {
 // The hint for an unshaded cell that the player has picked. Her mistakes still come first.
 pub fn hint_about(cave: Cave, slate: [Shade], cell: Int) -> Hint? {
   require slate.size == cave.solution.size and cave.puzzle.grid.has(cell)
+  claim if fits(cave.puzzle, slate) { (result is none) == (slate[cell] != :unshaded) }
+  claim if result is some(hint) { is_sound(cave, hint) and slate[hint.cell] != hint.shade }
+  claim if result is some(hint) { is_true_of(cave.puzzle, hint.supposed(), hint.flaw) }
+  claim if result is some(hint) and fits(cave.puzzle, slate) { fits(cave.puzzle, hint.supposed()) }
+  claim if result is some(hint) { keeps_right_cells(cave, slate, hint.basis) }
+
+  // With no mistake, it's about her cell. Otherwise it's the hint that Hint would give.
+  claim if result is some(hint) {
+    if keeps(slate, cave.solution) { hint.cell == cell } else { result == find_hint(cave, slate) }
+  }
+
+  claim never panics
+  claim terminates
 
   if slate[cell] != :unshaded { return none }
   if not find_mistakes(cave, slate).is_empty() { return find_hint(cave, slate) }
   trim_basis(cave, try reach_any(cave, slate, [cell]), slate)
+}
+
+// Taking an answer changes the one cell that it names, to its true shade.
+pub proof fn answer_does_no_harm(sketch: Sketch, cell: Int, hint: Hint) {
+  require sketch.trial is none and sketch.cave.puzzle.grid.has(cell)
+  require hint_about(sketch.cave, sketch.slate, cell) == hint
+  claim every other in 0..sketch.slate.size {
+    after_taking(sketch, hint).slate[other]
+      == if other == hint.cell { sketch.cave.solution[other] } else { sketch.slate[other] }
+  }
+}
+
+spec fn after_taking(sketch: Sketch, hint: Hint) -> Sketch {
+  var next = sketch
+  if sketch.cave.puzzle.grid.has(hint.cell) { next.shade(hint.cell, hint.shade) }
+  next
 }
 
 pub fn find_mistakes(cave: Cave, slate: [Shade]) -> List<Int> {
