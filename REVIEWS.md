@@ -1,0 +1,39 @@
+# Reviews
+
+## 2027-01-09, of f40f281
+
+One bug was found, in the page. None was found in the rules.
+
+### Bug: on an upright phone, one tap can shade or rub out several cells
+
+**Input.** Use a touch screen of 390 × 844, with nothing saved.
+
+1. Open dive 12, and tap H11 and I11. The note says "That can't be right".
+2. Swipe to the foot of the page, where the switches and the key are. Rows 5 to 12 are still in view.
+3. Tap D11, with the finger moving one pixel sideways before it's lifted.
+
+**Right answer.** Only D11 becomes water, since the finger never left the spot where D11 was. That's what the same tap does without step 2, or without the warning.
+
+**What it did.** The slate jumped down 55 pixels under the finger, and D9, D10 and D11 all became water and were saved. If those three are already water, the tap rubs out all three. Undo takes it back, if the player notices.
+
+It also happens with a hint or an answer open in place of the warning. On a fresh dive 12, steps 2 and 3 shade D10 and D11 after Hint, and D8 to D11 after asking about B6. It was seen at 430 × 932 and 768 × 1024 too, and with a mouse at 700 × 950. It wasn't seen in a wide window, or with a finger that doesn't move at all.
+
+### For the owner to decide
+
+Each of these was seen, and may be as you want it.
+
+- **Should a double click on the picked cell shade it?** On dive 1, press Ask and double-click or double-tap D2. The answer, "D2 must be rock", is gone before it can be read, and D2 is saved as water. Pressing Space twice does the same to the framed cell. The ticket says that picking shades nothing, but also that the pencils then work as usual. Undo takes it back.
+- **Should a double click on Hint take the hint?** On dive 1, it shades C1 as water, and the reason is gone before it can be read. Holding H is guarded against that, and a double click on Ask or Suppose counts once.
+- **Is it enough for an answer to rest on cells that it doesn't argue for?** On a fresh dive 12, 96 of the 119 answers look ahead. The one for C10 gives away the shades of 22 other cells, with no reason for any of them.
+- **Should a dismissed notice stay away while new work is being lost?** Fill the storage, shade A1 on dive 1, and then make room and shade E1 in a second tab. Dismiss the first tab's notice, and finish the dive there. It says "Mapped" with no notice, and after a reload the dive has only E1 and isn't mapped. README.md describes this.
+
+### What was tried
+
+All of it was on the built site in Chromium, with a mouse, keys and emulated touch.
+
+- **The rules, against a separate model,** on the twelve dives and ten uncharted caves, including seeds 0 and 4294967295. That covered each solution, and some 300 random slates, half of them with mistakes. Their warnings, two answers from Ask on each, and "Rule it out" on a random trial all agreed with the model. No answer took over 0.4 s.
+- **Doing things twice:** double clicks and taps on the note's buttons and the slate, held keys, Ask by keyboard alone, and a dialog opened during a question.
+- **Saved work:** Wipe and Undo with a trial, two tabs, a frozen tab, storage that's full or refused, damaged saves, odd links, and Back during charting. Nothing was lost but as README.md says.
+- **Rule 11,** with nine kinds of note in over 100 wide windows from 568 × 320 up. The game was always in view.
+
+Not tried: a real phone, another browser, a browser's crash, two saves within milliseconds, and a tab on the page from before trials.
