@@ -79,28 +79,29 @@ The brief leaves some things open. Here a map is finished only when its rock is 
 
 ## What's proved
 
-These hold for every puzzle and slate, whenever the call returns. Their claims are in site/src/rules/. Those about cut-off water, circles, and there being a hint or a contradiction to show need the exits and markers to be shaded as water, which is proved of the player's slate and of the one that a hint supposes.
+These are proved of the game's rules, in site/src/rules/, for every cave and every slate that a player or a hint can make. That the page uses those rules rightly, from which cell a tap lands on to what's drawn and saved, is only tested. Each holds whenever the code finishes, and that it always finishes is proved only where that's said.
 
 - **A step goes to the cell beside it,** in its own direction, and never wraps round the slate (grid.stet).
 - **Distances are the shortest swims** (survey.stet). Each one can be swum, no swim is shorter, and water has none only if it can't reach an exit.
 - **A map is accepted exactly when it's fully shaded and keeps rules 1 to 3** (judge.stet, sketch.stet).
-- **A cave has exactly one solution, and never needs a guess,** in whatever order its cells are found (cave.stet). A puzzle becomes a `Cave` only if single deductions fill it in, and none of those can lose a solution.
+- **A cave has exactly one solution, and never needs a guess,** in whatever order its cells are found (cave.stet). While the slate is right but unfinished, there's always a cell whose other shade would make a contradiction.
 - **A warning is never a false alarm** (flaws.stet). If a contradiction is found, no way of finishing the slate works.
 - **A contradiction's routes and cells are true of the slate** (flaws.stet, routes.stet).
   - A red route stays in shaded water as far as an exit or a number, never goes back through its marker, and beats that marker or ties where it mustn't.
   - A dotted route keeps out of rock, follows the arrows to an exit or a number, and has just the steps that it's said to. No fewer can be hoped for, if every unshaded cell were water, no marker's number were beaten, and both ways of each double arrow had to count.
   - Water that's called cut off is in a pocket that has no exit and only rock round it. Water that's walled in like that is never called trapped by its arrows.
 - **A full slate that's wrong always has a contradiction to show** (flaws.stet). On any other slate, one is found whenever water has no hope of getting out, a marker has none of meeting its number, or shaded water makes a shortcut. A half-shaded slate can still be wrong in a way that's too deep for a warning.
-- **There's a hint until the map is finished, and it's never wrong** (hints.stet). It gives the true shade of a cell that the player hasn't got right yet, and that's one of the mistakes if there are any. It argues only from cells that are true, keeps all that the player has got right, and has a true contradiction for that cell's other shade. If there's no mistake, no other cell's contradiction takes less effort, as flaws.stet rates that.
-- **"Ask" has an answer for just the unshaded cells, and it's never wrong** (hints.stet). If there's no mistake, it gives the true shade of the cell that's picked, and otherwise it's the very hint that Hint gives. It argues only from cells that are true, keeps all that the player has got right, and has a true contradiction for the other shade. Shading the cell as it says changes no other cell. That the page does just that, and that picking a cell shades nothing, are only tested.
-- **An arrow that's blamed for a dead end leads into one,** as rule 6 has it (traps.stet). Its cells are just those that a swim along it can reach, and no other dead end has fewer, apart from those that are walled in.
+- **There's a hint until the map is finished, and it's never wrong** (hints.stet). It gives the true shade of a cell that the player hasn't got right yet, and that's one of the mistakes if there are any. If there's no mistake, it argues from the player's own slate, and no other cell's contradiction is easier to see, as flaws.stet rates that.
+- **"Ask" has an answer for just the unshaded cells, and it's never wrong** (hints.stet). If there's no mistake, it gives the true shade of the cell that's picked, and otherwise it's the very hint that Hint gives. Shading the cell as it says changes no other cell.
+- **A hint or an answer has a true contradiction for its cell's other shade** (hints.stet). Its picture keeps all that the player has got right. An answer, or a hint about a mistake, may also need cells that she hasn't found yet. Those have their true shades, but it gives no reason for them.
+- **An arrow that's blamed for a dead end leads into one,** as rule 6 has it (traps.stet). Its cells are just those that a swim along it can reach. No other dead end has fewer, unless it's in water that's walled in.
 - **A circle is found only if there's no such dead end, and it is a circle** (traps.stet). Each of its arrows is one way of a double arrow that can't get out without passing another of them, and none only leads into the circle.
-- **Finding a warning, a hint, or an answer to "Ask" or "Rule it out", and putting it into words, always ends and never panics** (site/src/proofs/explain.stet). That's proved of a flaw with the slate that it was found on.
+- **Finding a warning, a hint, or an answer to "Ask" or "Rule it out", and putting it into words, always ends and never panics** (site/src/proofs/explain.stet). That's proved of copies of the page's calls, which put a contradiction into words with the slate that it was found on.
 - **An exit or a marker can't be shaded over,** by a stroke or by a saved slate. A saved slate that fits its cave is taken whole, and filling in the rock changes no cell that's shaded (sketch.stet).
-- **"Drop" gives back exactly the slate that the trial began from** (sketch.stet). No stroke, and no filling in of rock, changes a settled cell or the supposition, which is the first cell that's shaded. "Keep" changes no shade, and a map isn't solved while it's on trial.
+- **"Drop" gives back exactly the slate that the trial began from** (sketch.stet). Nothing that's shaded in a trial changes a settled cell. The supposition is the first cell that's shaded, and neither shading a cell nor filling in the rock changes it. That a drag leaves it alone too is only tested. "Keep" changes no shade, and a map isn't solved while it's on trial.
 - **Settled cells that are right are still right after "Rule it out",** whatever was shaded in the trial (argument.stet).
 - **"Rule it out" gives the first answer of rule 13 that applies,** and only the second changes anything (argument.stet). The cells that it takes to follow are just those of rule 12, in whatever order they're found, and the guesses are all the other trial cells.
-- **The logbook that a tab saves has its work on every dive that's still stored as the tab found it, and leaves every other dive as it's stored** (book.stet). No dive is unmapped, and work stops waiting only when it's in the stored logbook. Reading and writing the storage are only tested, and a browser has no lock for two saves that come within a few milliseconds.
+- **A save has a tab's work on each dive, unless another tab changed that dive while the work was waiting to be saved** (book.stet). Every other dive stays as it's stored, a mapped dive stays mapped, and work waits until it's seen in the storage. That's only part of rule 10. That a tab takes up another's newer slate before it changes that dive is only tested, and two saves within a few milliseconds can lose one of them.
 - **The count of loops is the number of islands:** bodies of rock that don't reach the edge (passages.stet).
 - **The lamp's route goes in by an exit, passes through all the water, and leaves by an exit,** one step at a time and never through rock (tour.stet).
 
