@@ -9,6 +9,13 @@ pub const first_fresh = ".~.~. ..... .~.~. ....~ ~.~.."
 // A tab, and how many cells wide its slate is.
 pub data Player { tab: BrowserTab, side: Int = 5 }
 
+pub type Pointer = finger | mouse
+
+// A point of the window.
+pub data Spot { x: F64, y: F64 }
+
+pub fn Spot.plus(self, x: F64, y: F64) -> Spot { Spot { x: @x + x, y: @y + y } }
+
 pub fn first_dive() -> Player { Player { tab: open_tab("/") } }
 
 pub fn board() -> Text { css("#board") }
@@ -43,6 +50,53 @@ pub fn Player.sweep(self, cells: Str) {
   @tab.pointer_up()
 }
 
+// Where the middle of a cell is in the window.
+pub fn Player.spot(self, cell: Str) -> Spot {
+  (box, (x, y)) = (@tab.bounding_box(board()), @pixel(cell))
+  Spot { x: box.x + x, y: box.y + y }
+}
+
+// These take a point of the window, and press whatever is there without scrolling to it.
+pub fn Player.press_at(self, spot: Spot, by: Pointer) {
+  page = @tab.bounding_box(css("html"))
+  match by {
+    :finger => @tab.finger_down(css("html"), spot.x - page.x, spot.y - page.y)
+    :mouse => {
+      @move_to(spot, by)
+      @tab.pointer_down()
+    }
+  }
+}
+
+pub fn Player.move_to(self, spot: Spot, by: Pointer) {
+  page = @tab.bounding_box(css("html"))
+  match by {
+    :finger => @tab.finger_move(css("html"), spot.x - page.x, spot.y - page.y)
+    :mouse => @tab.point_at(css("html"), spot.x - page.x, spot.y - page.y)
+  }
+}
+
+pub fn Player.let_go(self, by: Pointer) {
+  if by == :finger { @tab.finger_up() } else { @tab.pointer_up() }
+}
+
+pub fn Player.click_at(self, spot: Spot, by: Pointer) {
+  @press_at(spot, by)
+  @let_go(by)
+}
+
+pub fn Player.tap(self, cell: Str) { @click_at(@spot(cell), :finger) }
+
+// Slides a finger to where a cell was when it came down, and one pixel past that.
+pub fn Player.slide(self, from: Str, to: Str) {
+  end = @spot(to)
+  @press_at(@spot(from), :finger)
+  @move_to(end.plus(-1.0, 0.0), :finger)
+  @let_go(:finger)
+}
+
+pub fn Player.scroll_to_foot(self) { @tab.scroll_by(css(".aids"), 0.0, 2000.0) }
+
 pub fn Player.right_click(self, cell: Str) {
   @point_at(cell)
   @tab.right_click(board())
@@ -70,6 +124,17 @@ pub fn Player.slate(self) -> Text {
   }
 
   rows.join(" ")
+}
+
+// The cells whose shades aren't as they were in an earlier `slate()`.
+pub fn Player.changed_since(self, earlier: Str) -> Text {
+  (before, after) = (earlier.replace(" ", ""), @slate().replace(" ", ""))
+  var changed = List<Text>()
+  for i, cell in @cells() {
+    if before[i] != after[i] { changed.push(cell) }
+  }
+
+  changed.join(" ")
 }
 
 // How many hundredths of a cell its writing spans, within `reach` of its middle. That's enough to
