@@ -81,6 +81,10 @@ body {
   gap: 1rem 2.25rem;
 }
 
+/* While the slate is held, this has a fixed height. Its rows don't spread out to fill that, and
+   what spills over doesn't lengthen the page. */
+.dive.held { align-content: start; contain: layout; overflow-anchor: none }
+
 .heading { grid-area: heading }
 
 .heading p {

@@ -46,7 +46,11 @@ view Page() {
         <Icon name={icons.book_open}/><span class="wide-only">"How to play"</span>
       </button>
     </header>
-    <main class="dive">
+    <main
+      class="dive"
+      class.held={board.is_held}
+      style.height={if board.held_height is some(height) { "{height}px" }}
+    >
       if voyage.is_ready { <Dive/> } else { <Charting/> }
     </main>
     if @is_picking { <Picker on.close={@is_picking = false}/> }
@@ -78,7 +82,10 @@ view Unsaved() {
   var is_dismissed = false
 
   if not @is_dismissed {
-    <p id="unsaved" role="alert" on.mount={Window.scroll_into_view("unsaved")}>
+    <p id="unsaved" role="alert" on.mount={
+      await until not board.is_held
+      Window.scroll_into_view("unsaved")
+    }>
       <span>"Your changes couldn't be saved on this device."</span>
       <button class="link" on.click={@is_dismissed = true}>"Dismiss"</button>
     </p>

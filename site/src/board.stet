@@ -1,5 +1,6 @@
 // The canvas, and what the pointer and the arrow keys do on it.
 import browser
+import page { Rect }
 import ./draw/layout { Point, cell_under, from_canvas }
 import ./logbook
 import ./painter
@@ -7,10 +8,24 @@ import ./rules/puzzle { other_shade }
 import ./session
 import ./wording { describe_cell }
 
-// The pointer that's shading, and where it last was. Any other finger is ignored.
-data Grip { id: Int, at: Point }
+// The pointer that's shading, where it last was, and the layout when it came down. Any other finger
+// is ignored.
+data Grip { id: Int, at: Point, slate: Rect?, dive: Rect? }
 
 var grip: Grip? = none
+
+pub live is_held = @grip is not none
+
+// The dive keeps this height until the slate is let go. If it shrank with its note, a page that's
+// been scrolled to its foot would slide under the pointer.
+pub live held_height = @grip?.dive?.height
+
+task ignore_wheel {
+  run while @is_held
+
+  window.on_wheel(event => event.prevent_default(), passive: false)
+  await until not @is_held
+}
 
 fn point_of(event: PointerEvent) -> Point {
   from_canvas(session.puzzle.grid, event.x / event.width, event.y / event.height)
@@ -22,7 +37,7 @@ fn press(event: PointerEvent) {
   cell = cell_under(session.puzzle.grid, at) else return
   is_other = event.button == 2 or event.shift or event.ctrl
   session.begin_stroke(cell, if is_other { other_shade(session.pencil) } else { session.pencil })
-  @grip = Grip { id: event.id, at }
+  @grip = Grip { id: event.id, at, slate: page.rect("#board"), dive: page.rect(".dive") }
 }
 
 // A quick sweep skips over cells between two events, so this follows the line that joins them.
@@ -33,6 +48,9 @@ fn move(event: PointerEvent) {
 
   held = @grip else return
   if held.id != event.id { return }
+
+  // The slate may still have moved, as when a phone is turned, and that isn't a drag.
+  if page.rect("#board") != held.slate { return session.end_stroke() }
   (from, to) = (held.at, point_of(event))
   samples = 40
   for i in 1..=samples {
@@ -40,7 +58,7 @@ fn move(event: PointerEvent) {
     session.extend_stroke(cell)
   }
 
-  @grip = Grip { id: event.id, at: to }
+  @grip = Grip { ..held, at: to }
 }
 
 fn release(event: PointerEvent, is_kept: Bool) {
@@ -76,7 +94,11 @@ pub view Board() {
     autofocus={session.is_asking}
     aria-label="The slate. Move with the arrow keys, and press W for water or R for rock."
     class.lit={session.is_solved}
-    on.mount={painter.watch_size(element)}
+    on.mount={
+      // The last canvas may have gone while it was held.
+      @grip = none
+      painter.watch_size(element)
+    }
     on.pointerdown={press(event)}
     on.pointermove={move(event)}
     on.pointerup={release(event, true)}

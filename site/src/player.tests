@@ -126,9 +126,11 @@ pub fn Player.slate(self) -> Text {
   rows.join(" ")
 }
 
-// The cells whose shades aren't as they were in an earlier `slate()`.
-pub fn Player.changed_since(self, earlier: Str) -> Text {
-  (before, after) = (earlier.replace(" ", ""), @slate().replace(" ", ""))
+pub fn Player.changed_since(self, earlier: Str) -> Text { @differences(earlier, @slate()) }
+
+// The cells that two slates shade differently.
+pub fn Player.differences(self, earlier: Str, later: Str) -> Text {
+  (before, after) = (earlier.replace(" ", ""), later.replace(" ", ""))
   var changed = List<Text>()
   for i, cell in @cells() {
     if before[i] != after[i] { changed.push(cell) }

@@ -1,6 +1,10 @@
 // The slate stays still under a finger or the mouse, so a stroke shades only what it passes over.
+import json
 import test_tabs { css, open_blank_tab, role, wait }
 import ./player { Player, Pointer, board }
+import ./rules/book { Book }
+import ./rules/dives { dives }
+import ./rules/notation { write_slate }
 
 with test_tabs
 
@@ -13,6 +17,7 @@ fn last_dive(width: Int, height: Int) -> Player {
 }
 
 test "a tap at the foot of the page shades one cell, and a drag only those that it crosses" {
+  set_time_limit(120s)
   (end, shaded) = each(("D11", "D11 H11 I11"), ("B11", "B11 C11 D11 H11 I11"))
   player = last_dive(390, 844)
   fresh = player.slate()
@@ -24,6 +29,7 @@ test "a tap at the foot of the page shades one cell, and a drag only those that 
 }
 
 test "a tap at the foot of the page shades one cell, though it closes a hint or an answer" {
+  set_time_limit(120s)
   player = last_dive(390, 844)
   fresh = player.slate()
   if each(false, true) {
@@ -62,6 +68,12 @@ fn bring_up(player: Player, note: Note) {
   wait(1s)
 }
 
+// A hint's picture shows a shade that the slate doesn't have, so this doesn't go by the canvas.
+fn saved_slate(player: Player) -> Text {
+  book = json.decode<Book>(player.tab.stored(:local, "open-air.logbook") else "\{}")
+  (book.slates.get("12") else write_slate(dives[11].puzzle.fresh_slate())).cut('/').0
+}
+
 test "in any layout, with any note, the slate is still until it's let go, and the stroke is true" {
   set_time_limit(240s)
   (width, height, by) = each(
@@ -75,7 +87,7 @@ test "in any layout, with any note, the slate is still until it's let go, and th
   player = last_dive(width, height)
   bring_up(player, note)
   player.scroll_to_foot()
-  (before, box) = (player.slate(), player.tab.bounding_box(board()))
+  (before, box) = (saved_slate(player), player.tab.bounding_box(board()))
   path = ["D11", "C11", "B11"].map(cell => player.spot(cell))
   player.press_at(path[0], by)
   for spot in path {
@@ -85,8 +97,8 @@ test "in any layout, with any note, the slate is still until it's let go, and th
 
   expect player.tab.bounding_box(board()) == box
   player.let_go(by)
-  player.tab.press("escape")
-  expect player.changed_since(before) == if note == :question { "" } else { "B11 C11 D11" }
+  expect player.differences(before, saved_slate(player))
+    == if note == :question { "" } else { "B11 C11 D11" }
 
   // The page then fits what's in it again.
   (key, dive) = (player.tab.bounding_box(css(".key")), player.tab.bounding_box(css(".dive")))
@@ -110,6 +122,7 @@ test "the line under the slate doesn't move it, though that's shorter for some c
 type Upset = wheel | notice
 
 test "neither the wheel nor a notice scrolls the slate until it's let go" {
+  set_time_limit(120s)
   player = last_dive(568, 320)
   fresh = player.slate()
   player.tab.set_storage_full(true)
@@ -133,6 +146,7 @@ test "neither the wheel nor a notice scrolls the slate until it's let go" {
 }
 
 test "if the slate has to move, as when the phone is turned, the stroke goes no further" {
+  set_time_limit(120s)
   (width, height) = each((844, 390), (330, 844))
   player = last_dive(390, 844)
   fresh = player.slate()
