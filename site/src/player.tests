@@ -56,24 +56,24 @@ pub fn Player.spot(self, cell: Str) -> Spot {
   Spot { x: box.x + x, y: box.y + y }
 }
 
-// These take a point of the window, and press whatever is there without scrolling to it.
+// A point of the window, as a step has to name it: by the page, or by a dialog that covers that.
+fn Player.aim(self, spot: Spot) -> (Text, F64, F64) {
+  target = if @tab.count(role(:dialog)) > 0 { role(:dialog) } else { css("html") }
+  box = @tab.bounding_box(target)
+  (target, spot.x - box.x, spot.y - box.y)
+}
+
+// This presses whatever is there, without scrolling to it.
 pub fn Player.press_at(self, spot: Spot, by: Pointer) {
-  page = @tab.bounding_box(css("html"))
-  match by {
-    :finger => @tab.finger_down(css("html"), spot.x - page.x, spot.y - page.y)
-    :mouse => {
-      @move_to(spot, by)
-      @tab.pointer_down()
-    }
-  }
+  (target, x, y) = @aim(spot)
+  if by == :finger { return @tab.finger_down(target, x, y) }
+  @tab.point_at(target, x, y)
+  @tab.pointer_down()
 }
 
 pub fn Player.move_to(self, spot: Spot, by: Pointer) {
-  page = @tab.bounding_box(css("html"))
-  match by {
-    :finger => @tab.finger_move(css("html"), spot.x - page.x, spot.y - page.y)
-    :mouse => @tab.point_at(css("html"), spot.x - page.x, spot.y - page.y)
-  }
+  (target, x, y) = @aim(spot)
+  if by == :finger { @tab.finger_move(target, x, y) } else { @tab.point_at(target, x, y) }
 }
 
 pub fn Player.let_go(self, by: Pointer) {
