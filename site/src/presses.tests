@@ -88,3 +88,142 @@ test "two quick presses of H take a hint, and a double click shades a cell and r
   player.tab.click("Undo")
   expect player.changed_since(hinted) == "E1"
 }
+
+// Each way for a press to open a dive, close a dialog, pick a cell or bring up a hint.
+type Opener = card | started | next_dive | close_list | outside_help | pick | hint
+
+// Gets the page ready, and gives the spot to press.
+fn ready_for(player: Player, opener: Opener) -> Spot {
+  tab = player.tab
+  match opener {
+    :card => {
+      open_list(player)
+      middle_of(player, card("Even Split"))
+    }
+    :started => {
+      tab.store(
+        :local,
+        "open-air.logbook",
+        `{"slates":{"cavern-1":"~....~~.~~~......~.~.~.......~~~...~"}}`,
+      )
+      open_list(player)
+      tab.hover("Cavern 1")
+      middle_of(player, "Cavern 1")
+    }
+    :next_dive => {
+      tab.set_reduced_motion(true)
+      player.solve_first_dive()
+      middle_of(player, "Next dive")
+    }
+    :close_list => {
+      open_list(player)
+      middle_of(player, "Close")
+    }
+    :outside_help => {
+      // It's opened by a key, and the spot is over whatever is at the page's left.
+      tab.press_in("How to play", "enter")
+      Spot { x: tab.bounding_box(role(:dialog)).x - 3.0, y: player.spot("A2").y }
+    }
+    :pick => {
+      tab.press("a")
+      player.spot("D2")
+    }
+    :hint => middle_of(player, "Hint")
+  }
+}
+
+// All that a press could change, apart from the line that follows the mouse.
+fn state(player: Player) -> (Text, Text?) {
+  screen = player.tab.screen().lines().filter(line => line != player.readout()).join("\n")
+  (screen, player.tab.stored(:local, "open-air.logbook"))
+}
+
+test "after a press that brings something new, more at that spot do nothing for half a second" {
+  set_time_limit(240s)
+  (width, height, by) = each((1280, 800, Pointer.mouse), (390, 844, Pointer.finger))
+  player = open_at(width, height, by)
+  spot = ready_for(player, each(Opener.all))
+  wait(1s)
+  before = state(player)
+  player.click_at(spot, by)
+  wait(100ms)
+  after = state(player)
+  expect after != before
+  for (x, y) in [(0.0, 0.0), (16.0, 16.0), (0.0, -10.0)] {
+    player.click_at(spot.plus(x, y), by)
+    wait(190ms)
+    expect state(player) == after
+  }
+}
+
+test "a second press counts if it's over half a second after the first ends, or over 24 pixels off" {
+  set_time_limit(120s)
+  by = each(Pointer.all)
+  (delay, distance, does_count) = each((490ms, 23.0, false), (510ms, 0.0, true), (0ms, 25.0, true))
+  player = open_at(1280, 800, by)
+  player.tab.press("a")
+  spot = player.spot("D2")
+  player.press_at(spot, by)
+  wait(1s)
+  player.let_go(by)
+  wait(delay)
+  player.click_at(spot.plus(distance, 0.0), by)
+  expect player.tab.is_enabled("Undo") == does_count
+}
+
+test "a second press that's ignored shades nothing, however long it's held and dragged" {
+  by = each(Pointer.all)
+  player = open_at(1280, 800, by)
+  player.tab.press("a")
+  player.click_at(player.spot("D2"), by)
+  player.press_at(player.spot("D2"), by)
+  wait(1s)
+  player.move_to(player.spot("A2"), by)
+  player.let_go(by)
+  expect player.status().starts_with("D2 must be rock") and player.tab.is_disabled("Undo")
+}
+
+test "keys neither start the half second, nor wait for it" {
+  player = first_dive()
+  player.sweep("E1")
+  player.tab.press("h")
+  player.sweep("E1")
+  expect player.slate() == first_fresh
+
+  player.tab.double_click("Hint")
+  player.tab.press("enter")
+  expect player.slate() == ".~~~. ..... .~.~. ....~ ~.~.."
+}
+
+test "a press on a marker picks nothing, so the next picks the cell beside it at once" {
+  player = first_dive()
+  player.tab.press("a")
+  edge = player.spot("D3").plus(0.0, player.pixel("D3", down: 0.0).1 - player.pixel("D3").1)
+  for y in [5.0, -5.0] { player.click_at(edge.plus(0.0, y), :mouse) }
+  expect player.status().starts_with("D2 must be rock")
+}
+
+test "a double click on whatever else lay over the slate shades nothing" {
+  by = each(Pointer.all)
+  player = open_at(390, 420, by)
+  player.tab.set_storage_full(true)
+  player.sweep("A1")
+  spot = middle_of(player, "Dismiss")
+  click_twice(player, spot, by)
+  expect player.changed_since(first_fresh) == "A1"
+  wait(1s)
+  player.click_at(spot, by)
+  expect player.changed_since(first_fresh) != "A1"
+}
+
+test "if the slate moves between a double tap's halves, the second shades no other cell" {
+  set_time_limit(120s)
+  player = Player { ..open_at(390, 844, :finger, address: "/?dive=12"), side: 12 }
+  fresh = player.slate()
+  player.tab.press("a")
+  player.tap("B6")
+  player.scroll_to_foot()
+  spot = player.spot("D11")
+  click_twice(player, spot, :finger)
+  expect player.spot("D11") != spot and player.changed_since(fresh) == "D11"
+}
