@@ -15,6 +15,7 @@ It's written in Stet, whose pages are experimental. It has been tried only in Ch
 
 - Click or drag to shade, and start on the same shade to rub it out. The right button, or Shift, uses the other pencil.
 - The slate stays still under a finger or the mouse until it's let go, and the wheel does nothing meanwhile. If it's moved all the same, as by turning the phone, the stroke ends there.
+- After a click or tap that opens a dive, closes a dialog, picks a cell for "Ask" or brings up a hint, a second does nothing if it begins within half a second of the first's end, and within 24 CSS pixels of it. Nor does such a second press reach a cell that any other first one has uncovered, or moved under it. Keys aren't held back, and nor are two quick strokes on one cell.
 - On the slate, the arrow keys move a frame and Space shades it. W is water, R is rock, E rubs out, H asks for a hint or takes it, and A asks about a cell. "How to play" lists the rest.
 - A hint names a cell, and draws what the other shade would do there. A red line is a swim through shaded water, and a dotted one is the best that a marker can still hope for. If a double arrow's shorter way would seem to beat that, the words name the arrow. If the slate has a mistake, the hint is about that.
 - On a sideways phone, the slate is beside the note, and the switches and the key are further down the page. Turning the phone keeps the slate, its history and any hint.
@@ -75,7 +76,7 @@ An answer from "Rule it out" stays until the slate or its trial changes, and a h
 15. "Drop" gives back exactly the slate that the trial began from.
 16. "Ask" gives the true shade of the cell that's picked. If the slate has a mistake, it gives Hint's own hint instead, whichever unshaded cell is picked.
 17. Asking never changes the slate, or the hints that Hint gives. Taking the answer changes just the cell that it names, and never wrongly.
-18. A stroke changes only cells that the player pressed or dragged over.
+18. A stroke changes only cells that the player pressed or dragged over, and the second half of a double click that was meant for something else changes none.
 
 The brief leaves some things open. Here a map is finished only when its rock is shaded too, though a button fills that in once all the water is found. A cell from which three ways tie never has a marker. There's no rule against pools or dead ends, so the markers alone decide every cell.
 
@@ -118,7 +119,7 @@ That a cave has a loop, and water that's all joined up, is checked each time tha
 - That a link still gives the same cave.
 - That guesses are named in reading order, and that a slate and its trial read back from their saved text.
 - That each island has one loop of water round it.
-- All of the page: strokes, picking a cell and calling the question off, a trial's buttons and how long an answer stays, undo, keys, addresses, saving, two tabs at once, a tab that has missed a save, full storage and its notice, the lamp's beam, and what the canvas shows. The tests read its pixels, so they tell one digit from two but can't read a number.
+- All of the page: strokes, double clicks, picking a cell and calling the question off, a trial's buttons and how long an answer stays, undo, keys, addresses, saving, two tabs at once, a tab that has missed a save, full storage and its notice, the lamp's beam, and what the canvas shows. The tests read its pixels, so they tell one digit from two but can't read a number.
 - That the slate stays still during a stroke, in five windows with five kinds of note.
 - That the game is in view, with nothing overlapping, in 16 wide windows. The arrow that marks more words has only been checked by eye.
 
@@ -132,6 +133,7 @@ The tests also compare distances, loops, dotted routes, dead ends, circles and t
 | rules/proofs/, proofs/ | The steps of the longer proofs |
 | draw/ | Painting the slate, a trial, a contradiction, the finished cave and the lamp |
 | session.stet, voyage.stet, logbook.stet, lamplight.stet | The state: the open dive, its address, what's saved, and the tour |
+| presses.stet | Dropping the second half of a double click |
 | explain.stet, wording.stet | What the page says |
 | The rest | The views |
 

@@ -9,6 +9,7 @@ import ./help { Help, Key }
 import ./logbook
 import ./notes { Note }
 import ./picker { Picker }
+import ./presses
 import ./session
 import ./tools { AidSwitches, Edits, Pencils }
 import ./voyage
@@ -30,6 +31,8 @@ view Page() {
   <div
     class="page dark"
     on.mount={scroll_up_when_turned()}
+    on.pointerdown={_ = presses.begin(event)}
+    on.pointerup={presses.lift(event)}
     on.keydown={
       if voyage.is_ready and @listener.press(event, commands) is some(order) {
         obey(order, event.repeat)
@@ -82,10 +85,14 @@ view Unsaved() {
   var is_dismissed = false
 
   if not @is_dismissed {
-    <p id="unsaved" role="alert" on.mount={
-      await until not board.is_held
-      Window.scroll_into_view("unsaved")
-    }>
+    <p
+      id="unsaved"
+      role="alert"
+      on.mount={
+        await until not board.is_held
+        Window.scroll_into_view("unsaved")
+      }
+    >
       <span>"Your changes couldn't be saved on this device."</span>
       <button class="link" on.click={@is_dismissed = true}>"Dismiss"</button>
     </p>

@@ -4,6 +4,7 @@ import page { Rect }
 import ./draw/layout { Point, cell_under, from_canvas }
 import ./logbook
 import ./painter
+import ./presses
 import ./rules/puzzle { other_shade }
 import ./session
 import ./wording { describe_cell }
@@ -32,12 +33,16 @@ fn point_of(event: PointerEvent) -> Point {
 }
 
 fn press(event: PointerEvent) {
+  // The page would otherwise take this for a second press, somewhere off the slate.
+  event.stop_propagation()
+  slate = page.rect("#board")
+  if not presses.begin(event, slate: slate) { return }
   if session.is_dragging or event.button is not (0 | 2) { return }
   at = point_of(event)
   cell = cell_under(session.puzzle.grid, at) else return
   is_other = event.button == 2 or event.shift or event.ctrl
   session.begin_stroke(cell, if is_other { other_shade(session.pencil) } else { session.pencil })
-  @grip = Grip { id: event.id, at, slate: page.rect("#board"), dive: page.rect(".dive") }
+  @grip = Grip { id: event.id, at, slate, dive: page.rect(".dive") }
 }
 
 // A quick sweep skips over cells between two events, so this follows the line that joins them.

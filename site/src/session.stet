@@ -2,6 +2,7 @@
 import extra/undo
 import ./lamplight
 import ./logbook
+import ./presses
 import ./rules/argument { Verdict, rule_out }
 import ./rules/cave { Cave }
 import ./rules/dive_id { DiveId }
@@ -159,7 +160,7 @@ pub fn ask_or_take_hint() {
   if @hint is some(shown) {
     shade_cell(shown.cell, shown.shade)
   } else if @sketch.trial is none {
-    @hint = find_hint(@sketch.cave, @sketch.slate)
+    show_hint(find_hint(@sketch.cave, @sketch.slate))
   }
 }
 
@@ -170,9 +171,14 @@ pub fn ask_which_cell() {
 
 // The press goes on as a stroke that shades nothing, so that a second finger is still ignored.
 fn pick(cell: Int) {
-  @hint = hint_about(@sketch.cave, @sketch.slate, cell)
+  show_hint(hint_about(@sketch.cave, @sketch.slate, cell))
   @is_asking = @hint is none
   @drag = Stroke { from: :unshaded, to: :unshaded }
+}
+
+fn show_hint(take found: Hint?) {
+  if found is not none { presses.drop_second_half() }
+  @hint = found
 }
 
 // Closes the hint, or calls off the question that would lead to one.

@@ -3,6 +3,7 @@ import router
 import worker
 import widgets/toasts
 import ./logbook
+import ./presses
 import ./rules/cave { Cave }
 import ./rules/chart { chart, plan_for }
 import ./rules/dive_id { DiveId }
@@ -14,7 +15,10 @@ live asked_for = router.query("dive")
 // Until this is true, the session still has some other dive, which mustn't be shown or changed.
 pub live is_ready = session.has_opened and DiveId.read(@asked_for else "") == session.id
 
-pub fn go_to(id: DiveId) { router.push("?dive={id.code()}") }
+pub fn go_to(id: DiveId) {
+  presses.drop_second_half()
+  router.push("?dive={id.code()}")
+}
 
 pub fn new_seed() -> u32 { u32(1 + Random.below(999_999)) }
 

@@ -93,6 +93,7 @@ test "a hint goes when another tab changes the slate, or another dive is opened"
   second.sweep("C1")
   expect first.status().starts_with("Each arrow points")
 
+  wait(1s)  // Any sooner, and this would be the second half of a double click.
   first.tab.click("Hint")
   expect first.status().contains("must be")
   first.tab.click("Dives")
