@@ -185,22 +185,20 @@ test "a notice that's been dismissed comes back only for new trouble" {
   expect player.tab.is_visible(notice)
 }
 
-fn alert(player: Player) -> Text { player.tab.texts(css("#unsaved span")).join("") }
-
 const clash =
-  "Your changes aren't saved. Another tab has changed this dive, and a reload takes up its slate."
+  "Not saved: another tab has changed this dive, and a reload takes up that slate."
 
 test "the notice says that another tab has changed the dive, and is back at the next change to it" {
   set_time_limit(120s)
   first = after_failed_save()
   on_dive(1).sweep("E1")
-  expect alert(first) == clash
+  expect first.notice() == clash
   first.tab.click("Dismiss")
-  expect alert(first) == ""
+  expect first.notice() == ""
   first.sweep("C1")
-  expect alert(first) == clash
+  expect first.notice() == clash
   first.tab.reload()
-  expect first.slate() == ".~.~~ ..... .~.~. ....~ ~.~.." and alert(first) == ""
+  expect first.slate() == ".~.~~ ..... .~.~. ....~ ~.~.." and first.notice() == ""
 }
 
 test "a notice that's been dismissed comes back when a dive that can't be saved is mapped" {
@@ -211,9 +209,9 @@ test "a notice that's been dismissed comes back when a dive that can't be saved 
   player.tab.click("Dismiss")
   player.sweep("C1")
   for cells in ["E1 E5 A5", "A2 A3 E3"] { player.sweep(cells) }
-  expect alert(player) == ""
+  expect player.notice() == ""
   player.tab.click("Fill in the rock")
-  expect player.status().starts_with("Mapped") and alert(player) == notice
+  expect player.status().starts_with("Mapped") and player.notice() == notice
 }
 
 // There's a slate that's part shaded, one that's full but wrong, one that's mapped, and one that's

@@ -202,6 +202,9 @@ pub fn Player.red_line(self) -> List<Text> {
 
 pub fn Player.status(self) -> Text { @tab.texts(role(:status)).join(" ") }
 
+// What the notice of unsaved work says, if it's showing.
+pub fn Player.notice(self) -> Text { @tab.texts(css("#unsaved span")).join("") }
+
 pub fn Player.readout(self) -> Text { @tab.texts(css(".readout")).join("") }
 
 // Shades all of the first dive's water, and none of its rock.

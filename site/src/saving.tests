@@ -2,14 +2,13 @@
 // to show and to save.
 import json { Json }
 import random
-import test_tabs { css, open_tab }
+import test_tabs { css, open_blank_tab, open_tab }
 import ./player { Player }
 import ./rules/dives { dives }
 import ./rules/notation { write_slate }
 
 with test_tabs
 
-const notice = "Your changes couldn't be saved on this device."
 const switches: List<Text> = ["Count steps for me", "Warn me of contradictions"]
 
 // Each thing that's kept, by its name: a dive's slate with its trial, a switch, or the dive that
@@ -17,14 +16,23 @@ const switches: List<Text> = ["Count steps for me", "Warn me of contradictions"]
 type Things = Map<Text, Text>
 
 // What the browser holds, read without the page's help.
-data StoredBook { slates: Map<Text, Text> = Map(), last_opened: Text = "1" }
+data StoredBook {
+  slates: Map<Text, Text> = Map(),
+  mapped: List<Text> = [],
+  last_opened: Text = "1",
+}
+
 StoredBook is Json
 
 data StoredAids { distances: Bool = true, warnings: Bool = true }
 StoredAids is Json
 
+fn stored_book(player: Player) -> StoredBook {
+  json.decode<StoredBook>(player.tab.stored(:local, "open-air.logbook") else "\{}")
+}
+
 fn stored_things(player: Player) -> Things {
-  book = json.decode<StoredBook>(player.tab.stored(:local, "open-air.logbook") else "\{}")
+  book = stored_book(player)
   aids = json.decode<StoredAids>(player.tab.stored(:local, "open-air.aids") else "\{}")
   var things = Things()
   for i in 0..2 {
@@ -46,14 +54,38 @@ fn stored_things(player: Player) -> Things {
 
 // A thing that a tab couldn't save, with what was stored when that first failed.
 data Unsaved { found: Text, wanted: Text }
-data Seat { dive: Text = "1", unsaved: Map<Text, Unsaved> = Map() }
+data Seat { dive: Text = "1", unsaved: Map<Text, Unsaved> = Map(), is_dismissed: Bool = false }
 data Model { stored: Things, seats: List<Seat>, is_full: Bool = false }
 
 fn Model.shown(self, seat: Int, name: Str) -> Text {
   @seats[seat].unsaved.get(name)?.wanted else @stored[name]
 }
 
+// Whether a tab has work that only lacks room, and the dives on which another tab has beaten it.
+fn Model.trouble(self, seat: Int) -> (Bool, List<Text>) {
+  unsaved = @seats[seat].unsaved
+  beaten = unsaved.keys().filter(name => @stored[name] != unsaved[name].found)
+  (beaten.size < unsaved.size, beaten)
+}
+
+fn Model.notice(self, seat: Int) -> Text {
+  ((lacks_room, beaten), dive) = (@trouble(seat), @seats[seat].dive)
+  if @seats[seat].is_dismissed { return "" }
+  if lacks_room and not beaten.has(dive) { return "Your changes couldn't be saved on this device." }
+  if beaten.is_empty() { return "" }
+  name = if beaten.has(dive) {
+    "this dive"
+  } else if dive == "1" {
+    dives[1].name
+  } else {
+    dives[0].name
+  }
+
+  "Not saved: another tab has changed {name}, and a reload takes up that slate."
+}
+
 fn Model.change(edit self, seat: Int, name: Str, wanted: Str) {
+  troubles = [@trouble(0), @trouble(1)]
   found: Text = @seats[seat].unsaved.get(name)?.found else @stored[name]
   @seats[seat].unsaved[name] = Unsaved { found, wanted }
   for each, work in @seats[seat].unsaved {
@@ -67,6 +99,12 @@ fn Model.change(edit self, seat: Int, name: Str, wanted: Str) {
       stored[thing] != work.wanted and (thing != "opened" or stored[thing] == work.found)
     })
   }
+
+  for i, earlier in troubles {
+    if @trouble(i) != earlier { @seats[i].is_dismissed = false }
+  }
+
+  if @trouble(seat).1.has(name) { @seats[seat].is_dismissed = false }
 }
 
 type Step =
@@ -77,6 +115,7 @@ type Step =
   | suppose
   | keep
   | drop
+  | dismiss
 
 // Half of the steps are strokes. There are only two cells and two dives, so the tabs often clash.
 const steps: List<Step> = [
@@ -85,6 +124,7 @@ const steps: List<Step> = [
 ]
 
 const trial_steps: List<Step> = [:suppose, :suppose, :suppose, :keep, :drop]
+const dismissals: List<Step> = [:dismiss, :dismiss, :dismiss, :dismiss]
 
 // Work has up to three parts: the slate, a trial's settled slate, and its supposition.
 fn work_after(work: Str, step: Step) -> Text {
@@ -103,6 +143,11 @@ fn work_after(work: Str, step: Step) -> Text {
     :drop if is_trial => parts[1]
     else => work
   }
+}
+
+fn choose_dive(player: Player, number: Int) {
+  player.tab.click("Dives")
+  player.tab.click(css(".dive-card", showing: dives[number - 1].name))
 }
 
 fn play(edit model: Model, player: Player, seat: Int, step: Step) {
@@ -126,8 +171,7 @@ fn play(edit model: Model, player: Player, seat: Int, step: Step) {
     }
     :change_dive => {
       next = if dive == "1" { 2 } else { 1 }
-      player.tab.click("Dives")
-      player.tab.click(css(".dive-card", showing: dives[next - 1].name))
+      choose_dive(player, next)
       model.seats[seat].dive = "{next}"
       model.change(seat, "opened", "{next}")
     }
@@ -135,13 +179,24 @@ fn play(edit model: Model, player: Player, seat: Int, step: Step) {
       model.is_full = not model.is_full
       player.tab.set_storage_full(model.is_full)
     }
+    :dismiss => if model.notice(seat) != "" {
+      player.tab.click("Dismiss")
+      model.seats[seat].is_dismissed = true
+    }
   }
 }
 
 test "all that can be saved is, no tab's save is erased, and the notice shows just when it's true" {
   set_time_limit(180s)
-  seed = each(1..=7)
-  choices = if seed <= 4 { steps } else { steps + trial_steps }
+  seed = each(1..=10)
+  choices = if seed <= 4 {
+    steps
+  } else if seed <= 7 {
+    steps + trial_steps
+  } else {
+    steps + dismissals
+  }
+
   var rng = random.new(seed)
   players = [Player { tab: open_tab("/?dive=1") }, Player { tab: open_tab("/?dive=1") }]
   var model = Model { stored: stored_things(players[0]), seats: [Seat {}, Seat {}] }
@@ -149,9 +204,7 @@ test "all that can be saved is, no tab's save is erased, and the notice shows ju
     seat = rng.below(2)
     play(edit model, players[seat], seat, choices[rng.below(choices.size)])
     expect stored_things(players[0]) == model.stored
-    for i, player in players {
-      expect player.tab.is_visible(notice) == not model.seats[i].unsaved.is_empty()
-    }
+    for i, player in players { expect player.notice() == model.notice(i) }
   }
 
   for i, player in players {
@@ -161,5 +214,65 @@ test "all that can be saved is, no tab's save is erased, and the notice shows ju
     for name in switches {
       expect "{player.tab.is_checked(name)}" == model.shown(i, name)
     }
+  }
+}
+
+type Move = stroke | undo | redo | other_dive | fill_or_clear | dismiss
+
+const moves: List<Move> = [
+  :stroke, :stroke, :undo, :undo, :redo, :other_dive, :fill_or_clear, :dismiss, :dismiss, :dismiss,
+]
+
+// Wherever the page says "Mapped", the storage has to bear that out, or else the notice shows.
+fn expect_no_false_comfort(player: Player, dive: Int) {
+  if player.notice() != "" { return }
+  book = stored_book(player)
+  if player.status().contains("Mapped") {
+    expect book.slates.get("{dive}") == write_slate(dives[dive - 1].cave().solution)
+  }
+
+  player.tab.press_in("Dives", "enter")
+  for i, card in player.tab.texts(css(".dive-card small"))[..2] {
+    expect card.contains("Mapped") == book.mapped.has("{i + 1}")
+  }
+
+  player.tab.press("escape")
+}
+
+// Each dive lacks only A1, so a stroke with one pencil maps it, and one with the other spoils it.
+test "no tab says Mapped of unsaved work, unless its notice is showing" {
+  set_time_limit(180s)
+  var rng = random.new(each(1..=4)), book = StoredBook {}, opened = [1, 1], is_full = true
+  for i in 0..2 {
+    book.slates["{i + 1}"] = ".{write_slate(dives[i].cave().solution)[1..]}"
+  }
+
+  players = [Player { tab: open_blank_tab() }, Player { tab: open_blank_tab() }]
+  players[0].tab.store(:local, "open-air.logbook", json.encode(book))
+  for player in players {
+    player.tab.set_reduced_motion(true)
+    player.tab.visit("/?dive=1")
+  }
+
+  players[0].tab.set_storage_full(true)
+  for _ in 0..40 {
+    seat = if rng.below(4) == 0 { 1 } else { 0 }
+    player = players[seat]
+    match moves[rng.below(moves.size)] {
+      :stroke => if rng.below(2) == 0 { player.right_click("A1") } else { player.sweep("A1") }
+      :undo => player.tab.press("ctrl+z")
+      :redo => player.tab.press("ctrl+shift+z")
+      :other_dive => {
+        opened[seat] = 3 - opened[seat]
+        choose_dive(player, opened[seat])
+      }
+      :fill_or_clear => {
+        is_full = not is_full
+        player.tab.set_storage_full(is_full)
+      }
+      :dismiss => if player.notice() != "" { player.tab.click("Dismiss") }
+    }
+
+    for i, each in players { expect_no_false_comfort(each, opened[i]) }
   }
 }
