@@ -24,8 +24,9 @@ It's written in Stet, whose pages are experimental. It has been tried only in Ch
 - Each stroke is saved at once, but a browser's crash may lose the last minute of them, which is an accepted limit.
 - Tabs share their slates. If two change the same dive, the first to save wins, and the other takes up its slate.
 - If the browser has no room, a notice says so, and the tab holds on to its work. Once there's room, its next change saves every dive that no other tab has changed meanwhile, and the switches. A dive that was changed and then put back counts as unchanged.
-- Where another tab has changed such a dive, that tab's save stands. This one goes on showing its own slate, unsaved, until it's reloaded.
-- The notice goes when nothing is left unsaved. Once dismissed, it comes back only when saving fails afresh, or when what's left is a dive that another tab has changed.
+- Where another tab has changed such a dive, that tab's save stands. This one goes on showing its own slate, unsaved, and its notice says that another tab has changed the dive, and that a reload takes up that slate. While some other dive is open, it names the dive, unless there's also work that only lacks room.
+- The notice goes when nothing is left unsaved. Once dismissed, it comes back when saving fails afresh, when another tab changes an unsaved dive or such dives are all that's left, at each change to such a dive, and when a dive that can't be saved is mapped, or opened with its map finished.
+- While it's dismissed, an unsaved map is "Solved, but not saved" in the note, and "Not saved" in "Dives".
 
 ## Asking about a cell
 
@@ -77,6 +78,7 @@ An answer from "Rule it out" stays until the slate or its trial changes, and a h
 16. "Ask" gives the true shade of the cell that's picked. If the slate has a mistake, it gives Hint's own hint instead, whichever unshaded cell is picked.
 17. Asking never changes the slate, or the hints that Hint gives. Taking the answer changes just the cell that it names, and never wrongly.
 18. A stroke changes only cells that the player pressed or dragged over, and the second half of a double click that was meant for something else changes none.
+19. The page never says "Mapped" of unsaved work unless the notice is showing.
 
 The brief leaves some things open. Here a map is finished only when its rock is shaded too, though a button fills that in once all the water is found. A cell from which three ways tie never has a marker. There's no rule against pools or dead ends, so the markers alone decide every cell.
 
@@ -104,7 +106,7 @@ These are proved of the game's rules, in site/src/rules/, for every cave and eve
 - **"Drop" gives back exactly the slate that the trial began from** (sketch.stet). Nothing that's shaded in a trial changes a settled cell. The supposition is the first cell that's shaded, and neither shading a cell nor filling in the rock changes it. That a drag leaves it alone too is only tested. "Keep" changes no shade, and a map isn't solved while it's on trial.
 - **Settled cells that are right are still right after "Rule it out",** whatever was shaded in the trial (argument.stet).
 - **"Rule it out" gives the first answer of rule 13 that applies,** and only the second changes anything (argument.stet). The cells that it takes to follow are just those of rule 12, in whatever order they're found, and the guesses are all the other trial cells.
-- **A save has a tab's work on each dive, unless another tab changed that dive while the work was waiting to be saved** (book.stet). Every other dive stays as it's stored, a mapped dive stays mapped, and work waits until it's seen in the storage. That's only part of rule 10. That a tab takes up another's newer slate before it changes that dive is only tested, and two saves within a few milliseconds can lose one of them.
+- **A save has a tab's work on each dive, unless another tab changed that dive while the work was waiting to be saved** (book.stet). Every other dive stays as it's stored, a mapped dive stays mapped, work waits until it's seen in the storage, and the dives that are found to clash are just those that another tab has changed. That's only part of rule 10. That a tab takes up another's newer slate before it changes that dive is only tested, and two saves within a few milliseconds can lose one of them.
 - **The count of loops is the number of islands:** bodies of rock that don't reach the edge (passages.stet).
 - **The lamp's route goes in by an exit, passes through all the water, and leaves by an exit,** one step at a time and never through rock (tour.stet).
 

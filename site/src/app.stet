@@ -10,6 +10,7 @@ import ./logbook
 import ./notes { Note }
 import ./picker { Picker }
 import ./presses
+import ./rules/dive_id { DiveId }
 import ./session
 import ./tools { AidSwitches, Edits, Pencils }
 import ./voyage
@@ -41,7 +42,7 @@ view Page() {
   >
     <header class="masthead">
       <h1>"Arrows Toward Open Air"</h1>
-      if logbook.trouble is some(trouble) { <Unsaved key={trouble.name}/> }
+      if logbook.shows_notice { <Unsaved key={@notice}/> }
       <button class="ghost" on.click={@is_picking = true}>
         <Icon name={icons.map}/><span>"Dives"</span>
       </button>
@@ -80,21 +81,30 @@ view Charting() {
   <div class="stage charting"><span class="spinner"></span><p>"Laying the guideline…"</p></div>
 }
 
-// Once dismissed, it stays away until there's a new kind of trouble, or the old kind comes back.
-view Unsaved() {
-  var is_dismissed = false
+// A clash on the open dive comes first, since making room wouldn't save that.
+live notice: Text = if logbook.clashes.has(session.id.code()) {
+  describe_clash("this dive")
+} else if not logbook.lacks_room and logbook.clashes.first() is some(code) {
+  describe_clash(DiveId.read(code)?.title() else panic("unsaved work is on no dive"))
+} else {
+  "Your changes couldn't be saved on this device."
+}
 
-  if not @is_dismissed {
-    <p
-      id="unsaved"
-      role="alert"
-      on.mount={
-        await until not board.is_held
-        Window.scroll_into_view("unsaved")
-      }
-    >
-      <span>"Your changes couldn't be saved on this device."</span>
-      <button class="link" on.click={@is_dismissed = true}>"Dismiss"</button>
-    </p>
+fn describe_clash(dive: Str) -> Text {
+  "Not saved: another tab has changed {dive}, and a reload takes up that slate."
+}
+
+view Unsaved() {
+  // A sideways phone may have been scrolled past it by the time that the note says "Mapped".
+  task come_into_view {
+    restart on session.is_solved
+
+    await until not board.is_held
+    Window.scroll_into_view("unsaved")
   }
+
+  <p id="unsaved" role="alert">
+    <span>{@notice}</span>
+    <button class="link" on.click={logbook.dismiss_notice()}>"Dismiss"</button>
+  </p>
 }

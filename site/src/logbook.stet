@@ -33,14 +33,19 @@ live book = @backlog.shown(@stored_book.value)
 live book_to_save = @backlog.merged(@stored_book.value)
 
 // Why something is unsaved. A clash is work on a dive that another tab has changed meanwhile.
-pub type Trouble = no_room | clash
+pub live lacks_room = @aids != @stored_aids.value or @book_to_save != @stored_book.value
+pub live clashes = @backlog.clashes(@stored_book.value)
 
-pub live trouble: Trouble? = if @aids != @stored_aids.value or @book_to_save != @stored_book.value {
-  :no_room
-} else if not @backlog.dives.is_empty() {
-  :clash
-} else {
-  none
+// This is undone by new trouble, by more work on a clash, and by showing a map that's unsaved.
+var is_dismissed = false
+pub live shows_notice = (@lacks_room or not @clashes.is_empty()) and not @is_dismissed
+
+pub fn dismiss_notice() { @is_dismissed = true }
+
+task report_new_trouble {
+  restart on @lacks_room, @clashes
+
+  @is_dismissed = false
 }
 
 pub fn show_distances(is_on: Bool) {
@@ -86,6 +91,10 @@ pub fn last_opened() -> DiveId { DiveId.read(@book.last_opened) else :listed(1) 
 
 pub fn is_mapped(id: DiveId) -> Bool { @book.mapped.has(id.code()) }
 
+pub fn is_stored_as_mapped(id: DiveId) -> Bool { @stored_book.value.mapped.has(id.code()) }
+
+pub fn is_unsaved(id: DiveId) -> Bool { @backlog.dives.has(id.code()) }
+
 // It's empty if nothing is saved, or nothing that can be read.
 pub fn saved_work(id: DiveId) -> Work {
   read_work(@book.slates.get(id.code()) else "") else Work {}
@@ -103,10 +112,12 @@ pub fn note_opening(id: DiveId) {
   catch_up()
   @backlog.note_opening(@stored_book.value, id.code())
   flush()
+  if session.is_solved and is_unsaved(id) { @is_dismissed = false }
 }
 
 pub fn save(id: DiveId, sketch: Sketch) {
   slate: Text? = if sketch.is_fresh() { none } else { write_work(sketch.work()) }
   @backlog.note_slate(@stored_book.value, id.code(), slate, sketch.is_solved())
   flush()
+  if @clashes.has(id.code()) or (sketch.is_solved() and is_unsaved(id)) { @is_dismissed = false }
 }

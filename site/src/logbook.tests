@@ -123,14 +123,15 @@ test "another tab's save of the same dive stands, and the other dives are still 
   theirs = ".~~~. ..... .~.~. ....~ ~.~.."
   second.sweep("C1")
   first.sweep("E1 E5")
-  expect first.tab.is_visible(notice)
+  expect first.notice() == clash
   expect on_dive(1).slate() == theirs
 
   first.tab.click("Dives")
   first.tab.click("The Long Way, 5 × 5")
   first.sweep("A1")
   expect on_dive(2).slate() == "~~..~ ~.... ..~.~ ..~.. .~..."
-  expect on_dive(1).slate() == theirs and first.tab.is_visible(notice)
+  expect on_dive(1).slate() == theirs
+  expect first.notice() == clash.replace("this dive", "Daylight Zone")
 }
 
 test "a dive that was mapped or wiped while the storage was full is saved by a stroke on another" {
@@ -178,15 +179,14 @@ test "a notice that's been dismissed comes back only for new trouble" {
   player.tab.click("Dives")
   player.tab.click("The Long Way, 5 × 5")
   player.sweep("A1")
-  expect not player.tab.is_visible(notice)
+  expect player.notice() == ""
 
   player.tab.set_storage_full(true)
   player.sweep("C1")
   expect player.tab.is_visible(notice)
 }
 
-const clash =
-  "Not saved: another tab has changed this dive, and a reload takes up that slate."
+const clash = "Not saved: another tab has changed this dive, and a reload takes up that slate."
 
 test "the notice says that another tab has changed the dive, and is back at the next change to it" {
   set_time_limit(120s)
@@ -211,6 +211,22 @@ test "a notice that's been dismissed comes back when a dive that can't be saved 
   for cells in ["E1 E5 A5", "A2 A3 E3"] { player.sweep(cells) }
   expect player.notice() == ""
   player.tab.click("Fill in the rock")
+  expect player.status().starts_with("Mapped") and player.notice() == notice
+}
+
+test "with the notice dismissed, an unsaved map isn't called Mapped, and reopening it tells again" {
+  set_time_limit(120s)
+  player = first_dive()
+  player.tab.set_reduced_motion(true)
+  player.tab.set_storage_full(true)
+  player.solve_first_dive()
+  player.tab.click("Dismiss")
+  expect player.status().starts_with("Solved, but not saved") and player.notice() == ""
+  player.tab.click("Dives")
+  expect player.tab.texts(css(".dive-card small"))[0] == "Dive 1 · Not saved"
+  player.tab.click("The Long Way, 5 × 5")
+  expect player.notice() == ""
+  player.tab.back()
   expect player.status().starts_with("Mapped") and player.notice() == notice
 }
 

@@ -54,7 +54,7 @@ view DiveCard(number: Int, on.pick) {
   is_started = fits(puzzle, saved.slate)
   preview = if fits(puzzle, saved.settled()) { saved.settled() } else { puzzle.fresh_slate() }
   progress = if logbook.is_mapped(id) {
-    "Mapped"
+    if logbook.is_stored_as_mapped(id) or logbook.shows_notice { "Mapped" } else { "Not saved" }
   } else if is_started {
     "Started"
   } else {
@@ -63,7 +63,7 @@ view DiveCard(number: Int, on.pick) {
 
   <button
     class="plain dive-card"
-    class.mapped={logbook.is_mapped(id)}
+    class.mapped={progress == "Mapped"}
     aria-current={if id == session.id { "true" }}
     aria-label="{id.title()}, {progress}"
     autofocus={id == session.id}

@@ -191,6 +191,7 @@ type Stage =
   | mapped
   | long_title
   | unsaved
+  | clash
   | long_verdict
   | trial_lacks_rock
   | ruled_out
@@ -220,6 +221,18 @@ fn reach(player: Player, stage: Stage) {
       player.tab.set_storage_full(true)
       player.sweep("A1")
       expect player.tab.is_visible(role(:alert))
+    }
+    :clash => {
+      // The notice is at its longest when it has to name this cave.
+      reach(player, :long_title)
+      player.tab.set_storage_full(true)
+      player.tab.press("s")
+      player.tab.set_storage_full(false)
+      player.tab.store(:local, "open-air.logbook", `{"slates":{"labyrinth-4294967295":"~"}}`)
+      expect player.notice().contains("changed this dive")
+      player.tab.click("Dives")
+      player.tab.click("Even Split, 5 × 5")
+      expect player.notice().contains("changed Labyrinth 4294967295")
     }
     :long_verdict => {
       player.tab.press("s")
@@ -281,6 +294,19 @@ test "the notice of a failed save comes into view on a sideways phone that's bee
   player = open_at((568, 320), 1)
   player.tab.set_storage_full(true)
   player.tab.click("Count steps for me")
+  expect holds(window_of((568, 320)), player.tab.bounding_box(role(:alert)))
+}
+
+test "a notice that's been scrolled past comes back into view when the note says Mapped" {
+  player = open_at((568, 320), 1)
+  player.tab.set_storage_full(true)
+  player.flood_first_dive()
+  player.tab.click("Rock")
+  player.sweep("B2 D2 D4 B4")
+  player.tab.scroll_by(board(), 0.0, 50.0)
+  expect player.tab.bounding_box(role(:alert)).y < 0.0
+  player.tap("A4")
+  expect player.status().starts_with("Mapped")
   expect holds(window_of((568, 320)), player.tab.bounding_box(role(:alert)))
 }
 

@@ -91,6 +91,14 @@ pub fn Backlog.merged(self, stored: Book) -> Book {
   book
 }
 
+// The dives whose work no amount of room would save, because another tab has changed them.
+pub fn Backlog.clashes(self, stored: Book) -> List<Text> {
+  claim every code, change in @dives { result.has(code) == (stored.entry(code) != change.from) }
+  claim every code in result { @dives.has(code) }
+
+  @dives.keys().filter(code => stored.entry(code) != @dives[code].from)
+}
+
 // Forgets what `stored` now has, and an opening that another tab has followed with its own.
 pub fn Backlog.settle(edit self, stored: Book) {
   claim every code, change in old @dives {
