@@ -1,0 +1,154 @@
+#!/usr/bin/env node
+// Crashes Chromium's GPU process under the built site, which a page test can't do, and expects the
+// pictures to come back by themselves.
+import assert from "node:assert/strict"
+import { spawn } from "node:child_process"
+import { once } from "node:events"
+import { mkdtemp, readFile, rm } from "node:fs/promises"
+import { createServer } from "node:http"
+import { tmpdir } from "node:os"
+import { extname, join } from "node:path"
+import { setTimeout as sleep } from "node:timers/promises"
+
+const types = { ".html": "text/html", ".js": "text/javascript", ".css": "text/css" }
+const server = createServer(async (request, response) => {
+  const path = new URL(request.url, process.env.URL).pathname.replace(/\/$/, "/index.html")
+  const body = await readFile(join(process.env.SITE, path)).catch(() => null)
+  response.writeHead(body ? 200 : 404, { "content-type": types[extname(path)] ?? "text/plain" })
+  response.end(body)
+}).listen(process.env.PORT, "127.0.0.1")
+
+// Runs `use` on the first dive, in a browser of its own, since one gives up its GPU after a few crashes.
+async function withPage(use) {
+  const profile = await mkdtemp(join(tmpdir(), "graphics-reset-"))
+  const flags = [
+    "--headless", "--no-sandbox", "--remote-debugging-pipe", `--user-data-dir=${profile}`,
+    "--use-angle=swiftshader", "--enable-unsafe-swiftshader", "--ignore-gpu-blocklist",
+    "--force-prefers-reduced-motion", "--window-size=1280,900",
+  ]
+  const chromium = spawn(process.env.CHROME_PATH ?? process.env.CHROME ?? "chromium", flags, {
+    stdio: ["ignore", "ignore", "ignore", "pipe", "pipe"],
+    timeout: 120_000,
+  })
+
+  const waiting = new Map()
+  let count = 0, unread = ""
+  chromium.stdio[4].setEncoding("utf8").on("data", text => {
+    const messages = (unread + text).split("\0")
+    unread = messages.pop()
+    for (const message of messages.map(it => JSON.parse(it))) waiting.get(message.id)?.(message)
+  })
+
+  async function send(method, params = {}, sessionId) {
+    const id = ++count
+    chromium.stdio[3].write(JSON.stringify({ id, method, params, sessionId }) + "\0")
+    const { result, error } = await new Promise(resolve => waiting.set(id, resolve))
+    assert.ifError(error)
+    return result
+  }
+
+  const exit = once(chromium, "exit")
+  try {
+    const { targetId } = await send("Target.createTarget", { url: `${process.env.URL}/?dive=1` })
+    const { sessionId } = await send("Target.attachToTarget", { targetId, flatten: true })
+    const page = {
+      crashGpu: () => send("Browser.crashGpuProcess"),
+      async run(code, ...args) {
+        const expression = `(${code})(...${JSON.stringify(args)})`
+        const reply = await send("Runtime.evaluate", { expression, returnByValue: true }, sessionId)
+        assert.ifError(reply.exceptionDetails)
+        return reply.result.value
+      },
+    }
+
+    await until("the page opens", () => page.run(() => document.querySelector("#board") != null))
+    await use(page)
+  } finally {
+    send("Browser.close")
+    await exit
+    await rm(profile, { recursive: true, force: true, maxRetries: 10 })
+  }
+}
+
+async function until(what, condition) {
+  const deadline = Date.now() + 20_000
+  while (!(await condition())) {
+    assert(Date.now() < deadline, `waited in vain until ${what}`)
+    await sleep(200)
+  }
+}
+
+const click = (page, label) => page.run(
+  label => [...document.querySelectorAll("button")].find(it => it.textContent.trim() == label).click(),
+  label,
+)
+
+async function takeHints(page, count) {
+  for (let i = 0; i < 2 * count; i++) {
+    await page.run(() => document.querySelector(".note button").click())
+  }
+}
+
+// Every canvas that shows, shrunk to 16 × 16 pixels. Reading a copy leaves the real one on the GPU.
+const pictures = page => page.run(() =>
+  [...document.querySelectorAll("canvas:not([hidden])")].map(canvas => {
+    const copy = new OffscreenCanvas(canvas.width, canvas.height).getContext("2d", { willReadFrequently: true })
+    copy.drawImage(canvas, 0, 0)
+    const small = new OffscreenCanvas(16, 16).getContext("2d", { willReadFrequently: true })
+    small.imageSmoothingQuality = "high"
+    small.drawImage(copy.canvas, 0, 0, 16, 16)
+    return [...small.getImageData(0, 0, 16, 16).data]
+  })
+)
+
+// A browser may smooth edges differently once it has been reset.
+const areAlike = (before, after) =>
+  before.every((picture, i) => picture.every((level, at) => Math.abs(level - after[i][at]) <= 8))
+
+// Waits until `count` canvases are painted and have stopped changing.
+async function settledPictures(page, count) {
+  let latest = []
+  await until(`${count} pictures are painted`, async () => {
+    const earlier = latest
+    latest = await pictures(page)
+    return earlier.length == count && latest.length == count && areAlike(earlier, latest) &&
+      latest.every(picture => picture.some(level => level > 0))
+  })
+
+  return latest
+}
+
+async function expectRecovery(page, count) {
+  const before = await settledPictures(page, count)
+  await page.run(() => {
+    window.lost = new Set()
+    document.addEventListener("contextlost", event => lost.add(event.target), true)
+  })
+
+  await page.crashGpu()
+  await until("the canvases are lost", () => page.run(count => lost.size >= count, count))
+  await until("the pictures come back", async () => areAlike(before, await pictures(page)))
+}
+
+const tests = {
+  async "the slate and the key come back, and Undo still gives the fresh slate"(page) {
+    const fresh = await settledPictures(page, 5)
+    await takeHints(page, 1)
+    assert(!areAlike(fresh, await settledPictures(page, 5)))
+    await expectRecovery(page, 5)
+    await click(page, "Undo")
+    await until("the slate is fresh", async () => areAlike(fresh, await pictures(page)))
+  },
+}
+
+for (const [title, test] of Object.entries(tests)) {
+  await withPage(test).then(
+    () => console.log(`ok: ${title}`),
+    error => {
+      console.log(`FAILED: ${title}: ${error.message}`)
+      process.exitCode = 1
+    },
+  )
+}
+
+server.close()
