@@ -139,6 +139,19 @@ const tests = {
     await click(page, "Undo")
     await until("the slate is fresh", async () => areAlike(fresh, await pictures(page)))
   },
+
+  async "a finished cave and every picture in Dives come back, time after time"(page) {
+    await takeHints(page, 18)
+    assert.equal(await page.run(() => document.querySelector(".note h3").textContent), "Mapped")
+    await click(page, "Dives")
+    for (let i = 0; i < 2; i++) await expectRecovery(page, 5 + 12)
+  },
+
+  async "a hint and the symbols in How to play come back"(page) {
+    await click(page, "Hint")
+    await click(page, "How to play")
+    await expectRecovery(page, 5 + 4)
+  },
 }
 
 for (const [title, test] of Object.entries(tests)) {
