@@ -6,6 +6,7 @@ There are twelve dives, from 5 × 5 to 12 × 12, and endless uncharted caves in 
 
     stet run --watch    # serves it at http://127.0.0.1:8080
     stet test           # most of the page's tests need Chromium
+    stet test --scripts # also crashes Chromium's GPU process under the built site
     stet prove
     stet release        # writes the site to site/dist
 
@@ -19,6 +20,7 @@ It's written in Stet, whose pages are experimental. It has been tried only in Ch
 - On the slate, the arrow keys move a frame and Space shades it. W is water, R is rock, E rubs out, H asks for a hint or takes it, and A asks about a cell. "How to play" lists the rest.
 - A hint names a cell, and draws what the other shade would do there. A red line is a swim through shaded water, and a dotted one is the best that a marker can still hope for. If a double arrow's shorter way would seem to beat that, the words name the arrow. If the slate has a mistake, the hint is about that.
 - On a sideways phone, the slate is beside the note, and the switches and the key are further down the page. Turning the phone keeps the slate, its history and any hint.
+- If the browser resets its graphics, every picture comes back by itself once it can draw again.
 - Two switches turn off the step counts and the warnings. A full slate that's wrong still says why, and a hint or a warning still counts its own steps.
 - Wipe doesn't ask first, since Undo brings the slate back. It no longer can once the page is reloaded or closed, another dive is opened, another tab's change to this dive is taken up, or 1,000 more changes have been made.
 - Each stroke is saved at once, but a browser's crash may lose the last minute of them, which is an accepted limit.
@@ -123,6 +125,7 @@ That a cave has a loop, and water that's all joined up, is checked each time tha
 - That each island has one loop of water round it.
 - All of the page: strokes, double clicks, picking a cell and calling the question off, a trial's buttons and how long an answer stays, undo, keys, addresses, saving, two tabs at once, a tab that has missed a save, full storage and its notice, the lamp's beam, and what the canvas shows. The tests read its pixels, so they tell one digit from two but can't read a number.
 - That the slate stays still during a stroke, in five windows with five kinds of note.
+- That every picture comes back after Chromium's GPU process crashes, by test/graphics_reset.mjs. That GPU is drawn in software, so a real driver's reset, or a phone taking back its memory, can only be checked by hand, and hasn't been.
 - That the game is in view, with nothing overlapping, in 16 wide windows. The arrow that marks more words has only been checked by eye.
 
 The tests also compare distances, loops, dotted routes, dead ends, circles and the answers to "Rule it out" with slow models, the reasoning with trying every shading of small puzzles, and two tabs' random play with a model of what each has to save.
@@ -135,6 +138,7 @@ The tests also compare distances, loops, dotted routes, dead ends, circles and t
 | rules/proofs/, proofs/ | The steps of the longer proofs |
 | draw/ | Painting the slate, a trial, a contradiction, the finished cave and the lamp |
 | session.stet, voyage.stet, logbook.stet, lamplight.stet | The state: the open dive, its address, what's saved, and the tour |
+| painter.stet, picture.stet | Keeping the canvases painted, even after the browser resets its graphics |
 | presses.stet | Dropping the second half of a double click |
 | explain.stet, wording.stet | What the page says |
 | The rest | The views |

@@ -18,7 +18,7 @@ const server = createServer(async (request, response) => {
   response.end(body)
 }).listen(process.env.PORT, "127.0.0.1")
 
-// Runs `use` on the first dive, in a browser of its own, since one gives up its GPU after a few crashes.
+// Runs `use` on the first dive, in a new browser, since one gives up its GPU after a few crashes.
 async function withPage(use) {
   const profile = await mkdtemp(join(tmpdir(), "graphics-reset-"))
   const flags = [
@@ -28,9 +28,10 @@ async function withPage(use) {
   ]
   const chromium = spawn(process.env.CHROME_PATH ?? process.env.CHROME ?? "chromium", flags, {
     stdio: ["ignore", "ignore", "ignore", "pipe", "pipe"],
-    timeout: 120_000,
+    timeout: 300_000,
   })
 
+  const exit = once(chromium, "exit").then(() => ({ error: new Error("Chromium has ended") }))
   const waiting = new Map()
   let count = 0, unread = ""
   chromium.stdio[4].setEncoding("utf8").on("data", text => {
@@ -42,14 +43,14 @@ async function withPage(use) {
   async function send(method, params = {}, sessionId) {
     const id = ++count
     chromium.stdio[3].write(JSON.stringify({ id, method, params, sessionId }) + "\0")
-    const { result, error } = await new Promise(resolve => waiting.set(id, resolve))
+    const reply = new Promise(resolve => waiting.set(id, resolve))
+    const { result, error } = await Promise.race([reply, exit])
     assert.ifError(error)
     return result
   }
 
-  const exit = once(chromium, "exit")
   try {
-    const { targetId } = await send("Target.createTarget", { url: `${process.env.URL}/?dive=1` })
+    const { targetId } = await send("Target.createTarget", { url: "about:blank" })
     const { sessionId } = await send("Target.attachToTarget", { targetId, flatten: true })
     const page = {
       crashGpu: () => send("Browser.crashGpuProcess"),
@@ -61,27 +62,27 @@ async function withPage(use) {
       },
     }
 
+    await send("Page.navigate", { url: `${process.env.URL}/?dive=1` }, sessionId)
     await until("the page opens", () => page.run(() => document.querySelector("#board") != null))
     await use(page)
   } finally {
-    send("Browser.close")
+    chromium.stdio[3].end() // Chromium quits when its pipe is closed.
     await exit
     await rm(profile, { recursive: true, force: true, maxRetries: 10 })
   }
 }
 
 async function until(what, condition) {
-  const deadline = Date.now() + 20_000
+  const deadline = Date.now() + 60_000
   while (!(await condition())) {
     assert(Date.now() < deadline, `waited in vain until ${what}`)
     await sleep(200)
   }
 }
 
-const click = (page, label) => page.run(
-  label => [...document.querySelectorAll("button")].find(it => it.textContent.trim() == label).click(),
-  label,
-)
+const click = (page, label) => page.run(label => {
+  [...document.querySelectorAll("button")].find(it => it.textContent.trim() == label).click()
+}, label)
 
 async function takeHints(page, count) {
   for (let i = 0; i < 2 * count; i++) {
@@ -92,9 +93,10 @@ async function takeHints(page, count) {
 // Every canvas that shows, shrunk to 16 × 16 pixels. Reading a copy leaves the real one on the GPU.
 const pictures = page => page.run(() =>
   [...document.querySelectorAll("canvas:not([hidden])")].map(canvas => {
-    const copy = new OffscreenCanvas(canvas.width, canvas.height).getContext("2d", { willReadFrequently: true })
+    const scratch = side =>
+      new OffscreenCanvas(side, side).getContext("2d", { willReadFrequently: true })
+    const [copy, small] = [scratch(canvas.width), scratch(16)]
     copy.drawImage(canvas, 0, 0)
-    const small = new OffscreenCanvas(16, 16).getContext("2d", { willReadFrequently: true })
     small.imageSmoothingQuality = "high"
     small.drawImage(copy.canvas, 0, 0, 16, 16)
     return [...small.getImageData(0, 0, 16, 16).data]

@@ -102,7 +102,7 @@ pub view Board() {
     on.mount={
       // The last canvas may have gone while it was held.
       @grip = none
-      painter.watch_size(element)
+      painter.watch(element)
     }
     on.pointerdown={press(event)}
     on.pointermove={move(event)}

@@ -9,6 +9,7 @@ import ./draw/slate { water_color }
 import ./rules/grid { Grid }
 import ./rules/puzzle { Clue, Marker }
 import ./overlay { Overlay }
+import ./picture { Picture }
 
 pub view Key() {
   <ul class="key" aria-label="Key">
@@ -24,7 +25,7 @@ pub view Key() {
 }
 
 view Symbol(clue: Clue, children: view()) {
-  <li><canvas aria-hidden="true" on.mount={paint_symbol(element, clue)}></canvas>children()</li>
+  <li><Picture aria-hidden="true" on.paint={paint_symbol(value, clue)}/>children()</li>
 }
 
 fn paint_symbol(canvas: HTMLCanvasElement, clue: Clue) {

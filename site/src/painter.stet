@@ -12,6 +12,9 @@ import ./session
 // The board's width. Nothing reads it but the tasks that repaint when it changes.
 var width = 0
 
+// How often the browser has reset its graphics, and given one of the two canvases back empty.
+var resets = 0
+
 live scene = Scene {
   sketch: session.sketch,
   cursor: session.cursor,
@@ -25,9 +28,12 @@ live scene = Scene {
 // keeps out of the way of the tour.
 live cave_cursor = if lamplight.is_touring { none } else { session.cursor }
 
-pub fn watch_size(board: HTMLCanvasElement) {
+pub fn watch(board: HTMLCanvasElement) {
   ResizeObserver(_ => @width = board.client_width).observe(board)
+  count_resets(board)
 }
+
+fn count_resets(canvas: HTMLCanvasElement) { canvas.on_contextrestored(_ => @resets += 1) }
 
 fn pen_for(canvas: HTMLCanvasElement) -> Pen? {
   prepare(canvas, document.element("canvas#board").client_width, session.puzzle.grid)
@@ -38,7 +44,7 @@ fn pen_for(canvas: HTMLCanvasElement) -> Pen? {
 pub view Painter() {
   task paint_slate {
     run while not session.is_solved
-    restart on @scene, @width
+    restart on @scene, @width, @resets
 
     await next_draw()
     draw_scene(pen_for(document.element("canvas#board")) else return, @scene)
@@ -46,7 +52,7 @@ pub view Painter() {
 
   task paint_cave {
     run while session.is_solved
-    restart on session.id, lamplight.is_touring, @cave_cursor, @width
+    restart on session.id, lamplight.is_touring, @cave_cursor, @width, @resets
 
     await next_draw()
     backdrop = document.element("canvas#backdrop")
@@ -62,5 +68,5 @@ pub view Painter() {
     }
   }
 
-  <canvas id="backdrop" hidden></canvas>
+  <canvas id="backdrop" hidden on.mount={count_resets(element)}></canvas>
 }

@@ -5,6 +5,7 @@ import ./draw/pen { prepare }
 import ./draw/slate { draw_clues, draw_ground }
 import ./logbook
 import ./overlay { Overlay }
+import ./picture { Picture }
 import ./rules/chart { Grade, plan_for }
 import ./rules/dive_id { DiveId, grade_title }
 import ./rules/dives { dives }
@@ -69,14 +70,13 @@ view DiveCard(number: Int, on.pick) {
     autofocus={id == session.id}
     on.click={on.pick()}
   >
-    <canvas on.mount={await paint_preview(element, puzzle, preview)}></canvas>
+    <Picture on.paint={paint_preview(value, puzzle, preview)}/>
     <span>{id.title()}</span>
     <small>"Dive {number} · {progress}"</small>
   </button>
 }
 
-fn paint_preview(canvas: HTMLCanvasElement, take puzzle: Puzzle, take slate: Slate) {
-  await next_draw()
+fn paint_preview(canvas: HTMLCanvasElement, puzzle: Puzzle, slate: Slate) {
   pen = prepare(canvas, canvas.client_width, puzzle.grid) else return
   if is_solution(puzzle, slate) { return draw_cavern(pen, puzzle, slate) }
   draw_ground(pen, puzzle, slate)
