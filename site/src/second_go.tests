@@ -1,4 +1,5 @@
 // Listing an uncharted cave that's been mapped, and then started again.
+import random
 import test_tabs { css, open_tab, wait }
 import ./player { Player }
 
@@ -42,4 +43,75 @@ test "a second go is listed while it's full but wrong, and not once it's solved"
   expect player.status().starts_with("That can't be right")
   solve(player)
   expect started(player).is_empty()
+}
+
+type Step = solve | wipe | flood | fill | one_cell | undo | redo | suppose | keep | drop | reload
+
+fn take_step(player: Player, step: Step) {
+  tab = player.tab
+  match step {
+    :solve => {
+      tab.press("k")
+      solve(player)
+    }
+    :wipe => if tab.is_enabled("Wipe") { tab.click("Wipe") }
+    :flood => flood(player)
+    :fill => {
+      take_step(player, :wipe)
+      flood(player)
+    }
+    :one_cell => player.right_click("A1")
+    :undo => tab.press("ctrl+z")
+    :redo => tab.press("ctrl+shift+z")
+    :suppose => tab.press("s")
+    :keep => tab.press("k")
+    :drop => tab.press("d")
+    :reload => {
+      tab.reload()
+      wait(1s)
+    }
+  }
+}
+
+test "whatever is done, every tab lists a cave just while it has shaded cells and isn't solved" {
+  set_time_limit(180s)
+  var rng = random.new(each(1..=3))
+  (other, player) = (Player { tab: open_tab("/?dive=1") }, open_cavern())
+  fresh = player.slate()
+  solve(player)
+  for _ in 0..25 {
+    take_step(player, Step.all[rng.below(Step.all.size)])
+    is_unfinished = player.slate() != fresh and not player.status().starts_with("Mapped")
+    for each in [player, other] { expect started(each).has("Cavern 1") == is_unfinished }
+  }
+}
+
+// Saves the flooded slate as the page did before it noted which full slates are wrong.
+fn save_as_of_old(player: Player) {
+  book = "\{\"slates\":\{\"cavern-1\":\"{"~".repeat(36)}\"\},\"mapped\":[\"cavern-1\"]\}"
+  player.tab.store(:local, "open-air.logbook", book)
+}
+
+test "a full second go that an older page saved is listed once it has been opened" {
+  other = Player { tab: open_tab("/?dive=1") }
+  save_as_of_old(other)
+  expect open_cavern().status().starts_with("That can't be right")
+  expect started(other) == ["Cavern 1"]
+}
+
+test "opening such a slate is no change to it, so it never clashes with another tab's work" {
+  set_time_limit(120s)
+  other = Player { tab: open_tab("/?dive=1") }
+  save_as_of_old(other)
+  other.tab.set_storage_full(true)
+  (first, second) = (open_cavern(), open_cavern())
+  expect started(first) == ["Cavern 1"]
+  second.sweep("A1")
+  other.tab.set_storage_full(false)
+
+  // This saves what the first has found out, while the second's stroke is still waiting.
+  first.tab.click("Count steps for me")
+  expect started(other) == ["Cavern 1"]
+  second.sweep("B1")
+  expect first.slate().starts_with("..~~~~") and first.notice() == "" and second.notice() == ""
 }
