@@ -2,7 +2,7 @@
 
 A logic puzzle on a diver's slate. You're given a flooded cave's exits and a few markers from its guideline, and you shade every other cell as water or rock so that every marker is true. Then a lamp tours the cave that you've mapped.
 
-There are twelve dives, from 5 × 5 to 12 × 12, and endless uncharted caves in three sizes. Each has an address that can be shared, and your slates are kept in the browser. "Dives" lists the twelve, and any uncharted cave that you've left unfinished.
+There are twelve dives, from 5 × 5 to 12 × 12, and endless uncharted caves in three sizes. Each has an address that can be shared, and your slates are kept in the browser. "Dives" lists the twelve, and any uncharted cave that you've left unfinished. A second go at one is listed until it's solved or wiped, even when it's full. If an older version of the page saved it full, it's listed once it has next been opened.
 
     stet run --watch    # serves it at http://127.0.0.1:8080
     stet test           # most of the page's tests need Chromium
@@ -68,7 +68,7 @@ An answer from "Rule it out" stays until the slate or its trial changes, and a h
 8. If no arrow is a dead end, but double arrows lead round in a circle, those are named and turn red, and nothing is crossed out. Water that's walled in is said to be cut off, and its arrows aren't blamed for a dead end.
 9. A link always gives the same cave, so links need no version, and any new way of charting would take a new form of address.
 10. A save never erases what another tab has saved, and every slate that has been saved still opens.
-11. A hint's picture and its words can be seen together on a sideways phone. In any window that's wider than it's tall, from 568 × 320 up, the whole slate, both pencils, the note with its buttons, and Undo are in view without scrolling the page. Words that are too long scroll inside the note, with an arrow at each edge that has more.
+11. A hint's picture and its words can be seen together on a sideways phone. In any window that's wider than it's tall, from 568 × 320 up, and at the browser's default font size, the whole slate, both pencils, the note with its buttons, and Undo are in view without scrolling the page. Words that are too long scroll inside the note, with an arrow at each edge that has more. None of this is promised with a larger font.
 12. A trial cell *follows* if its other shade would make a contradiction, of any kind that warnings find, given the settled cells, the supposition, and the trial cells already found to follow. The order of the strokes doesn't matter, and no unshaded cell is filled in for the player. Any other trial cell is a *guess*.
 13. "Rule it out" needs a supposition, and gives the first of these answers that applies. Only the second changes the slate.
     1. The settled cells alone have a contradiction. It's shown, and said to be older than the trial.
@@ -123,7 +123,7 @@ That a cave has a loop, and water that's all joined up, is checked each time tha
 - That a link still gives the same cave.
 - That guesses are named in reading order, and that a slate and its trial read back from their saved text.
 - That each island has one loop of water round it.
-- All of the page: strokes, double clicks, picking a cell and calling the question off, a trial's buttons and how long an answer stays, undo, keys, addresses, saving, two tabs at once, a tab that has missed a save, full storage and its notice, the lamp's beam, and what the canvas shows. The tests read its pixels, so they tell one digit from two but can't read a number.
+- All of the page: strokes, double clicks, picking a cell and calling the question off, a trial's buttons and how long an answer stays, undo, keys, addresses, saving, two tabs at once, a tab that has missed a save, full storage and its notice, which caves "Dives" lists, the lamp's beam, and what the canvas shows. The tests read its pixels, so they tell one digit from two but can't read a number.
 - That the slate stays still during a stroke, in five windows with five kinds of note.
 - That every picture comes back after Chromium's GPU process crashes, by test/graphics_reset.mjs. That GPU is drawn in software, so a real driver's reset, or a phone taking back its memory, can only be checked by hand, and hasn't been.
 - That the game is in view, with nothing overlapping, in 16 wide windows. The arrow that marks more words has only been checked by eye.
@@ -146,5 +146,7 @@ The tests also compare distances, loops, dotted routes, dead ends, circles and t
 An uncharted cave is named by its seed. So a change to the charting, or to how much effort a flaw is said to take, would change the cave behind each link, which rule 9 forbids. To catch that, tests pin 105 seeds across the three sizes, and open one link of each size in the page.
 
 A trial is saved in its slate's own text, as notation.stet describes, so the two can't be parted. A version of the page from before trials shows such a dive as fresh, and a stroke there would replace it.
+
+Nothing is charted to draw "Dives", so the logbook notes which full slates of mapped caves are wrong. An older version of the page drops those notes when it saves, and each comes back when its cave is opened.
 
 The page uses Stet's look, icons, dialog, toasts, shortcuts and undo. It leaves out extra/zoomable, because a drag on the slate has to shade it, and the largest cave fits a phone. The notice of unsaved work is the page's own. A storage slot's would go at the next good save, though a dive was still unsaved, and a toast would cover the controls of a sideways phone.

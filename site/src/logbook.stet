@@ -100,17 +100,30 @@ pub fn saved_work(id: DiveId) -> Work {
   read_work(@book.slates.get(id.code()) else "") else Work {}
 }
 
-// The dives that have been started, apart from those that are mapped and still fully settled.
+// The dives that have been started, apart from those that are solved.
 pub fn unfinished() -> List<DiveId> {
   @book.slates.keys().filter_map(code => DiveId.read(code)).filter(id => {
     work = saved_work(id)
-    not work.slate.is_empty() and (not is_mapped(id) or work.settled().has(:unshaded))
+    is_solved =
+      is_mapped(id) and not work.settled().has(:unshaded) and not @book.is_known_wrong(id.code())
+    not work.slate.is_empty() and not is_solved
   })
+}
+
+// Only a second go could be taken for solved when it isn't.
+fn note_if_wrong(id: DiveId, sketch: Sketch) {
+  slate = @book.slates.get(id.code()) else return
+  if is_mapped(id) and not sketch.settled().has(:unshaded) and not sketch.is_solved() {
+    @backlog.note_wrong(id.code(), slate)
+  }
 }
 
 pub fn note_opening(id: DiveId) {
   catch_up()
   @backlog.note_opening(@stored_book.value, id.code())
+
+  // An older page may have saved it without saying.
+  note_if_wrong(id, session.sketch)
   flush()
   if session.is_solved and is_unsaved(id) { @is_dismissed = false }
 }
@@ -118,6 +131,7 @@ pub fn note_opening(id: DiveId) {
 pub fn save(id: DiveId, sketch: Sketch) {
   slate: Text? = if sketch.is_fresh() { none } else { write_work(sketch.work()) }
   @backlog.note_slate(@stored_book.value, id.code(), slate, sketch.is_solved())
+  note_if_wrong(id, sketch)
   flush()
   if @clashes.has(id.code()) or (sketch.is_solved() and is_unsaved(id)) { @is_dismissed = false }
 }

@@ -231,7 +231,7 @@ test "with the notice dismissed, an unsaved map isn't called Mapped, and reopeni
 }
 
 // There's a slate that's part shaded, one that's full but wrong, one that's mapped, and one that's
-// mapped and has been started again.
+// mapped and has been started again. second_go.tests has those that are then full but wrong.
 test "the list has every cave with unfinished work, and no other" {
   set_time_limit(120s)
   grade = each(Grade.all)

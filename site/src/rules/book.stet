@@ -2,7 +2,15 @@
 import json { Json }
 
 // Dives are named by their codes. One stays `mapped` even if its slate is wiped for another go.
-pub data Book { slates: Map<Text, Text> = Map(), mapped: List<Text> = [], last_opened: Text = "1" }
+// Telling a full slate from its solution would take charting its cave, so `wrong` has a copy of
+// each one that's known not to be. That's no part of a dive's entry, so noting it makes no clash.
+pub data Book {
+  slates: Map<Text, Text> = Map(),
+  mapped: List<Text> = [],
+  last_opened: Text = "1",
+  wrong: Map<Text, Text> = Map(),
+}
+
 Book is Json
 
 // All that a book says of one dive. A slate's text has its trial too, so the two are never saved
@@ -19,8 +27,24 @@ fn Book.write(edit self, code: Str, entry: Entry) {
   claim every other: Text { other == code or @entry(other) == (old self).entry(other) }
   claim @last_opened == old @last_opened
 
+  if @wrong.get(code) != entry.slate { _ = @wrong.swap_remove(code) }
   if entry.slate is some(slate) { @slates[code] = slate } else { _ = @slates.swap_remove(code) }
   if entry.is_mapped and not @mapped.has(code) { @mapped.push(code) }
+}
+
+pub fn Book.is_known_wrong(self, code: Str) -> Bool {
+  @wrong.has(code) and @wrong.get(code) == @slates.get(code)
+}
+
+fn Book.note_wrong(edit self, wrong: Map<Text, Text>) {
+  claim @slates == old @slates and @mapped == old @mapped and @last_opened == old @last_opened
+  claim every code, slate in wrong {
+    if @slates.get(code) == slate { @is_known_wrong(code) }
+  }
+
+  for code, slate in wrong {
+    if @slates.get(code) == slate { @wrong[code] = slate }
+  }
 }
 
 // Something that's waiting to be saved, and what was stored in its place when the wait began.
@@ -30,6 +54,7 @@ pub data Change<T> { from: T, to: T }
 pub type Backlog {
   pub readonly dives: Map<Text, Change<Entry>> = Map(),
   opening: Change<Text>? = none,
+  wrong: Map<Text, Text> = Map(),
 }
   claim every _, change in @dives { change.to.is_mapped or not change.from.is_mapped }
 
@@ -57,6 +82,12 @@ pub fn Backlog.note_opening(edit self, stored: Book, code: Str) {
   @opening = Change { from: stored.last_opened, to: Text(code) }
 }
 
+pub fn Backlog.note_wrong(edit self, code: Str, slate: Str) {
+  claim @dives == old @dives
+
+  @wrong[code] = slate
+}
+
 // The book as this tab shows it. That has all of its own work, even what can't be saved.
 pub fn Backlog.shown(self, stored: Book) -> Book {
   claim every code, change in @dives { result.entry(code).slate == change.to.slate }
@@ -65,6 +96,7 @@ pub fn Backlog.shown(self, stored: Book) -> Book {
   var book = stored
   for code, change in @dives { book.write(code, change.to) }
   if @opening is some(change) { book.last_opened = change.to }
+  book.note_wrong(@wrong)
   book
 }
 
@@ -82,12 +114,18 @@ pub fn Backlog.merged(self, stored: Book) -> Book {
 
   claim every code in stored.mapped { result.mapped.has(code) }
 
+  // A slate that's been noted as wrong is never saved without that.
+  claim every code, slate in @wrong {
+    if result.slates.get(code) == slate { result.is_known_wrong(code) }
+  }
+
   var book = stored
   for code, change in @dives {
     if stored.entry(code) == change.from { book.write(code, change.to) }
   }
 
   if @opening is some(change) and stored.last_opened == change.from { book.last_opened = change.to }
+  book.note_wrong(@wrong)
   book
 }
 
@@ -99,7 +137,8 @@ pub fn Backlog.clashes(self, stored: Book) -> List<Text> {
   @dives.keys().filter(code => stored.entry(code) != @dives[code].from)
 }
 
-// Forgets what `stored` now has, and an opening that another tab has followed with its own.
+// Forgets what `stored` now has, an opening that another tab has followed with its own, and a wrong
+// slate that's been replaced.
 pub fn Backlog.settle(edit self, stored: Book) {
   claim every code, change in old @dives {
     if stored.entry(code) == change.to { not @dives.has(code) } else { @dives.get(code) == change }
@@ -108,6 +147,11 @@ pub fn Backlog.settle(edit self, stored: Book) {
   claim every code, _ in @dives { (old @dives).has(code) }
 
   @dives.retain((code, change) => stored.entry(code) != change.to)
+  @wrong.retain((code, slate) => {
+    entry: Entry = @dives.get(code)?.to else stored.entry(code)
+    entry.slate == slate and stored.wrong.get(code) != slate
+  })
+
   if @opening is some(change) and (stored.last_opened != change.from or change.to == change.from) {
     @opening = none
   }
