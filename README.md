@@ -16,7 +16,7 @@ It's written in Stet, whose pages are experimental. It has been tried only in Ch
 
 - Click or drag to shade, and start on the same shade to rub it out. The right button, or Shift, uses the other pencil.
 - The slate stays still under a finger or the mouse until it's let go, and the wheel does nothing meanwhile. If it's moved all the same, as by turning the phone, the stroke ends there.
-- After a click or tap that opens a dive, closes a dialog, picks a cell for "Ask" or brings up a hint, a second does nothing if it begins within half a second of the first's end, and within 24 CSS pixels of it. Nor does such a second press reach a cell that any other first one has uncovered, or moved under it. Keys aren't held back, and nor are two quick strokes on one cell.
+- After a click or tap that opens a dive, closes a dialog, picks a cell for "Ask" or brings up a hint, a second does nothing if it begins within half a second of the first's end, and within 24 CSS pixels of it. After any other click or tap, that second one is ignored only if it lands on a cell that has just come under it, as after "Dismiss". Keys aren't held back, and nor are two quick strokes on one cell.
 - On the slate, the arrow keys move a frame and Space shades it. W is water, R is rock, E rubs out, H asks for a hint or takes it, and A asks about a cell. "How to play" lists the rest.
 - A hint names a cell, and draws what the other shade would do there. A red line is a swim through shaded water, and a dotted one is the best that a marker can still hope for. If a double arrow's shorter way would seem to beat that, the words name the arrow. If the slate has a mistake, the hint is about that.
 - On a sideways phone, the slate is beside the note, and the switches and the key are further down the page. Turning the phone keeps the slate, its history and any hint.
@@ -68,7 +68,7 @@ An answer from "Rule it out" stays until the slate or its trial changes, and a h
 8. If no arrow is a dead end, but double arrows lead round in a circle, those are named and turn red, and nothing is crossed out. Water that's walled in is said to be cut off, and its arrows aren't blamed for a dead end.
 9. A link always gives the same cave, so links need no version, and any new way of charting would take a new form of address.
 10. A save never erases what another tab has saved, and every slate that has been saved still opens.
-11. A hint's picture and its words can be seen together on a sideways phone. In any window that's wider than it's tall, from 568 × 320 up, and at the browser's default font size, the whole slate, both pencils, the note with its buttons, and Undo are in view without scrolling the page. Words that are too long scroll inside the note, with an arrow at each edge that has more. None of this is promised with a larger font.
+11. A hint's picture and its words can be seen together on a sideways phone. In any window that's wider than it's tall, from 568 × 320 up, the whole slate, both pencils, the note with its buttons, and Undo are in view without scrolling the page. Words that are too long scroll inside the note, with an arrow at each edge that has more. This rule is promised only at the browser's default font size.
 12. A trial cell *follows* if its other shade would make a contradiction, of any kind that warnings find, given the settled cells, the supposition, and the trial cells already found to follow. The order of the strokes doesn't matter, and no unshaded cell is filled in for the player. Any other trial cell is a *guess*.
 13. "Rule it out" needs a supposition, and gives the first of these answers that applies. Only the second changes the slate.
     1. The settled cells alone have a contradiction. It's shown, and said to be older than the trial.
@@ -108,7 +108,7 @@ These are proved of the game's rules, in site/src/rules/, for every cave and eve
 - **"Drop" gives back exactly the slate that the trial began from** (sketch.stet). Nothing that's shaded in a trial changes a settled cell. The supposition is the first cell that's shaded, and neither shading a cell nor filling in the rock changes it. That a drag leaves it alone too is only tested. "Keep" changes no shade, and a map isn't solved while it's on trial.
 - **Settled cells that are right are still right after "Rule it out",** whatever was shaded in the trial (argument.stet).
 - **"Rule it out" gives the first answer of rule 13 that applies,** and only the second changes anything (argument.stet). The cells that it takes to follow are just those of rule 12, in whatever order they're found, and the guesses are all the other trial cells.
-- **A save has a tab's work on each dive, unless another tab changed that dive while the work was waiting to be saved** (book.stet). Every other dive stays as it's stored, a mapped dive stays mapped, work waits until it's seen in the storage, and the dives that are found to clash are just those that another tab has changed. That's only part of rule 10. That a tab takes up another's newer slate before it changes that dive is only tested, and two saves within a few milliseconds can lose one of them.
+- **A save has a tab's work on each dive, unless another tab changed that dive while the work was waiting to be saved** (book.stet). Every other dive stays as it's stored, a mapped dive stays mapped, work waits until it's seen in the storage, and of the dives that are waiting, it finds just those that another tab has changed. What the notice makes of that is only tested. All this is only part of rule 10. That a tab takes up another's newer slate before it changes that dive is only tested, and two saves within a few milliseconds can lose one of them.
 - **The count of loops is the number of islands:** bodies of rock that don't reach the edge (passages.stet).
 - **The lamp's route goes in by an exit, passes through all the water, and leaves by an exit,** one step at a time and never through rock (tour.stet).
 
