@@ -110,7 +110,7 @@ test "once there's room, a stroke saves it all, though another tab has saved ano
   second.sweep("A1")
   second.sweep("C1")
   first.sweep("E1 E5")
-  expect not first.tab.is_visible(notice)
+  expect first.notice() == ""
   first.tab.reload()
   second.tab.reload()
   expect first.slate() == "~~.~~ ....~ .~.~~ ....~ ~.~.~"
@@ -147,7 +147,7 @@ test "a dive that was mapped or wiped while the storage was full is saved by a s
   first.tab.set_storage_full(false)
   second = on_dive(4)
   first.sweep("A1")
-  expect not first.tab.is_visible(notice)
+  expect first.notice() == ""
   second.tab.click("Dives")
   expect second.tab.texts(css(".dive-card small"))[..3]
     == ["Dive 1 · Mapped", "Dive 2 · Started", "Dive 3 · 5 × 5"]
@@ -170,7 +170,7 @@ test "a notice that's been dismissed comes back only for new trouble" {
   player.sweep("A1")
   player.tab.click("Dismiss")
   player.sweep("A2")
-  expect not player.tab.is_visible(notice)
+  expect player.notice() == ""
 
   // Making room won't help now.
   player.tab.set_storage_full(false)

@@ -213,7 +213,8 @@ test "another tab's Keep stands against an unsaved Drop" {
   first.tab.set_storage_full(false)
   second.tab.click("Keep")
   first.sweep("A2")
-  expect first.tab.is_visible("Your changes couldn't be saved on this device.")
+  expect first.notice()
+    == "Not saved: another tab has changed this dive, and a reload takes up that slate."
   first.tab.reload()
   expect has_no_trial(first, during_trial)
 }
