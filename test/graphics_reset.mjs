@@ -12,11 +12,14 @@ import { setTimeout as sleep } from "node:timers/promises"
 
 const types = { ".html": "text/html", ".js": "text/javascript", ".css": "text/css" }
 const server = createServer(async (request, response) => {
-  const path = new URL(request.url, process.env.URL).pathname.replace(/\/$/, "/index.html")
+  const path = new URL(request.url, origin).pathname.replace(/\/$/, "/index.html")
   const body = await readFile(join(process.env.SITE, path)).catch(() => null)
   response.writeHead(body ? 200 : 404, { "content-type": types[extname(path)] ?? "text/plain" })
   response.end(body)
-}).listen(process.env.PORT, "127.0.0.1")
+}).listen(0, "127.0.0.1")
+
+await once(server, "listening")
+const origin = `http://127.0.0.1:${server.address().port}`
 
 // Runs `use` on the first dive, in a new browser, since one gives up its GPU after a few crashes.
 async function withPage(use) {
@@ -62,7 +65,7 @@ async function withPage(use) {
       },
     }
 
-    await send("Page.navigate", { url: `${process.env.URL}/?dive=1` }, sessionId)
+    await send("Page.navigate", { url: `${origin}/?dive=1` }, sessionId)
     await until("the page opens", () => page.run(() => document.querySelector("#board") != null))
     await use(page)
   } finally {
