@@ -28,7 +28,7 @@ It's written in Stet, whose pages are experimental. It has been tried only in Ch
 - If the browser has no room, a notice says so, and the tab holds on to its work. Once there's room, its next change saves every dive that no other tab has changed meanwhile, and the switches. A dive that was changed and then put back counts as unchanged.
 - Where another tab has changed such a dive, that tab's save stands. This one goes on showing its own slate, unsaved, and its notice says that another tab has changed the dive, and that a reload takes up that slate. While some other dive is open, it names the dive, unless there's also work that only lacks room.
 - The notice goes when nothing is left unsaved. Once dismissed, it comes back when saving fails afresh, when another tab changes an unsaved dive or such dives are all that's left, at each change to such a dive, and when a dive that can't be saved is mapped, or opened with its map finished.
-- While it's dismissed, an unsaved map is "Solved, but not saved" in the note, and "Not saved" in "Dives".
+- While it's dismissed, an unsaved map is "Solved, but not saved" in the note. Its card in "Dives" says "Not saved", unless an earlier map of that dive is stored, in which case it still says "Mapped".
 
 ## Asking about a cell
 
