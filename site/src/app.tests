@@ -1,5 +1,5 @@
-import test_tabs { css, open_tab, role, wait }
-import ./player { Player, board, first_dive, first_fresh }
+import test_tabs { css, role }
+import ./player { board, first_dive, first_fresh, open_page }
 
 with test_tabs
 
@@ -23,7 +23,7 @@ test "the rules explain Ask and a trial's buttons, and give their keys" {
 }
 
 test "on a phone, the slate, the pencils and a hint are all in view" {
-  tab = open_tab("/?dive=12")
+  tab = open_page("/?dive=12").tab
   tab.resize(390, 800, pixel_ratio: 2.0)
   tab.click("Hint")
   expect not tab.overflows_horizontally(css("html"))
@@ -43,12 +43,7 @@ test "the slate is drawn again, and still shaded in the right place, after a res
 
 test "random steps don't make the page panic" {
   set_time_limit(120s)
-  open_tab("/").run_random_steps(60)
-}
-
-// What the page says, and the shades that it has saved.
-fn state(player: Player) -> (Text, Text?) {
-  (player.tab.screen(), player.tab.stored(:local, "open-air.logbook"))
+  first_dive().tab.run_random_steps(60)
 }
 
 // Undo and Redo are meant to repeat, as they do in other programs.
@@ -59,9 +54,9 @@ test "holding any other key on the slate does no more than pressing it" {
   player = first_dive()
   player.tab.press_in(board(), "down")
   player.tab.key_down(key)
-  pressed = state(player)
+  pressed = player.state()
   for _ in 0..3 {
     player.tab.key_repeat(key)
-    expect state(player) == pressed
+    expect player.state() == pressed
   }
 }

@@ -1,17 +1,15 @@
 // Asking about a cell, and what's then said, shown and done.
-import test_tabs { css, open_tab }
-import ./player { Player, board, first_dive, first_fresh, is_amber }
+import test_tabs
+import ./player { Player, board, first_dive, first_fresh, is_amber, open_page }
 
 with test_tabs
 
 const question = "Which cell? Pick an unshaded cell."
 
-fn buttons(player: Player) -> List<Text> { player.tab.texts(css(".note button")) }
-
 fn asking() -> Player {
   player = first_dive()
   player.tab.click("Ask")
-  expect player.status() == question and buttons(player) == ["Hint", "Close", "Suppose"]
+  expect player.status() == question and player.buttons() == ["Hint", "Close", "Suppose"]
   player
 }
 
@@ -124,7 +122,7 @@ test "a mistake gets Hint's own hint, whichever cell is picked" {
 }
 
 test "an answer isn't saved, and doesn't start the dive" {
-  player = Player { tab: open_tab("/?dive=12"), side: 12 }
+  player = open_page("/?dive=12")
   player.tab.click("Ask")
   if each(false, true) {
     player.sweep("F12")
@@ -138,7 +136,7 @@ test "an answer isn't saved, and doesn't start the dive" {
 }
 
 test "Escape or Undo calls the question off, and a trial has no Ask" {
-  player = Player { tab: open_tab("/?dive=2") }
+  player = open_page("/?dive=2")
   (fresh, advice) = (player.slate(), player.status())
   player.tab.click("Ask")
   player.tab.press("escape")
@@ -206,7 +204,7 @@ test "what doesn't change the slate leaves the question open" {
   player.point_at("B3")
   for key in ["a", "x", "r", "e", "space", "ctrl+z", "k", "d", "o"] { player.tab.press(key) }
   player.tab.click("Count steps for me")
-  Player { tab: open_tab("/?dive=2") }.sweep("C1")
+  open_page("/?dive=2").sweep("C1")
   expect player.status() == question and player.slate() == first_fresh
 }
 
@@ -215,7 +213,7 @@ test "there's no asking while a hint is open" {
   player.tab.click("Hint")
   player.tab.press("a")
   expect player.status().starts_with("C1 must be water")
-    and buttons(player) == ["Shade it as water", "Close", "Suppose"]
+    and player.buttons() == ["Shade it as water", "Close", "Suppose"]
   player.sweep("A1")
   expect player.slate() == "~~.~. ..... .~.~. ....~ ~.~.."
 }

@@ -1,5 +1,5 @@
-import test_tabs { css, open_tab }
-import ./player { Player, board, first_dive, first_fresh }
+import test_tabs
+import ./player { Player, board, first_dive, first_fresh, open_page }
 
 with test_tabs
 
@@ -203,14 +203,14 @@ test "what the page says of a cell depends on its swim only while steps are coun
 }
 
 test "the count in the water reaches two digits on the tenth step from an exit" {
-  player = Player { tab: open_tab("/?dive=8"), side: 8 }
+  player = open_page("/?dive=8")
   player.tab.click("Warn me of contradictions")
   player.sweep("H3 A3 A5")
   expect 0 < player.writing_span("A4") < 18 and player.writing_span("A5") > 18
 }
 
 test "a marker shows the distance that it gives" {
-  player = Player { tab: open_tab("/?dive=7"), side: 7 }
+  player = open_page("/?dive=7")
   expect 0 < player.writing_span("E5", is_dark: true) < 21
   expect player.writing_span("A6", is_dark: true) > 21
 }

@@ -1,5 +1,5 @@
-import test_tabs { css, open_blank_tab, open_tab }
-import ./player { Player, first_dive, first_fresh }
+import test_tabs { css }
+import ./player { Player, first_dive, first_fresh, open_page }
 import ./rules/chart { Grade, plan_for }
 
 with test_tabs
@@ -39,7 +39,7 @@ fn make(player: Player, change: Change) {
 fn save_unheard(player: Player, dive: Int, slate: Str) {
   own = if dive == 1 { "" } else { "\"1\":\"{player.slate()}\"," }
   text = "\{\"slates\":\{{own}\"{dive}\":\"{slate}\"\}\}"
-  player.tab.store(:local, "open-air.logbook", text, is_heard: false)
+  player.store_logbook(text, is_heard: false)
 }
 
 // What the other tab saves, for dives 1 and 2.
@@ -67,7 +67,7 @@ test "every change is kept, with its history, if the other tab was on another di
   expect after != before and player.tab.is_enabled("Undo")
   player.tab.reload()
   expect player.slate() == after
-  expect Player { tab: open_tab("/?dive=2") }.slate() == second_theirs
+  expect open_page("/?dive=2").slate() == second_theirs
 }
 
 test "a tab catches up as soon as it's shown, so its next stroke counts" {
@@ -92,8 +92,6 @@ test "catching up doesn't lose a slate that couldn't be saved" {
 
 const notice = "Your changes couldn't be saved on this device."
 
-fn on_dive(number: Int) -> Player { Player { tab: open_tab("/?dive={number}") } }
-
 // The first dive, with water at A1 that couldn't be saved. There's room again by now.
 fn after_failed_save() -> Player {
   player = first_dive()
@@ -106,7 +104,7 @@ fn after_failed_save() -> Player {
 
 test "once there's room, a stroke saves it all, though another tab has saved another dive" {
   set_time_limit(120s)
-  (first, second) = (after_failed_save(), on_dive(2))
+  (first, second) = (after_failed_save(), open_page("/?dive=2"))
   second.sweep("A1")
   second.sweep("C1")
   first.sweep("E1 E5")
@@ -119,24 +117,24 @@ test "once there's room, a stroke saves it all, though another tab has saved ano
 
 test "another tab's save of the same dive stands, and the other dives are still saved" {
   set_time_limit(120s)
-  (first, second) = (after_failed_save(), on_dive(1))
+  (first, second) = (after_failed_save(), open_page("/?dive=1"))
   theirs = ".~~~. ..... .~.~. ....~ ~.~.."
   second.sweep("C1")
   first.sweep("E1 E5")
   expect first.notice() == clash
-  expect on_dive(1).slate() == theirs
+  expect open_page("/?dive=1").slate() == theirs
 
   first.tab.click("Dives")
   first.tab.click("The Long Way, 5 × 5")
   first.sweep("A1")
-  expect on_dive(2).slate() == "~~..~ ~.... ..~.~ ..~.. .~..."
-  expect on_dive(1).slate() == theirs
+  expect open_page("/?dive=2").slate() == "~~..~ ~.... ..~.~ ..~.. .~..."
+  expect open_page("/?dive=1").slate() == theirs
   expect first.notice() == clash.replace("this dive", "Daylight Zone")
 }
 
 test "a dive that was mapped or wiped while the storage was full is saved by a stroke on another" {
   set_time_limit(120s)
-  first = on_dive(3)
+  first = open_page("/?dive=3")
   first.sweep("A1")
   first.tab.set_storage_full(true)
   first.tab.click("Wipe")
@@ -145,7 +143,7 @@ test "a dive that was mapped or wiped while the storage was full is saved by a s
   first.solve_first_dive()
   first.tab.click("Next dive")
   first.tab.set_storage_full(false)
-  second = on_dive(4)
+  second = open_page("/?dive=4")
   first.sweep("A1")
   expect first.notice() == ""
   second.tab.click("Dives")
@@ -157,10 +155,10 @@ test "a tab with unsaved work keeps a save that it never heard of" {
   set_time_limit(120s)
   player = after_failed_save()
   text = "\{\"slates\":\{\"2\":\"{second_theirs}\"\}\}"
-  player.tab.store(:local, "open-air.logbook", text, is_heard: false)
+  player.store_logbook(text, is_heard: false)
   player.sweep("E5")
-  expect on_dive(1).slate() == "~~.~. ..... .~.~. ....~ ~.~.~"
-  expect on_dive(2).slate() == second_theirs
+  expect open_page("/?dive=1").slate() == "~~.~. ..... .~.~. ....~ ~.~.~"
+  expect open_page("/?dive=2").slate() == second_theirs
 }
 
 test "a notice that's been dismissed comes back only for new trouble" {
@@ -174,7 +172,7 @@ test "a notice that's been dismissed comes back only for new trouble" {
 
   // Making room won't help now.
   player.tab.set_storage_full(false)
-  on_dive(1).sweep("C1")
+  open_page("/?dive=1").sweep("C1")
   player.tab.click("Dismiss")
   player.tab.click("Dives")
   player.tab.click("The Long Way, 5 × 5")
@@ -191,7 +189,7 @@ const clash = "Not saved: another tab has changed this dive, and a reload takes 
 test "the notice says that another tab has changed the dive, and is back at the next change to it" {
   set_time_limit(120s)
   first = after_failed_save()
-  on_dive(1).sweep("E1")
+  open_page("/?dive=1").sweep("E1")
   expect first.notice() == clash
   first.tab.click("Dismiss")
   expect first.notice() == ""
@@ -247,9 +245,7 @@ test "the list has every cave with unfinished work, and no other" {
   // A listed dive has its card, and a code may be from another version of the page.
   saved.slates["1"] = first_theirs
   saved.slates["abyss-7"] = "~."
-  tab = open_blank_tab()
-  tab.store(:local, "open-air.logbook", json.encode(saved))
-  tab.visit("/")
+  tab = open_page("/", logbook: json.encode(saved)).tab
   tab.click("Dives")
   expect tab.texts(css(".dive-card small"))[0] == "Dive 1 · Started"
   expect tab.texts(css(".unfinished button")) == expected
@@ -263,9 +259,7 @@ test "trial cells are a start, even on a cave that was mapped, but an empty tria
   saved.slates["cavern-1"] = "~{fresh[1..]}/{fresh}/0"
   saved.slates["cavern-2"] = "/{fresh}"
   saved.slates["cavern-3"] = "{full}/{fresh}/0"
-  tab = open_blank_tab()
-  tab.store(:local, "open-air.logbook", json.encode(saved))
-  tab.visit("/")
+  tab = open_page("/", logbook: json.encode(saved)).tab
   tab.click("Dives")
   expect tab.texts(css(".dive-card small"))[..2] == ["Dive 1 · Started", "Dive 2 · 5 × 5"]
   expect tab.texts(css(".unfinished button")) == ["Cavern 1", "Cavern 3"]

@@ -1,5 +1,5 @@
-import test_tabs { TestColor, open_blank_tab, open_tab }
-import ./player { Player, first_dive, first_fresh, is_amber, is_red }
+import test_tabs { TestColor }
+import ./player { Player, first_dive, first_fresh, is_amber, is_red, open_page }
 import ./rules/dives { dives }
 import ./rules/notation { write_slate }
 import ./rules/puzzle { Shade, other_shade }
@@ -103,10 +103,8 @@ test "every cell that's left gets a hint of its own, with a reason, until the ma
     cave.puzzle.fresh_slate()
   }
 
-  player = Player { tab: open_blank_tab() }
   book = "\{\"slates\":\{\"{number}\":\"{write_slate(slate)}\"\}\}"
-  player.tab.store(:local, "open-air.logbook", book)
-  player.tab.visit("/?dive={number}")
+  player = open_page("/?dive={number}", logbook: book)
   var left = cave.puzzle.grid.cells_where(cell => slate[cell] == :unshaded)
   while not left.is_empty() {
     if by_key { player.tab.press("h") } else { player.tab.click("Hint") }
@@ -130,7 +128,7 @@ test "an arrow into rock is crossed out" {
 }
 
 test "a route that's too long is drawn in white" {
-  player = Player { tab: open_tab("/?dive=2") }
+  player = open_page("/?dive=2")
   player.right_click("A3")
   expect player.status().ends_with("B5 says 4, but its best route (dotted) takes 6 steps.")
   cells = ["A1", "B2", "C2", "B3", "A4", "B4", "D4", "A5", "C5"]
@@ -141,9 +139,7 @@ test "a route that's too long is drawn in white" {
 test "a shortcut's steps are numbered from its marker" {
   // This is the solution of dive 11, but with water at D1.
   slate = "~~~~~~~~~~~#~#~####~~~~#~#~~~##~#~~~~#~~#~~####~#~~#~~~~~~~~~#~#~##~##~#~~~~~~#~~~##~#~##~#~~~~~~~~~"
-  player = Player { tab: open_blank_tab(), side: 10 }
-  player.tab.store(:local, "open-air.logbook", `{"slates":{"11":"` + slate + `"}}`)
-  player.tab.visit("/?dive=11")
+  player = open_page("/?dive=11", logbook: `{"slates":{"11":"` + slate + `"}}`)
   expect player.status()
     .contains("from J2 (red) reaches open air in 28 steps: 13 to the marker at B5")
 
@@ -151,18 +147,9 @@ test "a shortcut's steps are numbered from its marker" {
   expect player.writing_span("C3", reach: 14) > player.writing_span("C2", reach: 14) + 3
 }
 
-// Opens a listed dive, and shades some of its cells as rock.
-fn dive_with_rock(number: Int, rocks: Str) -> Player {
-  player = Player { tab: open_tab("/?dive={number}"), side: dives[number - 1].puzzle.grid.width }
-  for cell in rocks.words() { player.right_click(cell) }
-  player
-}
-
-// Opens a listed dive, takes some hints, and asks for one more.
-fn dive_after_hints(number: Int, taken: Int) -> Player {
-  player = dive_with_rock(number, "")
+// Takes some hints, and asks for one more.
+fn hint_after(player: Player, taken: Int) {
   for _ in 0..2 * taken + 1 { player.tab.press("h") }
-  player
 }
 
 // The markers that are red, and the cells that have crosses. A marker's red is the paler of the
@@ -192,7 +179,8 @@ test "a warning blames the arrow that leads into a dead end, and crosses out wha
     (1, "A2 A4", "B3's west way", ("B3", "A3")),
     (1, "D5", "the arrow at E4", ("E4", "E5")),
   )
-  player = dive_with_rock(dive, rocks)
+  player = open_page("/?dive={dive}")
+  player.right_click(rocks)
   expect player.status() == "{warning} {arrow} {dead_end}"
   expect red_marks(player) == marks
 }
@@ -204,7 +192,8 @@ test "a hint blames the arrow that leads into a dead end, and crosses out what i
     (12, 50, "I8", "H7's south way", ("H7", "H8")),
     (11, 74, "H7", "the arrow at H5", ("H5", "G6 H6")),
   )
-  player = dive_after_hints(dive, taken)
+  player = open_page("/?dive={dive}")
+  hint_after(player, taken)
   expect player.status() == "{cell} must be water Suppose that it's rock. Then {arrow} {dead_end}"
   expect red_marks(player) == marks
 }
@@ -222,7 +211,8 @@ fn red_heads(player: Player, cell: Str) -> Text {
 }
 
 test "only the way of a double arrow that leads into a dead end has a red head" {
-  player = dive_with_rock(1, "A2 A4")
+  player = open_page("/?dive=1")
+  player.right_click("A2 A4")
   player.sweep("A3")
   expect player.status() == "{warning} B3's west way {dead_end}"
   expect red_heads(player, "B3") == "west" and is_amber(player.color("B3", across: 0.8))
@@ -230,15 +220,22 @@ test "only the way of a double arrow that leads into a dead end has a red head" 
 
 test "a hint reddens only that way too, but a circle or a shortcut reddens both" {
   set_time_limit(120s)
-  expect red_heads(dive_after_hints(12, 50), "H7") == "south"
-  expect red_heads(dive_with_rock(5, "A6 B6 C5"), "B4") == "east west"
-  player = dive_with_rock(1, "")
-  player.sweep("B2")
-  expect red_heads(player, "B3") == "east west"
+  hinted = open_page("/?dive=12")
+  hint_after(hinted, 50)
+  expect red_heads(hinted, "H7") == "south"
+
+  circled = open_page("/?dive=5")
+  circled.right_click("A6 B6 C5")
+  expect red_heads(circled, "B4") == "east west"
+
+  beaten = open_page("/?dive=1")
+  beaten.sweep("B2")
+  expect red_heads(beaten, "B3") == "east west"
 }
 
 test "double arrows that lead round in a circle are all red, and nothing is crossed out" {
-  player = dive_with_rock(5, "A6 B6 C5")
+  player = open_page("/?dive=5")
+  player.right_click("A6 B6 C5")
   expect player.status()
     == "{warning} the double arrows at A4 and B4 lead round in a circle: A4's south way has to pass B4, whose west way leads back to A4. Both ways of each have to count, so each would be farther from open air than the next."
   expect red_marks(player) == ("A4 B4", "")
@@ -249,7 +246,8 @@ test "double arrows that lead round in a circle are all red, and nothing is cros
 }
 
 test "water that's walled in is said to be cut off, and all of its pocket is crossed out" {
-  player = dive_with_rock(9, "H6 G7 G8")
+  player = open_page("/?dive=9")
+  player.right_click("H6 G7 G8")
   player.sweep("H8")
   expect player.status() == "{warning} the water at H8 is cut off from every exit."
   expect red_marks(player) == ("", "H7 H8")
@@ -264,7 +262,7 @@ fn count_changes(is_inked: [Bool]) -> Int {
 
 test "a shortcut is drawn beside the dotted route that it beats, and the rest is dimmed" {
   set_time_limit(120s)
-  player = dive_with_rock(3, "")
+  player = open_page("/?dive=3")
   player.sweep("A5")
   player.tab.click("Hint")
   expect player.status()
@@ -283,7 +281,8 @@ test "a shortcut is drawn beside the dotted route that it beats, and the rest is
 }
 
 test "a hint that looks ahead has a dashed frame round each cell that it borrows" {
-  player = dive_with_rock(1, "A1")
+  player = open_page("/?dive=1")
+  player.right_click("A1")
   player.tab.click("Hint")
   expect player.status().ends_with("This looks ahead to 2 cells in a dashed frame.")
 

@@ -1,13 +1,18 @@
 // Playing the page in a test, and reading its canvas back. Cells are named as on the slate.
-import test_tabs { BrowserTab, TestColor, css, open_tab, role }
+import test_tabs { BrowserTab, TestColor, css, open_blank_tab, role, wait }
+import ./rules/chart { plan_for }
+import ./rules/dive_id { DiveId }
+import ./rules/dives { dives }
 
 with test_tabs
 
 // The first dive has markers at B1, B3, D3, E4 and A5, and exits at D1 and C5.
 pub const first_fresh = ".~.~. ..... .~.~. ....~ ~.~.."
 
-// A tab, and how many cells wide its slate is.
-pub data Player { tab: BrowserTab, side: Int = 5 }
+pub data Player { tab: BrowserTab }
+
+// A window's width and height.
+pub type Screen = (Int, Int)
 
 pub type Pointer = finger | mouse
 
@@ -16,23 +21,66 @@ pub data Spot { x: F64, y: F64 }
 
 pub fn Spot.plus(self, x: F64, y: F64) -> Spot { Spot { x: @x + x, y: @y + y } }
 
-pub fn first_dive() -> Player { Player { tab: open_tab("/") } }
+// Opens a new tab. Any `logbook` is stored before the page loads, and a finger gets a touch screen.
+pub fn open_page(
+  address: Str,
+  size: Screen? = none,
+  by: Pointer = :mouse,
+  logbook: Str? = none,
+  browser: Str = "tab",
+) -> Player {
+  player = Player { tab: open_blank_tab(browser: browser) }
+  if by == :finger { player.tab.add_touch_screen() }
+  if size is some((width, height)) { player.tab.resize(width, height) }
+  if logbook is some(text) { player.store_logbook(text) }
+  player.tab.visit(address)
+
+  // Such a cave has first to be charted.
+  if player.dive() is :uncharted(_, _) { wait(1s) }
+  player
+}
+
+pub fn first_dive() -> Player { open_page("/") }
+
+fn Player.dive(self) -> DiveId {
+  address = @tab.address()
+  DiveId.read(address.cut('=').1 else "") else panic("{address} names no dive")
+}
+
+// How many cells wide the open dive is.
+pub fn Player.side(self) -> Int {
+  match @dive() {
+    :listed(number) => dives[number - 1].puzzle.grid.width
+    :uncharted(grade, _) => plan_for(grade).grid.width
+  }
+}
+
+// This isn't taken from the page, since a change to the page's key would lose every old save.
+const logbook_key = "open-air.logbook"
+
+pub fn Player.stored_logbook(self) -> Text? { @tab.stored(:local, logbook_key) }
+
+// Saves a logbook as another tab would. A tab that's frozen doesn't hear of that.
+pub fn Player.store_logbook(self, text: Str, is_heard: Bool = true) {
+  @tab.store(:local, logbook_key, text, is_heard: is_heard)
+}
 
 pub fn board() -> Text { css("#board") }
 
 fn name_of(column: Int, row: Int) -> Text { "{Char(u8(65 + column))}{row + 1}" }
 
 pub fn Player.cells(self) -> List<Text> {
-  List.filled_by(@side * @side, cell => name_of(cell % @side, cell / @side))
+  side = @side()
+  List.filled_by(side * side, cell => name_of(cell % side, cell / side))
 }
 
 // The pixel that's these shares of the way across and down a cell. The cells fill the canvas but
 // for a margin that's 7% of their own width.
 pub fn Player.pixel(self, cell: Str, across: F64 = 0.5, down: F64 = 0.5) -> (F64, F64) {
-  width = @tab.bounding_box(board()).width
+  (width, side) = (@tab.bounding_box(board()).width, F64(@side()))
   column = F64(cell[0] - 'A') + across
   row = F64((cell[1..].to_int() else panic("that isn't a cell")) - 1) + down
-  (width * (0.07 + column / F64(@side)) / 1.14, width * (0.07 + row / F64(@side)) / 1.14)
+  (width * (0.07 + column / side) / 1.14, width * (0.07 + row / side) / 1.14)
 }
 
 pub fn Player.point_at(self, cell: Str) {
@@ -97,9 +145,15 @@ pub fn Player.slide(self, from: Str, to: Str) {
 
 pub fn Player.scroll_to_foot(self) { @tab.scroll_by(css(".aids"), 0.0, 2000.0) }
 
-pub fn Player.right_click(self, cell: Str) {
-  @point_at(cell)
-  @tab.right_click(board())
+pub fn Player.click(self, cells: Str) {
+  for cell in cells.words() { @sweep(cell) }
+}
+
+pub fn Player.right_click(self, cells: Str) {
+  for cell in cells.words() {
+    @point_at(cell)
+    @tab.right_click(board())
+  }
 }
 
 pub fn Player.color(self, cell: Str, across: F64 = 0.5, down: F64 = 0.5) -> TestColor {
@@ -113,10 +167,11 @@ pub fn shade_of(color: TestColor) -> Text {
 
 // The shades that the canvas shows, going by a spot in each cell that nothing is drawn over.
 pub fn Player.slate(self) -> Text {
+  side = @side()
   var rows = List<Text>()
-  for row in 0..@side {
+  for row in 0..side {
     var shades = ""
-    for column in 0..@side {
+    for column in 0..side {
       shades.add(shade_of(@color(name_of(column, row), across: 0.17, down: 0.83)))
     }
 
@@ -202,10 +257,19 @@ pub fn Player.red_line(self) -> List<Text> {
 
 pub fn Player.status(self) -> Text { @tab.texts(role(:status)).join(" ") }
 
+pub fn Player.buttons(self) -> List<Text> { @tab.texts(css(".note button")) }
+
 // What the notice of unsaved work says, if it's showing.
 pub fn Player.notice(self) -> Text { @tab.texts(css("#unsaved span")).join("") }
 
 pub fn Player.readout(self) -> Text { @tab.texts(css(".readout")).join("") }
+
+// What the page says, and what it has saved. The readout is the line that follows the mouse.
+pub fn Player.state(self, has_readout: Bool = true) -> (List<Text>, Text?) {
+  (screen, readout) = (@tab.screen(), @readout())
+  lines = screen.lines().filter(line => has_readout or line != readout)
+  (lines.map(line => Text(line)), @stored_logbook())
+}
 
 // Shades all of the first dive's water, and none of its rock.
 pub fn Player.flood_first_dive(self) {

@@ -1,16 +1,8 @@
 // Double clicks and double taps.
-import test_tabs { css, open_blank_tab, role, wait }
-import ./player { Player, Pointer, Spot, first_dive, first_fresh }
+import test_tabs { css, role, wait }
+import ./player { Player, Pointer, Spot, first_dive, first_fresh, open_page }
 
 with test_tabs
-
-fn open_at(width: Int, height: Int, by: Pointer, address: Str = "/?dive=1") -> Player {
-  tab = open_blank_tab()
-  if by == :finger { tab.add_touch_screen() }
-  tab.resize(width, height)
-  tab.visit(address)
-  Player { tab }
-}
 
 fn middle_of(player: Player, target: Str) -> Spot {
   box = player.tab.bounding_box(target)
@@ -31,7 +23,7 @@ fn open_list(player: Player) {
 }
 
 test "a double tap in Dives opens the dive and shades nothing, but a later tap shades" {
-  player = open_at(390, 844, :finger)
+  player = open_page("/?dive=1", size: (390, 844), by: :finger)
   open_list(player)
   spot = middle_of(player, card("Even Split"))
   click_twice(player, spot, :finger)
@@ -42,7 +34,7 @@ test "a double tap in Dives opens the dive and shades nothing, but a later tap s
 }
 
 test "a double click in Dives rubs nothing out" {
-  player = open_at(1280, 800, :mouse, address: "/?dive=2")
+  player = open_page("/?dive=2", size: (1280, 800))
   player.sweep("C2")
   player.tab.visit("/?dive=1")
   open_list(player)
@@ -101,11 +93,7 @@ fn ready_for(player: Player, opener: Opener) -> Spot {
       middle_of(player, card("Even Split"))
     }
     :started => {
-      tab.store(
-        :local,
-        "open-air.logbook",
-        `{"slates":{"cavern-1":"~....~~.~~~......~.~.~.......~~~...~"}}`,
-      )
+      player.store_logbook(`{"slates":{"cavern-1":"~....~~.~~~......~.~.~.......~~~...~"}}`)
       open_list(player)
       tab.hover("Cavern 1")
       middle_of(player, "Cavern 1")
@@ -132,27 +120,21 @@ fn ready_for(player: Player, opener: Opener) -> Spot {
   }
 }
 
-// All that a press could change, apart from the line that follows the mouse.
-fn state(player: Player) -> (Text, Text?) {
-  screen = player.tab.screen().lines().filter(line => line != player.readout()).join("\n")
-  (screen, player.tab.stored(:local, "open-air.logbook"))
-}
-
 test "after a press that brings something new, more at that spot do nothing for half a second" {
   set_time_limit(240s)
   (width, height, by) = each((1280, 800, Pointer.mouse), (390, 844, Pointer.finger))
-  player = open_at(width, height, by)
+  player = open_page("/?dive=1", size: (width, height), by: by)
   spot = ready_for(player, each(Opener.all))
   wait(1s)
-  before = state(player)
+  before = player.state(has_readout: false)
   player.click_at(spot, by)
   wait(100ms)
-  after = state(player)
+  after = player.state(has_readout: false)
   expect after != before
   for (x, y) in [(0.0, 0.0), (16.0, 16.0), (0.0, -10.0)] {
     player.click_at(spot.plus(x, y), by)
     wait(190ms)
-    expect state(player) == after
+    expect player.state(has_readout: false) == after
   }
 }
 
@@ -160,7 +142,7 @@ test "a second press counts if it's over half a second after the first ends, or 
   set_time_limit(120s)
   by = each(Pointer.all)
   (delay, distance, does_count) = each((490ms, 23.0, false), (510ms, 0.0, true), (0ms, 25.0, true))
-  player = open_at(1280, 800, by)
+  player = open_page("/?dive=1", size: (1280, 800), by: by)
   player.tab.press("a")
   spot = player.spot("D2")
   player.press_at(spot, by)
@@ -173,7 +155,7 @@ test "a second press counts if it's over half a second after the first ends, or 
 
 test "a second press that's ignored shades nothing, however long it's held and dragged" {
   by = each(Pointer.all)
-  player = open_at(1280, 800, by)
+  player = open_page("/?dive=1", size: (1280, 800), by: by)
   player.tab.press("a")
   player.click_at(player.spot("D2"), by)
   player.press_at(player.spot("D2"), by)
@@ -205,7 +187,7 @@ test "a press on a marker picks nothing, so the next picks the cell beside it at
 
 test "a double click on whatever else lay over the slate shades nothing" {
   by = each(Pointer.all)
-  player = open_at(390, 420, by)
+  player = open_page("/?dive=1", size: (390, 420), by: by)
   player.tab.set_storage_full(true)
   player.sweep("A1")
   spot = middle_of(player, "Dismiss")
@@ -218,7 +200,7 @@ test "a double click on whatever else lay over the slate shades nothing" {
 
 test "if the slate moves between a double tap's halves, the second shades no other cell" {
   set_time_limit(120s)
-  player = Player { ..open_at(390, 844, :finger, address: "/?dive=12"), side: 12 }
+  player = open_page("/?dive=12", size: (390, 844), by: :finger)
   fresh = player.slate()
   player.tab.press("a")
   player.tap("B6")

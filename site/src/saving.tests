@@ -2,8 +2,8 @@
 // to show and to save.
 import json { Json }
 import random
-import test_tabs { css, open_blank_tab, open_tab }
-import ./player { Player }
+import test_tabs { css }
+import ./player { Player, open_page }
 import ./rules/dives { dives }
 import ./rules/notation { write_slate }
 
@@ -28,7 +28,7 @@ data StoredAids { distances: Bool = true, warnings: Bool = true }
 StoredAids is Json
 
 fn stored_book(player: Player) -> StoredBook {
-  json.decode<StoredBook>(player.tab.stored(:local, "open-air.logbook") else "\{}")
+  json.decode<StoredBook>(player.stored_logbook() else "\{}")
 }
 
 fn stored_things(player: Player) -> Things {
@@ -198,7 +198,7 @@ test "all that can be saved is, no tab's save is erased, and the notice shows ju
   }
 
   var rng = random.new(seed)
-  players = [Player { tab: open_tab("/?dive=1") }, Player { tab: open_tab("/?dive=1") }]
+  players = [open_page("/?dive=1"), open_page("/?dive=1")]
   var model = Model { stored: stored_things(players[0]), seats: [Seat {}, Seat {}] }
   for _ in 0..50 {
     seat = rng.below(2)
@@ -247,13 +247,8 @@ test "no tab says Mapped of unsaved work, unless its notice is showing" {
     book.slates["{i + 1}"] = ".{write_slate(dives[i].cave().solution)[1..]}"
   }
 
-  players = [Player { tab: open_blank_tab() }, Player { tab: open_blank_tab() }]
-  players[0].tab.store(:local, "open-air.logbook", json.encode(book))
-  for player in players {
-    player.tab.set_reduced_motion(true)
-    player.tab.visit("/?dive=1")
-  }
-
+  players = [open_page("/?dive=1", logbook: json.encode(book)), open_page("/?dive=1")]
+  for player in players { player.tab.set_reduced_motion(true) }
   players[0].tab.set_storage_full(true)
   for _ in 0..40 {
     seat = if rng.below(4) == 0 { 1 } else { 0 }

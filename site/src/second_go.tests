@@ -1,18 +1,12 @@
 // Listing an uncharted cave that's been mapped, and then started again.
 import random
-import test_tabs { css, open_tab, wait }
-import ./player { Player }
+import test_tabs { css, wait }
+import ./player { Player, open_page }
 
 with test_tabs
 
-fn open_cavern() -> Player {
-  player = Player { tab: open_tab("/?dive=cavern-1"), side: 6 }
-  player.tab.set_reduced_motion(true)
-  wait(1s)
-  player
-}
-
 fn solve(player: Player) {
+  player.tab.set_reduced_motion(true)
   while not player.status().starts_with("Mapped") { player.tab.press("h") }
 }
 
@@ -28,7 +22,7 @@ fn started(player: Player) -> List<Text> {
 
 test "a second go is listed while it's full but wrong, and not once it's solved" {
   set_time_limit(120s)
-  player = open_cavern()
+  player = open_page("/?dive=cavern-1")
   solve(player)
   player.tab.click("Wipe")
   flood(player)
@@ -76,7 +70,7 @@ fn take_step(player: Player, step: Step) {
 test "whatever is done, every tab lists a cave just while it has shaded cells and isn't solved" {
   set_time_limit(180s)
   var rng = random.new(each(1..=3))
-  (other, player) = (Player { tab: open_tab("/?dive=1") }, open_cavern())
+  (other, player) = (open_page("/?dive=1"), open_page("/?dive=cavern-1"))
   fresh = player.slate()
   solve(player)
   for _ in 0..25 {
@@ -89,22 +83,22 @@ test "whatever is done, every tab lists a cave just while it has shaded cells an
 // Saves the flooded slate as the page did before it noted which full slates are wrong.
 fn save_as_of_old(player: Player) {
   book = "\{\"slates\":\{\"cavern-1\":\"{"~".repeat(36)}\"\},\"mapped\":[\"cavern-1\"]\}"
-  player.tab.store(:local, "open-air.logbook", book)
+  player.store_logbook(book)
 }
 
 test "a full second go that an older page saved is listed once it has been opened" {
-  other = Player { tab: open_tab("/?dive=1") }
+  other = open_page("/?dive=1")
   save_as_of_old(other)
-  expect open_cavern().status().starts_with("That can't be right")
+  expect open_page("/?dive=cavern-1").status().starts_with("That can't be right")
   expect started(other) == ["Cavern 1"]
 }
 
 test "opening such a slate is no change to it, so it never clashes with another tab's work" {
   set_time_limit(120s)
-  other = Player { tab: open_tab("/?dive=1") }
+  other = open_page("/?dive=1")
   save_as_of_old(other)
   other.tab.set_storage_full(true)
-  (first, second) = (open_cavern(), open_cavern())
+  (first, second) = (open_page("/?dive=cavern-1"), open_page("/?dive=cavern-1"))
   expect started(first) == ["Cavern 1"]
   second.sweep("A1")
   other.tab.set_storage_full(false)

@@ -1,19 +1,10 @@
 // Playing in a window that's wider than it's tall.
-import test_tabs { BoundingBox, becomes_true, css, open_blank_tab, role }
-import ./player { Player, board, first_fresh }
+import test_tabs { BoundingBox, becomes_true, css, role }
+import ./player { Player, Pointer, Screen, board, first_fresh, open_page }
 
 with test_tabs
 
-type Screen = (Int, Int)
-
 const phones: List<Screen> = [(568, 320), (667, 375), (740, 360), (844, 390)]
-
-fn open_at(size: Screen, dive: Int) -> Player {
-  tab = open_blank_tab()
-  tab.resize(size.0, size.1)
-  tab.visit("/?dive={dive}")
-  Player { tab }
-}
 
 fn window_of(size: Screen) -> BoundingBox {
   BoundingBox { x: 0.0, y: 0.0, width: F64(size.0), height: F64(size.1) }
@@ -39,7 +30,7 @@ fn expect_in_view(player: Player, size: Screen, targets: [Text]) {
 test "on a sideways phone, a hint's picture and its words are in view together" {
   set_time_limit(120s)
   size = each(phones)
-  player = open_at(size, 9)
+  player = open_page("/?dive=9", size: size)
   player.tab.click("Hint")
   expect_in_view(player, size, [
     board(), heading("H1 must be water"), "Shade it as water", "Close", "Suppose", "Water", "Rock",
@@ -51,7 +42,7 @@ test "on a sideways phone, a hint's picture and its words are in view together" 
 test "on a sideways phone, a trial's picture, its words and its buttons are in view together" {
   set_time_limit(120s)
   size = each(phones)
-  player = Player { tab: open_at(size, 12).tab, side: 12 }
+  player = open_page("/?dive=12", size: size)
   expect_in_view(player, size, ["Hint", "Ask", "Suppose"])
   player.tab.click("Suppose")
   player.right_click("B1")
@@ -76,7 +67,7 @@ test "on a sideways phone, a trial's picture, its words and its buttons are in v
 test "on a sideways phone, a question and its answer are each in view with the slate" {
   set_time_limit(120s)
   size = each(phones)
-  player = Player { tab: open_at(size, 12).tab, side: 12 }
+  player = open_page("/?dive=12", size: size)
   player.tab.click("Ask")
   expect_in_view(player, size, [board(), heading("Which cell?"), "Hint", "Close", "Suppose"])
   player.sweep("F12")
@@ -96,7 +87,7 @@ test "a long hint can be read to its end, with the slate still in view" {
     (13, "H3 must be rock", "takes at least 6."),
     (17, "E6 must be rock", "so its longer one counts."),
   )
-  player = open_at((568, 320), 9)
+  player = open_page("/?dive=9", size: (568, 320))
   for _ in 0..=2 * taken { player.tab.press("h") }
   expect player.status().ends_with(ending) and hidden_words(player).0 == 0.0
   if taken == 17 { expect hidden_words(player).1 > 20.0 }
@@ -111,7 +102,7 @@ test "a long hint can be read to its end, with the slate still in view" {
 // A key turns one long warning into another, with no other note between them.
 test "new words begin at their top, though the last were scrolled" {
   set_time_limit(120s)
-  player = Player { tab: open_at((568, 320), 9).tab, side: 8 }
+  player = open_page("/?dive=9", size: (568, 320))
   for _ in 0..34 { player.tab.press("h") }
   player.sweep("E6")
   warning = player.status()
@@ -124,7 +115,7 @@ test "new words begin at their top, though the last were scrolled" {
 }
 
 test "turning the phone keeps the slate, its history and the hint" {
-  player = open_at((390, 844), 1)
+  player = open_page("/?dive=1", size: (390, 844))
   player.sweep("A1")
   player.tab.click("Hint")
   hint = player.status()
@@ -140,7 +131,7 @@ test "turning the phone keeps the slate, its history and the hint" {
 }
 
 test "on a sideways phone, the whole cave is in view during the tour" {
-  player = open_at((667, 375), 1)
+  player = open_page("/?dive=1", size: (667, 375))
   player.tab.set_frame_rate(5)
   player.solve_first_dive()
   expect_in_view(player, (667, 375), [board(), heading("Mapped"), "Next dive", "Skip the tour"])
@@ -228,7 +219,7 @@ fn reach(player: Player, stage: Stage) {
       player.tab.set_storage_full(true)
       player.tab.press("s")
       player.tab.set_storage_full(false)
-      player.tab.store(:local, "open-air.logbook", `{"slates":{"labyrinth-4294967295":"~"}}`)
+      player.store_logbook(`{"slates":{"labyrinth-4294967295":"~"}}`)
       expect player.notice().contains("changed this dive")
       player.tab.click("Dives")
       player.tab.click("Even Split, 5 × 5")
@@ -262,7 +253,7 @@ fn reach(player: Player, stage: Stage) {
     :long_answer => {
       player.tab.visit("/?dive=12")
       player.tab.press("a")
-      Player { ..player, side: 12 }.sweep("B6")
+      player.sweep("B6")
       expect player.status().ends_with("cells in a dashed frame.")
     }
   }
@@ -270,20 +261,17 @@ fn reach(player: Player, stage: Stage) {
 
 test "in any window that's wider than it's tall, the game is in view and nothing overlaps" {
   set_time_limit(240s)
-  tab = open_blank_tab()
-  if each(false, true) { tab.add_touch_screen() }
-  tab.visit("/")
-  tab.set_frame_rate(1)
-  player = Player { tab }
+  player = open_page("/", by: each(Pointer.all))
+  player.tab.set_frame_rate(1)
   reach(player, each(Stage.all))
   for size in phones + others {
-    tab.resize(size.0, size.1)
+    player.tab.resize(size.0, size.1)
     expect_playable(player, size)
   }
 }
 
 test "a phone that was scrolled while upright has the game in view once it's turned" {
-  player = open_at((320, 568), 9)
+  player = open_page("/?dive=9", size: (320, 568))
   player.tab.click("Hint")
   expect player.tab.bounding_box(css("html")).y < 0.0
   player.tab.resize(568, 320)
@@ -291,14 +279,14 @@ test "a phone that was scrolled while upright has the game in view once it's tur
 }
 
 test "the notice of a failed save comes into view on a sideways phone that's been scrolled" {
-  player = open_at((568, 320), 1)
+  player = open_page("/?dive=1", size: (568, 320))
   player.tab.set_storage_full(true)
   player.tab.click("Count steps for me")
   expect holds(window_of((568, 320)), player.tab.bounding_box(role(:alert)))
 }
 
 test "a notice that's been scrolled past comes back into view when the note says Mapped" {
-  player = open_at((568, 320), 1)
+  player = open_page("/?dive=1", size: (568, 320))
   player.tab.set_storage_full(true)
   player.flood_first_dive()
   player.tab.click("Rock")
@@ -311,7 +299,7 @@ test "a notice that's been scrolled past comes back into view when the note says
 }
 
 test "both dialogs can be used on the smallest sideways phone" {
-  player = open_at((568, 320), 1)
+  player = open_page("/?dive=1", size: (568, 320))
   player.tab.click(each("Dives", "How to play"))
   expect holds(window_of((568, 320)), player.tab.bounding_box(role(:dialog)))
   expect not player.tab.overflows_horizontally(role(:dialog))

@@ -1,25 +1,17 @@
 // The slate stays still under a finger or the mouse, so a stroke shades only what it passes over.
 import json
-import test_tabs { css, open_blank_tab, role, wait }
-import ./player { Player, Pointer, board }
+import test_tabs { css, role, wait }
+import ./player { Player, Pointer, board, open_page }
 import ./rules/book { Book }
 import ./rules/dives { dives }
 import ./rules/notation { write_slate }
 
 with test_tabs
 
-fn last_dive(width: Int, height: Int) -> Player {
-  tab = open_blank_tab()
-  tab.add_touch_screen()
-  tab.resize(width, height)
-  tab.visit("/?dive=12")
-  Player { tab, side: 12 }
-}
-
 test "a tap at the foot of the page shades one cell, and a drag only those that it crosses" {
   set_time_limit(120s)
   (end, shaded) = each(("D11", "D11 H11 I11"), ("B11", "B11 C11 D11 H11 I11"))
-  player = last_dive(390, 844)
+  player = open_page("/?dive=12", size: (390, 844), by: :finger)
   fresh = player.slate()
   for cell in ["H11", "I11"] { player.tap(cell) }
   expect player.status().starts_with("That can't be right")
@@ -30,7 +22,7 @@ test "a tap at the foot of the page shades one cell, and a drag only those that 
 
 test "a tap at the foot of the page shades one cell, though it closes a hint or an answer" {
   set_time_limit(120s)
-  player = last_dive(390, 844)
+  player = open_page("/?dive=12", size: (390, 844), by: :finger)
   fresh = player.slate()
   if each(false, true) {
     player.tab.tap("Ask")
@@ -70,7 +62,7 @@ fn bring_up(player: Player, note: Note) {
 
 // A hint's picture shows a shade that the slate doesn't have, so this doesn't go by the canvas.
 fn saved_slate(player: Player) -> Text {
-  book = json.decode<Book>(player.tab.stored(:local, "open-air.logbook") else "\{}")
+  book = json.decode<Book>(player.stored_logbook() else "\{}")
   (book.slates.get("12") else write_slate(dives[11].puzzle.fresh_slate())).cut('/').0
 }
 
@@ -84,7 +76,7 @@ test "in any layout, with any note, the slate is still until it's let go, and th
     (1024, 600, Pointer.mouse),
   )
   note = each(Note.all)
-  player = last_dive(width, height)
+  player = open_page("/?dive=12", size: (width, height), by: :finger)
   bring_up(player, note)
   player.scroll_to_foot()
   (before, box) = (saved_slate(player), player.tab.bounding_box(board()))
@@ -106,7 +98,7 @@ test "in any layout, with any note, the slate is still until it's let go, and th
 }
 
 test "the line under the slate doesn't move it, though that's shorter for some cells" {
-  player = last_dive(320, 700)
+  player = open_page("/?dive=12", size: (320, 700), by: :finger)
   player.scroll_to_foot()
 
   // F11's marker takes two lines to describe, which leaves a little more to scroll.
@@ -123,7 +115,7 @@ type Upset = wheel | notice
 
 test "neither the wheel nor a notice scrolls the slate until it's let go" {
   set_time_limit(120s)
-  player = last_dive(568, 320)
+  player = open_page("/?dive=12", size: (568, 320), by: :finger)
   fresh = player.slate()
   player.tab.set_storage_full(true)
   player.tap("H11")
@@ -135,7 +127,7 @@ test "neither the wheel nor a notice scrolls the slate until it's let go" {
   player.press_at(spot, :mouse)
   match upset {
     :wheel => player.tab.scroll_by(board(), 0.0, 200.0)
-    :notice => player.tab.store(:local, "open-air.logbook", `{"slates":{"12":"~"}}`)
+    :notice => player.store_logbook(`{"slates":{"12":"~"}}`)
   }
 
   expect player.tab.bounding_box(board()) == box
@@ -148,7 +140,7 @@ test "neither the wheel nor a notice scrolls the slate until it's let go" {
 test "if the slate has to move, as when the phone is turned, the stroke goes no further" {
   set_time_limit(120s)
   (width, height) = each((844, 390), (330, 844))
-  player = last_dive(390, 844)
+  player = open_page("/?dive=12", size: (390, 844), by: :finger)
   fresh = player.slate()
   spot = player.spot("D11")
   player.press_at(spot, :mouse)

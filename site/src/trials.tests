@@ -1,6 +1,6 @@
 // Beginning a trial, shading in it, and keeping or dropping it.
-import test_tabs { css, open_tab }
-import ./player { Player, first_dive, first_fresh, shade_of }
+import test_tabs { css }
+import ./player { Player, first_dive, first_fresh, open_page, shade_of }
 
 with test_tabs
 
@@ -17,14 +17,12 @@ fn under_way() -> Player {
 const before_trial = ".~~~. ..... .~.~. ....~ ~.~.."
 const during_trial = "#~~~# ..... .~.~. ....~ ~.~.."
 
-fn buttons(player: Player) -> List<Text> { player.tab.texts(css(".note button")) }
-
 fn is_under_way(player: Player) -> Bool {
   player.slate() == during_trial and player.status().starts_with("Supposing that A1 is rock")
 }
 
 fn has_no_trial(player: Player, slate: Str) -> Bool {
-  player.slate() == slate and buttons(player) == ["Hint", "Ask", "Suppose"]
+  player.slate() == slate and player.buttons() == ["Hint", "Ask", "Suppose"]
 }
 
 test "strokes pass over settled cells and the supposition, and a second tab can drop the trial" {
@@ -65,8 +63,8 @@ test "the keys pass over them too, and the line under the slate says which cells
 
 test "trial cells are loose tiles, and the supposition has a ring, until they're kept" {
   set_time_limit(120s)
-  (dive, side, width, height) = each((1, 5, 1280, 800), (12, 12, 568, 320))
-  player = Player { tab: open_tab("/?dive={dive}"), side }
+  (dive, width, height) = each((1, 1280, 800), (12, 568, 320))
+  player = open_page("/?dive={dive}")
   player.tab.resize(width, height, pixel_ratio: 2.0)
   player.tab.click("Warn me of contradictions")
   player.sweep("C1")
@@ -75,7 +73,7 @@ test "trial cells are loose tiles, and the supposition has a ring, until they're
   player.sweep("E1 E2")
   player.right_click("D2")
   player.tab.hover("Keep")
-  shades = player.slate()
+  (shades, side) = (player.slate(), player.side())
   expect shades[2..5] == "~~~" and shades[side + 3..side + 6] == "##~"
   expect player.loose_cells() == "E1 D2 E2" and player.ringed_cells() == "E1"
   player.tab.click("Keep")
@@ -96,7 +94,7 @@ test "a trial closes the hint, and has no other, nor a second trial" {
   player.tab.click("Hint")
   if each(false, true) { player.tab.press("s") } else { player.tab.click("Suppose") }
   expect player.status().starts_with("What if…")
-    and buttons(player) == ["Keep", "Drop", "Rule it out"]
+    and player.buttons() == ["Keep", "Drop", "Rule it out"]
   player.sweep("A1")
   for key in ["h", "h", "s"] { player.tab.press(key) }
   expect player.status()
@@ -196,7 +194,7 @@ test "a trial comes back after a visit to another dive, and waits for room with 
   player.sweep("A1 E1")
   player.tab.click("Dives")
   player.tab.click("Even Split, 5 × 5")
-  expect buttons(player) == ["Hint", "Ask", "Suppose"]
+  expect player.buttons() == ["Hint", "Ask", "Suppose"]
   player.tab.set_storage_full(false)
   player.tab.back()
   expect is_under_way(player)

@@ -1,18 +1,8 @@
 // What "Rule it out" says, shows and does.
-import test_tabs { open_tab }
-import ./player { Player, board, first_dive, first_fresh, is_amber, is_red }
+import test_tabs
+import ./player { Player, board, first_dive, first_fresh, is_amber, is_red, open_page }
 
 with test_tabs
-
-fn water(player: Player, cells: Str) {
-  for cell in cells.words() { player.sweep(cell) }
-}
-
-fn without_warnings(dive: Int) -> Player {
-  player = Player { tab: open_tab("/?dive={dive}") }
-  player.tab.click("Warn me of contradictions")
-  player
-}
 
 fn marked_guesses(player: Player) -> Text {
   player.cells().filter(cell => is_amber(player.color(cell, across: 0.9, down: 0.3))).join(" ")
@@ -56,7 +46,7 @@ test "a guess is named and marked beside the warning, but not a cell that follow
   set_time_limit(120s)
   player = first_dive()
   player.tab.click("Suppose")
-  water(player, "A1 C1 D2")
+  player.click("A1 C1 D2")
   expect player.status().ends_with(d3_shortcut) and marked_guesses(player) == ""
   before = player.slate()
   player.tab.click("Rule it out")
@@ -69,9 +59,10 @@ test "a guess is named and marked beside the warning, but not a cell that follow
 
 test "with warnings off, the argument is still checked, in whatever order it was shaded" {
   set_time_limit(120s)
-  player = without_warnings(2)
+  player = open_page("/?dive=2")
+  player.tab.click("Warn me of contradictions")
   player.tab.click("Suppose")
-  water(player, "D4 D1 E4")
+  player.click("D4 D1 E4")
   expect player.status().starts_with("Supposing that D4 is water Shade what follows")
   player.tab.click("Rule it out")
   expect player.status()
@@ -84,19 +75,21 @@ test "with warnings off, the argument is still checked, in whatever order it was
 
 test "every guess is marked, and the first three in reading order are named" {
   set_time_limit(120s)
-  player = without_warnings(1)
+  player = open_page("/?dive=1")
+  player.tab.click("Warn me of contradictions")
   player.tab.click("Suppose")
-  water(player, "A1 D4 D2 B2")
+  player.click("A1 D4 D2 B2")
   player.tab.press("o")
   expect player.status().ends_with("{guessed} B2, D2 and D4 are guesses, marked “?”.")
-  water(player, "B4 C2")
+  player.click("B4 C2")
   player.tab.click("Rule it out")
   expect player.status().ends_with("{guessed} B2, C2, D2 and 2 more are guesses, marked “?”.")
   expect marked_guesses(player) == "B2 C2 D2 B4 D4"
 }
 
 test "a mistake that's older than the trial is shown, even with warnings off" {
-  player = without_warnings(1)
+  player = open_page("/?dive=1")
+  player.tab.click("Warn me of contradictions")
   player.sweep("D2")
   player.tab.click("Suppose")
   player.sweep("A1")
@@ -109,9 +102,9 @@ test "a mistake that's older than the trial is shown, even with warnings off" {
 // With the trial's rock, B3's east way and E4's arrow would be dead ends too.
 test "an older mistake is shown as the settled cells have it, and not as the trial does" {
   player = first_dive()
-  for cell in ["A2", "A4"] { player.right_click(cell) }
+  player.right_click("A2 A4")
   player.tab.click("Suppose")
-  for cell in ["D5", "C3"] { player.right_click(cell) }
+  player.right_click("D5 C3")
   player.tab.click("Rule it out")
   expect player.status()
     .starts_with("Supposing that D5 is rock {older} B3's west way leads into a dead end")
@@ -123,7 +116,7 @@ test "an answer stays until the next change, and isn't a step for Undo" {
   set_time_limit(120s)
   player = first_dive()
   player.tab.click("Suppose")
-  water(player, "A1 D2")
+  player.click("A1 D2")
   player.tab.press("o")
   answer = player.status()
   for button in ["Rock", "Count steps for me"] { player.tab.click(button) }
@@ -174,7 +167,7 @@ test "nothing is said to be settled if another tab's unheard save takes the tria
   player.tab.click("Suppose")
   player.right_click("C1")
   book = `{"slates":{"1":"~~.~. ..... .~.~. ....~ ~.~.."}}`
-  player.tab.store(:local, "open-air.logbook", book, is_heard: false)
+  player.store_logbook(book, is_heard: false)
   player.tab.click("Rule it out")
   expect player.slate() == "~~.~. ..... .~.~. ....~ ~.~.."
     and player.status().starts_with("Each arrow")

@@ -1,5 +1,5 @@
-import test_tabs { css, open_blank_tab, open_tab, wait }
-import ./player { Player, first_dive, first_fresh }
+import test_tabs { css, wait }
+import ./player { Player, first_dive, first_fresh, open_page }
 
 with test_tabs
 
@@ -22,13 +22,13 @@ test "a slate is kept through a reload, and while another dive is open" {
 }
 
 test "a visit with no dive in its address picks up the last one" {
-  player = Player { tab: open_tab("/?dive=2") }
+  player = open_page("/?dive=2")
   player.tab.visit("/")
   expect heading(player) == "Dive 2 of 12 The Long Way"
 }
 
 test "a link to no dive says so" {
-  player = Player { tab: open_tab("/?dive=99") }
+  player = open_page("/?dive=99")
   expect player.tab.is_visible("That link doesn't lead to a dive.")
   expect heading(player) == "Dive 1 of 12 Daylight Zone"
 }
@@ -47,8 +47,7 @@ test "the list shows which dives are started, and a wipe doesn't unmap one" {
 }
 
 test "an uncharted cave is new each time, and its address brings the same one back" {
-  player = Player { tab: open_tab("/?dive=cavern-1"), side: 6 }
-  wait(1s)
+  player = open_page("/?dive=cavern-1")
   expect heading(player) == "Uncharted cave Cavern 1"
   expect player.slate() == ".....~ ~.~~~. .....~ .~.~.. .....~ ~~...~"
 
@@ -57,24 +56,21 @@ test "an uncharted cave is new each time, and its address brings the same one ba
   wait(1s)
   (address, slate) = (player.tab.address(), player.slate())
   expect address.starts_with("/?dive=cavern-") and address != "/?dive=cavern-1"
-  friend = Player { tab: open_tab(address, browser: "friend"), side: 6 }
-  wait(1s)
+  friend = open_page(address, browser: "friend")
   expect friend.slate() == slate
 }
 
 // chart.tests pins these caves too, but there they aren't charted by the page's JavaScript.
 test "a link to a sump or a labyrinth opens the cave that it always has" {
   set_time_limit(120s)
-  (code, side, expected) = each(
-    ("sump-1", 8, "......~. ~...~..~ ..~..... ...~.... ~....~.~ ..~..... ~...~.~. .~....~."),
+  (code, expected) = each(
+    ("sump-1", "......~. ~...~..~ ..~..... ...~.... ~....~.~ ..~..... ~...~.~. .~....~."),
     (
       "labyrinth-1",
-      10,
       "~.~..~...~ .......... .........~ ....~..... .......~~. ...~.~.... ..~....... ~.....~..~ .......... .~.....~~.",
     ),
   )
-  player = Player { tab: open_tab("/?dive={code}"), side }
-  wait(1s)
+  player = open_page("/?dive={code}")
   expect player.slate() == expected
 }
 
@@ -102,7 +98,7 @@ test "a hint goes when another tab changes the slate, or another dive is opened"
 }
 
 test "another tab's work on another dive leaves this one's history alone" {
-  (first, second) = (first_dive(), Player { tab: open_tab("/?dive=2") })
+  (first, second) = (first_dive(), open_page("/?dive=2"))
   first.sweep("A1")
   second.sweep("C1")
   first.tab.click("Undo")
@@ -112,11 +108,8 @@ test "another tab's work on another dive leaves this one's history alone" {
 }
 
 test "a logbook that's been spoiled doesn't stop the game" {
-  tab = open_blank_tab()
   spoiled = each("[", `{"slates":{"1":"#########################"},"last_opened":"x"}`)
-  tab.store(:local, "open-air.logbook", spoiled)
-  tab.visit("/")
-  expect Player { tab }.slate() == first_fresh
+  expect open_page("/", logbook: spoiled).slate() == first_fresh
 }
 
 test "the game goes on if nothing can be saved" {
@@ -129,7 +122,7 @@ test "the game goes on if nothing can be saved" {
 test "a tab that was frozen doesn't save its old slate over another tab's work" {
   player = first_dive()
   book = `{"slates":{"1":"~~~~~~...~.~.~.....~~.~.."}}`
-  player.tab.store(:local, "open-air.logbook", book, is_heard: false)
+  player.store_logbook(book, is_heard: false)
   player.right_click("A4")
   player.tab.reload()
   expect player.slate().starts_with("~~~~~ ~...~")
@@ -138,20 +131,19 @@ test "a tab that was frozen doesn't save its old slate over another tab's work" 
 test "a tab that was frozen keeps its stroke, if the other tab was on another dive" {
   player = first_dive()
   book = `{"slates":{"2":"~~~.~~......~.~..~...~..."}}`
-  player.tab.store(:local, "open-air.logbook", book, is_heard: false)
+  player.store_logbook(book, is_heard: false)
   player.sweep("A1")
   expect player.slate() == "~~.~. ..... .~.~. ....~ ~.~.." and player.tab.is_enabled("Undo")
 }
 
 test "the list leads back to an uncharted cave that's been started" {
-  player = Player { tab: open_tab("/?dive=cavern-1"), side: 6 }
-  wait(1s)
+  player = open_page("/?dive=cavern-1")
   player.sweep("A1 C1")
   player.tab.click("Dives")
   player.tab.click("Even Split, 5 × 5")
   player.tab.close()
 
-  later = Player { tab: open_tab("/"), side: 6 }
+  later = open_page("/")
   later.tab.click("Dives")
   later.tab.click("Cavern 1")
   wait(1s)
