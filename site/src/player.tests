@@ -255,6 +255,8 @@ pub fn Player.red_line(self) -> List<Text> {
   crossings
 }
 
+pub fn Player.heading(self) -> Text { @tab.texts(css(".heading")).join("") }
+
 pub fn Player.status(self) -> Text { @tab.texts(role(:status)).join(" ") }
 
 pub fn Player.buttons(self) -> List<Text> { @tab.texts(css(".note button")) }

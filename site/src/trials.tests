@@ -1,5 +1,6 @@
 // Beginning a trial, shading in it, and keeping or dropping it.
 import test_tabs { css }
+import ./full_storage { clash }
 import ./player { Player, first_dive, first_fresh, open_page, shade_of }
 
 with test_tabs
@@ -211,8 +212,7 @@ test "another tab's Keep stands against an unsaved Drop" {
   first.tab.set_storage_full(false)
   second.tab.click("Keep")
   first.sweep("A2")
-  expect first.notice()
-    == "Not saved: another tab has changed this dive, and a reload takes up that slate."
+  expect first.notice() == clash
   first.tab.reload()
   expect has_no_trial(first, during_trial)
 }
