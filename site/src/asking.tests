@@ -1,5 +1,5 @@
 // Asking about a cell, and what's then said, shown and done.
-import test_tabs
+import test_tabs { wait }
 import ./player { Player, board, first_dive, first_fresh, is_amber, open_page }
 
 with test_tabs
@@ -256,4 +256,15 @@ test "the question only covers an answer from \"Rule it out\"" {
   expect player.status() == question
   player.tab.press("escape")
   expect player.status().ends_with("so C1 is settled as water.")
+}
+
+test "a touch that's interrupted has still picked its cell, and the pencil then works as usual" {
+  player = asking()
+  player.press_at(player.spot("D2"), :finger)
+  player.tab.cancel_touch()
+  expect player.status().starts_with("D2 must be rock")
+  wait(1s)
+  player.tab.click("Close")
+  player.click("A1")
+  expect player.slate() == "~~.~. ..... .~.~. ....~ ~.~.."
 }

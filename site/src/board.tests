@@ -26,6 +26,24 @@ test "the right button shades with the other pencil" {
   expect player.slate() == ".~.~. #~#.. .~.~. ....~ ~.~.."
 }
 
+fn click_with(player: Player, key: Str, cell: Str) {
+  player.tab.key_down(key)
+  player.click(cell)
+  player.tab.key_up(key)
+}
+
+// These tests have no middle button, so that's left to test/middle_button.mjs.
+test "Shift or Ctrl shades with the other pencil, and X swaps the two" {
+  player = first_dive()
+  click_with(player, "shift", "B2")
+  click_with(player, "ctrl", "C2")
+  expect player.slate() == ".~.~. .##.. .~.~. ....~ ~.~.."
+  player.tab.press("x")
+  player.click("D2")
+  click_with(player, "shift", "A1")
+  expect player.slate() == "~~.~. .###. .~.~. ....~ ~.~.."
+}
+
 test "a quick sweep misses no cell, spares the markers, and is undone as one step" {
   player = first_dive()
   player.tab.click("Rock")

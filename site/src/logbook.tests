@@ -24,3 +24,14 @@ test "a logbook that's been spoiled doesn't stop the game" {
   spoiled = each("[", `{"slates":{"1":"#########################"},"last_opened":"x"}`)
   expect open_page("/", logbook: spoiled).slate() == first_fresh
 }
+
+test "a logbook with a trial and a wrong second go opens as it always has" {
+  player = open_page(
+    "/",
+    logbook: `{"slates":{"1":"#~~~.......~.~.....~~.~../.~~~.......~.~.....~~.~../0","cavern-1":"~~~~~~~~~~~~~~~~~~~~~~~~~~~~~~~~~~~~"},"mapped":["cavern-1"],"last_opened":"1","wrong":{"cavern-1":"~~~~~~~~~~~~~~~~~~~~~~~~~~~~~~~~~~~~"}}`,
+  )
+  expect player.heading() == "Dive 1 of 12 Daylight Zone"
+  expect player.status().starts_with("Supposing that A1 is rock")
+  expect player.slate() == "#~~~. ..... .~.~. ....~ ~.~.." and player.loose_cells() == "A1"
+  expect player.cards()[0] == "Dive 1 · Started" and player.started_caves() == ["Cavern 1"]
+}

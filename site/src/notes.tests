@@ -37,6 +37,16 @@ test "a hint changes nothing until it's taken, and goes when the slate changes" 
   expect player.status().starts_with("Each arrow points") and player.slate() == first_fresh
 }
 
+test "a click on a marker closes a hint, though it changes nothing" {
+  player = first_dive()
+  advice = player.status()
+  player.tab.click("Hint")
+  expect player.status().starts_with("C1 must be water")
+  player.click("B3")
+  expect player.status() == advice and player.slate() == first_fresh
+  expect player.tab.is_disabled("Undo")
+}
+
 test "a hint stays until H is pressed again, however long it's held" {
   player = first_dive()
   player.tab.key_down("h")

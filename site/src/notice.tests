@@ -1,5 +1,5 @@
 // When the notice of unsaved work shows, what it says, and when the page may say "Mapped".
-import test_tabs { css }
+import test_tabs { css, wait }
 import ./full_storage { after_failed_save, clash, no_room }
 import ./player { first_dive, open_page }
 
@@ -68,4 +68,55 @@ test "with the notice dismissed, an unsaved map isn't called Mapped, and reopeni
   expect player.notice() == ""
   player.tab.back()
   expect player.status().starts_with("Mapped") and player.notice() == no_room
+}
+
+test "a card still says Mapped while a second map is unsaved, since the first is stored" {
+  set_time_limit(120s)
+  player = first_dive()
+  player.tab.set_reduced_motion(true)
+  player.solve_first_dive()
+  for button in ["Wipe", "Water"] { player.tab.click(button) }
+  player.tab.set_storage_full(true)
+  player.solve_first_dive()
+  expect player.status().starts_with("Mapped") and player.notice() == no_room
+  player.tab.click("Dismiss")
+  expect player.status().starts_with("Solved, but not saved")
+  expect player.cards()[0] == "Dive 1 · Mapped"
+}
+
+test "a dive that's mapped and wiped with no room is Not saved, until the next stroke saves that" {
+  set_time_limit(120s)
+  player = first_dive()
+  player.tab.set_reduced_motion(true)
+  player.tab.set_storage_full(true)
+  player.solve_first_dive()
+  for button in ["Wipe", "Water"] { player.tab.click(button) }
+  expect player.cards()[0] == "Dive 1 · Mapped"
+  player.tab.click("Dismiss")
+  expect player.cards()[0] == "Dive 1 · Not saved"
+
+  player.tab.set_storage_full(false)
+  player.click("A1")
+  player.tab.reload()
+  expect player.cards()[0] == "Dive 1 · Mapped" and player.notice() == ""
+  expect player.slate() == "~~.~. ..... .~.~. ....~ ~.~.."
+}
+
+test "ruling out the last cell brings the notice back, and dismissing that changes only the title" {
+  set_time_limit(120s)
+  player = first_dive()
+  player.tab.set_reduced_motion(true)
+  player.flood_first_dive()
+  player.right_click("B2 C2 D2 B4 C4 D4")
+  player.tab.set_storage_full(true)
+  player.tab.click("Suppose")
+  player.click("A4")
+  player.tab.click("Dismiss")
+  expect player.notice() == ""
+  player.tab.click("Rule it out")
+  words = "Supposing water led to a contradiction, so A4 is settled as rock. All 5 markers are true. The cave has 1 loop, and its farthest water is 6 steps from open air."
+  expect player.status() == "Mapped {words}" and player.notice() == no_room
+  wait(1s)
+  player.tab.click("Dismiss")
+  expect player.status() == "Solved, but not saved {words}"
 }

@@ -261,6 +261,19 @@ pub fn Player.status(self) -> Text { @tab.texts(role(:status)).join(" ") }
 
 pub fn Player.buttons(self) -> List<Text> { @tab.texts(css(".note button")) }
 
+// What each dive's card says. "Dives" is opened and closed by keys, which start no double click.
+pub fn Player.cards(self) -> List<Text> { @listed(css(".dive-card small")) }
+
+// The uncharted caves that "Dives" lists.
+pub fn Player.started_caves(self) -> List<Text> { @listed(css(".unfinished button")) }
+
+fn Player.listed(self, target: Str) -> List<Text> {
+  @tab.press_in("Dives", "enter")
+  texts = @tab.texts(target)
+  @tab.press("escape")
+  texts
+}
+
 // What the notice of unsaved work says, if it's showing.
 pub fn Player.notice(self) -> Text { @tab.texts(css("#unsaved span")).join("") }
 

@@ -231,12 +231,9 @@ fn expect_no_false_comfort(player: Player, dive: Int) {
     expect book.slates.get("{dive}") == write_slate(dives[dive - 1].cave().solution)
   }
 
-  player.tab.press_in("Dives", "enter")
-  for i, card in player.tab.texts(css(".dive-card small"))[..2] {
+  for i, card in player.cards()[..2] {
     expect card.contains("Mapped") == book.mapped.has("{i + 1}")
   }
-
-  player.tab.press("escape")
 }
 
 // Each dive lacks only A1, so a stroke with one pencil maps it, and one with the other spoils it.

@@ -1,6 +1,6 @@
 // Listing an uncharted cave that's been mapped, and then started again.
 import random
-import test_tabs { css, wait }
+import test_tabs { wait }
 import ./player { Player, open_page }
 
 with test_tabs
@@ -13,13 +13,6 @@ fn solve(player: Player) {
 // Shades every unshaded cell of a fresh slate as water, which is wrong.
 fn flood(player: Player) { player.sweep("A1 F1 F2 A2 A3 F3 F4 A4 A5 F5 F6 A6") }
 
-fn started(player: Player) -> List<Text> {
-  player.tab.press_in("Dives", "enter")
-  titles = player.tab.texts(css(".unfinished button"))
-  player.tab.press("escape")
-  titles
-}
-
 test "a second go is listed while it's full but wrong, and not once it's solved" {
   set_time_limit(120s)
   player = open_page("/?dive=cavern-1")
@@ -28,7 +21,7 @@ test "a second go is listed while it's full but wrong, and not once it's solved"
   flood(player)
   player.tab.visit("/?dive=1")
   player.tab.reload()
-  expect started(player) == ["Cavern 1"]
+  expect player.started_caves() == ["Cavern 1"]
 
   player.tab.click("Dives")
   player.tab.click("Cavern 1")
@@ -36,7 +29,7 @@ test "a second go is listed while it's full but wrong, and not once it's solved"
   expect player.slate().replace(" ", "") == "~".repeat(36)
   expect player.status().starts_with("That can't be right")
   solve(player)
-  expect started(player).is_empty()
+  expect player.started_caves().is_empty()
 }
 
 type Step = solve | wipe | flood | fill | one_cell | undo | redo | suppose | keep | drop | reload
@@ -76,7 +69,7 @@ test "whatever is done, every tab lists a cave just while it has shaded cells an
   for _ in 0..25 {
     take_step(player, Step.all[rng.below(Step.all.size)])
     is_unfinished = player.slate() != fresh and not player.status().starts_with("Mapped")
-    for each in [player, other] { expect started(each).has("Cavern 1") == is_unfinished }
+    for each in [player, other] { expect each.started_caves().has("Cavern 1") == is_unfinished }
   }
 }
 
@@ -90,7 +83,7 @@ test "a full second go that an older page saved is listed once it has been opene
   other = open_page("/?dive=1")
   save_as_of_old(other)
   expect open_page("/?dive=cavern-1").status().starts_with("That can't be right")
-  expect started(other) == ["Cavern 1"]
+  expect other.started_caves() == ["Cavern 1"]
 }
 
 test "opening such a slate is no change to it, so it never clashes with another tab's work" {
@@ -99,13 +92,13 @@ test "opening such a slate is no change to it, so it never clashes with another 
   save_as_of_old(other)
   other.tab.set_storage_full(true)
   (first, second) = (open_page("/?dive=cavern-1"), open_page("/?dive=cavern-1"))
-  expect started(first) == ["Cavern 1"]
+  expect first.started_caves() == ["Cavern 1"]
   second.sweep("A1")
   other.tab.set_storage_full(false)
 
   // This saves what the first has found out, while the second's stroke is still waiting.
   first.tab.click("Count steps for me")
-  expect started(other) == ["Cavern 1"]
+  expect other.started_caves() == ["Cavern 1"]
   second.sweep("B1")
   expect first.slate().starts_with("..~~~~") and first.notice() == "" and second.notice() == ""
 }

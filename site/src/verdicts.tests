@@ -1,5 +1,5 @@
 // What "Rule it out" says, shows and does.
-import test_tabs
+import test_tabs { wait }
 import ./player { Player, board, first_dive, first_fresh, is_amber, is_red, open_page }
 
 with test_tabs
@@ -171,4 +171,20 @@ test "nothing is said to be settled if another tab's unheard save takes the tria
   player.tab.click("Rule it out")
   expect player.slate() == "~~.~. ..... .~.~. ....~ ~.~.."
     and player.status().starts_with("Each arrow")
+}
+
+test "that there's no contradiction comes before what the note says of a trial that's all but done" {
+  player = first_dive()
+  player.tab.click("Suppose")
+  player.flood_first_dive()
+  player.tab.click("Rule it out")
+  title = "Supposing that A1 is water"
+  expect player.status() == "{title} {not_yet} Every marker is true, so what's left is rock."
+  wait(1s)
+  player.tab.click("Fill in the rock")
+  complete = "This trial completes the map. Keep it to see the cave."
+  expect player.status() == "{title} {complete}"
+  wait(1s)
+  player.tab.click("Rule it out")
+  expect player.status() == "{title} {not_yet} {complete}"
 }
