@@ -248,6 +248,17 @@ test "a warning keeps its words and its picture during the question" {
   expect player.red_line() == ["D1v", "D2v"]
 }
 
+test "a press that picks nothing hides the warning until it's let go, as a stroke does" {
+  player = first_dive()
+  player.sweep("D2")
+  player.tab.click("Ask")
+  warned = player.status()
+  player.press_at(player.spot("B3"), :mouse)
+  expect player.status() == question and warned != question
+  player.let_go(:mouse)
+  expect player.status() == warned
+}
+
 test "the question only covers an answer from \"Rule it out\"" {
   player = first_dive()
   player.tab.click("Suppose")

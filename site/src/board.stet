@@ -37,11 +37,11 @@ fn press(event: PointerEvent) {
   event.stop_propagation()
   slate = page.rect("#board")
   if not presses.begin(event, slate: slate) { return }
-  if session.is_dragging or event.button is not (0 | 2) { return }
+  if session.has_gesture or event.button is not (0 | 2) { return }
   at = point_of(event)
   cell = cell_under(session.puzzle.grid, at) else return
   is_other = event.button == 2 or event.shift or event.ctrl
-  session.begin_stroke(cell, if is_other { other_shade(session.pencil) } else { session.pencil })
+  session.begin_gesture(cell, if is_other { other_shade(session.pencil) } else { session.pencil })
   @grip = Grip { id: event.id, at, slate, dive: page.rect(".dive") }
 }
 
@@ -55,7 +55,7 @@ fn move(event: PointerEvent) {
   if held.id != event.id { return }
 
   // The slate may still have moved, as when a phone is turned, and that isn't a drag.
-  if page.rect("#board") != held.slate { return session.end_stroke() }
+  if page.rect("#board") != held.slate { return session.end_gesture() }
   (from, to) = (held.at, point_of(event))
   samples = 40
   for i in 1..=samples {
@@ -69,7 +69,7 @@ fn move(event: PointerEvent) {
 fn release(event: PointerEvent, is_kept: Bool) {
   if @grip?.id != event.id { return }
   @grip = none
-  if is_kept { session.end_stroke() } else { session.cancel_stroke() }
+  if is_kept { session.end_gesture() } else { session.cancel_gesture() }
 }
 
 fn press_key(event: KeyEvent) {
@@ -81,9 +81,9 @@ fn press_key(event: KeyEvent) {
     "ArrowLeft" => session.move_cursor(:west)
     " " | "Enter" => if session.cursor is some(cell)
         and not event.repeat
-        and not session.is_dragging {
-      session.begin_stroke(cell, session.pencil)
-      session.end_stroke()
+        and not session.has_gesture {
+      session.begin_gesture(cell, session.pencil)
+      session.end_gesture()
     }
     else => return
   }

@@ -12,7 +12,7 @@ pub type Order =
   | redo
   | hint
   | ask
-  | close_hint
+  | close
   | suppose
   | keep
   | drop
@@ -27,7 +27,7 @@ pub const commands: List<Command<Order>> = [
   Command { id: Order.redo, label: "Redo", keys: "mod+shift+z" },
   Command { id: Order.hint, label: "Ask for a hint, or take it", keys: "h" },
   Command { id: Order.ask, label: "Ask about a cell", keys: "a" },
-  Command { id: Order.close_hint, label: "Close the hint or the question", keys: "escape" },
+  Command { id: Order.close, label: "Close the hint or the question", keys: "escape" },
   Command { id: Order.suppose, label: "Suppose", keys: "s" },
   Command { id: Order.keep, label: "Keep the trial", keys: "k" },
   Command { id: Order.drop, label: "Drop the trial", keys: "d" },
@@ -45,9 +45,9 @@ pub fn obey(order: Order, is_repeat: Bool) {
     :swap => session.pick_pencil(other_shade(session.pencil))
     :undo => session.undo_step()
     :redo => session.redo_step()
-    :hint => session.ask_or_take_hint()
+    :hint => session.show_or_take_hint()
     :ask => session.ask_which_cell()
-    :close_hint => session.dismiss_hint()
+    :close => session.close_inquiry()
     :suppose => session.suppose()
     :keep => session.keep_trial()
     :drop => session.drop_trial()

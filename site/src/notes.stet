@@ -112,9 +112,9 @@ view NoteButtons() {
   </div>
 }
 
-// One button asks for a hint and takes it, so that it keeps the focus as it changes.
+// One button shows a hint and takes it, so that it keeps the focus as it changes.
 view Helpers() {
-  <button class.primary={session.hint is not none} on.click={session.ask_or_take_hint()}>
+  <button class.primary={session.hint is not none} on.click={session.show_or_take_hint()}>
     if session.hint is some(hint) {
       "Shade it as {hint.shade.name}"
     } else {
@@ -123,7 +123,7 @@ view Helpers() {
     }
   </button>
   if session.hint is not none or session.is_asking {
-    <button class="ghost" on.click={session.dismiss_hint()}>"Close"</button>
+    <button class="ghost" on.click={session.close_inquiry()}>"Close"</button>
   } else {
     <button disabled={not session.can_ask} on.click={session.ask_which_cell()}>"Ask"</button>
   }

@@ -13,48 +13,56 @@ import ./rules/hints { Hint, find_hint, hint_about }
 import ./rules/puzzle { Shade }
 import ./rules/sketch { Sketch, Stroke }
 
+// The help that's open: the question that "Ask" puts, or a hint.
+type Inquiry = question | hint(Hint)
+
+// The sketch as the last change left it, and what's been said of it since. The next change begins a
+// new turn, so nothing that's said outlasts its sketch.
+data Turn { sketch: Sketch, inquiry: Inquiry? = none, verdict: Verdict? = none }
+
+// What a press on the slate is doing, until it's let go.
+type Gesture =
+  // It shades a draft, which becomes one step of the history when the stroke ends.
+  | shading(stroke: Stroke, draft: Sketch)
+  // It has answered the question, or tried to, and shades nothing however far it's dragged.
+  | picking
+
 pub var has_opened = false
 pub var id = DiveId.listed(1)
-pub var sketch = Sketch(dives[0].cave())
 pub var history = undo.History<Sketch>.new()
 pub var pencil = Shade.water
 
 // The cell that the mouse is over, or that the arrow keys have moved to.
 pub var cursor: Int? = none
-pub var hint: Hint? = none
 
-// Whether the player has pressed "Ask", and has yet to pick her cell.
-pub var is_asking = false
-pub live can_ask = @hint is none and @sketch.trial is none and @sketch.unshaded_count() > 0
+var turn = Turn { sketch: Sketch(dives[0].cave()) }
+var gesture: Gesture? = none
 
-tested claim if @is_asking { @can_ask and @sketch == @saved }
-
-// A stroke that's still under way. It becomes one step of the history when it ends.
-var drag: Stroke? = none
-
-// The sketch as this tab last saved or read it. If the logbook has another, that's another tab's.
-var saved = @sketch
-
-// What "Rule it out" last said of the `saved` sketch.
-var last_verdict: Verdict? = none
-
-// A stroke hides the verdict once it changes a cell, but it may yet be taken back.
-pub live verdict = if @sketch == @saved { @last_verdict } else { none }
+// The sketch that's shown, with any stroke that's under way.
+pub live sketch: Sketch = if @gesture is some(:shading(_, draft)) { draft } else { @turn.sketch }
 
 pub live puzzle = @sketch.cave.puzzle
-pub live is_dragging = @drag is not none
+pub live has_gesture = @gesture is not none
+pub live hint: Hint? = if @turn.inquiry is some(:hint(shown)) { shown } else { none }
+pub live is_asking = @turn.inquiry is some(:question)
+pub live can_ask = @hint is none and @sketch.trial is none and @sketch.unshaded_count() > 0
+
+tested claim if @is_asking { @can_ask and @sketch == @turn.sketch }
+
+// A stroke hides the verdict once it changes a cell, but it may yet be taken back.
+pub live verdict = if @sketch == @turn.sketch { @turn.verdict } else { none }
 
 // Passing through the solution in the middle of a stroke doesn't count.
-pub live is_solved = not @is_dragging and @sketch.is_solved()
+pub live is_solved = not @has_gesture and @sketch.is_solved()
 
 // A trial may complete the map, which isn't solved until that's kept.
-pub live is_complete = not @is_dragging and @sketch.is_complete()
+pub live is_complete = not @has_gesture and @sketch.is_complete()
 
 pub live lacks_only_rock =
-  not @is_dragging and @sketch.unshaded_count() > 0 and @sketch.with_rest_as_rock().is_complete()
+  not @has_gesture and @sketch.unshaded_count() > 0 and @sketch.with_rest_as_rock().is_complete()
 
 // A full slate that's wrong always says why, since it would otherwise look stuck.
-pub live flaw = if not @is_dragging and (logbook.aids.warnings or @sketch.unshaded_count() == 0) {
+pub live flaw = if not @has_gesture and (logbook.aids.warnings or @sketch.unshaded_count() == 0) {
   simplest_flaw(@puzzle, @sketch.slate)
 } else {
   none
@@ -70,16 +78,13 @@ pub fn open(next: DiveId, take cave: Cave) {
 
 // Takes up what another tab has done to this dive. The history goes, or Undo would erase that work.
 pub fn adopt_saved_slate() {
-  newest = Sketch.resume(@sketch.cave, logbook.saved_work(@id))
-  if newest != @saved { start_from(newest) }
+  newest = Sketch.resume(@turn.sketch.cave, logbook.saved_work(@id))
+  if newest != @turn.sketch { start_from(newest) }
 }
 
-fn start_from(take next: Sketch) {
-  @saved = next
-  @sketch = next
-  @drag = none
-  dismiss_hint()
-  @last_verdict = none
+fn start_from(take sketch: Sketch) {
+  @turn = Turn { sketch }
+  @gesture = none
   @history.clear()
   lamplight.stop()
 }
@@ -98,44 +103,50 @@ pub fn shade_cursor(shade: Shade) {
 
 fn shade_cell(cell: Int, shade: Shade) { change(sketch => sketch.shade(cell, shade)) }
 
-pub fn begin_stroke(cell: Int, shade: Shade) {
-  end_stroke()
-  if @is_solved { return }
-  if @is_asking { return pick(cell) }
-  @hint = none
-  @drag = @sketch.start_stroke(cell, shade)
+// A press picks its cell while the question is open, and otherwise begins a stroke there.
+pub fn begin_gesture(cell: Int, shade: Shade) {
+  end_gesture()
+  if @is_asking { pick(cell) } else if not @is_solved { begin_stroke(cell, shade) }
+}
+
+// The question stays open if the cell has no answer.
+fn pick(cell: Int) {
+  @gesture = :picking
+  show_hint(hint_about(@sketch.cave, @sketch.slate, cell) else return)
+}
+
+fn begin_stroke(cell: Int, shade: Shade) {
+  close_inquiry()
+  @gesture = :shading(@sketch.start_stroke(cell, shade), @sketch)
   extend_stroke(cell)
 }
 
 pub fn extend_stroke(cell: Int) {
-  stroke = @drag else return
-  @sketch.apply(stroke, cell)
+  if edit @gesture is some(:shading(stroke, draft)) { draft.apply(stroke, cell) }
 }
 
-pub fn end_stroke() {
-  if @drag.take() is none or @sketch == @saved { return }
-  @history.record(@saved)
-  note_change()
+pub fn end_gesture() {
+  if @gesture.take() is some(:shading(_, draft)) { change_to(draft) }
 }
 
-pub fn cancel_stroke() {
-  @drag = none
-  @sketch = @saved
-}
+// A stroke is taken back, but a cell that's been picked stays picked.
+pub fn cancel_gesture() { @gesture = none }
 
 pub fn undo_step() {
-  end_stroke()
-  if @history.undo(edit @sketch) { note_change() }
+  end_gesture()
+  var earlier = @sketch
+  if @history.undo(edit earlier) { begin_turn(earlier) }
 }
 
 pub fn redo_step() {
-  end_stroke()
-  if @history.redo(edit @sketch) { note_change() }
+  end_gesture()
+  var later = @sketch
+  if @history.redo(edit later) { begin_turn(later) }
 }
 
-pub fn wipe() { change_to(Sketch(@sketch.cave)) }
+pub fn wipe() { change(sketch => sketch = Sketch(sketch.cave)) }
 
-pub fn fill_in_rock() { change_to(@sketch.with_rest_as_rock()) }
+pub fn fill_in_rock() { change(sketch => sketch = sketch.with_rest_as_rock()) }
 
 pub fn suppose() { change(sketch => sketch.suppose()) }
 
@@ -144,71 +155,57 @@ pub fn keep_trial() { change(sketch => sketch.keep_trial()) }
 pub fn drop_trial() { change(sketch => sketch.drop_trial()) }
 
 pub fn rule_it_out() {
-  end_stroke()
+  end_gesture()
   var next = @sketch
   found = rule_out(edit next) else return
   change_to(next)
 
   // Saving may have brought in another tab's slate instead.
-  if @sketch == next { @last_verdict = found }
+  if @sketch == next { @turn.verdict = found }
 }
 
-// Takes the hint that's showing, or else asks for one. A trial has none.
-pub fn ask_or_take_hint() {
-  end_stroke()
-  @is_asking = false
+// A hint takes the place of the question. A trial has none.
+pub fn show_or_take_hint() {
+  end_gesture()
   if @hint is some(shown) {
     shade_cell(shown.cell, shown.shade)
   } else if @sketch.trial is none {
-    show_hint(find_hint(@sketch.cave, @sketch.slate))
+    show_hint(find_hint(@sketch.cave, @sketch.slate) else return)
   }
 }
 
 pub fn ask_which_cell() {
-  end_stroke()
-  if @can_ask { @is_asking = true }
+  end_gesture()
+  if @can_ask { @turn.inquiry = :question }
 }
 
-// The press goes on as a stroke that shades nothing, so that a second finger is still ignored.
-fn pick(cell: Int) {
-  show_hint(hint_about(@sketch.cave, @sketch.slate, cell))
-  @is_asking = @hint is none
-  @drag = Stroke { from: :unshaded, to: :unshaded }
+fn show_hint(take found: Hint) {
+  presses.drop_second_half()
+  @turn.inquiry = :hint(found)
 }
 
-fn show_hint(take found: Hint?) {
-  if found is not none { presses.drop_second_half() }
-  @hint = found
-}
-
-// Closes the hint, or calls off the question that would lead to one.
-pub fn dismiss_hint() {
-  @hint = none
-  @is_asking = false
-}
+pub fn close_inquiry() { @turn.inquiry = none }
 
 // Ending a stroke may bring in another tab's slate, so that comes before the sketch is read.
 fn change(make_change: fn(edit Sketch)) {
-  end_stroke()
+  end_gesture()
   var next = @sketch
   make_change(edit next)
   change_to(next)
 }
 
 fn change_to(take next: Sketch) {
-  end_stroke()
-  if next == @sketch { return }
-  @history.record(replace(edit @sketch, next))
-  note_change()
+  if next == @turn.sketch { return }
+  @history.record(@turn.sketch)
+  begin_turn(next)
 }
 
-fn note_change() {
-  dismiss_hint()
-  @last_verdict = none
-
-  // If another tab has saved this dive unheard, its slate takes the place of this one.
+fn begin_turn(take next: Sketch) {
+  // If another tab has saved this dive unheard, its slate takes the place of `next`.
+  before = @turn.sketch
   logbook.catch_up()
-  @saved = @sketch
+  if @turn.sketch == before { @turn = Turn { sketch: next } }
+
   logbook.save(@id, @sketch)
-  if @sketch.is_solved() { lamplight.celebrate() } else { lamplight.stop() }
+  if @is_solved { lamplight.celebrate() } else { lamplight.stop() }
 }
