@@ -6,11 +6,10 @@ import widgets/toasts
 import ./board { Board }
 import ./commands { commands, obey }
 import ./help { Help, Key }
-import ./logbook
 import ./notes { Note }
+import ./notice
 import ./picker { Picker }
 import ./presses
-import ./rules/dive_id { DiveId }
 import ./session
 import ./tools { AidSwitches, Edits, Pencils }
 import ./voyage
@@ -42,7 +41,7 @@ view Page() {
   >
     <header class="masthead">
       <h1>"Arrows Toward Open Air"</h1>
-      if logbook.shows_notice { <Unsaved key={@notice}/> }
+      if notice.is_showing { <Unsaved key={notice.words(session.id)}/> }
       <button class="ghost" on.click={@is_picking = true}>
         <Icon name={icons.map}/><span>"Dives"</span>
       </button>
@@ -81,19 +80,6 @@ view Charting() {
   <div class="stage charting"><span class="spinner"></span><p>"Laying the guideline…"</p></div>
 }
 
-// A clash on the open dive comes first, since making room wouldn't save that.
-live notice: Text = if logbook.clashes.has(session.id.code()) {
-  describe_clash("this dive")
-} else if not logbook.lacks_room and logbook.clashes.first() is some(code) {
-  describe_clash(DiveId.read(code)?.title() else panic("unsaved work is on no dive"))
-} else {
-  "Your changes couldn't be saved on this device."
-}
-
-fn describe_clash(dive: Str) -> Text {
-  "Not saved: another tab has changed {dive}, and a reload takes up that slate."
-}
-
 view Unsaved() {
   // A sideways phone may have been scrolled past it by the time that the note says "Mapped".
   task come_into_view {
@@ -104,7 +90,7 @@ view Unsaved() {
   }
 
   <p id="unsaved" role="alert">
-    <span>{@notice}</span>
-    <button class="link" on.click={logbook.dismiss_notice()}>"Dismiss"</button>
+    <span>{notice.words(session.id)}</span>
+    <button class="link" on.click={notice.dismiss()}>"Dismiss"</button>
   </p>
 }

@@ -4,20 +4,23 @@ import storage
 import ./rules/book { Backlog, Book }
 import ./rules/dive_id { DiveId }
 import ./rules/notation { read_work, write_work }
+import ./rules/puzzle { Shade }
 import ./rules/sketch { Sketch, Work }
-import ./session
+
+const aids_key = "open-air.aids"
+const book_key = "open-air.logbook"
 
 pub data Aids { distances: Bool = true, warnings: Bool = true }
 Aids is Json
 
 // A slot whose save has failed holds on to its own value, and no longer follows the storage. So
 // these two never save, and always say what's stored.
-live stored_aids = storage.slot("open-air.aids", Aids {}, on.outside_change: settle())
-live stored_book = storage.slot("open-air.logbook", Book {}, on.outside_change: settle())
+live stored_aids = storage.slot(aids_key, Aids {}, on.outside_change: settle())
+live stored_book = storage.slot(book_key, Book {}, on.outside_change: settle())
 
 // These two only save, and only `flush` uses them.
-live aids_writer = storage.slot("open-air.aids", Aids {}, shows_notice: false)
-live book_writer = storage.slot("open-air.logbook", Book {}, shows_notice: false)
+live aids_writer = storage.slot(aids_key, Aids {}, shows_notice: false)
+live book_writer = storage.slot(book_key, Book {}, shows_notice: false)
 
 // Each change waits here until it's seen in the storage, which is usually at once.
 var backlog = Backlog()
@@ -35,18 +38,6 @@ live book_to_save = @backlog.merged(@stored_book.value)
 // Why something is unsaved. A clash is work on a dive that another tab has changed meanwhile.
 pub live lacks_room = @aids != @stored_aids.value or @book_to_save != @stored_book.value
 pub live clashes = @backlog.clashes(@stored_book.value)
-
-// This is undone by new trouble, by more work on a clash, and by showing a map that's unsaved.
-var is_dismissed = false
-pub live shows_notice = (@lacks_room or not @clashes.is_empty()) and not @is_dismissed
-
-pub fn dismiss_notice() { @is_dismissed = true }
-
-task report_new_trouble {
-  restart on @lacks_room, @clashes
-
-  @is_dismissed = false
-}
 
 pub fn show_distances(is_on: Bool) {
   @unsaved_distances = is_on
@@ -77,7 +68,6 @@ fn settle() {
   @backlog.settle(@stored_book.value)
   if @unsaved_distances == @stored_aids.value.distances { @unsaved_distances = none }
   if @unsaved_warnings == @stored_aids.value.warnings { @unsaved_warnings = none }
-  session.adopt_saved_slate()
 }
 
 task catch_up_when_shown {
@@ -100,32 +90,34 @@ pub fn saved_work(id: DiveId) -> Work {
   read_work(@book.slates.get(id.code()) else "") else Work {}
 }
 
+// A mapped dive whose cells are all settled. Without its cave, that can't be told from the map.
+fn is_full_second_go(id: DiveId, settled: [Shade]) -> Bool {
+  is_mapped(id) and not settled.has(:unshaded)
+}
+
 // The dives that have been started, apart from those that are solved.
 pub fn unfinished() -> List<DiveId> {
   @book.slates.keys().filter_map(code => DiveId.read(code)).filter(id => {
     work = saved_work(id)
-    is_solved =
-      is_mapped(id) and not work.settled().has(:unshaded) and not @book.is_known_wrong(id.code())
+    is_solved = is_full_second_go(id, work.settled()) and not @book.is_known_wrong(id.code())
     not work.slate.is_empty() and not is_solved
   })
 }
 
-// Only a second go could be taken for solved when it isn't.
 fn note_if_wrong(id: DiveId, sketch: Sketch) {
   slate = @book.slates.get(id.code()) else return
-  if is_mapped(id) and not sketch.settled().has(:unshaded) and not sketch.is_solved() {
+  if is_full_second_go(id, sketch.settled()) and not sketch.is_solved() {
     @backlog.note_wrong(id.code(), slate)
   }
 }
 
-pub fn note_opening(id: DiveId) {
-  catch_up()
+// Call `catch_up` before either of these, so that the sketch can't be behind another tab's.
+pub fn note_opening(id: DiveId, sketch: Sketch) {
   @backlog.note_opening(@stored_book.value, id.code())
 
   // An older page may have saved it without saying.
-  note_if_wrong(id, session.sketch)
+  note_if_wrong(id, sketch)
   flush()
-  if session.is_solved and is_unsaved(id) { @is_dismissed = false }
 }
 
 pub fn save(id: DiveId, sketch: Sketch) {
@@ -133,5 +125,4 @@ pub fn save(id: DiveId, sketch: Sketch) {
   @backlog.note_slate(@stored_book.value, id.code(), slate, sketch.is_solved())
   note_if_wrong(id, sketch)
   flush()
-  if @clashes.has(id.code()) or (sketch.is_solved() and is_unsaved(id)) { @is_dismissed = false }
 }

@@ -2,7 +2,7 @@
 import icons { Icon }
 import ./explain { explain_flaw, explain_hint, explain_verdict, headline }
 import ./lamplight
-import ./logbook
+import ./notice
 import ./rules/flaws { Flaw }
 import ./session
 import ./voyage
@@ -52,8 +52,7 @@ fn usual_message() -> Message {
   } else if session.flaw is some(flaw) {
     Message { tone: :flaw, title: "That can't be right", words: warn_of(flaw) }
   } else if session.is_solved {
-    would_mislead = logbook.is_unsaved(session.id) and not logbook.shows_notice
-    title = if would_mislead { "Solved, but not saved" } else { "Mapped" }
+    title = if notice.lets_note_say_mapped(session.id) { "Mapped" } else { "Solved, but not saved" }
     Message { tone: :good, title, words: describe_cave(session.sketch.cave) }
   } else if session.lacks_only_rock {
     Message {

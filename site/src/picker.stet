@@ -4,6 +4,7 @@ import ./draw/cavern { draw_cavern }
 import ./draw/pen { prepare }
 import ./draw/slate { draw_clues, draw_ground }
 import ./logbook
+import ./notice
 import ./overlay { Overlay }
 import ./picture { Picture }
 import ./rules/chart { Grade, plan_for }
@@ -48,31 +49,39 @@ pub view Picker(on.close) {
   </Overlay>
 }
 
+type Progress = unstarted | started | mapped | not_saved
+
 view DiveCard(number: Int, on.pick) {
   id = DiveId.listed(number)
   puzzle = dives[number - 1].puzzle
   saved = logbook.saved_work(id)
-  is_started = fits(puzzle, saved.slate)
   preview = if fits(puzzle, saved.settled()) { saved.settled() } else { puzzle.fresh_slate() }
-  progress = if logbook.is_mapped(id) {
-    if logbook.is_stored_as_mapped(id) or logbook.shows_notice { "Mapped" } else { "Not saved" }
-  } else if is_started {
-    "Started"
+  progress: Progress = if logbook.is_mapped(id) {
+    if notice.lets_card_say_mapped(id) { :mapped } else { :not_saved }
+  } else if fits(puzzle, saved.slate) {
+    :started
   } else {
-    "{puzzle.grid.width} × {puzzle.grid.height}"
+    :unstarted
+  }
+
+  label: Text = match progress {
+    :unstarted => "{puzzle.grid.width} × {puzzle.grid.height}"
+    :started => "Started"
+    :mapped => "Mapped"
+    :not_saved => "Not saved"
   }
 
   <button
     class="plain dive-card"
-    class.mapped={progress == "Mapped"}
+    class.mapped={progress == :mapped}
     aria-current={if id == session.id { "true" }}
-    aria-label="{id.title()}, {progress}"
+    aria-label="{id.title()}, {label}"
     autofocus={id == session.id}
     on.click={on.pick()}
   >
     <Picture on.paint={paint_preview(value, puzzle, preview)}/>
     <span>{id.title()}</span>
-    <small>"Dive {number} · {progress}"</small>
+    <small>"Dive {number} · {label}"</small>
   </button>
 }
 

@@ -74,9 +74,9 @@ test "whatever is done, every tab lists a cave just while it has shaded cells an
 }
 
 // Saves the flooded slate as the page did before it noted which full slates are wrong.
-fn save_as_of_old(player: Player) {
+fn save_as_of_old(player: Player, is_heard: Bool = true) {
   book = "\{\"slates\":\{\"cavern-1\":\"{"~".repeat(36)}\"\},\"mapped\":[\"cavern-1\"]\}"
-  player.store_logbook(book)
+  player.store_logbook(book, is_heard: is_heard)
 }
 
 test "a full second go that an older page saved is listed once it has been opened" {
@@ -84,6 +84,17 @@ test "a full second go that an older page saved is listed once it has been opene
   save_as_of_old(other)
   expect open_page("/?dive=cavern-1").status().starts_with("That can't be right")
   expect other.started_caves() == ["Cavern 1"]
+}
+
+test "it's listed too if the tab that opens it had missed that save" {
+  player = open_page("/?dive=cavern-1")
+  player.tab.click("Dives")
+  player.tab.click("Even Split, 5 × 5")
+  save_as_of_old(player, is_heard: false)
+  player.tab.back()
+  wait(1s)
+  expect player.status().starts_with("That can't be right")
+  expect player.started_caves() == ["Cavern 1"]
 }
 
 test "opening such a slate is no change to it, so it never clashes with another tab's work" {

@@ -2,6 +2,7 @@
 import extra/undo
 import ./lamplight
 import ./logbook
+import ./notice
 import ./presses
 import ./rules/argument { Verdict, rule_out }
 import ./rules/cave { Cave }
@@ -72,14 +73,25 @@ pub fn open(next: DiveId, take cave: Cave) {
   @has_opened = true
   @id = next
   @cursor = none
+  logbook.catch_up()
   start_from(Sketch.resume(cave, logbook.saved_work(next)))
-  logbook.note_opening(next)
+  logbook.note_opening(next, @sketch)
+  notice.reconsider(next, @is_solved, :opening)
 }
 
-// Takes up what another tab has done to this dive. The history goes, or Undo would erase that work.
-pub fn adopt_saved_slate() {
+task follow_other_tabs {
+  restart on logbook.saved_work(@id)
+
+  _ = adopt_saved_slate()
+}
+
+// Takes up what another tab has done to this dive, and returns false if that's nothing. The history
+// goes, or Undo would erase that work.
+fn adopt_saved_slate() -> Bool {
   newest = Sketch.resume(@turn.sketch.cave, logbook.saved_work(@id))
-  if newest != @turn.sketch { start_from(newest) }
+  if newest == @turn.sketch { return false }
+  start_from(newest)
+  true
 }
 
 fn start_from(take sketch: Sketch) {
@@ -146,7 +158,10 @@ pub fn redo_step() {
 
 pub fn wipe() { change(sketch => sketch = Sketch(sketch.cave)) }
 
-pub fn fill_in_rock() { change(sketch => sketch = sketch.with_rest_as_rock()) }
+pub fn fill_in_rock() {
+  end_gesture()
+  change_to(@sketch.with_rest_as_rock())
+}
 
 pub fn suppose() { change(sketch => sketch.suppose()) }
 
@@ -202,10 +217,10 @@ fn change_to(take next: Sketch) {
 
 fn begin_turn(take next: Sketch) {
   // If another tab has saved this dive unheard, its slate takes the place of `next`.
-  before = @turn.sketch
   logbook.catch_up()
-  if @turn.sketch == before { @turn = Turn { sketch: next } }
+  if not adopt_saved_slate() { @turn = Turn { sketch: next } }
 
   logbook.save(@id, @sketch)
+  notice.reconsider(@id, @is_solved, :change)
   if @is_solved { lamplight.celebrate() } else { lamplight.stop() }
 }

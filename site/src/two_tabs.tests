@@ -12,6 +12,15 @@ test "two tabs share a dive, and neither can undo the other's work" {
   expect first.tab.is_disabled("Undo") and second.tab.is_enabled("Undo")
 }
 
+test "a hidden tab takes up each change, so its history goes even if the slate is put back" {
+  (first, second) = (first_dive(), first_dive())
+  first.sweep("A1")
+  first.tab.hide()
+  second.click("A2 A2")
+  first.tab.show()
+  expect first.slate() == "~~.~. ..... .~.~. ....~ ~.~.." and first.tab.is_disabled("Undo")
+}
+
 test "a hint goes when another tab changes the slate, or another dive is opened" {
   (first, second) = (first_dive(), first_dive())
   first.tab.click("Hint")
