@@ -1,4 +1,7 @@
 // Contradictions, hints and verdicts, in words that go with their pictures.
+//
+// Words could panic if their flaw weren't true of their slate. So the page gets each of these three
+// together with its words, from a function that's proved not to, and no other file can build one.
 import ./rules/argument { Verdict, rule_out }
 import ./rules/flaws { Flaw, is_true_of, simplest_flaw }
 import ./rules/grid { Direction, Grid }
@@ -9,31 +12,93 @@ import ./rules/sketch { Sketch }
 import ./rules/ties { tempting_doubles }
 import ./rules/traps { Reach, find_trap }
 
-part proofs/explain
+pub type Warning { pub readonly flaw: Flaw, pub readonly words: Text }
 
-pub fn headline(puzzle: Puzzle, slate: [Shade], hint: Hint) -> Text {
+pub type ExplainedHint {
+  pub readonly hint: Hint,
+  pub readonly headline: Text,
+  pub readonly words: Text,
+}
+
+// An answer from "Rule it out".
+pub type Ruling { pub readonly verdict: Verdict, pub readonly words: Text }
+
+pub fn Warning.find(sketch: Sketch) -> Warning? {
+  claim result?.flaw == simplest_flaw(sketch.cave.puzzle, sketch.slate)
+  claim never panics
+  claim terminates
+
+  (puzzle, slate) = (sketch.cave.puzzle, sketch.slate)
+  flaw = try simplest_flaw(puzzle, slate)
+  Warning { flaw, words: "As the slate stands, {explain_flaw(puzzle, slate, flaw)}" }
+}
+
+pub fn ExplainedHint.find(sketch: Sketch) -> ExplainedHint? {
+  claim result?.hint == find_hint(sketch.cave, sketch.slate)
+  claim never panics
+  claim terminates
+
+  explain_hint(sketch.cave.puzzle, sketch.slate, try find_hint(sketch.cave, sketch.slate))
+}
+
+pub fn ExplainedHint.about(sketch: Sketch, cell: Int) -> ExplainedHint? {
+  require sketch.cave.puzzle.grid.has(cell)
+  claim result?.hint == hint_about(sketch.cave, sketch.slate, cell)
+  claim never panics
+  claim terminates
+
+  explain_hint(sketch.cave.puzzle, sketch.slate, try hint_about(sketch.cave, sketch.slate, cell))
+}
+
+// It changes the sketch as `rule_out` does.
+pub fn Ruling.make(edit sketch: Sketch) -> Ruling? {
+  claim never panics
+  claim terminates
+
+  verdict = try rule_out(edit sketch)
+  Ruling { verdict, words: explain_verdict(sketch.cave.puzzle, sketch.settled(), verdict) }
+}
+
+fn headline(puzzle: Puzzle, slate: [Shade], hint: Hint) -> Text {
   name = puzzle.grid.name(hint.cell)
   if slate[hint.cell] == :unshaded { return "{name} must be {hint.shade.name}" }
   "{name} must be {hint.shade.name}, not {slate[hint.cell].name}"
 }
 
-pub fn explain_hint(puzzle: Puzzle, slate: [Shade], hint: Hint) -> Text {
+fn explain_hint(puzzle: Puzzle, slate: [Shade], hint: Hint) -> ExplainedHint {
+  proved require slate.size == puzzle.grid.size
+    and hint.basis.size == slate.size
+    and puzzle.grid.has(hint.cell)
+  proved require fits(puzzle, hint.supposed()) and is_true_of(puzzle, hint.supposed(), hint.flaw)
+  claim result.hint == hint
+  claim never panics
+
   reason = explain_flaw(puzzle, hint.supposed(), hint.flaw)
-  var text = "Suppose that it's {other_shade(hint.shade).name}. Then {reason}"
+  var words = "Suppose that it's {other_shade(hint.shade).name}. Then {reason}"
   borrowed = hint.borrowed_cells(puzzle.grid, slate).size
   if borrowed > 0 {
-    text.add(" This looks ahead to {borrowed.with_noun("cell", "cells")} in a dashed frame.")
+    words.add(" This looks ahead to {borrowed.with_noun("cell", "cells")} in a dashed frame.")
   }
 
   hidden = hint.other_mistakes(puzzle.grid, slate).size
   if hidden > 0 {
-    text.add(" The picture leaves out {hidden.with_noun("more mistake", "more mistakes")}.")
+    words.add(" The picture leaves out {hidden.with_noun("more mistake", "more mistakes")}.")
   }
 
-  text
+  ExplainedHint { hint, headline: headline(puzzle, slate, hint), words }
 }
 
-pub fn explain_verdict(puzzle: Puzzle, settled: [Shade], verdict: Verdict) -> Text {
+fn explain_verdict(puzzle: Puzzle, settled: [Shade], verdict: Verdict) -> Text {
+  proved require fits(puzzle, settled)
+  proved require match verdict {
+    :older_mistake(flaw) => is_true_of(puzzle, settled, flaw)
+    :ruled_out(cell, _) => puzzle.grid.has(cell)
+    :guessed(guesses) => guesses.size > 0 and guesses.all(cell => puzzle.grid.has(cell))
+    :no_contradiction => true
+  }
+
+  claim never panics
+
   match verdict {
     :older_mistake(flaw) => "The mistake is older than the trial. With only the settled cells, {explain_flaw(puzzle, settled, flaw)}"
     :ruled_out(cell, shade) => {
@@ -56,6 +121,9 @@ fn name_guesses(grid: Grid, guesses: [Int]) -> Text {
 
 // It begins in lower case, to follow some words of the caller's.
 pub fn explain_flaw(puzzle: Puzzle, slate: [Shade], flaw: Flaw) -> Text {
+  proved require fits(puzzle, slate) and is_true_of(puzzle, slate, flaw)
+  claim never panics
+
   name = puzzle.grid.name(flaw.cell)
   match flaw.fault {
     :blocked(_) => "the arrow at {name} points into rock."

@@ -96,10 +96,10 @@ test "a hint about a mistake owns up to what its picture adds and leaves out" {
   (puzzle, slate) = (cave.puzzle, slate_of("~.. .~~ .~~"))
   hint = find_hint(cave, slate) else panic("there's no hint")
   expect headline(puzzle, slate, hint) == "B2 must be rock, not water"
-  expect explain_hint(puzzle, slate, hint)
+  expect explain_hint(puzzle, slate, hint).words
     .ends_with(" This looks ahead to 1 cell in a dashed frame.")
 
   worse = slate_of("~.# .~~ .~~")
-  expect explain_hint(puzzle, worse, find_hint(cave, worse) else panic("there's no hint"))
+  expect explain_hint(puzzle, worse, find_hint(cave, worse) else panic("there's no hint")).words
     == "Suppose that it's rock. Then the arrow at C2 points into rock. The picture leaves out 1 more mistake."
 }

@@ -1,9 +1,7 @@
 // The note beside the slate, which says how the dive stands.
 import icons { Icon }
-import ./explain { explain_flaw, explain_hint, explain_verdict, headline }
 import ./lamplight
 import ./notice
-import ./rules/flaws { Flaw }
 import ./session
 import ./voyage
 import ./wording { describe_cave, describe_trial }
@@ -12,81 +10,57 @@ type Tone = plain | trial | hint | flaw | good
 
 data Message { tone: Tone, title: Text?, words: Text }
 
-live message =
-  with_verdict(if session.sketch.trial is none { usual_message() } else { trial_message() })
-
-// A verdict comes first, and whatever else the player needs to know follows it.
-fn with_verdict(message: Message) -> Message {
-  verdict = session.verdict else return message
-  if message.tone is :hint { return message }
-
-  answer = explain_verdict(session.puzzle, session.sketch.settled(), verdict)
-  match verdict {
-    :older_mistake(_) => Message { ..message, tone: :flaw, words: answer }
-    :guessed(_) => {
-      words = if session.flaw is some(flaw) { "{answer} {warn_of(flaw)}" } else { answer }
-      Message { ..message, tone: :flaw, words }
-    }
-    :ruled_out(_, _) if message.tone is :plain => Message {
-      tone: :good,
-      title: "Ruled out",
-      words: answer,
-    }
-    :ruled_out(_, _) | :no_contradiction => Message { ..message, words: "{answer} {message.words}" }
-  }
+// Its words are those of the sentences that aren't none.
+fn say(tone: Tone, title: Str?, sentences: [Str?]) -> Message {
+  Message { tone, title, words: sentences.filter_map(sentence => sentence).join(" ") }
 }
 
-fn usual_message() -> Message {
-  (puzzle, slate) = (session.puzzle, session.sketch.slate)
-  if session.hint is some(hint) {
-    Message {
-      tone: :hint,
-      title: headline(puzzle, slate, hint),
-      words: explain_hint(puzzle, slate, hint),
-    }
+live message = choose_message()
+
+// The first case that applies is the note. Any answer from "Rule it out" begins the words of all
+// but a hint or a question, and during a trial the title always names the supposition.
+fn choose_message() -> Message {
+  (verdict, answer) = (session.ruling?.verdict, session.ruling?.words)
+  warning = session.warning?.words
+  trial = describe_trial(session.sketch)
+  is_trial = trial is not none
+
+  if session.hint is some(shown) {
+    say(:hint, shown.headline, [shown.words])
   } else if session.is_asking {
     // A warning's picture stays on the slate, so its words stay too.
-    prompt = "Pick an unshaded cell."
-    words: Text = if session.flaw is some(flaw) { "{prompt} {warn_of(flaw)}" } else { prompt }
-    Message { tone: :hint, title: "Which cell?", words }
-  } else if session.flaw is some(flaw) {
-    Message { tone: :flaw, title: "That can't be right", words: warn_of(flaw) }
+    say(:hint, "Which cell?", ["Pick an unshaded cell.", warning])
+  } else if verdict is some(:older_mistake(_)) {
+    say(:flaw, trial, [answer])
+  } else if verdict is some(:guessed(_)) {
+    say(:flaw, trial, [answer, warning])
+  } else if warning is not none and is_trial {
+    say(:flaw, trial, [answer, "That can't be right.", warning])
+  } else if warning is not none {
+    say(:flaw, "That can't be right", [answer, warning])
   } else if session.is_solved {
     title = if notice.lets_note_say_mapped(session.id) { "Mapped" } else { "Solved, but not saved" }
-    Message { tone: :good, title, words: describe_cave(session.sketch.cave) }
-  } else if session.lacks_only_rock {
-    Message {
-      tone: :good,
-      title: "Every marker is true",
-      words: "You've found all the water, so what's left is rock.",
-    }
-  } else {
-    Message { tone: :plain, title: none, words: session.id.advice() }
-  }
-}
-
-// Whatever else there is to say, the title names the supposition.
-fn trial_message() -> Message {
-  title = describe_trial(session.sketch)
-  if session.flaw is some(flaw) {
-    Message { tone: :flaw, title, words: "That can't be right. {warn_of(flaw)}" }
+    say(:good, title, [answer, describe_cave(session.sketch.cave)])
   } else if session.is_complete {
-    Message { tone: :good, title, words: "This trial completes the map. Keep it to see the cave." }
+    say(:good, trial, [answer, "This trial completes the map. Keep it to see the cave."])
+  } else if session.lacks_only_rock and is_trial {
+    say(:good, trial, [answer, "Every marker is true, so what's left is rock."])
   } else if session.lacks_only_rock {
-    Message { tone: :good, title, words: "Every marker is true, so what's left is rock." }
-  } else if session.sketch.supposition() is none {
-    Message {
-      tone: :trial,
-      title,
-      words: "The next cell that you shade is your supposition. What's already shaded is settled.",
-    }
+    say(:good, "Every marker is true", [
+      answer,
+      "You've found all the water, so what's left is rock.",
+    ])
+  } else if session.sketch.supposition() is not none {
+    say(:trial, trial, [answer, "Shade what follows from it, and see where that leads."])
+  } else if is_trial {
+    say(:trial, trial, [
+      "The next cell that you shade is your supposition. What's already shaded is settled.",
+    ])
+  } else if verdict is some(:ruled_out(_, _)) {
+    say(:good, "Ruled out", [answer])
   } else {
-    Message { tone: :trial, title, words: "Shade what follows from it, and see where that leads." }
+    say(:plain, none, [session.id.advice()])
   }
-}
-
-fn warn_of(flaw: Flaw) -> Text {
-  "As the slate stands, {explain_flaw(session.puzzle, session.sketch.slate, flaw)}"
 }
 
 pub view Note() {
@@ -114,8 +88,8 @@ view NoteButtons() {
 // One button shows a hint and takes it, so that it keeps the focus as it changes.
 view Helpers() {
   <button class.primary={session.hint is not none} on.click={session.show_or_take_hint()}>
-    if session.hint is some(hint) {
-      "Shade it as {hint.shade.name}"
+    if session.hint is some(shown) {
+      "Shade it as {shown.hint.shade.name}"
     } else {
       <Icon name={icons.lightbulb}/>
       "Hint"

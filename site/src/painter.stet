@@ -19,9 +19,9 @@ live scene = Scene {
   sketch: session.sketch,
   cursor: session.cursor,
   shows_distances: logbook.aids.distances,
-  flaw: session.flaw,
-  hint: session.hint,
-  verdict: session.verdict,
+  flaw: session.warning?.flaw,
+  hint: session.hint?.hint,
+  verdict: session.ruling?.verdict,
 }
 
 // The finished cave has no lettering, so only the frame shows which cell is being read out. It

@@ -1,25 +1,23 @@
 // The dive that's open, and all the ways in which its slate is changed.
 import extra/undo
+import ./explain { ExplainedHint, Ruling, Warning }
 import ./lamplight
 import ./logbook
 import ./notice
 import ./presses
-import ./rules/argument { Verdict, rule_out }
 import ./rules/cave { Cave }
 import ./rules/dive_id { DiveId }
 import ./rules/dives { dives }
-import ./rules/flaws { simplest_flaw }
 import ./rules/grid { Direction }
-import ./rules/hints { Hint, find_hint, hint_about }
 import ./rules/puzzle { Shade }
 import ./rules/sketch { Sketch, Stroke }
 
 // The help that's open: the question that "Ask" puts, or a hint.
-type Inquiry = question | hint(Hint)
+type Inquiry = question | hint(ExplainedHint)
 
 // The sketch as the last change left it, and what's been said of it since. The next change begins a
 // new turn, so nothing that's said outlasts its sketch.
-data Turn { sketch: Sketch, inquiry: Inquiry? = none, verdict: Verdict? = none }
+data Turn { sketch: Sketch, inquiry: Inquiry? = none, ruling: Ruling? = none }
 
 // What a press on the slate is doing, until it's let go.
 type Gesture =
@@ -44,14 +42,14 @@ pub live sketch: Sketch = if @gesture is some(:shading(_, draft)) { draft } else
 
 pub live puzzle = @sketch.cave.puzzle
 pub live has_gesture = @gesture is not none
-pub live hint: Hint? = if @turn.inquiry is some(:hint(shown)) { shown } else { none }
+pub live hint: ExplainedHint? = if @turn.inquiry is some(:hint(shown)) { shown } else { none }
 pub live is_asking = @turn.inquiry is some(:question)
 pub live can_ask = @hint is none and @sketch.trial is none and @sketch.unshaded_count() > 0
 
 tested claim if @is_asking { @can_ask and @sketch == @turn.sketch }
 
-// A stroke hides the verdict once it changes a cell, but it may yet be taken back.
-pub live verdict = if @sketch == @turn.sketch { @turn.verdict } else { none }
+// A stroke hides the ruling once it changes a cell, but it may yet be taken back.
+pub live ruling = if @sketch == @turn.sketch { @turn.ruling } else { none }
 
 // Passing through the solution in the middle of a stroke doesn't count.
 pub live is_solved = not @has_gesture and @sketch.is_solved()
@@ -63,8 +61,9 @@ pub live lacks_only_rock =
   not @has_gesture and @sketch.unshaded_count() > 0 and @sketch.with_rest_as_rock().is_complete()
 
 // A full slate that's wrong always says why, since it would otherwise look stuck.
-pub live flaw = if not @has_gesture and (logbook.aids.warnings or @sketch.unshaded_count() == 0) {
-  simplest_flaw(@puzzle, @sketch.slate)
+pub live warning = if not @has_gesture
+    and (logbook.aids.warnings or @sketch.unshaded_count() == 0) {
+  Warning.find(@sketch)
 } else {
   none
 }
@@ -124,7 +123,7 @@ pub fn begin_gesture(cell: Int, shade: Shade) {
 // The question stays open if the cell has no answer.
 fn pick(cell: Int) {
   @gesture = :picking
-  show_hint(hint_about(@sketch.cave, @sketch.slate, cell) else return)
+  show_hint(ExplainedHint.about(@sketch, cell) else return)
 }
 
 fn begin_stroke(cell: Int, shade: Shade) {
@@ -172,20 +171,20 @@ pub fn drop_trial() { change(sketch => sketch.drop_trial()) }
 pub fn rule_it_out() {
   end_gesture()
   var next = @sketch
-  found = rule_out(edit next) else return
+  found = Ruling.make(edit next) else return
   change_to(next)
 
   // Saving may have brought in another tab's slate instead.
-  if @sketch == next { @turn.verdict = found }
+  if @sketch == next { @turn.ruling = found }
 }
 
 // A hint takes the place of the question. A trial has none.
 pub fn show_or_take_hint() {
   end_gesture()
   if @hint is some(shown) {
-    shade_cell(shown.cell, shown.shade)
+    shade_cell(shown.hint.cell, shown.hint.shade)
   } else if @sketch.trial is none {
-    show_hint(find_hint(@sketch.cave, @sketch.slate) else return)
+    show_hint(ExplainedHint.find(@sketch) else return)
   }
 }
 
@@ -194,7 +193,7 @@ pub fn ask_which_cell() {
   if @can_ask { @turn.inquiry = :question }
 }
 
-fn show_hint(take found: Hint) {
+fn show_hint(take found: ExplainedHint) {
   presses.drop_second_half()
   @turn.inquiry = :hint(found)
 }

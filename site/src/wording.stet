@@ -41,8 +41,10 @@ fn describe_marker(marker: Marker) -> Text {
   }
 }
 
-pub fn describe_trial(sketch: Sketch) -> Text {
-  cell = sketch.supposition() else return "What if…"
+// It's none if there's no trial.
+pub fn describe_trial(sketch: Sketch) -> Text? {
+  trial = try sketch.trial
+  cell = trial.supposition else return "What if…"
   "Supposing that {sketch.cave.puzzle.grid.name(cell)} is {sketch.slate[cell].name}"
 }
 
