@@ -28,11 +28,9 @@ view Page() {
   var is_picking = false
   var is_helping = false
 
-  <div
+  <presses.Frame
     class="page dark"
     on.mount={scroll_up_when_turned()}
-    on.pointerdown={_ = presses.begin(event)}
-    on.pointerup={presses.lift(event)}
     on.keydown={
       if voyage.is_ready and @listener.press(event, commands) is some(order) {
         obey(order, event.repeat)
@@ -59,7 +57,7 @@ view Page() {
     if @is_picking { <Picker on.close={@is_picking = false}/> }
     if @is_helping { <Help on.close={@is_helping = false}/> }
     <toasts.ToastList/>
-  </div>
+  </presses.Frame>
 }
 
 view Dive() {

@@ -1,25 +1,27 @@
 // The canvas, and what the pointer and the arrow keys do on it.
 import browser
-import page { Rect }
-import ./draw/layout { Point, cell_under, from_canvas }
+import page
+import ./draw/layout { Point, cell_under }
 import ./logbook
 import ./painter
-import ./presses
+import ./presses { Pointer }
 import ./rules/puzzle { other_shade }
 import ./session
 import ./wording { describe_cell }
 
-// The pointer that's shading, where it last was, and the layout when it came down. Any other finger
-// is ignored.
-data Grip { id: Int, at: Point, slate: Rect?, dive: Rect? }
+// The pointer that holds the slate, as it last was, and the dive's height when it came down. It
+// needn't have made the page's latest press, since a second finger doesn't take the slate over.
+data Grip { pointer: Pointer, dive_height: F64? }
 
 var grip: Grip? = none
 
+// The slate is held until its pointer is lifted, and the page keeps still for all that time. The
+// session's gesture may end sooner, as when a key is pressed, and a finished map is held with none.
 pub live is_held = @grip is not none
 
 // The dive keeps this height until the slate is let go. If it shrank with its note, a page that's
 // been scrolled to its foot would slide under the pointer.
-pub live held_height = @grip?.dive?.height
+pub live held_height = @grip?.dive_height
 
 task ignore_wheel {
   run while @is_held
@@ -28,46 +30,46 @@ task ignore_wheel {
   await until not @is_held
 }
 
-fn point_of(event: PointerEvent) -> Point {
-  from_canvas(session.puzzle.grid, event.x / event.width, event.y / event.height)
-}
+fn pointer_of(event: PointerEvent) -> Pointer { Pointer.of(event, slate: page.rect("#board")) }
 
 fn press(event: PointerEvent) {
   // The page would otherwise take this for a second press, somewhere off the slate.
   event.stop_propagation()
-  slate = page.rect("#board")
-  if not presses.begin(event, slate: slate) { return }
+  pointer = pointer_of(event)
+  if not presses.begin(pointer, event.time_stamp) { return }
   if session.has_gesture or event.button is not (0 | 2) { return }
-  at = point_of(event)
-  cell = cell_under(session.puzzle.grid, at) else return
+  cell = pointer.cell() else return
   is_other = event.button == 2 or event.shift or event.ctrl
   session.begin_gesture(cell, if is_other { other_shade(session.pencil) } else { session.pencil })
-  @grip = Grip { id: event.id, at, slate, dive: page.rect(".dive") }
+  @grip = Grip { pointer, dive_height: page.rect(".dive")?.height }
 }
 
-// A quick sweep skips over cells between two events, so this follows the line that joins them.
 fn move(event: PointerEvent) {
-  if not event.touch {
-    session.point_at(cell_under(session.puzzle.grid, point_of(event)))
-  }
+  pointer = pointer_of(event)
+  if not event.touch { session.point_at(pointer.cell()) }
 
   held = @grip else return
-  if held.id != event.id { return }
+  if held.pointer.id != pointer.id { return }
 
   // The slate may still have moved, as when a phone is turned, and that isn't a drag.
-  if page.rect("#board") != held.slate { return session.end_gesture() }
-  (from, to) = (held.at, point_of(event))
-  samples = 40
-  for i in 1..=samples {
-    cell = cell_under(session.puzzle.grid, from.toward(to, F64(i) / F64(samples))) else continue
-    session.extend_stroke(cell)
-  }
+  if pointer.slate != held.pointer.slate { return session.end_gesture() }
+  if held.pointer.point() is some(from) and pointer.point() is some(to) { sweep(from, to) }
+  @grip = Grip { ..held, pointer }
+}
 
-  @grip = Grip { ..held, at: to }
+// This many are under half a cell apart, even from corner to corner of the largest slate.
+const samples_per_sweep = 40
+
+// A quick sweep skips over cells between two events, so this follows the line that joins them.
+fn sweep(from: Point, to: Point) {
+  for i in 1..=samples_per_sweep {
+    point = from.toward(to, F64(i) / F64(samples_per_sweep))
+    session.extend_stroke(cell_under(session.puzzle.grid, point) else continue)
+  }
 }
 
 fn release(event: PointerEvent, is_kept: Bool) {
-  if @grip?.id != event.id { return }
+  if @grip?.pointer.id != event.id { return }
   @grip = none
   if is_kept { session.end_gesture() } else { session.cancel_gesture() }
 }

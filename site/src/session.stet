@@ -194,7 +194,7 @@ pub fn ask_which_cell() {
 }
 
 fn show_hint(take found: ExplainedHint) {
-  presses.drop_second_half()
+  presses.note_something_new()
   @turn.inquiry = :hint(found)
 }
 

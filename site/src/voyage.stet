@@ -16,7 +16,7 @@ live asked_for = router.query("dive")
 pub live is_ready = session.has_opened and DiveId.read(@asked_for else "") == session.id
 
 pub fn go_to(id: DiveId) {
-  presses.drop_second_half()
+  presses.note_something_new()
   router.push("?dive={id.code()}")
 }
 
