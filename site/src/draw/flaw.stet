@@ -4,7 +4,7 @@ import ../rules/flaws { Flaw }
 import ../rules/grid { Direction, Grid }
 import ../rules/puzzle { Puzzle, Shade }
 import ../rules/routes { Route }
-import ../rules/traps { find_trap }
+import ../rules/traps { Trap, find_trap }
 import ./layout { Point, cell_size, center, full_span, margin, unit }
 import ./pen { Pen, disc, ink, line, stroke, write }
 
@@ -14,24 +14,70 @@ const pale = "#ffffff"
 // Two routes may share cells, so each keeps to its own side of them.
 const lane = Point { x: 15.0, y: 15.0 }
 
-pub fn cells_of(puzzle: Puzzle, slate: [Shade], flaw: Flaw) -> List<Int> {
-  match flaw.fault {
-    :blocked(way) => [flaw.cell, puzzle.grid.step(flaw.cell, way) else flaw.cell]
-    :stranded(pocket) => pocket
-    :trapped(_) => find_trap(puzzle, slate).reaches().flat_map(reach => reach.cells)
-    :too_far(hope) => hope.cells
-    :shortcut(_, swim, hope) => swim.cells + hope.cells
-  }
-}
-
 // A cell that a flaw's words blame, with the way that leads into a dead end if that's the flaw.
 pub data Blame { cell: Int, way: Direction? = none }
 
-pub fn find_blame(puzzle: Puzzle, slate: [Shade], flaw: Flaw) -> List<Blame> {
-  if flaw.fault is not :trapped(_) { return [Blame { cell: flaw.cell }] }
-  match find_trap(puzzle, slate) {
-    :dead_end(reach) => [Blame { cell: reach.arrow.cell, way: reach.arrow.way }]
-    :circle(legs) => legs.map(leg => Blame { cell: leg.arrow.cell })
+// A route as it's drawn, moved aside by `shift` lanes.
+data Track { route: Route, certainty: Certainty, shift: F64 = 0.0 }
+
+// All that a flaw's picture has. `cells` are those that it's about, which a hint doesn't dim.
+pub type Diagram {
+  pub readonly cells: List<Int>,
+  pub readonly blamed: List<Blame>,
+  crosses: List<Point> = [],
+  tracks: List<Track> = [],
+}
+
+pub fn Diagram.of(puzzle: Puzzle, slate: [Shade], flaw: Flaw) -> Diagram {
+  blamed: List<Blame> = [Blame { cell: flaw.cell }]
+  match flaw.fault {
+    :blocked(way) => Diagram {
+      cells: [flaw.cell, puzzle.grid.step(flaw.cell, way) else flaw.cell],
+      blamed,
+      crosses: [center(puzzle.grid, flaw.cell).plus(unit(way), times: cell_size * 0.72)],
+    }
+    :stranded(pocket) => Diagram { cells: pocket, blamed, crosses: crosses_on(puzzle, pocket) }
+    :trapped(_) => diagram_of_trap(puzzle, find_trap(puzzle, slate))
+    :too_far(hope) => Diagram {
+      cells: hope.cells,
+      blamed,
+      tracks: [Track { route: hope, certainty: :hoped }],
+    }
+    :shortcut(_, swim, hope) => {
+      do_overlap = hope.cells.any(cell => swim.cells.has(cell) and not puzzle.has_clue(cell))
+      apart = if do_overlap { 1.0 } else { 0.0 }
+      tracks: List<Track> = [
+        Track { route: hope, certainty: :hoped, shift: apart },
+        Track { route: swim, certainty: :sure, shift: -apart },
+      ]
+
+      Diagram { cells: swim.cells + hope.cells, blamed, tracks }
+    }
+  }
+}
+
+fn diagram_of_trap(puzzle: Puzzle, trap: Trap) -> Diagram {
+  match trap {
+    :dead_end(reach) => Diagram {
+      cells: reach.cells,
+      blamed: [Blame { cell: reach.arrow.cell, way: reach.arrow.way }],
+      crosses: crosses_on(puzzle, reach.cells),
+    }
+    :circle(legs) => Diagram {
+      cells: legs.flat_map(leg => leg.cells),
+      blamed: legs.map(leg => Blame { cell: leg.arrow.cell }),
+    }
+  }
+}
+
+fn crosses_on(puzzle: Puzzle, cells: [Int]) -> List<Point> {
+  cells.filter(cell => not puzzle.has_clue(cell)).map(cell => center(puzzle.grid, cell))
+}
+
+pub fn draw_diagram(pen: Pen, puzzle: Puzzle, diagram: Diagram) {
+  for at in diagram.crosses { draw_cross(pen, at) }
+  for track in diagram.tracks {
+    draw_route(pen, puzzle, track.route, track.certainty, track.shift)
   }
 }
 
@@ -46,31 +92,6 @@ pub fn dim_all_but(pen: Pen, grid: Grid, cells: [Int]) {
 fn trace_cell(pen: Pen, grid: Grid, cell: Int) {
   at = center(grid, cell)
   pen.rect(at.x - cell_size / 2.0, at.y - cell_size / 2.0, cell_size, cell_size)
-}
-
-pub fn draw_flaw(pen: Pen, puzzle: Puzzle, slate: [Shade], flaw: Flaw) {
-  grid = puzzle.grid
-  match flaw.fault {
-    :blocked(way) =>
-      draw_cross(pen, center(grid, flaw.cell).plus(unit(way), times: cell_size * 0.72))
-    :stranded(pocket) => cross_out(pen, puzzle, pocket)
-    :trapped(_) => if find_trap(puzzle, slate) is :dead_end(reach) {
-      cross_out(pen, puzzle, reach.cells)
-    }
-    :too_far(hope) => draw_route(pen, puzzle, hope, :hoped, 0.0)
-    :shortcut(_, swim, hope) => {
-      do_overlap = hope.cells.any(cell => swim.cells.has(cell) and not puzzle.has_clue(cell))
-      apart = if do_overlap { 1.0 } else { 0.0 }
-      draw_route(pen, puzzle, hope, :hoped, apart)
-      draw_route(pen, puzzle, swim, :sure, -apart)
-    }
-  }
-}
-
-fn cross_out(pen: Pen, puzzle: Puzzle, cells: [Int]) {
-  for cell in cells {
-    if not puzzle.has_clue(cell) { draw_cross(pen, center(puzzle.grid, cell)) }
-  }
 }
 
 fn draw_cross(pen: Pen, at: Point) {

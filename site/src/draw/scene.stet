@@ -4,12 +4,11 @@ import ../rules/argument { Verdict }
 import ../rules/flaws { Flaw }
 import ../rules/hints { Hint }
 import ../rules/sketch { Sketch }
-import ./aids { draw_distances, draw_way_out, frame_cell, frame_cursor }
-import ./flaw { Blame, cells_of, dim_all_but, draw_flaw, find_blame }
-import ./layout { Point, center }
-import ./pen { Pen, amber, disc, ink, stroke, write }
+import ./aids { draw_badge, draw_distances, draw_way_out, frame_cell, frame_cursor }
+import ./flaw { Diagram, dim_all_but, draw_diagram }
+import ./pen { Pen, amber }
 import ./slate { draw_clues, draw_ground }
-import ./trial { draw_trial, mark_guess }
+import ./trial { draw_trial }
 
 pub data Scene {
   sketch: Sketch,
@@ -31,23 +30,24 @@ fn draw_work(pen: Pen, scene: Scene) {
   draw_ground(pen, puzzle, settled)
   draw_trial(pen, scene.sketch)
 
-  // A flaw's routes have numbers of their own, which distances would be confused with.
-  var blamed = List<Blame>()
-  if scene.verdict is some(:older_mistake(flaw)) {
+  diagram: Diagram? = if scene.verdict is some(:older_mistake(flaw)) {
     // This one was found without the trial's cells.
-    draw_flaw(pen, puzzle, settled, flaw)
-    blamed = find_blame(puzzle, settled, flaw)
-  } else if scene.flaw is some(flaw) {
-    draw_flaw(pen, puzzle, slate, flaw)
-    blamed = find_blame(puzzle, slate, flaw)
+    Diagram.of(puzzle, settled, flaw)
+  } else {
+    scene.flaw.map(flaw => Diagram.of(puzzle, slate, flaw))
+  }
+
+  // A flaw's routes have numbers of their own, which distances would be confused with.
+  if diagram is some(shown) {
+    draw_diagram(pen, puzzle, shown)
   } else if scene.shows_distances {
     if scene.cursor is some(cell) { draw_way_out(pen, puzzle, slate, cell) }
     draw_distances(pen, puzzle, slate)
   }
 
-  draw_clues(pen, puzzle, slate, blamed)
+  draw_clues(pen, puzzle, slate, diagram?.blamed else [])
   if scene.verdict is some(:guessed(guesses)) {
-    for cell in guesses { mark_guess(pen, puzzle.grid, cell) }
+    for cell in guesses { draw_badge(pen, puzzle.grid, cell, :guess) }
   }
 }
 
@@ -56,17 +56,14 @@ fn draw_hint(pen: Pen, sketch: Sketch, hint: Hint) {
   (puzzle, supposed) = (sketch.cave.puzzle, hint.supposed())
   grid = puzzle.grid
   borrowed = hint.borrowed_cells(grid, sketch.slate)
+  diagram = Diagram.of(puzzle, supposed, hint.flaw)
   draw_ground(pen, puzzle, supposed)
-  dim_all_but(pen, grid, cells_of(puzzle, supposed, hint.flaw) + borrowed + [hint.cell])
+  dim_all_but(pen, grid, diagram.cells + borrowed + [hint.cell])
   pen.set_line_dash([10.0, 12.0])
   for cell in borrowed { frame_cell(pen, grid, cell, amber) }
   pen.set_line_dash(List<F64>())
   frame_cell(pen, grid, hint.cell, amber)
-  draw_flaw(pen, puzzle, supposed, hint.flaw)
-  draw_clues(pen, puzzle, supposed, find_blame(puzzle, supposed, hint.flaw))
-
-  corner = center(grid, hint.cell).plus(Point { x: 37.0, y: -37.0 })
-  disc(pen, corner, 15.0, amber)
-  stroke(pen, ink, 2.5)
-  write(pen, "?", corner, 22.0, ink)
+  draw_diagram(pen, puzzle, diagram)
+  draw_clues(pen, puzzle, supposed, diagram.blamed)
+  draw_badge(pen, grid, hint.cell, :hint)
 }

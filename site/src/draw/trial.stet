@@ -2,8 +2,8 @@
 import browser
 import ../rules/grid { Grid }
 import ../rules/sketch { Sketch }
-import ./layout { Point, center }
-import ./pen { Pen, amber, disc, ink, stroke, write }
+import ./layout { center }
+import ./pen { Pen, ink, stroke }
 import ./slate { fill_rock, slate_color, water_color }
 
 const lilac = "#d98cff"
@@ -32,14 +32,6 @@ pub fn draw_trial(pen: Pen, sketch: Sketch) {
     stroke(pen, ink, 14.0)
     stroke(pen, lilac, 10.0)
   }
-}
-
-// It's in the corner that a route's numbers keep out of.
-pub fn mark_guess(pen: Pen, grid: Grid, cell: Int) {
-  corner = center(grid, cell).plus(Point { x: 27.0, y: -27.0 })
-  disc(pen, corner, 22.0, amber)
-  stroke(pen, ink, 3.0)
-  write(pen, "?", corner, 36.0, ink)
 }
 
 fn trace_tiles(pen: Pen, grid: Grid, cells: [Int], width: F64 = 80.0) {

@@ -28,13 +28,6 @@ pub type Trap =
   // go as far as those others, and no farther.
   | circle(legs: List<Reach>)
 
-pub fn Trap.reaches(self) -> List<Reach> {
-  match self {
-    :dead_end(reach) => [reach]
-    :circle(legs) => legs
-  }
-}
-
 // The slate has to have a flaw that's `trapped`.
 pub fn find_trap(puzzle: Puzzle, slate: [Shade]) -> Trap {
   require slate.size == puzzle.grid.size
