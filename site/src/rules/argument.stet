@@ -58,7 +58,7 @@ fn check_argument(sketch: Sketch) -> Verdict? {
   if simplest_flaw(puzzle, start) is some(flaw) { return :older_mistake(flaw) }
 
   start[supposed] = slate[supposed]
-  argued = follow(puzzle, start, slate)
+  argued = with_what_follows(puzzle, start, slate)
   if simplest_flaw(puzzle, argued) is not none { return :ruled_out(supposed, slate[supposed]) }
   if simplest_flaw(puzzle, slate) is none { return :no_contradiction }
   :guessed(puzzle.grid.cells_where(cell => argued[cell] != slate[cell]))
@@ -72,7 +72,7 @@ spec fn is_called_for(sketch: Sketch, verdict: Verdict) -> Bool {
     return verdict is :older_mistake(flaw) and is_true_of(puzzle, settled, flaw)
   }
 
-  argued = follow(puzzle, settled.with_item_at(supposed, slate[supposed]), slate)
+  argued = with_what_follows(puzzle, settled.with_item_at(supposed, slate[supposed]), slate)
   if has_contradiction(puzzle, argued) { return verdict == :ruled_out(supposed, slate[supposed]) }
   if not has_contradiction(puzzle, slate) { return verdict == :no_contradiction }
   verdict is :guessed(guesses)
@@ -82,7 +82,7 @@ spec fn is_called_for(sketch: Sketch, verdict: Verdict) -> Bool {
 }
 
 // `start`, with the cells of `slate` that follow from it, directly or by way of others.
-fn follow(puzzle: Puzzle, start: [Shade], slate: [Shade]) -> Slate {
+fn with_what_follows(puzzle: Puzzle, start: [Shade], slate: [Shade]) -> Slate {
   require fits(puzzle, start) and start.size == slate.size
   claim keeps(start, result)
 

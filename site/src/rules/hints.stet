@@ -31,18 +31,13 @@ pub fn Hint.other_mistakes(self, grid: Grid, slate: [Shade]) -> List<Int> {
 // The easiest cell to deduce next. If the slate has mistakes, it's one of those instead.
 pub fn find_hint(cave: Cave, slate: [Shade]) -> Hint? {
   require slate.size == cave.solution.size
-  claim if result is some(hint) { is_sound(cave, hint) and slate[hint.cell] != hint.shade }
-  claim if result is some(hint) { is_true_of(cave.puzzle, hint.supposed(), hint.flaw) }
-  claim if result is some(hint) and fits(cave.puzzle, slate) { fits(cave.puzzle, hint.supposed()) }
+  claim if result is some(hint) { is_good_hint(cave, slate, hint) }
   claim if fits(cave.puzzle, slate) { (result is none) == (slate == cave.solution) }
 
   // With no mistake, it argues from the player's own slate. Otherwise it's about a mistake.
   claim if result is some(hint) {
     if keeps(slate, cave.solution) { hint.basis == slate } else { slate[hint.cell] != :unshaded }
   }
-
-  // Its picture keeps all that the player has got right, so none of that is counted as a mistake.
-  claim if result is some(hint) { keeps_right_cells(cave, slate, hint.basis) }
 
   // With no mistake, no other cell has a flaw that takes less effort to see.
   claim if result is some(hint) and keeps(slate, cave.solution) {
@@ -71,10 +66,7 @@ pub fn find_hint(cave: Cave, slate: [Shade]) -> Hint? {
 pub fn hint_about(cave: Cave, slate: [Shade], cell: Int) -> Hint? {
   require slate.size == cave.solution.size and cave.puzzle.grid.has(cell)
   claim if fits(cave.puzzle, slate) { (result is none) == (slate[cell] != :unshaded) }
-  claim if result is some(hint) { is_sound(cave, hint) and slate[hint.cell] != hint.shade }
-  claim if result is some(hint) { is_true_of(cave.puzzle, hint.supposed(), hint.flaw) }
-  claim if result is some(hint) and fits(cave.puzzle, slate) { fits(cave.puzzle, hint.supposed()) }
-  claim if result is some(hint) { keeps_right_cells(cave, slate, hint.basis) }
+  claim if result is some(hint) { is_good_hint(cave, slate, hint) }
 
   // With no mistake, it's about her cell. Otherwise it's the hint that Hint would give.
   claim if result is some(hint) {
@@ -116,6 +108,17 @@ pub fn find_mistakes(cave: Cave, slate: [Shade]) -> List<Int> {
   cave.puzzle.grid.cells_where(
     cell => slate[cell] != :unshaded and slate[cell] != cave.solution[cell]
   )
+}
+
+// What's promised of any hint on the player's `slate`, whoever chose its cell.
+pub spec fn is_good_hint(cave: Cave, slate: [Shade], hint: Hint) -> Bool {
+  slate.size == cave.solution.size
+    and is_sound(cave, hint)
+    and slate[hint.cell] != hint.shade
+    and is_true_of(cave.puzzle, hint.supposed(), hint.flaw)
+    and (if fits(cave.puzzle, slate) { fits(cave.puzzle, hint.supposed()) })
+    // Its picture keeps all that she has got right, so none of that is counted as a mistake.
+    and keeps_right_cells(cave, slate, hint.basis)
 }
 
 // The hint gives its cell's true shade, from a basis that's true too, and it has the very flaw that

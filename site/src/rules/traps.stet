@@ -211,7 +211,7 @@ fn smallest_dead_end(puzzle: Puzzle, slate: [Shade]) -> Reach? {
     }
 
     if distances[arrow.cell] is none { continue }
-    reach = follow(puzzle, slate, arrow)
+    reach = reach_along(puzzle, slate, arrow)
     if not reach.cells.any(cell => puzzle.is_exit(cell)) { dead_ends.push(reach) }
   }
 
@@ -254,7 +254,7 @@ fn find_legs(puzzle: Puzzle, slate: [Shade]) -> List<Reach> {
   doubles = outward.map(arrow => arrow.cell).filter(cell => floors[cell] is none)
   proof doubles_are_found(puzzle, floors, outward, doubles)
   inward = arrows.filter(arrow => doubles.has(arrow.cell) and not outward.has(arrow))
-  legs = inward.map(arrow => follow(puzzle, slate, arrow, stops: doubles))
+  legs = inward.map(arrow => reach_along(puzzle, slate, arrow, stops: doubles))
   proof legs_pass_each_other(puzzle, slate, floors, doubles, inward, legs)
   legs
 }
@@ -301,12 +301,12 @@ fn arrows_of(puzzle: Puzzle) -> List<Arrow> {
 }
 
 // A swim that comes to one of the `stops` ends there.
-fn follow(puzzle: Puzzle, slate: [Shade], arrow: Arrow, stops: [Int] = []) -> Reach {
+fn reach_along(puzzle: Puzzle, slate: [Shade], arrow: Arrow, stops: [Int] = []) -> Reach {
   require slate.size == puzzle.grid.size and puzzle.grid.has(arrow.cell)
   claim result.arrow == arrow
     and result.cells.first() == arrow.cell
     and result.cells.all_distinct(it => it)
-  claim is_followed_to(puzzle, slate, result, stops)
+  claim is_explored_to(puzzle, slate, result, stops)
   claim if stops.is_empty() { is_reach(puzzle, slate, result) }
   claim never panics
   claim terminates
@@ -317,7 +317,7 @@ fn follow(puzzle: Puzzle, slate: [Shade], arrow: Arrow, stops: [Int] = []) -> Re
     invariant every found in cells { can_swim_to(puzzle, slate, arrow, found) }
     invariant every done in cells[..at] {
       (stops.has(done) and done != arrow.cell)
-        or is_followed(puzzle, slate, arrow, cells, done, Direction.all)
+        or is_explored(puzzle, slate, arrow, cells, done, Direction.all)
     }
 
     invariant are_listed_once(puzzle, cells) and cells.first() == arrow.cell
@@ -327,7 +327,7 @@ fn follow(puzzle: Puzzle, slate: [Shade], arrow: Arrow, stops: [Int] = []) -> Re
     at += 1
     for tried, way in Direction.all {
       invariant (stops.has(cell) and cell != arrow.cell)
-        or is_followed(puzzle, slate, arrow, cells, cell, Direction.all[..tried])
+        or is_explored(puzzle, slate, arrow, cells, cell, Direction.all[..tried])
 
       may_go = if cell == arrow.cell { way == arrow.way } else { not stops.has(cell) }
       if not may_go { continue }

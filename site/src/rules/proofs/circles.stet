@@ -35,12 +35,12 @@ proof fn doubles_are_found(puzzle: Puzzle, floors: [Int?], outward: [Arrow], dou
 }
 
 // It has the cells that a swim along its arrow can reach, as far as the `stops`.
-spec fn is_followed_to(puzzle: Puzzle, slate: [Shade], reach: Reach, stops: [Int]) -> Bool {
+spec fn is_explored_to(puzzle: Puzzle, slate: [Shade], reach: Reach, stops: [Int]) -> Bool {
   reach.cells.first() == reach.arrow.cell
     and (every cell in reach.cells { can_swim_to(puzzle, slate, reach.arrow, cell) })
     and (every cell in reach.cells {
       (stops.has(cell) and cell != reach.arrow.cell)
-        or is_followed(puzzle, slate, reach.arrow, reach.cells, cell, Direction.all)
+        or is_explored(puzzle, slate, reach.arrow, reach.cells, cell, Direction.all)
     })
 }
 
@@ -57,7 +57,7 @@ proof fn meets_a_double(
   require are_floors(puzzle, slate, floors)
     and are_doubles(puzzle, floors, doubles)
     and fits(puzzle, slate)
-  require is_inward(puzzle, floors, reach.arrow) and is_followed_to(puzzle, slate, reach, doubles)
+  require is_inward(puzzle, floors, reach.arrow) and is_explored_to(puzzle, slate, reach, doubles)
   require gets_out(puzzle, slate, reach.arrow, swim) and 0 <= i < swim.cells.size
   require reach.cells.has(swim.cells[i])
     and puzzle.grid.has(swim.cells[i])
@@ -125,7 +125,7 @@ proof fn there_is_a_double(
 
   floors_are_hopes(puzzle, slate, floors)
   has_a_way_out(puzzle, slate, floors, arrow)
-  reach = follow(puzzle, slate, arrow, stops: doubles)
+  reach = reach_along(puzzle, slate, arrow, stops: doubles)
   prove every swim: Swim {
     if gets_out(puzzle, slate, arrow, swim) { doubles.size > 0 }
   } by {
@@ -151,7 +151,7 @@ proof fn leg_passes_another(
 
   require doubles.has(leg.arrow.cell)
     and is_inward(puzzle, floors, leg.arrow)
-    and is_followed_to(puzzle, slate, leg, doubles)
+    and is_explored_to(puzzle, slate, leg, doubles)
   claim is_leg(puzzle, slate, leg, legs)
 
   has_a_way_out(puzzle, slate, floors, leg.arrow)
@@ -179,7 +179,7 @@ proof fn legs_pass_each_other(
 
   require legs.size == inward.size
   require every i, leg in legs {
-    leg.arrow == inward[i] and is_followed_to(puzzle, slate, leg, doubles)
+    leg.arrow == inward[i] and is_explored_to(puzzle, slate, leg, doubles)
   }
 
   claim if is_trapping(puzzle, slate) and has_no_dead_end(puzzle, slate) {

@@ -1,9 +1,9 @@
-// Why `follow` finds just the cells that a swim can reach, and no dead end is smaller than the one
-// that's blamed.
+// Why `reach_along` finds just the cells that a swim can reach, and no dead end is smaller than the
+// one that's blamed.
 part of traps
 
 // Each step that a swim could take from `cell`, by one of these ways, is to one of the `cells`.
-spec fn is_followed(
+spec fn is_explored(
   puzzle: Puzzle,
   slate: [Shade],
   arrow: Arrow,
@@ -46,7 +46,7 @@ proof fn stays_within(
 ) {
   require cells.has(arrow.cell)
   require every cell in cells {
-    is_followed(puzzle, slate, arrow, cells, cell, Direction.all)
+    is_explored(puzzle, slate, arrow, cells, cell, Direction.all)
   }
 
   require is_swim_along(puzzle, slate, arrow, swim) and 0 <= i < swim.cells.size
