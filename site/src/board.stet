@@ -62,9 +62,12 @@ const samples_per_sweep = 40
 
 // A quick sweep skips over cells between two events, so this follows the line that joins them.
 fn sweep(from: Point, to: Point) {
+  grid = session.puzzle.grid
+  var last: Int? = none
   for i in 1..=samples_per_sweep {
-    point = from.toward(to, F64(i) / F64(samples_per_sweep))
-    session.extend_stroke(cell_under(session.puzzle.grid, point) else continue)
+    cell = cell_under(grid, from.toward(to, F64(i) / F64(samples_per_sweep))) else continue
+    if cell != last { session.extend_stroke(cell) }
+    last = cell
   }
 }
 
