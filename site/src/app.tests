@@ -1,7 +1,24 @@
-import test_tabs { css, role }
+import test_tabs { css, role, wait }
 import ./player { board, first_dive, first_fresh, open_page }
 
 with test_tabs
+
+test "the example in README.md goes as it says" {
+  player = open_page("/?dive=1")
+  player.tab.click("Hint")
+  expect player.status()
+    == "C1 must be water Suppose that it's rock. Then the arrow at B1 points into rock."
+  wait(1s)
+  player.tab.click("Shade it as water")
+  player.click("B2")
+  expect player.status()
+    == "That can't be right As the slate stands, a swim north from B3 (red) reaches open air in 4 steps: 2 to the marker at B1, and then its 2. That's a shortcut, since the marker says 6."
+  player.right_click("B2")
+  expect player.status().starts_with("Each arrow points")
+  player.flood_first_dive()
+  player.tab.click("Fill in the rock")
+  expect player.status().starts_with("Mapped") and player.tab.is_visible("Skip the tour")
+}
 
 test "the rules open in a dialog, which keeps its keys from the slate" {
   player = first_dive()
