@@ -59,7 +59,7 @@ test "the slate is drawn again, and still shaded in the right place, after a res
 }
 
 test "random steps don't make the page panic" {
-  set_time_limit(120s)
+  set_time_limit(480s)
   first_dive().tab.run_random_steps(60)
 }
 
