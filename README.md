@@ -31,7 +31,7 @@ Open http://127.0.0.1:8080/?dive=1. Its exits are the two suns, at D1 and C5.
 3. Click B2, which shades it as water. A red line shows why that's wrong:
    > **That can't be right** As the slate stands, a swim north from B3 (red) reaches open air in 4 steps: 2 to the marker at B1, and then its 2. That's a shortcut, since the marker says 6.
 4. Right-click B2 to make it rock, and the warning goes.
-5. Shade all of rows 1, 3 and 5 as water, with A2 and E2, and press "Fill in the rock". The note says "Mapped", and the lamp sets off.
+5. Shade the rest of rows 1, 3 and 5 as water, with A2 and E2, and press "Fill in the rock". The note says "Mapped", and the lamp sets off.
 
 Click or drag to shade, and start on the same shade to rub it out. The right button, Shift or Ctrl uses the other pencil. On the slate, the arrow keys move a frame and Space shades it. W is water, R is rock, and E rubs out. "How to play" lists the other keys.
 
@@ -58,7 +58,7 @@ Stet's prover has checked these for every cave, and for every slate that a playe
 - A dotted route keeps out of rock, follows the arrows to an exit or a number, and has just the steps that it's said to. You couldn't do better even if every unshaded cell were water, so long as no marker's number is beaten and both ways of each double arrow count.
 - Water that's called cut off has only rock round it, and no exit. Such water is never said to be trapped by its arrows.
 - An arrow that's blamed for a dead end leads into one, whose cells are just those that a swim along it can reach. No other is smaller, unless it's walled in.
-- A circle of double arrows is blamed only if there's no such dead end. Each can't get out by one of its ways without passing another, and none only leads into the circle.
+- A circle of double arrows is blamed only if there's no such dead end. Each has a way that can't get out without passing another of them, and none only leads into the circle.
 
 **Hints are never wrong.**
 
